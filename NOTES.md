@@ -1,0 +1,44 @@
+# Notes
+
+A *contest* is one sample search, with the top ten ads from an old and a new matching method.
+
+## Open questions
+The brief doesn't settle these. Each says what the app does today.
+
+- **Where is an ad placed by a method that didn't return it?** It earns that method nothing, so it counts as eleventh. The gap between an ad's placings is then exactly the points that hang on it.
+- **May a method return fewer than ten ads?** No. A short list is refused, since a line lost in pasting would tilt the contest.
+- **When are two lines the same ad?** When their title, employer and location match, apart from capitals and spacing.
+- **Does a verdict carry over to another contest with the same search?** No. Each contest is judged afresh.
+- **What if every ad that matters is judged and the scores are level?** The contest ends as a tie, with no winner.
+
+## Rules that must always hold
+
+### Who may see and do what
+- **A visitor** can only sign in. People join by invitation, since a stranger's verdict couldn't be taken back.
+- **A reviewer** sees the searches that need a verdict, the one ad on offer for each, and their own verdicts. They mark that ad suitable or unsuitable.
+- **An analyst** enters contests, sees every contest in full, and invites or disables reviewers. They can pause, resume or delete their own contests.
+- **An admin** is an analyst who also gives out roles, and can pause, resume or delete anyone's contest.
+
+### Scoring
+- A suitable ad earns a method ten points in first place, down to one in tenth. Any other ad earns nothing.
+- However the remaining ads are judged, the final lead is inside the range that the analyst is shown, and both ends of that range can happen.
+- A winner is declared when, and only when, no verdicts on the remaining ads could produce a tie or reverse the result.
+
+### Judging
+- Reviewers are offered the unjudged ad whose two placings differ most, and can't judge any other.
+- Nobody is asked about an ad that both methods put in the same place, or about a contest that's settled or paused.
+- The first saved verdict on an ad applies to both lists. Nobody can change or remove it.
+- A verdict carries the name of the reviewer who gave it.
+
+### Blindness
+- Reviewers never see which method returned an ad. Nor do they see placings, scores or winners, which would give that away.
+- Nobody judges a contest whose rankings they could have seen. So analysts and admins don't judge, and one who becomes a reviewer only judges contests entered after that.
+
+### Contests
+- Only an analyst or an admin enters a contest, and only in their own name.
+- Each ranking has exactly ten different ads.
+- A contest's search, ads and rankings never change once it's entered.
+- A contest that has a verdict is never deleted.
+
+## Other rules that a user would notice
+- Of two ads with the same gap, the one that's first alphabetically is offered first, so the order says nothing about the methods.
