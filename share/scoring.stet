@@ -1,0 +1,96 @@
+// How a contest is scored, when it's settled, and which ad to ask about next.
+// A lead is the new method's score minus the old one's, so it's negative while the old is ahead.
+
+pub const list_size = 10
+
+pub type Method = old_method | new_method
+pub type Verdict = suitable | unsuitable
+pub type Place = Int where 1 <= it <= list_size
+
+// One ad's part in a contest. A place is none if that method didn't return the ad. There's only one
+// verdict, which is how it applies to both lists.
+pub data Entry { old_place: Place?, new_place: Place?, verdict: Verdict? = none }
+
+// The lowest and the highest lead that a contest can still end with.
+pub data Range { low: Int, high: Int }
+
+pub type Outcome = open | old_wins | new_wins | tie
+
+// What a suitable ad earns in this place.
+pub fn points(place: Place?) -> Int {
+  if place is some(number) { list_size + 1 - number } else { 0 }
+}
+
+pub fn Entry.place(self, method: Method) -> Place? {
+  if method is :old_method { @old_place } else { @new_place }
+}
+
+// What a method has earned from the verdicts so far.
+pub fn score(entries: [Entry], method: Method) -> Int { entries.sum(entry => entry.earned(method)) }
+
+pub fn Entry.earned(self, method: Method) -> Int {
+  if @verdict is some(:suitable) { points(@place(method)) } else { 0 }
+}
+
+// What this ad adds to the lead if it's suitable.
+pub fn Entry.swing(self) -> Int { points(@new_place) - points(@old_place) }
+
+// How far apart its placings are, where an ad that wasn't returned counts as eleventh.
+pub fn Entry.gap(self) -> Int { @swing().abs() }
+
+pub fn Entry.needs_verdict(self) -> Bool { @verdict is none and @gap() > 0 }
+
+// The least and the most that this ad can still add to the lead.
+pub fn Entry.range(self) -> Range {
+  match @verdict {
+    some(:suitable) => Range { low: @swing(), high: @swing() }
+    some(:unsuitable) => Range { low: 0, high: 0 }
+    none => Range { low: min(@swing(), 0), high: max(@swing(), 0) }
+  }
+}
+
+pub fn range(entries: [Entry]) -> Range {
+  Range {
+    low: entries.sum(entry => entry.range().low),
+    high: entries.sum(entry => entry.range().high),
+  }
+}
+
+// A range that only touches zero is still open, since it can end in a tie.
+pub fn Range.outcome(self) -> Outcome {
+  if @low > 0 { return :new_wins }
+  if @high < 0 { return :old_wins }
+  if @low == @high { :tie } else { :open }
+}
+
+pub fn outcome(entries: [Entry]) -> Outcome { range(entries).outcome() }
+
+// Returns the position of the ad to offer reviewers, or none if the contest is settled. Of two with
+// the same gap, it's the earlier.
+pub fn next_to_judge(entries: [Entry]) -> Size? {
+  claim if result is some(at) {
+    at < entries.size
+      and entries[at].verdict is none
+      and entries[at].old_place != entries[at].new_place
+  }
+
+  claim if result is some(at) {
+    every other in entries {
+      if other.verdict is none { other.gap() <= entries[at].gap() }
+    }
+  }
+
+  if outcome(entries) is not :open { return none }
+  widest(entries.map(entry => entry.at_stake()))
+}
+
+// The points that still hang on this ad.
+pub fn Entry.at_stake(self) -> Int {
+  if @verdict is none { @gap() } else { 0 }
+}
+
+// Returns the position of the first of the largest stakes, unless they're all nothing.
+fn widest(stakes: [Int]) -> Size? {
+  most = try stakes.max()
+  if most > 0 { stakes.find(most) } else { none }
+}
