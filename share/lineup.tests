@@ -1,0 +1,42 @@
+import random
+
+// A ranking with an ad for each letter.
+pub fn ranking(letters: Str) -> Text { letters.bytes.map(letter => "Ad {Char(letter)}").join("\n") }
+
+test "an ad that's in both rankings is listed once, with both of its places" {
+  lineup = read(ranking("JIHGFEDCBA"), ranking("KABCDEFGHI").lower_ascii())
+  expect lineup.ads.size == 11 and lineup.ads[0].title == "Ad A"
+  expect lineup.placings[0] == Placing { old_place: 10, new_place: 2 }
+  expect lineup.placings[9] == Placing { old_place: 1, new_place: none }
+  expect lineup.placings[10] == Placing { old_place: none, new_place: 1 }
+}
+
+test "each ranking needs exactly ten ads" {
+  (ten, wrong) = (ranking("ABCDEFGHIJ"), each("", "ABCDEFGHI", "ABCDEFGHIJK"))
+  message: Text = "Enter ten ads, one on each line. This has {wrong.size}."
+  expect read(ranking(wrong), ten) fails e and e == BadRanking { method: :old_method, message }
+  expect read(ten, ranking(wrong)) fails e and e == BadRanking { method: :new_method, message }
+}
+
+test "a summary is needed in only one ranking, and two have to agree" {
+  ten = ranking("ABCDEFGHIJ")
+  expect read("{ten}|||Nights", ten).ads[9].summary == "Nights"
+  expect read(ten, "{ten}|||Nights").ads[9].summary == "Nights"
+  expect read("{ten}|||Days", "{ten}|||Nights") fails e and e.message.contains("different summary")
+}
+
+test "the ads are the same whichever ranking is the old one" (seed: u32) {
+  var rng = random.new(seed), letters = Text("ABCDEFGHIJKLMNOP").into_bytes()
+  rng.shuffle(edit letters)
+  first = ranking(letters[..10].utf8_lossy())
+  rng.shuffle(edit letters)
+  second = ranking(letters[..10].utf8_lossy()).lower_ascii()
+  expect read(first, second).ads == read(second, first).ads
+}
+
+test "placings can't leave a place empty, or fill one twice" {
+  var placings: List<Placing> = read(ranking("ABCDEFGHIJ"), ranking("ABCDEFGHIJ")).placings
+  placings[0] =
+    each(Placing { old_place: 2, new_place: 1 }, Placing { old_place: 1, new_place: none })
+  expect Placings.of(placings) is none
+}
