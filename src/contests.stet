@@ -1,19 +1,61 @@
 // What analysts do with contests.
+import calls
 import fields
-import server/backend { Staff }
+import server/backend { Staff, Tx }
+import server/private_rows { Private }
+import ../share/lineup { Lineup }
 import ./access
 import ./account
-import ./state { State }
+import ./state { Contest, MethodName, Rankings, Search, SeekerNote, State }
 
-pub data Summary { key id: Text, search: Text, author: Text, entered_at: Moment }
+// Ten of the longest ads fit in this, so it only stops a paste of something else.
+pub type RankingText = Text where it.size <= 60_000, "That's too long for ten ads."
+
+// A contest as an analyst types it.
+pub data Proposal {
+  search: Search,
+  note: SeekerNote = "",
+  old_name: MethodName = "",
+  new_name: MethodName = "",
+  old_ads: RankingText,
+  new_ads: RankingText,
+}
+
+// Returns the new contest's id.
+export mutation enter(_analyst: Staff, edit db: State, edit tx: Tx, proposal: Proposal) -> Text {
+  Proposal { search, note, old_name, new_name, old_ads, new_ads } = proposal
+  Lineup { ads, placings } = lineup.read(old_ads, new_ads) catch problem {
+    field = if problem.method is :old_method { "old_ads" } else { "new_ads" }
+    fail calls.invalid(problem.message, field: field)
+  }
+
+  id = tx.new_id()
+  db.contests.insert(id, Contest { search, note, ads, author_id: tx.user_id, entered_at: tx.now })
+  db.rankings.insert(id, Private(state.analysts, Rankings { old_name, new_name, placings }))
+  id
+}
+
+pub data Summary {
+  key id: Text,
+  search: Text,
+  old_name: Text,
+  new_name: Text,
+  author: Text,
+  entered_at: Moment,
+}
 
 pub Summary is fields.Fields
 
 export query list(analyst: Staff, db: State) -> List<Summary> {
-  access.contests(db, analyst).map(((id, contest)) => Summary {
-    id,
-    search: contest.search,
-    author: account.name_of(db, contest.author_id),
-    entered_at: contest.entered_at,
+  access.contests(db, analyst).map(((id, contest)) => {
+    rankings = access.rankings(db, analyst, id)
+    Summary {
+      id,
+      search: contest.search,
+      old_name: rankings.old_name,
+      new_name: rankings.new_name,
+      author: account.name_of(db, contest.author_id),
+      entered_at: contest.entered_at,
+    }
   })
 }

@@ -10,11 +10,16 @@ import server/compression
 import server/config
 import server/earlier_pages
 import server/http
+import server/private_rows
 import server/saved_state
+import ./access
 import ./people
 import ./routes
-import ./scoring_proofs
+import ./scoring_proofs  // so that a release proves them
 import ./state { database }
+
+// Only this can look at which method returned an ad, and it takes an analyst.
+claim never uses private_rows.read_as except [access.rankings]
 
 fn main() {
   system.private_file_modes()  // so that this machine's other users can't read what it saves
