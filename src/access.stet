@@ -1,8 +1,13 @@
 // Who may see and do what. Queries and mutations get their rows from these functions, and don't
-// test the caller themselves. Only an analyst or an admin has a `Staff` to pass.
+// test the caller themselves.
+import calls
 import server/backend { Staff }
 import server/private_rows
+import ./roles { Role }
 import ./state { Contest, Rankings, State }
+
+// ## Analysts
+// Only an analyst or an admin has a `Staff` to pass.
 
 // Every contest with its id, newest first.
 pub fn contests(db: State, _analyst: Staff) -> List<(Text, Contest)> {
@@ -12,4 +17,26 @@ pub fn contests(db: State, _analyst: Staff) -> List<(Text, Contest)> {
 pub fn rankings(db: State, _analyst: Staff, contest_id: Str) -> Rankings {
   stored = db.rankings.get(contest_id) else panic("every contest has rankings")
   stored.read(private_rows.read_as(state.analysts)) else panic("the analysts own all rankings")
+}
+
+// ## Reviewers
+
+// A caller who can't see rankings. Only this module can make one, so no export can skip the check.
+pub check Reviewer { pub readonly id: Text }
+
+pub fn reviewer(user_id: Str, rank: Int) -> Reviewer {
+  if rank >= Role.analyst.rank() {
+    fail calls.forbidden("Only reviewers judge ads, since you can see which method returned them.")
+  }
+
+  Reviewer { id: user_id }
+}
+
+// The contests that this reviewer can give a verdict in now, with their ids, oldest first.
+pub fn contests_to_judge(db: State, _reviewer: Reviewer) -> List<(Text, Contest)> {
+  db.contests.get_all(db.contests.all().keys().filter(id => db.ad_on_offer(id) is not none))
+}
+
+pub fn contest_to_judge(db: State, _reviewer: Reviewer, id: Str) -> Contest {
+  db.contests.get(id) else fail calls.not_found("That search has been deleted.")
 }

@@ -2,6 +2,8 @@ import server/access_test { Customer }
 import server/scenarios { anonymous }
 import server/two_worlds
 import ./account { joined, signed_in }
+import ./contests { enter_sample }
+import ./judging { judge_next }
 import ./main { play }
 import ./people { invited }
 
@@ -12,6 +14,10 @@ test "each route keeps users apart" with scenarios {
   access_test.run(play, set_up_users, [
     :shared("/_calls/account/join"),
     :shared("/_calls/reset/*"),
+    // All reviewers judge the same contests.
+    :shared("/_calls/judging/queue"),
+    :shared("/_calls/judging/question"),
+    :shared("/_calls/judging/judge"),
   ])
 }
 
@@ -43,6 +49,7 @@ fn set_up_users(name: Str) -> Customer {
   expect signed_out.post("/_calls/sign_out", "").status() == 204
   ((clerk, _), (leaver, leaver_id)) =
     (invited("clerk-{name}", :analyst), invited("left-{name}", :analyst))
+  _ = judge_next(user, enter_sample(admin), :suitable)
   Customer {
     people: [user],
     staff: [copy admin, copy clerk],  // They may see every user's data.

@@ -18,8 +18,9 @@ import ./routes
 import ./scoring_proofs  // so that a release proves them
 import ./state { database }
 
-// Only this can look at which method returned an ad, and it takes an analyst.
-claim never uses private_rows.read_as except [access.rankings]
+// Only these can look at which method returned an ad. The first takes an analyst, and the second
+// gives just the number of the next ad.
+claim never uses private_rows.read_as except [access.rankings, state.State.ad_on_offer]
 
 fn main() {
   system.private_file_modes()  // so that this machine's other users can't read what it saves

@@ -1,11 +1,14 @@
-// What the server saves, and the rules that it follows. Rows are held in memory, and each change is
-// synced to a log on disk before the reply is sent.
+// What the server saves. Rows are held in memory, and each change is synced to a log on disk before
+// the reply is sent. state_rules.stet says how they may change.
+part state_rules
+
 import server/members
 import server/private_rows { Private }
 import server/saved_state
 import server/store
 import ../share/ads { Ad }
-import ../share/lineup { Placings }
+import ../share/lineup { Placing, Placings }
+import ../share/scoring { Entry, Verdict }
 import ./roles { Role }
 
 // A form shows the message that follows each `where`.
@@ -34,14 +37,43 @@ pub data Rankings { old_name: MethodName, new_name: MethodName, placings: Placin
 // The analysts share all rankings, so this is the owner of each private row.
 pub const analysts = "analysts"
 
+// A saved verdict. `turn` counts a contest's verdicts from 1.
+pub data Judgment { verdict: Verdict, reviewer_id: Text, turn: Int, saved_at: Moment }
+
+// A contest's id and an ad's number, so an ad has room for only one verdict.
+pub type AdKey = (Text, Int)
+
+pub data JudgmentIndexes { reviewer: store.Index<(Text, Moment)> }
+
+pub JudgmentIndexes is store.Indexes<AdKey, Judgment> {
+  fn add_keys(edit self, _key: AdKey, judgment: Judgment) {
+    @reviewer.add((judgment.reviewer_id, judgment.saved_at))
+  }
+}
+
 pub type State {
   // By user id. Show these to others, and not email addresses.
   pub names: store.Table<Text, UserName> = store.Table(),
   pub contests: store.Table<Text, Contest> = store.Table(),            // by id
   pub rankings: store.Table<Text, Private<Rankings>> = store.Table(),  // by contest id
+  pub judgments: store.Table<AdKey, Judgment, store.InMemory, JudgmentIndexes> = store.Table(),
 }
 
 pub State is store.Tables
+
+// A contest's placings, each with the verdict on its ad.
+pub fn State.entries(self, contest_id: Str, placings: [Placing]) -> List<Entry> {
+  List.filled_by(placings.size, number => {
+    placings[number].with_verdict(@judgments.get((contest_id, number))?.verdict)
+  })
+}
+
+// The number of the ad that reviewers are asked about. It's all that they learn from the rankings.
+pub fn State.ad_on_offer(self, contest_id: Str) -> Size? {
+  stored = try @rankings.get(contest_id)
+  rankings = try stored.read(private_rows.read_as(analysts))
+  scoring.next_to_judge(@entries(contest_id, rankings.placings))
+}
 
 pub const database = saved_state.Database<State>.new()
 
@@ -54,43 +86,4 @@ pub const store_options: saved_state.Options = saved_state.Options {
     // the rest, so say that in your README.
     top_role: Role.admin.rank(),
   },
-}
-
-pub State is saved_state.Stored {
-  keeps_members = true
-  keeps_jobs = true
-  staff_role = Role.analyst.rank()  // The lowest rank for an export that takes `Staff`.
-
-  // This runs after every change. If a rule is broken, nothing is saved.
-  fn rules(before: State, after: State, edit tx: saved_state.Tx) {
-    State { names, contests, rankings } = after
-    is_analyst = tx.role >= Role.analyst.rank()
-
-    only_own_name = names.all_changes(before.names, (member_id, _, _) => member_id == tx.user_id)
-    tx.guard_rule("only an analyst can set someone else's name", only_own_name or is_analyst)
-
-    is_author = contests.all_new_values(
-      before.contests,
-      it => it.author_id,
-      id => id == tx.user_id and is_analyst,
-    )
-    kept_authors = tx.keeps_rule("only an analyst enters a contest, in their own name", is_author)
-    proved require kept_authors
-
-    is_unedited = contests.all_changes(before.contests, (_, was, now) => was is none or now is none)
-      and rankings.all_changes(before.rankings, (_, was, now) => was is none or now is none)
-    kept_unedited = tx.keeps_rule("a contest's search, ads and rankings never change", is_unedited)
-    proved require kept_unedited
-  }
-
-  fn invariants(before: State, after: State, edit checks: saved_state.Checks) {
-    State { contests, rankings, .. } = after
-
-    are_paired = contests.all_changes(
-      before.contests,
-      (id, _, _) => contests.has(id) == rankings.has(id),
-    ) and rankings.all_changes(before.rankings, (id, _, _) => contests.has(id) == rankings.has(id))
-    kept_paired = checks.keeps_rule("a contest and its rankings come and go together", are_paired)
-    proved require kept_paired
-  }
 }

@@ -30,15 +30,33 @@ fn contest_by(author_id: Str) -> Contest {
   }
 }
 
-// Ann has entered the contest "1".
+fn judge(edit db: State, number: Int, reviewer_id: Str, verdict: Verdict = :unsuitable) {
+  db.judgments.put(("1", number), Judgment {
+    verdict,
+    reviewer_id,
+    turn: 1,
+    saved_at: Moment.epoch(),
+  })
+}
+
+// Only three ads matter: K is worth 10 to the new method, and A and J 9 and 1 to the old.
+const ad_a = 0
+const ad_j = 9
+const ad_k = 10
+
+// Ann has entered the contest "1", and Bo has found K unsuitable, so A is on offer.
 fn sample_state() -> State {
   var sample = State {}
   add_contest(edit sample, "1", "ann")
+  judge(edit sample, ad_k, "bo")
   sample
 }
 
 fn is_allowed(user_id: Str, make_edit: fn(edit State)) -> Bool {
-  before = sample_state()
+  is_allowed_from(sample_state(), user_id, make_edit)
+}
+
+fn is_allowed_from(before: State, user_id: Str, make_edit: fn(edit State)) -> Bool {
   var after = copy before
   var tx = saved_state.fake_tx(user_id, Moment.epoch(), role_of(user_id).rank())
   make_edit(edit after)
@@ -67,4 +85,24 @@ test "a contest's search, ads and rankings never change" {
 test "a contest and its rankings come and go together" {
   expect not is_allowed("ann", db => db.contests.put("2", contest_by("ann")))
   expect not is_allowed("ann", db => db.rankings.remove("1"))
+}
+
+test "only a reviewer gives a verdict, in their own name" {
+  expect is_allowed("cy", db => judge(edit db, ad_a, "cy"))
+  expect not is_allowed("cy", db => judge(edit db, ad_a, "bo"))
+  for id in ["ann", "al", "admin"] { expect not is_allowed(id, db => judge(edit db, ad_a, id)) }
+}
+
+test "the first saved verdict is never changed or removed" {
+  user_id = each("bo", "cy", "admin")
+  expect not is_allowed(user_id, db => judge(edit db, ad_k, user_id, :suitable))
+  expect not is_allowed(user_id, db => db.judgments.remove(("1", ad_k)))
+}
+
+test "only the ad on offer is judged" {
+  expect not is_allowed("cy", db => judge(edit db, each(ad_j, 1, -1, 99), "cy"))
+
+  var settled = sample_state()
+  judge(edit settled, ad_a, "bo", :suitable)
+  expect not is_allowed_from(settled, "cy", db => judge(edit db, ad_j, "cy"))
 }

@@ -1,0 +1,124 @@
+import tasks
+import server/scenarios { TestClient, anonymous, kill, start }
+import server/two_worlds
+import ./account { joined, signed_in }
+import ./contests { Proposal, analyst, enter_sample, sample }
+import ./main { play }
+
+// The numbers of the sample's first two ads on offer.
+const ad_k = 10
+const ad_a = 0
+
+// Judges the ad on offer, and returns its title.
+pub fn judge_next(reviewer: TestClient, id: Str, verdict: Verdict) -> Text {
+  offer = reviewer.send(Server.judging.question(id)).offer else panic("no ad is on offer")
+  _ = reviewer.send(Server.judging.judge(id, offer.number, verdict))
+  offer.ad.title
+}
+
+test "ads are offered by their gaps, and never one that's in the same place in both"
+    with scenarios {
+  play(() => {
+    (id, bo) = (enter_sample(analyst("ann")), joined("bo"))
+    for letter in ["K", "A", "I", "C", "H", "J"] {
+      expect judge_next(bo, id, :unsuitable) == "Ad {letter}"
+    }
+
+    expect bo.send(Server.judging.question(id)).offer is none
+  })
+}
+
+test "a settled search leaves the queue, and takes no more verdicts" with scenarios {
+  play(() => {
+    (ann, bo) = (analyst("ann"), joined("bo"))
+    (id, _) = (enter_sample(ann, "nurse"), enter_sample(ann, "cook"))
+    _ = judge_next(bo, id, :suitable)
+    expect bo.send(Server.judging.queue()).map(it => it.search) == ["nurse", "cook"]
+    _ = judge_next(bo, id, :unsuitable)
+    expect bo.send(Server.judging.queue()).map(it => it.search) == ["cook"]
+    expect bo.send(Server.judging.judge(id, 8, :suitable)) fails e
+      and e.message == "This search doesn't need a verdict now."
+  })
+}
+
+test "a reviewer can't pick an ad, or judge one again" with scenarios {
+  play(() => {
+    (id, bo, cy) = (enter_sample(analyst("ann")), joined("bo"), joined("cy"))
+    for number in [ad_a, 1, -1, Int.max_value()] {
+      expect bo.send(Server.judging.judge(id, number, :suitable)) fails e
+        and e.message == "That isn't the ad that needs a verdict next."
+    }
+
+    _ = judge_next(bo, id, :suitable)
+    again = Server.judging.judge(id, ad_k, :unsuitable)
+    expect bo.send(again) fails e and e.message.starts_with("You have already judged")
+    expect cy.send(again) fails e and e.message.starts_with("Another reviewer has already judged")
+  })
+}
+
+test "analysts, admins and visitors can't judge" with scenarios {
+  play(() => {
+    ann = analyst("ann")
+    id = enter_sample(ann)
+    verdict = Server.judging.judge(id, ad_k, :suitable)
+    expect ann.send(verdict) fails e and e.kind is :forbidden
+    expect signed_in("admin").send(verdict) fails e and e.kind is :forbidden
+    expect anonymous().send(verdict) fails e and e.kind is :signed_out
+    expect anonymous().send(Server.judging.question(id)) fails e and e.kind is :signed_out
+  })
+}
+
+test "of four reviewers who judge an ad at once, exactly one is saved" with scenarios {
+  play(() => {
+    id = enter_sample(signed_in("admin"))
+    reviewers = ["bo", "cy", "di", "ed"].map(name => joined(name))
+    replies = simulate(only: [], () => tasks.map_index(reviewers.size, i => {
+      reviewers[i].post_call(Server.judging.judge(id, ad_k, Verdict.all[i % 2]))
+    }))
+
+    expect replies.count(reply => reply.status() == 200) == 1
+    expect replies.count(reply => reply.contains("the first verdict stands")) == 3
+  })
+}
+
+test "a verdict is saved once through crashes and disk faults, and outlasts a restart"
+    with scenarios {
+  play(() => {
+    (id, bo) = (enter_sample(signed_in("admin")), joined("bo"))
+    same_call = bo.with_header("idempotency-key", "first-verdict")
+    verdict = Server.judging.judge(id, ad_k, :suitable)
+    _ = simulate(() => same_call.post_call(verdict))
+    expect same_call.send(verdict)?.number == ad_a
+    kill()
+    start([])
+    expect judge_next(bo, id, :unsuitable) == "Ad A"
+    expect bo.send(Server.judging.queue()).is_empty()
+  })
+}
+
+// The scene is played twice, with the methods the other way round. Bo then makes every call,
+// including any that's added later, and the test fails if a byte of any reply differs.
+test "nothing that a reviewer is sent says which method returned an ad" with scenarios {
+  set_time_limit(5m)
+  verdicts = [Verdict.suitable, Verdict.unsuitable][..each(0, 1, 2)]
+  two_worlds.run(play, worlds => {
+    (ann, bo, usual) = (analyst("ann"), joined("bo"), sample())
+    swapped = Proposal {
+      search: usual.search,
+      old_name: usual.new_name,
+      new_name: usual.old_name,
+      old_ads: usual.new_ads,
+      new_ads: usual.old_ads,
+    }
+
+    _ = worlds.secretly_either(
+      owner: ann,
+      outsiders: [bo, anonymous()],
+      () => ann.post_call(Server.contests.enter(usual)),
+      () => ann.post_call(Server.contests.enter(swapped)),
+    )
+
+    id = bo.send(Server.judging.queue())[0].id
+    for verdict in verdicts { _ = judge_next(bo, id, verdict) }
+  })
+}

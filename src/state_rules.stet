@@ -1,0 +1,67 @@
+// The rules that every change has to follow. One that breaks a rule saves nothing, and each
+// `proved require` has `stet prove` show that no mutation would, even one that's added later.
+part of state
+
+pub State is saved_state.Stored {
+  keeps_members = true
+  keeps_jobs = true
+  staff_role = Role.analyst.rank()  // The lowest rank for an export that takes `Staff`.
+
+  fn rules(before: State, after: State, edit tx: saved_state.Tx) {
+    State { names, contests, rankings, judgments } = after
+    is_analyst = tx.role >= Role.analyst.rank()
+
+    // ## People
+
+    only_own_name = names.all_changes(before.names, (id, _, _) => id == tx.user_id)
+    tx.guard_rule("only an analyst can set someone else's name", only_own_name or is_analyst)
+
+    // ## Contests
+
+    is_author = contests.all_new_values(
+      before.contests,
+      it => it.author_id,
+      id => id == tx.user_id and is_analyst,
+    )
+    kept_authors = tx.keeps_rule("only an analyst enters a contest, in their own name", is_author)
+    proved require kept_authors
+
+    is_unedited = contests.all_changes(before.contests, (_, was, now) => was is none or now is none)
+      and rankings.all_changes(before.rankings, (_, was, now) => was is none or now is none)
+    kept_unedited = tx.keeps_rule("a contest's search, ads and rankings never change", is_unedited)
+    proved require kept_unedited
+
+    // ## Verdicts
+
+    are_final = judgments.all_old_rows(before.judgments, _ => false)
+    kept_final = tx.keeps_rule("the first saved verdict is never changed or removed", are_final)
+    proved require kept_final
+
+    is_own = judgments.all_new_values(
+      before.judgments,
+      it => it.reviewer_id,
+      id => id == tx.user_id and not is_analyst,
+    )
+    kept_own = tx.keeps_rule("only a reviewer gives a verdict, in their own name", is_own)
+    proved require kept_own
+
+    was_on_offer = judgments.all_changes(before.judgments, (key, _, _) => {
+      (contest_id, number) = key
+      before.ad_on_offer(contest_id) is some(offered) and offered == number
+    })
+
+    kept_on_offer = tx.keeps_rule("only the ad on offer is judged", was_on_offer)
+    proved require kept_on_offer
+  }
+
+  fn invariants(before: State, after: State, edit checks: saved_state.Checks) {
+    State { contests, rankings, .. } = after
+
+    are_paired = contests.all_changes(before.contests, (id, _, _) => is_paired(after, id))
+      and rankings.all_changes(before.rankings, (id, _, _) => is_paired(after, id))
+    kept_paired = checks.keeps_rule("a contest and its rankings come and go together", are_paired)
+    proved require kept_paired
+  }
+}
+
+fn is_paired(db: State, id: Str) -> Bool { db.contests.has(id) == db.rankings.has(id) }
