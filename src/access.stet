@@ -33,10 +33,19 @@ pub fn reviewer(user_id: Str, rank: Int) -> Reviewer {
 }
 
 // The contests that this reviewer can give a verdict in now, with their ids, oldest first.
-pub fn contests_to_judge(db: State, _reviewer: Reviewer) -> List<(Text, Contest)> {
-  db.contests.get_all(db.contests.all().keys().filter(id => db.ad_on_offer(id) is not none))
+pub fn contests_to_judge(db: State, reviewer: Reviewer) -> List<(Text, Contest)> {
+  open_ids = db.contests.all().keys().filter(id => db.ad_on_offer(id) is not none)
+  db.contests.get_all(open_ids)
+    .filter(((_, contest)) => not db.could_have_seen(reviewer.id, contest))
 }
 
-pub fn contest_to_judge(db: State, _reviewer: Reviewer, id: Str) -> Contest {
-  db.contests.get(id) else fail calls.not_found("That search has been deleted.")
+pub fn contest_to_judge(db: State, reviewer: Reviewer, id: Str) -> Contest {
+  contest = db.contests.get(id) else fail calls.not_found("That search has been deleted.")
+  if db.could_have_seen(reviewer.id, contest) {
+    fail calls.forbidden(
+      "You can't judge this search, since you could see its rankings as an analyst."
+    )
+  }
+
+  contest
 }

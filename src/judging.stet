@@ -43,10 +43,7 @@ export mutation judge(
     fail calls.invalid("{who} already judged this ad, and the first verdict stands.")
   }
 
-  offered = db.ad_on_offer(id) else fail calls.invalid("This search doesn't need a verdict now.")
-  if offered != number {
-    fail calls.invalid("That isn't the ad that needs a verdict next.")
-  }
+  if not db.is_on_offer(id, number) { fail calls.invalid("This ad doesn't need a verdict now.") }
 
   turn = db.judgments.count_under(id) + 1
   db.judgments.insert((id, number), Judgment {

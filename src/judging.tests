@@ -1,9 +1,10 @@
 import tasks
-import server/scenarios { TestClient, anonymous, kill, start }
+import server/scenarios { TestClient, anonymous, kill, start, wait }
 import server/two_worlds
 import ./account { joined, signed_in }
 import ./contests { Proposal, analyst, enter_sample, sample }
 import ./main { play }
+import ./people { invited }
 
 // The numbers of the sample's first two ads on offer.
 const ad_k = 10
@@ -37,7 +38,7 @@ test "a settled search leaves the queue, and takes no more verdicts" with scenar
     _ = judge_next(bo, id, :unsuitable)
     expect bo.send(Server.judging.queue()).map(it => it.search) == ["cook"]
     expect bo.send(Server.judging.judge(id, 8, :suitable)) fails e
-      and e.message == "This search doesn't need a verdict now."
+      and e.message == "This ad doesn't need a verdict now."
   })
 }
 
@@ -46,7 +47,7 @@ test "a reviewer can't pick an ad, or judge one again" with scenarios {
     (id, bo, cy) = (enter_sample(analyst("ann")), joined("bo"), joined("cy"))
     for number in [ad_a, 1, -1, Int.max_value()] {
       expect bo.send(Server.judging.judge(id, number, :suitable)) fails e
-        and e.message == "That isn't the ad that needs a verdict next."
+        and e.message == "This ad doesn't need a verdict now."
     }
 
     _ = judge_next(bo, id, :suitable)
@@ -65,6 +66,22 @@ test "analysts, admins and visitors can't judge" with scenarios {
     expect signed_in("admin").send(verdict) fails e and e.kind is :forbidden
     expect anonymous().send(verdict) fails e and e.kind is :signed_out
     expect anonymous().send(Server.judging.question(id)) fails e and e.kind is :signed_out
+  })
+}
+
+test "an analyst who becomes a reviewer judges only what's entered afterwards" with scenarios {
+  play(() => {
+    (admin, (al, al_id), (bo, bo_id)) = (signed_in("admin"), invited("al", :analyst), invited("bo"))
+    seen = enter_sample(admin, "nurse")
+    for id in [al_id, bo_id] { admin.send(Server.people.set_role(id, :reviewer)) }
+    wait(1s)
+    unseen = enter_sample(admin, "cook")
+
+    expect al.send(Server.judging.queue()).map(it => it.search) == ["cook"]
+    expect bo.send(Server.judging.queue()).map(it => it.search) == ["nurse", "cook"]
+    expect al.send(Server.judging.judge(seen, ad_k, :suitable)) fails e
+      and e.message.ends_with("you could see its rankings as an analyst.")
+    expect judge_next(al, unseen, :suitable) == "Ad K"
   })
 }
 

@@ -54,6 +54,8 @@ pub JudgmentIndexes is store.Indexes<AdKey, Judgment> {
 pub type State {
   // By user id. Show these to others, and not email addresses.
   pub names: store.Table<Text, UserName> = store.Table(),
+  // By user id, when each former analyst last lost sight of the rankings.
+  pub analyst_until: store.Table<Text, Moment> = store.Table(),
   pub contests: store.Table<Text, Contest> = store.Table(),            // by id
   pub rankings: store.Table<Text, Private<Rankings>> = store.Table(),  // by contest id
   pub judgments: store.Table<AdKey, Judgment, store.InMemory, JudgmentIndexes> = store.Table(),
@@ -63,6 +65,11 @@ pub State is store.Tables
 
 // A contest's placings, each with the verdict on its ad.
 pub fn State.entries(self, contest_id: Str, placings: [Placing]) -> List<Entry> {
+  claim result.size == placings.size
+  claim every number in 0..placings.size {
+    result[number] == placings[number].with_verdict(@judgments.row((contest_id, number))?.verdict)
+  }
+
   List.filled_by(placings.size, number => {
     placings[number].with_verdict(@judgments.get((contest_id, number))?.verdict)
   })
@@ -73,6 +80,15 @@ pub fn State.ad_on_offer(self, contest_id: Str) -> Size? {
   stored = try @rankings.get(contest_id)
   rankings = try stored.read(private_rows.read_as(analysts))
   scoring.next_to_judge(@entries(contest_id, rankings.placings))
+}
+
+pub fn State.is_on_offer(self, contest_id: Str, number: Int) -> Bool {
+  @ad_on_offer(contest_id) is some(offered) and offered == number
+}
+
+// Whether someone who is now a reviewer was an analyst while this contest existed.
+pub fn State.could_have_seen(self, user_id: Str, contest: Contest) -> Bool {
+  @analyst_until.get(user_id) is some(until) and contest.entered_at <= until
 }
 
 pub const database = saved_state.Database<State>.new()

@@ -106,3 +106,18 @@ test "only the ad on offer is judged" {
   judge(edit settled, ad_a, "bo", :suitable)
   expect not is_allowed_from(settled, "cy", db => judge(edit db, ad_j, "cy"))
 }
+
+fn with_cy_demoted() -> State {
+  var sample = sample_state()
+  sample.analyst_until.put("cy", Moment.epoch())
+  sample
+}
+
+test "a former analyst judges only later contests" {
+  expect not is_allowed_from(with_cy_demoted(), "cy", db => judge(edit db, ad_a, "cy"))
+  expect is_allowed_from(with_cy_demoted(), "bo", db => judge(edit db, ad_a, "bo"))
+}
+
+test "it's never forgotten that someone was an analyst" {
+  expect not is_allowed_from(with_cy_demoted(), "admin", db => db.analyst_until.remove("cy"))
+}

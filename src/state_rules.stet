@@ -8,13 +8,19 @@ pub State is saved_state.Stored {
   staff_role = Role.analyst.rank()  // The lowest rank for an export that takes `Staff`.
 
   fn rules(before: State, after: State, edit tx: saved_state.Tx) {
-    State { names, contests, rankings, judgments } = after
+    State { names, analyst_until, contests, rankings, judgments } = after
     is_analyst = tx.role >= Role.analyst.rank()
 
     // ## People
 
     only_own_name = names.all_changes(before.names, (id, _, _) => id == tx.user_id)
     tx.guard_rule("only an analyst can set someone else's name", only_own_name or is_analyst)
+
+    is_remembered =
+      analyst_until.all_changes(before.analyst_until, (_, _, until) => until == tx.now)
+    kept_remembered =
+      tx.keeps_rule("it's never forgotten that someone was an analyst", is_remembered)
+    proved require kept_remembered
 
     // ## Contests
 
@@ -45,10 +51,16 @@ pub State is saved_state.Stored {
     kept_own = tx.keeps_rule("only a reviewer gives a verdict, in their own name", is_own)
     proved require kept_own
 
-    was_on_offer = judgments.all_changes(before.judgments, (key, _, _) => {
-      (contest_id, number) = key
-      before.ad_on_offer(contest_id) is some(offered) and offered == number
+    is_blind = judgments.all_changes(before.judgments, (key, _, _) => {
+      until = analyst_until.get(tx.user_id) else return true
+      contests.get(key.0) is some(contest) and contest.entered_at > until
     })
+
+    kept_blind = tx.keeps_rule("a former analyst judges only later contests", is_blind)
+    proved require kept_blind
+
+    was_on_offer =
+      judgments.all_changes(before.judgments, (key, _, _) => { before.is_on_offer(key.0, key.1) })
 
     kept_on_offer = tx.keeps_rule("only the ad on offer is judged", was_on_offer)
     proved require kept_on_offer
