@@ -1,7 +1,18 @@
 @import "stet/look";
 
 /* The build works out the page's colors from this one. `stet doc PAGE-PARTS.look` has the other settings, and the classes. */
-@palette { color: #3f4fb8 }
+@palette { color: #3f4fb8; buttons: ink }
+
+/* Each method has a color, which only analysts' screens use. Green and red are kept for verdicts. */
+:root {
+  --old: light-dark(#a8500a, #f0a65a);
+  --new: light-dark(#3f4fb8, #9fadff);
+  --suitable: light-dark(#15733f, #62d294);
+  --unsuitable: light-dark(#b3261e, #ff958d);
+}
+.old { --method: var(--old) }
+.new { --method: var(--new) }
+.method-card { min-width: 0; border-top: 3px solid var(--method) }
 
 .sign-in { width: 100%; max-width: 24rem; margin-inline: auto }
 .short-form { max-width: 28rem }

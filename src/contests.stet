@@ -6,7 +6,9 @@ import server/private_rows { Private }
 import ../share/lineup { Lineup }
 import ./access
 import ./account
-import ./state { Contest, MethodName, Rankings, Search, SeekerNote, State }
+import ./state { Contest, Rankings, Search, SeekerNote, State }
+
+pub type MethodName = state.MethodName
 
 // Ten of the longest ads fit in this, so it only stops a paste of something else.
 pub type RankingText = Text where it.size <= 60_000, "That's too long for ten ads."

@@ -4,6 +4,7 @@ import server/http
 import ./account
 import ./account_mail
 import ./contests
+import ./example
 import ./judging
 import ./people
 import ./reset
@@ -20,6 +21,7 @@ pub fn config() -> http.Config {
 pub fn add(edit router: backend.Router) {
   account.add_routes(edit router)
   contests.add_routes(edit router)
+  example.add_routes(edit router)
   judging.add_routes(edit router)
   people.add_routes(edit router)
   reset.add_routes(edit router)

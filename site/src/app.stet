@@ -6,6 +6,7 @@ import ../../src/account
 import ./layout { Layout, Shell }
 import ./account_screen
 import ./contests_screen
+import ./new_contest_screen
 import ./people_screen
 import ./reset_screens
 import ./sign_in { SignInForm }

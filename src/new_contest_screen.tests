@@ -1,0 +1,73 @@
+import test_tabs { BrowserTab, css }
+import server/scenarios { wait }
+import ../share/lineup { ranking }
+import ./account { signed_in }
+import ./contests { sample }
+import ./main { play }
+
+fn filled_in_form() -> BrowserTab {
+  tab = signed_in("admin").open_tab("/contests/new")
+  tab.type("Sample search", "night nurse")
+  tab.type("Old method's top ten", sample().old_ads)
+  tab.type("New method's top ten", sample().new_ads)
+  tab
+}
+
+fn contest_count() -> Int { signed_in("admin").send(Server.contests.list()).size }
+
+test "the form shows how the two rankings were matched" with scenarios, test_tabs {
+  play(() => {
+    tab = filled_in_form()
+    expect tab.texts(css(".progress")) == ["10 of 10 ads", "10 of 10 ads"]
+    expect tab.has_text(css(".preview"), "share 9 ads. Reviewers will be asked about 6 at most.")
+    expect tab.texts(css(".ranking.old .title")).join("\n") == sample().old_ads
+    expect tab.texts(css(".ranking.new .title")).join("\n") == sample().new_ads
+    expect tab.count(css(".ladder > svg path")) == 9 and tab.count(css(".ladder .badge")) == 2
+
+    // Ad A's line runs from the first row to the ninth.
+    expect tab.attribute(css(".ladder > svg path:first-child"), "d") == "M 0 5 C 50 5 50 85 100 85"
+
+    tab.type("New method's top ten", sample().old_ads)
+    expect tab.has_text(css(".preview"), "a tie with nothing to judge")
+  })
+}
+
+test "a mistake is explained as it's typed, and again if it's sent" with scenarios, test_tabs {
+  play(() => {
+    tab = filled_in_form()
+    tab.type("New method's top ten", ranking("ABA"))
+    expect tab.is_visible("Ads 1 and 3 are the same ad.")
+    tab.type("New method's top ten", ranking("ABCDEFGHIJKL"))
+    expect tab.is_visible("12 ads, which is 2 too many")
+    tab.click("Start the contest")
+    expect tab.texts(css(".new .field-error")) == ["Enter ten ads, one on each line. This has 12."]
+    expect tab.value("Sample search") == "night nurse" and contest_count() == 0
+  })
+}
+
+test "a contest is entered once, whatever the network does" with scenarios, test_tabs {
+  play(() => {
+    tab = filled_in_form()
+    tab.set_network(each(:lost_request(1), :lost_reply(1), :repeat(5s)))
+    tab.click("Start the contest")
+    wait(45s)
+    expect contest_count() == 1
+  })
+}
+
+test "what's typed outlasts a reload" with scenarios, test_tabs {
+  play(() => {
+    tab = filled_in_form()
+    tab.reload()
+    expect tab.value("New method's top ten") == sample().new_ads
+  })
+}
+
+test "the example can be entered as it is" with scenarios, test_tabs {
+  play(() => {
+    tab = signed_in("admin").open_tab("/contests/new")
+    tab.click("Fill in an example")
+    tab.click("Start the contest")
+    expect contest_count() == 1
+  })
+}
