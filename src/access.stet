@@ -4,7 +4,7 @@ import calls
 import server/backend { Staff }
 import server/private_rows
 import ./roles { Role }
-import ./state { Contest, Rankings, State }
+import ./state { Contest, Judgment, Rankings, State }
 
 // ## Analysts
 // Only an analyst or an admin has a `Staff` to pass.
@@ -12,6 +12,16 @@ import ./state { Contest, Rankings, State }
 // Every contest with its id, newest first.
 pub fn contests(db: State, _analyst: Staff) -> List<(Text, Contest)> {
   db.contests.all().reversed().to_list()
+}
+
+pub fn contest(db: State, _analyst: Staff, id: Str) -> Contest {
+  db.contests.get(id) else fail calls.not_found("That contest doesn't exist, or has been deleted.")
+}
+
+// A contest's verdicts, each with its ad's number, in the order that they were saved.
+pub fn judgments(db: State, _analyst: Staff, contest_id: Str) -> List<(Int, Judgment)> {
+  numbered = db.judgments.all().under(contest_id).map(row => (row.key().1, row.value()))
+  numbered.sorted_by(((_, judgment)) => judgment.turn)
 }
 
 pub fn rankings(db: State, _analyst: Staff, contest_id: Str) -> Rankings {

@@ -68,6 +68,6 @@ test "the example can be entered as it is" with scenarios, test_tabs {
     tab = signed_in("admin").open_tab("/contests/new")
     tab.click("Fill in an example")
     tab.click("Start the contest")
-    expect contest_count() == 1
+    expect contest_count() == 1 and tab.is_visible("No winner yet")
   })
 }

@@ -7,6 +7,7 @@ import ./contests
 import ./example
 import ./judging
 import ./people
+import ./reports
 import ./reset
 import ./state { database }
 
@@ -24,6 +25,7 @@ pub fn add(edit router: backend.Router) {
   example.add_routes(edit router)
   judging.add_routes(edit router)
   people.add_routes(edit router)
+  reports.add_routes(edit router)
   reset.add_routes(edit router)
   backend.add_sign_out(edit router, database)
   router.background(() => account_mail.send_codes(database))

@@ -8,6 +8,7 @@ import ./account_screen
 import ./contests_screen
 import ./new_contest_screen
 import ./people_screen
+import ./report_screen
 import ./reset_screens
 import ./sign_in { SignInForm }
 

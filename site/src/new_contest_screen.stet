@@ -41,9 +41,9 @@ view NewContestScreen() at "/contests/new" in Shell {
     edits={edit @draft}
     key={1}
     on.submit={
-      _ = await Server.contests.enter(form)
+      id = await Server.contests.enter(form)
       form.reset()
-      router.push("/contests")
+      router.push("/contests/{id}")
     }
   >
     <div class="columns">
