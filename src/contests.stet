@@ -1,9 +1,9 @@
 // What analysts do with contests.
 import calls
-import fields
 import server/backend { Staff, Tx }
 import server/private_rows { Private }
 import ../share/lineup { Lineup }
+import ../share/scoring { Range }
 import ./access
 import ./account
 import ./state { Contest, Rankings, Search, SeekerNote, State }
@@ -42,20 +42,25 @@ pub data Summary {
   search: Text,
   old_name: Text,
   new_name: Text,
+  range: Range,
+  judged_count: Int,
+  ad_count: Int,
   author: Text,
   entered_at: Moment,
 }
 
-pub Summary is fields.Fields
-
 export query list(analyst: Staff, db: State) -> List<Summary> {
   access.contests(db, analyst).map(((id, contest)) => {
     rankings = access.rankings(db, analyst, id)
+    entries = db.entries(id, rankings.placings)
     Summary {
       id,
       search: contest.search,
       old_name: rankings.old_name,
       new_name: rankings.new_name,
+      range: scoring.range(entries),
+      judged_count: entries.count(entry => entry.verdict is not none),
+      ad_count: entries.size,
       author: account.name_of(db, contest.author_id),
       entered_at: contest.entered_at,
     }
