@@ -6,8 +6,10 @@ import ../../src/account
 import ./layout { Layout, Shell }
 import ./account_screen
 import ./contests_screen
+import ./judge_screen
 import ./new_contest_screen
 import ./people_screen
+import ./queue_screen
 import ./report_screen
 import ./reset_screens
 import ./sign_in { SignInForm }
@@ -20,7 +22,7 @@ view Home() at "/" in Shell {
   live is_analyst = await Server.account.is_analyst()
 
   task move_on {
-    if @is_analyst { router.replace("/contests") }
+    if @is_analyst { router.replace("/contests") } else { router.replace("/review") }
   }
 }
 

@@ -3,6 +3,7 @@ import avatar { Avatar }
 import icons { Icon }
 import router
 import widgets/dialog
+import widgets/toasts
 import ../../src/account
 import ./sign_in { SignInAgain }
 
@@ -37,6 +38,8 @@ pub view Shell(children: view()) in Layout {
         if @is_analyst {
           <NavLink section="contests"><Icon name={icons.git_compare_arrows}/>"Contests"</NavLink>
           <NavLink section="people"><Icon name={icons.users}/>"People"</NavLink>
+        } else {
+          <NavLink section="review"><Icon name={icons.inbox}/>"To judge"</NavLink>
         }
       </nav>
       <div class="row">
@@ -50,6 +53,7 @@ pub view Shell(children: view()) in Layout {
     <main class="flow">children()</main>
   </div>
   <dialog.ConfirmDialog/>
+  <toasts.ToastList/>
 }
 
 view NavLink(section: Str, children: view()) {

@@ -1,0 +1,94 @@
+import test_tabs { BrowserTab, css }
+import server/scenarios { becomes_true, wait }
+import ./account { joined, signed_in }
+import ./contests { enter_sample }
+import ./main { play }
+import ./reports
+import ./example
+
+fn judge(tab: BrowserTab, verdict: Str) {
+  tab.click(verdict)
+  tab.click("Save verdict")
+}
+
+fn shown_ad(tab: BrowserTab) -> Text { tab.texts(css(".ad h2")).join("") }
+
+fn saved_verdicts(id: Str) -> List<Text> {
+  report = signed_in("admin").send(Server.reports.get(id))
+  report.turns.map(turn => "{report.ads[turn.number].title} {turn.verdict.name} by {turn.reviewer}")
+}
+
+test "a reviewer works through the searches, by mouse and by keys" with scenarios, test_tabs {
+  play(() => {
+    admin = signed_in("admin")
+    (nurse, cook) = (enter_sample(admin, "nurse"), enter_sample(admin, "cook"))
+    tab = joined("bo").open_tab("/")
+    expect tab.texts(css("li h2")) == ["nurse", "cook"]
+    tab.click("Start judging")
+    expect shown_ad(tab) == "Ad K" and tab.is_disabled("Save verdict")
+    judge(tab, "Suitable")
+    expect shown_ad(tab) == "Ad A" and tab.is_disabled("Save verdict")
+    judge(tab, "Unsuitable")
+    expect saved_verdicts(nurse) == ["Ad K suitable by bo", "Ad A unsuitable by bo"]
+
+    tab.click("Next search")
+    for key in ["s", "u", "enter", "enter", "s", "enter"] { tab.press(key) }
+    expect saved_verdicts(cook) == ["Ad K unsuitable by bo", "Ad A suitable by bo"]
+    expect tab.is_visible("No other search is waiting. Thank you!")
+    tab.click("Back to all searches")
+    expect tab.is_visible("Nothing needs a verdict")
+  })
+}
+
+test "a reviewer sees the whole ad and the note, but nothing of a method"
+    with scenarios, test_tabs {
+  play(() => {
+    admin = signed_in("admin")
+    id = admin.send(Server.contests.enter(admin.send(Server.example.proposal())))
+    tab = joined("bo").open_tab("/review/{id}")
+    for text in ["five years' experience", "Part-time Barista", "Bean & Ledger", "Serve coffee"] {
+      expect tab.has_text(css("main"), text)
+    }
+
+    tab.visit("/contests/{id}")
+    expect tab.is_visible("Go to the start") and not tab.received_text().contains("Keyword match")
+  })
+}
+
+test "an ad that someone else judges stays until the reviewer moves on" with scenarios, test_tabs {
+  play(() => {
+    id = enter_sample(signed_in("admin"))
+    (bo, cy) = (joined("bo").open_tab("/review/{id}"), joined("cy").open_tab("/review/{id}"))
+    cy.click("Unsuitable")
+    judge(bo, "Suitable")
+    expect becomes_true(5s, () => cy.has_text(css("main"), "This ad no longer needs a verdict."))
+    expect shown_ad(cy) == "Ad K" and not cy.is_visible("Save verdict")
+    wait(1s)
+    cy.click("Continue")
+    expect shown_ad(cy) == "Ad A" and cy.is_disabled("Save verdict")
+  })
+}
+
+test "a verdict that's overtaken on its way is refused, and says why" with scenarios, test_tabs {
+  play(() => {
+    id = enter_sample(signed_in("admin"))
+    (bo, cy) = (joined("bo").open_tab("/review/{id}"), joined("cy").open_tab("/review/{id}"))
+    cy.set_network(:late_request(2s))
+    judge(cy, "Unsuitable")
+    judge(bo, "Suitable")
+    expect becomes_true(5s, () => cy.has_text(css("body"), "Another reviewer has already judged"))
+    expect saved_verdicts(id) == ["Ad K suitable by bo"]
+  })
+}
+
+test "a verdict is saved once, whatever the network does" with scenarios, test_tabs {
+  play(() => {
+    id = enter_sample(signed_in("admin"))
+    tab = joined("bo").open_tab("/review/{id}")
+    tab.set_network(each(:lost_request(1), :lost_reply(1), :repeat(5s)))
+    judge(tab, "Suitable")
+    wait(45s)
+    expect saved_verdicts(id) == ["Ad K suitable by bo"]
+    expect shown_ad(tab) == "Ad A" and not tab.has_text(css("body"), "already judged")
+  })
+}
