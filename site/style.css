@@ -15,6 +15,7 @@
 .method-card { min-width: 0; border-top: 3px solid var(--method) }
 
 .sign-in { width: 100%; max-width: 24rem; margin-inline: auto }
+@media (max-width: 30rem) { .brand { font-size: .82rem } }
 .short-form { max-width: 28rem }
 .signed-out { visibility: hidden }
 .sign-in-again { width: 26rem; border: 0; background: none; box-shadow: none }

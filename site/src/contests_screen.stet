@@ -59,7 +59,7 @@ view ContestTable(rows: List<Row>) {
     data_table.column("search", "Search", cell_class: "wrap"),
     data_table.column("methods", "Methods", filter: true, cell_class: "wrap"),
     data_table.column("result", "Result", filter: true),
-    data_table.column("low", "Possible outcomes", searchable: false),
+    data_table.column("range", "Possible outcomes", has_data: false),
     data_table.column("judged_count", "Judged", searchable: false),
     data_table.column("author", "Analyst", filter: true),
     data_table.column("entered_at", "Entered", searchable: false),
@@ -72,7 +72,7 @@ view ContestTable(rows: List<Row>) {
       match field {
         "search" => <a class="row-link" href="/contests/{row.id}"><b>{row.search}</b></a>
         "result" => <span class="badge result {row.range().outcome().name}">{row.result}</span>
-        "low" => <div class="range">
+        "range" => <div class="range">
           <RangeBar range={row.range()} within={widest_range}/>
           <small class="muted">{range_words(row.range())}</small>
         </div>

@@ -1,4 +1,5 @@
 .judging { display: grid; gap: 1.5rem; width: 100%; max-width: 40rem; margin-inline: auto; overflow-wrap: anywhere }
+h1, h2, h3, p, .row { margin: 0 }
 .search { display: grid; justify-items: center; gap: .6rem; text-align: center }
 h1 { display: flex; align-items: center; gap: .7rem; padding: .65rem 1.4rem; border-radius: 2rem; background: var(--muted); font-size: 1.25rem }
 

@@ -112,7 +112,10 @@ view VerdictForm(edit choice: Verdict?, is_saving: Bool, on.save: Verdict) {
     >
       "Save verdict"
     </button>
-    <small class="muted">"The first verdict saved on an ad is final."</small>
+    <small class="muted">
+      <span class="wide-only">"Press S or U, and then Enter. "</span>
+      "The first verdict saved on an ad is final."
+    </small>
   </div>
 }
 

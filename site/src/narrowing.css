@@ -9,7 +9,7 @@ li {
   overflow-wrap: anywhere;
 }
 .turn { border-top: 1px solid var(--border) }
-.asking { border: 1px dashed var(--muted-foreground); border-radius: var(--radius) }
+.asking { outline: 1px dashed var(--muted-foreground); border-radius: var(--radius) }
 small { display: block; color: var(--muted-foreground) }
 .effect { display: grid; grid-template-columns: 6rem minmax(0, 1fr) 10.5rem; align-items: center; gap: 0 1rem; min-height: 1.75rem }
 .range { text-align: end; font-variant-numeric: tabular-nums }

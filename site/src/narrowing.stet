@@ -10,7 +10,7 @@ import ./wording { VerdictBadge, range_words }
 pub view Narrowing(report: Report) {
   <ol class="narrowing">
     <li>
-      <p class="muted">"Before any verdict"</p>
+      <div class="muted">"Before any verdict"</div>
       <Effect range={report.first_range} within={report.first_range}/>
     </li>
     for turn in report.turns {

@@ -2,4 +2,5 @@ ul { display: grid; grid-template-columns: repeat(auto-fill, minmax(min(19rem, 1
 li { display: grid; margin: 0 }
 .card { display: grid; grid-template-rows: auto 1fr auto; gap: .5rem; color: inherit; text-decoration: none; overflow-wrap: anywhere }
 .card:hover { border-color: var(--foreground) }
+h2, p { margin: 0 }
 h2 { display: flex; align-items: center; gap: .5rem }

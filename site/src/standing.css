@@ -7,6 +7,7 @@
   padding: 1.5rem 1.75rem;
 }
 .result { display: grid; justify-items: center; gap: .4rem; text-align: center }
+h2, p { margin: 0 }
 h2 { display: flex; align-items: center; gap: .5rem; font-size: 1.8rem; color: var(--method, inherit) }
 .result p, .score span, .score small, .axis, dt { color: var(--muted-foreground) }
 
