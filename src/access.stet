@@ -1,7 +1,7 @@
 // Who may see and do what. Queries and mutations get their rows from these functions, and don't
 // test the caller themselves.
 import calls
-import server/backend { Staff }
+import server/backend { Staff, Tx }
 import server/private_rows
 import ./roles { Role }
 import ./state { Contest, Judgment, Rankings, State }
@@ -16,6 +16,16 @@ pub fn contests(db: State, _analyst: Staff) -> List<(Text, Contest)> {
 
 pub fn contest(db: State, _analyst: Staff, id: Str) -> Contest {
   db.contests.get(id) else fail calls.not_found("That contest doesn't exist, or has been deleted.")
+}
+
+pub fn may_manage(user_id: Str, rank: Int, saved: Contest) -> Bool {
+  saved.author_id == user_id or rank >= Role.admin.rank()
+}
+
+pub fn check_may_manage(db: State, analyst: Staff, tx: Tx, id: Str) {
+  if not may_manage(tx.user_id, tx.role, contest(db, analyst, id)) {
+    fail calls.forbidden("Only its author or an admin can pause or delete this contest.")
+  }
 }
 
 // A contest's verdicts, each with its ad's number, in the order that they were saved.

@@ -37,12 +37,30 @@ export mutation enter(_analyst: Staff, edit db: State, edit tx: Tx, proposal: Pr
   id
 }
 
+export mutation set_paused(analyst: Staff, edit db: State, edit tx: Tx, id: Text, is_paused: Bool) {
+  access.check_may_manage(db, analyst, tx, id)
+  if is_paused { db.paused_at.put(id, tx.now) } else { db.paused_at.remove(id) }
+}
+
+// All that can change after a contest was shown is that it gains a verdict, which is checked here.
+export mutation delete(analyst: Staff, edit db: State, edit tx: Tx, id: Text) {
+  access.check_may_manage(db, analyst, tx, id)
+  if db.judgments.count_under(id) != 0 {
+    fail calls.invalid("This contest has a verdict now, so it can't be deleted.")
+  }
+
+  db.contests.remove(id)
+  db.rankings.remove(id)
+  db.paused_at.remove(id)
+}
+
 pub data Summary {
   key id: Text,
   search: Text,
   old_name: Text,
   new_name: Text,
   range: Range,
+  is_paused: Bool,
   judged_count: Int,
   ad_count: Int,
   author: Text,
@@ -59,6 +77,7 @@ export query list(analyst: Staff, db: State) -> List<Summary> {
       old_name: rankings.old_name,
       new_name: rankings.new_name,
       range: scoring.range(entries),
+      is_paused: db.paused_at.has(id),
       judged_count: entries.count(entry => entry.verdict is not none),
       ad_count: entries.size,
       author: account.name_of(db, contest.author_id),

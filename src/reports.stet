@@ -17,6 +17,8 @@ pub data Report {
   new_name: Text,
   author: Text,
   entered_at: Moment,
+  is_paused: Bool,
+  may_manage: Bool,
   ads: List<Ad>,
   entries: List<Entry>,
   on_offer: Int?,
@@ -35,6 +37,8 @@ export query get(analyst: Staff, db: State, id: Text) -> Report {
     new_name: rankings.new_name,
     author: account.name_of(db, contest.author_id),
     entered_at: contest.entered_at,
+    is_paused: db.paused_at.has(id),
+    may_manage: access.may_manage(analyst.id, analyst.role, contest),
     ads: contest.ads,
     entries: db.entries(id, rankings.placings),
     on_offer: db.ad_on_offer(id),

@@ -56,8 +56,9 @@ pub type State {
   pub names: store.Table<Text, UserName> = store.Table(),
   // By user id, when each former analyst last lost sight of the rankings.
   pub analyst_until: store.Table<Text, Moment> = store.Table(),
-  pub contests: store.Table<Text, Contest> = store.Table(),            // by id
+  pub contests: store.Table<Text, Contest> = store.Table(),  // by id
   pub rankings: store.Table<Text, Private<Rankings>> = store.Table(),  // by contest id
+  pub paused_at: store.Table<Text, Moment> = store.Table(),  // by contest id, while it's paused
   pub judgments: store.Table<AdKey, Judgment, store.InMemory, JudgmentIndexes> = store.Table(),
 }
 
@@ -77,6 +78,8 @@ pub fn State.entries(self, contest_id: Str, placings: [Placing]) -> List<Entry> 
 
 // The number of the ad that reviewers are asked about. It's all that they learn from the rankings.
 pub fn State.ad_on_offer(self, contest_id: Str) -> Size? {
+  if @paused_at.has(contest_id) { return none }
+
   stored = try @rankings.get(contest_id)
   rankings = try stored.read(private_rows.read_as(analysts))
   scoring.next_to_judge(@entries(contest_id, rankings.placings))

@@ -121,3 +121,20 @@ test "a former analyst judges only later contests" {
 test "it's never forgotten that someone was an analyst" {
   expect not is_allowed_from(with_cy_demoted(), "admin", db => db.analyst_until.remove("cy"))
 }
+
+fn remove_contest(edit db: State, id: Str) {
+  db.contests.remove(id)
+  db.rankings.remove(id)
+}
+
+test "only its author or an admin pauses or deletes a contest" {
+  (user_id, may) = each(("ann", true), ("admin", true), ("al", false), ("bo", false))
+  var unjudged = State {}
+  add_contest(edit unjudged, "1", "ann")
+  expect is_allowed_from(unjudged, user_id, db => db.paused_at.put("1", Moment.epoch())) == may
+  expect is_allowed_from(unjudged, user_id, db => remove_contest(edit db, "1")) == may
+}
+
+test "a contest that has a verdict is never deleted" {
+  expect not is_allowed(each("ann", "admin"), db => remove_contest(edit db, "1"))
+}

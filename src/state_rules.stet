@@ -8,7 +8,7 @@ pub State is saved_state.Stored {
   staff_role = Role.analyst.rank()  // The lowest rank for an export that takes `Staff`.
 
   fn rules(before: State, after: State, edit tx: saved_state.Tx) {
-    State { names, analyst_until, contests, rankings, judgments } = after
+    State { names, analyst_until, contests, rankings, paused_at, judgments } = after
     is_analyst = tx.role >= Role.analyst.rank()
 
     // ## People
@@ -36,6 +36,24 @@ pub State is saved_state.Stored {
       and rankings.all_changes(before.rankings, (_, was, now) => was is none or now is none)
     kept_unedited = tx.keeps_rule("a contest's search, ads and rankings never change", is_unedited)
     proved require kept_unedited
+
+    is_by_owner = contests.all_old_rows(before.contests, it => it.author_id == tx.user_id)
+      and paused_at.all_changes(
+        before.paused_at,
+        (id, _, _) => before.contests.get(id)?.author_id == tx.user_id,
+      )
+    kept_owners = tx.keeps_rule(
+      "only its author or an admin pauses or deletes a contest",
+      is_by_owner or tx.role >= Role.admin.rank(),
+    )
+    proved require kept_owners
+
+    are_kept = contests.all_changes(
+      before.contests,
+      (id, _, now) => now is not none or before.judgments.count_under(id) == 0,
+    )
+    kept_judged = tx.keeps_rule("a contest that has a verdict is never deleted", are_kept)
+    proved require kept_judged
 
     // ## Verdicts
 

@@ -109,7 +109,11 @@ fn row_for(summary: Summary) -> Row {
     id,
     search,
     methods,
-    result: outcome_words(range.outcome()),
+    result: if summary.is_paused and range.outcome() is :open {
+      "Paused"
+    } else {
+      outcome_words(range.outcome())
+    },
     low: range.low,
     high: range.high,
     judged_count,

@@ -4,6 +4,7 @@ import ../../src/reports { Report }
 import ./ladder { Ladder }
 import ./layout { Shell }
 import ./narrowing { Narrowing }
+import ./report_actions { ReportActions }
 import ./standing { Standing }
 
 view ReportScreen(id: Text) at "/contests/{id}" in Shell {
@@ -16,6 +17,7 @@ view ReportScreen(id: Text) at "/contests/{id}" in Shell {
       <p>"Entered by {@report.author} " <RelativeTime at={@report.entered_at} is_past={true}/></p>
       if not @report.note.is_blank() { <p>"Note for reviewers: {@report.note}"</p> }
     </hgroup>
+    <ReportActions id={id} report={@report}/>
   </header>
   <Standing report={@report}/>
   <section>

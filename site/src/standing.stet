@@ -14,7 +14,7 @@ pub view Standing(report: Report) {
     <div class="result" role="status">
       <h2 class.old={range.outcome() is :old_wins} class.new={range.outcome() is :new_wins}>
         if range.outcome() is :old_wins | :new_wins { <Icon name={icons.trophy}/> }
-        {headline(range)}
+        {headline(range, report.is_paused)}
       </h2>
       <p>{explanation(report)}</p>
     </div>
@@ -41,11 +41,12 @@ view Score(method: Method, name: Str, entries: [Entry]) {
   </div>
 }
 
-fn headline(range: Range) -> Text {
+fn headline(range: Range, is_paused: Bool) -> Text {
   match range.outcome() {
     :old_wins => "The old method wins"
     :new_wins => "The new method wins"
     :tie => "It's a tie"
+    :open if is_paused => "Paused, with no winner"
     :open => "No winner yet"
   }
 }

@@ -1,0 +1,71 @@
+import test_tabs { css }
+import server/scenarios { becomes_true, wait }
+import ./account { joined, signed_in }
+import ./contests { analyst, enter_sample }
+import ./judging { judge_next }
+import ./main { play }
+
+test "a paused contest takes no verdicts until it's resumed" with scenarios, test_tabs {
+  play(() => {
+    (ann, bo) = (analyst("ann"), joined("bo"))
+    id = enter_sample(ann)
+    (report, review) = (ann.open_tab("/contests/{id}"), bo.open_tab("/review/{id}"))
+    report.click("Pause")
+    expect report.is_visible("Paused, with no winner") and report.count(css(".asking")) == 0
+    expect ann.open_tab("/contests").texts(css(".result")) == ["Paused"]
+    expect bo.send(Server.judging.queue()).is_empty()
+    expect bo.send(Server.judging.judge(id, 10, :suitable)) fails e
+      and e.message == "This ad doesn't need a verdict now."
+    expect becomes_true(5s, () => review.is_visible("Continue"))
+    wait(1s)
+    review.click("Continue")
+    expect review.is_visible("This search needs nothing more for now")
+
+    report.click("Resume")
+    expect becomes_true(5s, () => review.is_visible("This search needs another verdict."))
+    expect judge_next(bo, id, :suitable) == "Ad K"
+  })
+}
+
+test "its author deletes a contest that has no verdict" with scenarios, test_tabs {
+  play(() => {
+    (ann, bo) = (analyst("ann"), joined("bo"))
+    id = enter_sample(ann)
+    tab = ann.open_tab("/contests/{id}")
+    tab.click("Delete")
+    tab.click("Delete it")
+    expect tab.address() == "/contests" and tab.is_visible("No contests yet")
+    expect bo.send(Server.judging.judge(id, 10, :suitable)) fails e
+      and e.message == "That search has been deleted."
+  })
+}
+
+test "a verdict that comes while the author is confirming stops a delete"
+    with scenarios, test_tabs {
+  play(() => {
+    (ann, bo) = (analyst("ann"), joined("bo"))
+    id = enter_sample(ann)
+    tab = ann.open_tab("/contests/{id}")
+    tab.click("Delete")
+    _ = judge_next(bo, id, :suitable)
+    wait(2s)
+    tab.click("Delete it")
+    expect tab.has_text(css("body"), "This contest has a verdict now, so it can't be deleted.")
+    expect ann.send(Server.contests.list()).size == 1 and not tab.is_visible("Delete")
+  })
+}
+
+test "only its author or an admin can pause or delete a contest" with scenarios, test_tabs {
+  play(() => {
+    (id, al, admin) = (enter_sample(analyst("ann")), analyst("al"), signed_in("admin"))
+    tab = al.open_tab("/contests/{id}")
+    expect not tab.is_visible("Pause") and not tab.is_visible("Delete")
+    for other in [al, joined("bo")] {
+      expect other.send(Server.contests.set_paused(id, true)) fails e and e.kind is :forbidden
+      expect other.send(Server.contests.delete(id)) fails e and e.kind is :forbidden
+    }
+
+    admin.send(Server.contests.set_paused(id, true))
+    admin.send(Server.contests.delete(id))
+  })
+}
