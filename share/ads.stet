@@ -6,6 +6,7 @@ pub data Ad { title: Text, employer: Text = "", location: Text = "", summary: Te
 // Why a line can't be read, in words for the analyst.
 pub data BadLine { message: Text }
 
+const part_count = 4
 const max_heading_length = 120
 const max_summary_length = 1_000
 
@@ -37,9 +38,24 @@ pub fn read_list(text: Str) -> List<Ad> {
   ads
 }
 
+// Returns text that `read_list` reads as these ads.
+pub fn write_list(ads: [Ad]) -> Text {
+  List.filled_by(ads.size, at => write_line(ads[at], at + 1)).join("\n")
+}
+
+fn write_line(ad: Ad, place: Int) -> Text {
+  // A title that begins with a number would otherwise be taken for a numbered line.
+  number: Text = if ad.title.bytes is ['0'..='9', ..] { "{place}. " } else { "" }
+  var parts: List<Text> = [ad.title, ad.employer, ad.location, ad.summary]
+  if parts.any(part => part.has('|')) { return number + parts.join("\t") }
+
+  while parts.last() == "" { _ = parts.pop() }
+  number + parts.join(" | ")
+}
+
 fn read_line(line: Str, place: Int) -> Ad {
   cells = cells_of(without_number(line, place))
-  if cells.size > 4 and cells[4..].any(cell => not cell.is_empty()) {
+  if cells.size > part_count and cells[part_count..].any(cell => not cell.is_empty()) {
     fail BadLine {
       message: "Ad {place} has more parts than title, employer, location and summary.",
     }
@@ -59,7 +75,7 @@ fn read_line(line: Str, place: Int) -> Ad {
 // A row that's copied from a spreadsheet has tabs between its cells, which may then hold a bar.
 fn cells_of(line: Str) -> List<Text> {
   (by_tabs, by_bars) = (line.split('\t').list(), line.split('|').list())
-  cells = if by_tabs.size >= by_bars.size { by_tabs } else { by_bars }
+  cells = if by_tabs.size >= min(by_bars.size, part_count) { by_tabs } else { by_bars }
   cells.map(cell => unicode.words(cell).join(" "))
 }
 

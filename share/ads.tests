@@ -44,3 +44,13 @@ test "any text is read or refused" (text: Text) {
   listed = read_list(text) catch _ { return }
   expect listed.all(ad => not ad.title.is_blank())
 }
+
+test "a list that's written reads back the same" {
+  ad = Ad {
+    title: each("Cook", "1. Offizier", "7", "Cook | Baker"),
+    location: each("", "Leeds"),
+    summary: each("", "Mon | Tue | Wed | Thu | Fri | Sat"),
+  }
+
+  expect read_list(write_list([nurse, ad])) == [nurse, ad]
+}

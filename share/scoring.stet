@@ -25,6 +25,14 @@ pub fn Entry.place(self, method: Method) -> Place? {
   if method is :old_method { @old_place } else { @new_place }
 }
 
+// The positions of the ads that a method returned, from its first place to its tenth.
+pub fn in_ranked_order(entries: [Entry], method: Method) -> List<Int> {
+  List
+    .filled_by(entries.size, number => Int(number))
+    .filter(number => entries[number].place(method) is not none)
+    .sorted_by(number => -points(entries[number].place(method)))
+}
+
 // What a method has earned from the verdicts so far.
 pub fn score(entries: [Entry], method: Method) -> Int { entries.sum(entry => entry.earned(method)) }
 

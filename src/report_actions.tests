@@ -1,7 +1,7 @@
 import test_tabs { css }
 import server/scenarios { becomes_true, wait }
 import ./account { joined, signed_in }
-import ./contests { analyst, enter_sample }
+import ./contests { analyst, enter_sample, sample }
 import ./judging { judge_next }
 import ./main { play }
 
@@ -67,5 +67,20 @@ test "only its author or an admin can pause or delete a contest" with scenarios,
 
     admin.send(Server.contests.set_paused(id, true))
     admin.send(Server.contests.delete(id))
+  })
+}
+
+test "a copy starts with the same rankings, and no verdicts" with scenarios, test_tabs {
+  play(() => {
+    admin = signed_in("admin")
+    id = enter_sample(admin)
+    _ = judge_next(joined("bo"), id, :suitable)
+    tab = admin.open_tab("/contests/{id}")
+    tab.click("Start from a copy")
+    expect tab.value("Old method's top ten") == sample().old_ads
+    expect tab.value("New method's top ten") == sample().new_ads
+    expect tab.value("New method's name (optional)") == "Vectors"
+    tab.click("Start the contest")
+    expect admin.send(Server.contests.list()).map(it => it.judged_count) == [0, 1]
   })
 }

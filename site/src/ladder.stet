@@ -13,7 +13,7 @@ pub view Ladder(ads: [Ad], entries: [Entry], on_offer: Int? = none) {
       <div class="ranking {method_class(method)}">
         <h3>"{method_word(method)} method"</h3>
         <ol>
-          for number in in_ranked_order(entries, method) {
+          for number in scoring.in_ranked_order(entries, method) {
             <Rung
               ad={ads[number]}
               entry={entries[number]}
@@ -64,14 +64,6 @@ view Rung(ad: Ad, entry: Entry, method: Method, ...li) {
       }
     </span>
   </li>
-}
-
-// The positions of the ads that a method returned, from its first place to its tenth.
-fn in_ranked_order(entries: [Entry], method: Method) -> List<Int> {
-  List
-    .filled_by(entries.size, number => Int(number))
-    .filter(number => entries[number].place(method) is not none)
-    .sorted_by(number => -scoring.points(entries[number].place(method)))
 }
 
 // How far down the drawing the middle of a place's row is, out of 100.

@@ -9,12 +9,33 @@ import ../../share/lineup { Lineup }
 import ../../share/scoring { list_size, Method }
 import ../../src/contests { MethodName, Proposal, RankingText }
 import ../../src/example
+import ../../src/reports { Report }
 import ./ladder { Ladder }
 import ./layout { Field, Shell }
 import ./wording { method_class, method_word }
 
-view NewContestScreen() at "/contests/new" in Shell {
-  var draft = Draft<Proposal>.blank()
+view NewContestScreen() at "/contests/new" in Shell { <ContestForm copied={none}/> }
+
+// Rankings can't be edited, so this is how to correct one, or to try another method on a search.
+view CopyContestScreen(id: Text) at "/contests/{id}/copy" in Shell {
+  live report = await Server.reports.get(id)
+
+  <ContestForm copied={proposal_from(@report)}/>
+}
+
+fn proposal_from(report: Report) -> Proposal {
+  Report { search, note, old_name, new_name, .. } = report
+  (old_ads, new_ads) = (ranking_text(report, :old_method), ranking_text(report, :new_method))
+  Proposal { search, note, old_name, new_name, old_ads, new_ads }
+}
+
+fn ranking_text(report: Report, method: Method) -> Text {
+  ads.write_list(scoring.in_ranked_order(report.entries, method).map(number => report.ads[number]))
+}
+
+view ContestForm(copied: Proposal?) {
+  var draft =
+    Draft<Proposal>.blank().preset((edit new) => if copied is some(proposal) { new.set(proposal) })
   live typed_lineup = lineup_of(@draft.old_ads.text(), @draft.new_ads.text())
   live is_blank = @draft.search.text().is_blank()
     and @draft.old_ads.text().is_blank()

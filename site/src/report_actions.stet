@@ -8,6 +8,9 @@ import ../../src/reports { Report }
 
 pub view ReportActions(id: Text, report: Report) {
   <div class="row">
+    <a class="button ghost" href="/contests/{id}/copy">
+      <Icon name={icons.copy_plus}/>"Start from a copy"
+    </a>
     if report.may_manage and scoring.outcome(report.entries) is :open {
       if report.is_paused {
         <button class="primary" on.click={await Server.contests.set_paused(id, false)}>
