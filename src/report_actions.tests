@@ -84,3 +84,20 @@ test "a copy starts with the same rankings, and no verdicts" with scenarios, tes
     expect admin.send(Server.contests.list()).map(it => it.judged_count) == [0, 1]
   })
 }
+
+test "the spreadsheet has each ad's places, verdict and points" with scenarios, test_tabs {
+  play(() => {
+    (admin, bo) = (signed_in("admin"), joined("bo"))
+    id = enter_sample(admin, "nurse")
+    _ = (judge_next(bo, id, :unsuitable), judge_next(bo, id, :suitable))
+    tab = admin.open_tab("/contests/{id}")
+    tab.click("Download CSV")
+    sheet = tab.downloads()[0].text().replace("\"", "")
+    rows = sheet.lines()
+    expect rows.size == 12
+      and rows[0].ends_with("Old place,New place,Verdict,Reviewer,Old points,New points")
+    expect rows[1] == "nurse,Ad A,,,1,9,suitable,bo,10,2"
+    expect rows[10] == "nurse,Ad J,,,10,,,,0,0"
+    expect rows[11] == "nurse,Ad K,,,,1,unsuitable,bo,0,0"
+  })
+}

@@ -1,13 +1,21 @@
 // What an analyst can do with a contest.
+import browser
 import icons { Icon }
 import router
 import widgets/dialog
 import ../../share/scoring
 import ../../src/contests
 import ../../src/reports { Report }
+import ./report_sheet
 
 pub view ReportActions(id: Text, report: Report) {
   <div class="row">
+    <button
+      class="ghost"
+      on.click={Files.download(File([report_sheet.text(report)], "contest.csv"))}
+    >
+      <Icon name={icons.download}/>"Download CSV"
+    </button>
     <a class="button ghost" href="/contests/{id}/copy">
       <Icon name={icons.copy_plus}/>"Start from a copy"
     </a>
