@@ -16,6 +16,7 @@
 
 .sign-in { width: 100%; max-width: 24rem; margin-inline: auto }
 @media (max-width: 30rem) { .brand { font-size: .82rem } }
+.two-lines small { display: block; color: var(--muted-foreground) }
 .short-form { max-width: 28rem }
 .signed-out { visibility: hidden }
 .sign-in-again { width: 26rem; border: 0; background: none; box-shadow: none }

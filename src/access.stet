@@ -4,7 +4,7 @@ import calls
 import server/backend { Staff, Tx }
 import server/private_rows
 import ./roles { Role }
-import ./state { Contest, Judgment, Rankings, State }
+import ./state { AdKey, Contest, Judgment, Rankings, State }
 
 // ## Analysts
 // Only an analyst or an admin has a `Staff` to pass.
@@ -68,4 +68,13 @@ pub fn contest_to_judge(db: State, reviewer: Reviewer, id: Str) -> Contest {
   }
 
   contest
+}
+
+// This reviewer's own verdicts, newest first.
+pub fn latest_judgments(db: State, reviewer: Reviewer, limit: Int) -> List<(AdKey, Judgment)> {
+  db.judgments.all_by(it => it.reviewer).under(reviewer.id).reversed().limit(limit).to_list()
+}
+
+pub fn judgment_count(db: State, reviewer: Reviewer) -> Int {
+  db.judgments.all_by(it => it.reviewer).under(reviewer.id).count()
 }

@@ -2,6 +2,7 @@ import test_tabs { BrowserTab, css }
 import server/scenarios { becomes_true, wait }
 import ./account { joined, signed_in }
 import ./contests { enter_sample }
+import ./judging { judge_next }
 import ./main { play }
 import ./reports
 import ./example
@@ -90,5 +91,19 @@ test "a verdict is saved once, whatever the network does" with scenarios, test_t
     wait(45s)
     expect saved_verdicts(id) == ["Ad K suitable by bo"]
     expect shown_ad(tab) == "Ad A" and not tab.has_text(css("body"), "already judged")
+  })
+}
+
+test "a reviewer's history has only their own verdicts, newest first" with scenarios, test_tabs {
+  play(() => {
+    (id, bo, cy) = (enter_sample(signed_in("admin")), joined("bo"), joined("cy"))
+    tab = bo.open_tab("/verdicts")
+    expect tab.is_visible("You've judged 0 ads.")
+    _ = (judge_next(bo, id, :suitable), judge_next(cy, id, :suitable))
+    wait(1s)
+    _ = judge_next(bo, id, :unsuitable)
+    expect becomes_true(5s, () => tab.is_visible("You've judged 2 ads."))
+    expect tab.texts(css("tbody b")) == ["Ad I", "Ad K"]
+    expect tab.texts(css("tbody .badge")) == ["Unsuitable", "Suitable"]
   })
 }

@@ -1,5 +1,6 @@
 // What reviewers see and do. No reply or refusal here may depend on which method is which.
 import calls
+import fields
 import server/backend { Tx, User }
 import ../share/ads { Ad }
 import ../share/scoring { Verdict }
@@ -54,4 +55,36 @@ export mutation judge(
   })
 
   offer_in(db, id, contest)
+}
+
+pub data GivenVerdict {
+  id: Text,
+  search: Text,
+  title: Text,
+  byline: Text,
+  verdict: Verdict,
+  saved_at: Moment,
+}
+
+pub GivenVerdict is fields.Fields
+
+pub data History { total: Int, latest: List<GivenVerdict> }
+
+const history_size = 200
+
+export query history(user: User, db: State) -> History {
+  reviewer = access.reviewer(user.id, user.role)
+  latest = access.latest_judgments(db, reviewer, history_size).map((((id, number), judgment)) => {
+    contest = db.contests.get(id) else panic("a contest that has a verdict is never deleted")
+    GivenVerdict {
+      id: "{id}-{number}",
+      search: contest.search,
+      title: contest.ads[number].title,
+      byline: contest.ads[number].byline(),
+      verdict: judgment.verdict,
+      saved_at: judgment.saved_at,
+    }
+  })
+
+  History { total: access.judgment_count(db, reviewer), latest }
 }

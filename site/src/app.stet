@@ -13,6 +13,7 @@ import ./queue_screen
 import ./report_screen
 import ./reset_screens
 import ./sign_in { SignInForm }
+import ./verdicts_screen
 
 // The page's settings, which an ordinary app leaves as they are.
 const config = site.Config {}

@@ -40,6 +40,7 @@ pub view Shell(children: view()) in Layout {
           <NavLink section="people"><Icon name={icons.users}/>"People"</NavLink>
         } else {
           <NavLink section="review"><Icon name={icons.inbox}/>"To judge"</NavLink>
+          <NavLink section="verdicts"><Icon name={icons.list_checks}/>"Your verdicts"</NavLink>
         }
       </nav>
       <div class="row">
