@@ -1,4 +1,4 @@
-import test_tabs { open_tab }
+import test_tabs { css, open_tab }
 import server/scenarios { TestClient, anonymous, checkpoint }
 import ./account { mailed_code, signed_in }
 import ./main { play }
@@ -31,9 +31,12 @@ test "an admin invites an analyst, demotes them, and disables them" with scenari
 
     ann = signed_in("ann")
     expect ann.send(Server.people.list()).size == 2
-    office.click("Make ann@example.com reviewer")
+    office.click("Change ann@example.com")
+    office.click("Make reviewer")
     expect ann.send(Server.people.list()) fails e and e.kind is :forbidden
-    office.click("Disable ann@example.com")
+    office.click("Change ann@example.com")
+    office.click("Disable")
+    expect office.texts(css("tbody .badge")) == ["admin", "reviewer", "disabled"]
     expect ann.send(Server.people.list()) fails e and e.kind is :signed_out
   })
 }

@@ -1,4 +1,8 @@
-// The staff's list of accounts. For anyone else the query is refused, and they get the error page.
+// The list of accounts. For a reviewer the query is refused, and they get the error page.
+import icons { Icon }
+import extra/data_table
+import widgets/menus
+import widgets/toasts
 import ../../src/account
 import ../../src/people { Person }
 import ../../src/roles { Role }
@@ -9,16 +13,73 @@ view PeopleScreen() at "/people" in Shell {
   live is_admin = await Server.account.is_admin()
 
   <title>"People"</title>
-  <h1>"People"</h1>
-  <ul class="list">
-    for person in @everyone { <PersonRow person={person} is_admin={@is_admin}/> }
-  </ul>
-  <h2>"Invite someone"</h2>
+  <header>
+    <hgroup>
+      <h1>"People"</h1>
+      <p>"Reviewers judge ads blind. Analysts and admins see the rankings, so they don't judge."</p>
+    </hgroup>
+  </header>
+  <div class="columns">
+    <section class="wide">
+      <h2>"Everyone"</h2>
+      <PeopleTable everyone={@everyone} is_admin={@is_admin}/>
+    </section>
+    <section>
+      <h2>"Invite someone"</h2>
+      <InviteForm is_admin={@is_admin}/>
+    </section>
+  </div>
+}
+
+view PeopleTable(everyone: List<Person>, is_admin: Bool) {
+  live columns = [
+    data_table.column("name", "Name", also_shows: ["email"]),
+    data_table.column("role", "Role"),
+    data_table.actions_column("Actions"),
+  ]
+  live table = data_table.table(everyone, person => person.id, @columns, default_sort: "name")
+
+  <data_table.Table table={@table} label="People">
+    view cell(person, field) {
+      match field {
+        "name" => <div class="two-lines"><b>{person.name}</b> <small>{person.email}</small></div>
+        "role" => <div class="row">
+          <span class="badge">{person.role.name}</span>
+          if person.is_invited { <span class="badge warning">"invited"</span> }
+          if person.is_disabled { <span class="badge danger">"disabled"</span> }
+        </div>
+        else => if person.may_change { <PersonMenu person={person} is_admin={is_admin}/> }
+      }
+    }
+  </data_table.Table>
+  <data_table.Footer table={@table}/>
+}
+
+view PersonMenu(person: Person, is_admin: Bool) {
+  <menus.Menu class="ghost icon" aria-label="Change {person.email}">
+    view label() { <Icon name={icons.ellipsis}/> }
+    for role in Role.all.filter(it => is_admin and it != person.role) key role {
+      <menus.MenuItem on.click={Server.people.set_role(person.id, role)}>
+        "Make {role.name}"
+      </menus.MenuItem>
+    }
+    <menus.MenuItem on.click={Server.people.set_disabled(person.id, not person.is_disabled)}>
+      if person.is_disabled { "Enable" } else { "Disable" }
+    </menus.MenuItem>
+    if person.is_invited {
+      <menus.MenuItem on.click={Server.people.withdraw(person.id)}>
+        "Withdraw invitation"
+      </menus.MenuItem>
+    }
+  </menus.Menu>
+}
+
+view InviteForm(is_admin: Bool) {
   <form
-    class="card"
     on.submit={
       await Server.people.invite(form)
       form.reset()
+      toasts.show("Their invitation is on its way.", kind: :success)
     }
   >
     <Field label="Their name" name="name" required autocomplete="off"/>
@@ -26,51 +87,14 @@ view PeopleScreen() at "/people" in Shell {
     <label>
       "Their role"
       <select name="role">
-        for role in Role.all.filter(it => @is_admin or it is :reviewer) key role {
+        for role in Role.all.filter(it => is_admin or it is :reviewer) key role {
           <option value={role}>{role.name}</option>
         }
       </select>
     </label>
-    if @is_admin {
+    if is_admin {
       <p class="muted">"An admin can demote or disable any other admin, including you."</p>
     }
     <button class="primary">"Invite"</button>
   </form>
-}
-
-view PersonRow(person: Person, is_admin: Bool) {
-  <li tabindex="-1">
-    <div>
-      "{person.name} ({person.email})"
-      <small>
-        {person.role.name}
-        if person.is_invited { ", invited" }
-      </small>
-    </div>
-    if person.may_change {
-      for role in Role.all.filter(it => is_admin and it != person.role) key role {
-        <button
-          aria-label="Make {person.email} {role.name}"
-          on.click={await Server.people.set_role(person.id, role)}
-        >
-          "Make {role.name}"
-        </button>
-      }
-      verb = if person.is_disabled { "Enable" } else { "Disable" }
-      <button
-        aria-label="{verb} {person.email}"
-        on.click={await Server.people.set_disabled(person.id, not person.is_disabled)}
-      >
-        {verb}
-      </button>
-      if person.is_invited {
-        <button
-          aria-label="Delete {person.email}"
-          on.click={await Server.people.withdraw(person.id)}
-        >
-          "Delete"
-        </button>
-      }
-    }
-  </li>
 }
