@@ -39,10 +39,10 @@ view ContestsScreen() at "/contests" in Shell {
     </hgroup>
     <a class="button primary" href="/contests/new"><Icon name={icons.plus}/>"New contest"</a>
   </header>
-  if @summaries.is_empty() { <Welcome/> } else { <ContestTable rows={@summaries.map(row_for)}/> }
+  if @summaries.is_empty() { <NoContests/> } else { <ContestTable rows={@summaries.map(row_for)}/> }
 }
 
-view Welcome() {
+view NoContests() {
   <div class="empty">
     <Icon name={icons.git_compare_arrows}/>
     <h2>"No contests yet"</h2>
