@@ -32,7 +32,7 @@ The brief doesn't settle these. Each says what the app does today.
 
 ### Blindness
 - Reviewers never see which method returned an ad. Nor do they see placings, scores or winners, which would give that away.
-- Nobody judges a contest whose rankings they could have seen. So analysts and admins don't judge, and one who becomes a reviewer only judges contests entered after that.
+- Nobody judges a contest whose rankings they could have seen. So analysts and admins don't judge, and one who becomes a reviewer only judges searches that were first entered after that.
 
 ### Contests
 - Only an analyst or an admin enters a contest, and only in their own name.

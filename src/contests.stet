@@ -1,5 +1,6 @@
 // What analysts do with contests.
 import calls
+import unicode
 import server/backend { Staff, Tx }
 import server/private_rows { Private }
 import ../share/lineup { Lineup }
@@ -31,8 +32,20 @@ export mutation enter(_analyst: Staff, edit db: State, edit tx: Tx, proposal: Pr
     fail calls.invalid(problem.message, field: field)
   }
 
+  same_search =
+    db.contests.all_with_key(it => it.search, unicode.name_key(search)).limit(1).values()
+  known_since = same_search.first()?.known_since else tx.now
+
   id = tx.new_id()
-  db.contests.insert(id, Contest { search, note, ads, author_id: tx.user_id, entered_at: tx.now })
+  db.contests.insert(id, Contest {
+    search,
+    note,
+    ads,
+    author_id: tx.user_id,
+    entered_at: tx.now,
+    known_since,
+  })
+
   db.rankings.insert(id, Private(state.analysts, Rankings { old_name, new_name, placings }))
   id
 }

@@ -69,18 +69,21 @@ test "analysts, admins and visitors can't judge" with scenarios {
   })
 }
 
-test "an analyst who becomes a reviewer judges only what's entered afterwards" with scenarios {
+test "an analyst who becomes a reviewer judges only searches that are new since" with scenarios {
   play(() => {
     (admin, (al, al_id), (bo, bo_id)) = (signed_in("admin"), invited("al", :analyst), invited("bo"))
     seen = enter_sample(admin, "nurse")
     for id in [al_id, bo_id] { admin.send(Server.people.set_role(id, :reviewer)) }
     wait(1s)
-    unseen = enter_sample(admin, "cook")
+    (unseen, copied) = (enter_sample(admin, "cook"), enter_sample(admin, "Nurse"))
 
     expect al.send(Server.judging.queue()).map(it => it.search) == ["cook"]
-    expect bo.send(Server.judging.queue()).map(it => it.search) == ["nurse", "cook"]
-    expect al.send(Server.judging.judge(seen, ad_k, :suitable)) fails e
-      and e.message.ends_with("you could see its rankings as an analyst.")
+    expect bo.send(Server.judging.queue()).map(it => it.search) == ["nurse", "cook", "Nurse"]
+    for id in [seen, copied] {
+      expect al.send(Server.judging.judge(id, ad_k, :suitable)) fails e
+        and e.message.ends_with("you could see its rankings as an analyst.")
+    }
+
     expect judge_next(al, unseen, :suitable) == "Ad K"
   })
 }

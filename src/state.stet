@@ -2,6 +2,7 @@
 // the reply is sent. state_rules.stet says how they may change.
 part state_rules
 
+import unicode
 import server/members
 import server/private_rows { Private }
 import server/saved_state
@@ -29,6 +30,16 @@ pub data Contest {
   ads: List<Ad>,
   author_id: Text,
   entered_at: Moment,
+  // When this search was first entered. It's earlier for a copy, whose rankings were already known.
+  known_since: Moment,
+}
+
+pub data ContestIndexes { search: store.Index<Text> }
+
+pub ContestIndexes is store.Indexes<Text, Contest> {
+  fn add_keys(edit self, _id: Text, contest: Contest) {
+    @search.add(unicode.name_key(contest.search))
+  }
 }
 
 // What reviewers must never see. `placings` has an item for each of the contest's ads.
@@ -56,7 +67,8 @@ pub type State {
   pub names: store.Table<Text, UserName> = store.Table(),
   // By user id, when each former analyst last lost sight of the rankings.
   pub analyst_until: store.Table<Text, Moment> = store.Table(),
-  pub contests: store.Table<Text, Contest> = store.Table(),  // by id
+  // by id
+  pub contests: store.Table<Text, Contest, store.InMemory, ContestIndexes> = store.Table(),
   pub rankings: store.Table<Text, Private<Rankings>> = store.Table(),  // by contest id
   pub paused_at: store.Table<Text, Moment> = store.Table(),  // by contest id, while it's paused
   pub judgments: store.Table<AdKey, Judgment, store.InMemory, JudgmentIndexes> = store.Table(),
@@ -89,9 +101,9 @@ pub fn State.is_on_offer(self, contest_id: Str, number: Int) -> Bool {
   @ad_on_offer(contest_id) is some(offered) and offered == number
 }
 
-// Whether someone who is now a reviewer was an analyst while this contest existed.
+// Whether someone who is now a reviewer was an analyst while this contest's search was there.
 pub fn State.could_have_seen(self, user_id: Str, contest: Contest) -> Bool {
-  @analyst_until.get(user_id) is some(until) and contest.entered_at <= until
+  @analyst_until.get(user_id) is some(until) and contest.known_since <= until
 }
 
 pub const database = saved_state.Database<State>.new()

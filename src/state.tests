@@ -27,6 +27,7 @@ fn contest_by(author_id: Str) -> Contest {
     ads: sample_lineup().ads,
     author_id,
     entered_at: Moment.epoch(),
+    known_since: Moment.epoch(),
   }
 }
 
@@ -113,7 +114,7 @@ fn with_cy_demoted() -> State {
   sample
 }
 
-test "a former analyst judges only later contests" {
+test "a former analyst judges only later searches" {
   expect not is_allowed_from(with_cy_demoted(), "cy", db => judge(edit db, ad_a, "cy"))
   expect is_allowed_from(with_cy_demoted(), "bo", db => judge(edit db, ad_a, "bo"))
 }

@@ -71,10 +71,10 @@ pub State is saved_state.Stored {
 
     is_blind = judgments.all_changes(before.judgments, (key, _, _) => {
       until = analyst_until.get(tx.user_id) else return true
-      contests.get(key.0) is some(contest) and contest.entered_at > until
+      contests.get(key.0) is some(contest) and contest.known_since > until
     })
 
-    kept_blind = tx.keeps_rule("a former analyst judges only later contests", is_blind)
+    kept_blind = tx.keeps_rule("a former analyst judges only later searches", is_blind)
     proved require kept_blind
 
     was_on_offer =
