@@ -42,3 +42,4 @@ The brief doesn't settle these. Each says what the app does today.
 
 ## Other rules that a user would notice
 - Of two ads with the same gap, the one that's first alphabetically is offered first, so the order says nothing about the methods.
+- "Start judging" and "Next search" pick a waiting search at random, so that reviewers spread out.

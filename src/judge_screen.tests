@@ -26,6 +26,9 @@ test "a reviewer works through the searches, by mouse and by keys" with scenario
     tab = joined("bo").open_tab("/")
     expect tab.texts(css("li h2")) == ["nurse", "cook"]
     tab.click("Start judging")
+    expect tab.address() == "/review/{nurse}" or tab.address() == "/review/{cook}"
+    tab.click("Back to all searches")
+    tab.click("Judge nurse")
     expect shown_ad(tab) == "Ad K" and tab.is_disabled("Save verdict")
     judge(tab, "Suitable")
     expect shown_ad(tab) == "Ad A" and tab.is_disabled("Save verdict")

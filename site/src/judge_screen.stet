@@ -4,8 +4,9 @@ import widgets/shortcuts
 import widgets/toasts
 import ../../share/ads { Ad }
 import ../../share/scoring { Verdict }
-import ../../src/judging { Offer }
+import ../../src/judging { Offer, WaitingSearch }
 import ./layout { Shell }
+import ./queue_screen { StartButton }
 import ./wording { verdict_word }
 
 view JudgeScreen(id: Text) at "/review/{id}" in Shell {
@@ -71,7 +72,7 @@ view JudgeScreen(id: Text) at "/review/{id}" in Shell {
         <button class="primary" on.click={show(@question.offer)}>"Continue"</button>
       </div>
     } else {
-      <Finished next_id={@queue.first_where(other => other.id != id)?.id}/>
+      <Finished others={@queue.filter(other => other.id != id)}/>
     }
     <a class="muted leave" href="/review">"Back to all searches"</a>
   </div>
@@ -119,12 +120,12 @@ view VerdictForm(edit choice: Verdict?, is_saving: Bool, on.save: Verdict) {
   </div>
 }
 
-view Finished(next_id: Text?) {
+view Finished(others: List<WaitingSearch>) {
   <div class="card empty" id="subject" tabindex="-1">
     <Icon name={icons.circle_check}/>
     <h2>"This search needs nothing more for now"</h2>
-    if next_id is some(id) {
-      <a class="button primary" href="/review/{id}">"Next search"</a>
+    if not others.is_empty() {
+      <StartButton queue={others}>"Next search"</StartButton>
     } else {
       <p>"No other search is waiting. Thank you!"</p>
     }

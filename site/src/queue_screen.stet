@@ -1,5 +1,6 @@
 // A reviewer's first screen, with the searches that need a verdict.
 import icons { Icon }
+import router
 import widgets/relative_time { RelativeTime }
 import ../../src/judging { WaitingSearch }
 import ./layout { Shell }
@@ -13,11 +14,7 @@ view QueueScreen() at "/review" in Shell {
       <h1>"To judge"</h1>
       <p>"Pick a search, and say whether each ad would suit the person who typed it."</p>
     </hgroup>
-    if @queue.first() is some(oldest) {
-      <a class="button primary" href="/review/{oldest.id}">
-        "Start judging" <Icon name={icons.arrow_right}/>
-      </a>
-    }
+    if not @queue.is_empty() { <StartButton queue={@queue}>"Start judging"</StartButton> }
   </header>
   if @queue.is_empty() {
     <div class="empty">
@@ -29,6 +26,14 @@ view QueueScreen() at "/review" in Shell {
   <ul>
     for waiting in @queue { <SearchCard waiting={waiting}/> }
   </ul>
+}
+
+// Opens one of the searches at random. Everyone in a search is offered the same ad, so reviewers
+// who all began with the oldest would keep judging over each other.
+pub view StartButton(queue: List<WaitingSearch>, children: view()) {
+  <button class="primary" on.click={router.push("/review/{queue[Random.below(queue.size)].id}")}>
+    children() <Icon name={icons.arrow_right}/>
+  </button>
 }
 
 view SearchCard(waiting: WaitingSearch) {
