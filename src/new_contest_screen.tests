@@ -67,6 +67,9 @@ test "the example can be entered as it is" with scenarios, test_tabs {
   play(() => {
     tab = signed_in("admin").open_tab("/contests/new")
     tab.click("Fill in an example")
+    tab.hover(css(".ranking.old li:first-child"))
+    wait(1s)
+    expect tab.has_text(css("[role=tooltip]"), "Serve coffee")
     tab.click("Start the contest")
     expect contest_count() == 1 and tab.is_visible("No winner yet")
   })

@@ -45,7 +45,11 @@ pub view Ladder(ads: [Ad], entries: [Entry], on_offer: Int? = none) {
 view Rung(ad: Ad, entry: Entry, method: Method, ...li) {
   place = entry.place(method) else return
 
-  <li class={verdict_class(entry.verdict)} ...>
+  <li
+    class={verdict_class(entry.verdict)}
+    data-tip={if not ad.summary.is_empty() { ad.summary }}
+    ...
+  >
     <span class="place">{place}</span>
     <div class="ad">
       <span class="title">{ad.title}</span>
