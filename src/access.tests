@@ -42,6 +42,11 @@ const only_for_admins = """
   /_calls/people/set_disabled
   """
 
+const not_for_reviewers = """
+  /_calls/* except /_calls/judging/* /_calls/account/* /_calls/reset/* /_calls/session
+  /_calls/sign_out
+  """
+
 // This is called for each of two users, on one server. If the test can't make an export work, it
 // prints a line to add here, and a release waits for that.
 fn set_up_users(name: Str) -> Customer {
@@ -56,7 +61,12 @@ fn set_up_users(name: Str) -> Customer {
     staff_only: [
       "/_calls/people/*", "/_calls/contests/*", "/_calls/example/*", "/_calls/reports/*",
     ],
-    refused: [(signed_out, "/_calls/account/my_name"), (clerk, only_for_admins)],
+    refused: [
+      (signed_out, "/_calls/account/my_name"),
+      (clerk, only_for_admins),
+      (admin, "/_calls/judging/*"),
+      (user, not_for_reviewers),
+    ],
     leavers: [(leaver, admin.new_call(Server.people.set_disabled(leaver_id, true)))],
   }
 }
