@@ -29,6 +29,7 @@ test "a reviewer works through the searches, by mouse and by keys" with scenario
     expect tab.address() == "/review/{nurse}" or tab.address() == "/review/{cook}"
     tab.click("Back to all searches")
     tab.click("Judge nurse")
+    expect tab.texts(css("h1")) == ["nurse"]
     expect shown_ad(tab) == "Ad K" and tab.is_disabled("Save verdict")
     judge(tab, "Suitable")
     expect shown_ad(tab) == "Ad A" and tab.is_disabled("Save verdict")

@@ -31,6 +31,10 @@ test "a new contest could go either way" with scenarios, test_tabs {
       == ["No winner yet", "0 of 11 ads judged. It needs at least 2 more verdicts."]
     expect scores(tab) == ["0", "0"] and ends(tab) == ["Old by 16", "New by 16"]
     expect tab.texts(css(".score span")) == ["Keywords", "Vectors"]
+    expect tab.texts(css("h1")) == ["“night nurse”"]
+    expect tab.texts(css(".narrowing .range"))[0] == "Old by 16 to New by 16"
+    expect tab.texts(css(".ranking.new .place"))[..2] == ["1", "2"]
+    expect tab.texts(css(".ranking.new .points"))[..2] == ["0 or 10", "0 or 9"]
   })
 }
 
