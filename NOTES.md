@@ -43,3 +43,11 @@ The brief doesn't settle these. Each says what the app does today.
 ## Other rules that a user would notice
 - Of two ads with the same gap, the one that's first alphabetically is offered first, so the order says nothing about the methods.
 - "Start judging" and "Next search" pick a waiting search at random, so that reviewers spread out.
+- A reviewer chooses a verdict and then saves it, since there's no undo. If someone else judges their ad meanwhile, it stays on their screen until they move on.
+- An ad is one line: a title, and optionally an employer, a location and a summary, separated by bars or tabs. The first three have up to 120 characters each, and the summary 1,000.
+- A number at the start of a line, such as "3.", is taken off. The line is refused if that isn't its place.
+- An ad that's in both rankings needs its summary in only one. Two different summaries are refused.
+- A search has up to 120 characters, its note for reviewers 500, and a method's name 40.
+- The scores count only the ads that were judged, so a winner's margin is a range.
+- The tally above the list of contests counts only those that match the search and the filters.
+- A reviewer's history lists their latest 200 verdicts.
