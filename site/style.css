@@ -3,7 +3,7 @@
 /* The build works out the page's colors from this one. `stet doc PAGE-PARTS.look` has the other settings, and the classes. */
 @palette { color: #3f4fb8; buttons: ink }
 
-/* Each method has a color, which only analysts' screens use. Green and red are kept for verdicts. */
+/* Each method has a color, which reviewers' screens never use. Green and red are kept for verdicts. */
 :root {
   --old: light-dark(#a8500a, #f0a65a);
   --new: light-dark(#3f4fb8, #9fadff);

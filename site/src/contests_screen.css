@@ -6,6 +6,6 @@
 .stats { margin-bottom: 1.5rem }
 
 @media (max-width: 44rem) {
-  .stats { grid-template-columns: repeat(3, 1fr); gap: .5rem 1rem; margin-bottom: 0 }
+  .stats { grid-template-columns: repeat(3, 1fr); gap: .5rem 1rem }
   .stats dd { font-size: 1.2rem }
 }
