@@ -3,13 +3,7 @@
 A *contest* is one sample search, with the top ten ads from an old and a new matching method.
 
 ## Open questions
-The brief doesn't settle these. Each says what the app does today.
-
-- **Where is an ad placed by a method that didn't return it?** It earns that method nothing, so it counts as eleventh. The gap between an ad's placings is then exactly the points that hang on it.
-- **May a method return fewer than ten ads?** No. A short list is refused, since a line lost in pasting would tilt the contest.
-- **When are two lines the same ad?** When their title, employer and location match, apart from capitals and spacing.
-- **Does a verdict carry over to another contest with the same search?** No. Each contest is judged afresh.
-- **What if every ad that matters is judged and the scores are level?** The contest ends as a tie, with no winner.
+None.
 
 ## Rules that must always hold
 
@@ -21,13 +15,16 @@ The brief doesn't settle these. Each says what the app does today.
 
 ### Scoring
 - A suitable ad earns a method ten points in first place, down to one in tenth. Any other ad earns nothing.
+- An ad that a method didn't return earns that method nothing, so it counts as eleventh. The gap between an ad's placings is then exactly the points that hang on it.
 - However the remaining ads are judged, the final lead is inside the range that the analyst is shown, and both ends of that range can happen.
 - A winner is declared when, and only when, no verdicts on the remaining ads could produce a tie or reverse the result.
+- If every ad that matters is judged and the scores are level, the contest ends as a tie, with no winner.
 
 ### Judging
 - Reviewers are offered the unjudged ad whose two placings differ most, and can't judge any other.
 - Nobody is asked about an ad that both methods put in the same place, or about a contest that's settled or paused.
 - The first saved verdict on an ad applies to both lists. Nobody can change or remove it.
+- Each contest is judged afresh. A verdict never carries over to another, even one with the same search.
 - A verdict carries the name of the reviewer who gave it.
 
 ### Blindness
@@ -36,7 +33,8 @@ The brief doesn't settle these. Each says what the app does today.
 
 ### Contests
 - Only an analyst or an admin enters a contest, and only in their own name.
-- Each ranking has exactly ten different ads.
+- Each ranking has exactly ten different ads. A short list is refused, since a line lost in pasting would tilt the contest.
+- Two lines are the same ad when their title, employer and location match, apart from capitals and spacing.
 - A contest's search, ads and rankings never change once it's entered.
 - A contest that has a verdict is never deleted.
 

@@ -6,7 +6,7 @@ A web app, written in Stet, that compares two rankings of job ads and asks revie
 - **Reviewers** get one ad at a time, with no sign of where it came from, and mark it suitable or unsuitable.
 - **Admins** are analysts who also give out roles. They can demote or disable each other.
 
-NOTES.md has the rules, and the questions that the brief left open.
+NOTES.md has the rules.
 
 ## Starting it
 
