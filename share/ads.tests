@@ -1,3 +1,5 @@
+import random
+
 const nurse = Ad {
   title: "Night nurse",
   employer: "St Anne's",
@@ -53,4 +55,98 @@ test "a list that's written reads back the same" {
   }
 
   expect read_list(write_list([nurse, ad])) == [nurse, ad]
+}
+
+// Ways to number a line, with N for its number.
+const numberings: List<Text> = [
+  "N ",
+  "#N ",
+  "#N. ",
+  "(N) ",
+  "[N] ",
+  "N- ",
+  "N – ",
+  "N,",
+  "N. ",
+  "N) ",
+  "N)",
+  "N: ",
+  "N - ",
+  "N | ",
+  "N|",
+  "N\t",
+  "N.\t",
+  "N)\t",
+  "N. | ",
+  // The same, spaced as a web page, a spreadsheet or a lined-up table might have them.
+  " N  ",
+  "\u{feff}N\u{a0}",
+  "N, ",
+  "N  - ",
+  "N\u{a0}–\u{a0}",
+  "N  | ",
+  "#N\t",
+  "#N | ",
+  "(N) \t",
+  "[N]\t",
+]
+
+const number_like_titles: List<Text> = [
+  "1 day a week cleaner", "18 tonne driver", "7.5 tonne driver", "1:1 tutor", "24-hour carer",
+  "1,000 leaflets a day", "#1 seller", "(2) porters", "[3] cooks", ".NET developer", "Baker",
+]
+
+// Up to ten different ads. Their titles are often all alike, and look as if they were numbered.
+fn drawn_ads(edit rng: random.Rng) -> List<Ad> {
+  var titles =
+    number_like_titles + ["1. Offizier", "7", "Cook | Baker | Chef", "2 cooks | Days | Nights"]
+  rng.shuffle(edit titles)
+  variety = 1 + rng.below(3)
+  List.filled_by(1 + rng.below(10), at => Ad {
+    title: titles[rng.below(variety)],
+    employer: "Firm {at}",
+    summary: if rng.below(2) == 0 { "Mon | Tue" } else { "" },
+  })
+}
+
+fn drawn_line(edit rng: random.Rng, number: Int, ad: Ad) -> Text {
+  parts: List<Text> = [ad.title, ad.employer, ad.location, ad.summary]
+  separator = if parts.any(part => part.has('|')) or rng.below(2) == 0 { "\t" } else { " | " }
+  numberings[rng.below(numberings.size)].replace("N", "{number}") + parts.join(separator)
+}
+
+test "a numbered ranking is read as just its ads, however it's numbered" (seed: u32) {
+  var rng = random.new(seed)
+  ads = drawn_ads(edit rng)
+  lines = List.filled_by(ads.size, at => drawn_line(edit rng, at + 1, ads[at]))
+  for line_break in ["\n", "\r\n", "\n \n"] { expect read_list(lines.join(line_break)) == ads }
+}
+
+test "a numbered ranking is refused if any number isn't its line's place" (seed: u32) {
+  var rng = random.new(seed)
+  ads = drawn_ads(edit rng)
+  place = 1 + rng.below(ads.size)
+  wrong = (place + 1 + rng.below(99)) % 100
+  lines = List.filled_by(ads.size, at => {
+    drawn_line(edit rng, if at + 1 == place { wrong } else { at + 1 }, ads[at])
+  })
+
+  expect problem_with(lines.join("\n")) == "Ad {place} is numbered {wrong}. Check the order."
+}
+
+test "titles stay whole if any one line has no number" (seed: u32) {
+  var rng = random.new(seed)
+  var ads = List.filled_by(10, at => Ad {
+    title: number_like_titles[rng.below(number_like_titles.size)],
+    employer: "Firm {at}",
+  })
+
+  ads[rng.below(10)].title = "Cook"
+  expect read_list(ads.map(ad => "{ad.title} | {ad.employer}").join("\n")) == ads
+}
+
+test "a copy of a ranking reads back the same, whatever its titles begin with" (seed: u32) {
+  var rng = random.new(seed)
+  ads = drawn_ads(edit rng)
+  expect read_list(write_list(ads)) == ads
 }
