@@ -29,12 +29,14 @@ None.
 
 ### Blindness
 - Reviewers never see which method returned an ad. Nor do they see placings, scores or winners, which would give that away.
+- A reviewer never sees a number that marked an ad's place in a numbered ranking.
 - Nobody judges a contest whose rankings they could have seen. So analysts and admins don't judge, and one who becomes a reviewer only judges searches that were first entered after that.
 
 ### Contests
 - Only an analyst or an admin enters a contest, and only in their own name.
 - Each ranking has exactly ten different ads. A short list is refused, since a line lost in pasting would tilt the contest.
 - Two lines are the same ad when their title, employer and location match, apart from capitals and spacing.
+- A numbered ranking makes exactly the contest that it would make without its numbers. README.md says when a ranking is numbered.
 - A contest's search, ads and rankings never change once it's entered.
 - A contest that has a verdict is never deleted.
 
@@ -43,7 +45,8 @@ None.
 - "Start judging" and "Next search" pick a waiting search at random, so that reviewers spread out.
 - A reviewer chooses a verdict and then saves it, since there's no undo. If someone else judges their ad meanwhile, it stays on their screen until they move on.
 - An ad is one line: a title, and optionally an employer, a location and a summary, separated by bars or tabs. The first three have up to 120 characters each, and the summary 1,000.
-- A number at the start of a line, such as "3.", is taken off. The line is refused if that isn't its place.
+- "Start from a copy" numbers every line of a ranking if any of its titles could be taken for a number.
+- The form reads the lines that have been typed so far. So it objects to a lone "18 tonne driver" until a line with no number follows.
 - An ad that's in both rankings needs its summary in only one. Two different summaries are refused.
 - A search has up to 120 characters, its note for reviewers 500, and a method's name 40.
 - The scores count only the ads that were judged, so a winner's margin is a range.

@@ -16,6 +16,21 @@ Sign in at http://127.0.0.1:8081, choose **New contest**, and then **Fill in an 
 
 `stet test --scripts` runs the tests, and `stet prove` the proofs. They need Node 22.15 or later, and one script needs Python 3.
 
+## Numbered rankings
+
+A ranking is numbered when every line that isn't blank begins with a number. Each line then loses that one number, and a number that isn't its line's place is refused. Each of the two rankings is read by itself.
+
+A number is one or two digits, in one of these forms:
+
+| Forms | Taken off |
+|-|-|
+| `1 Baker`, `#1 Baker`, `#1. Baker`, `(1) Baker`, `[1] Baker`, `1- Baker`, `1 – Baker` and `1,Baker`. A space can be any spacing, a tab, or a space and a bar | Only in a numbered ranking |
+| `1. Baker`, `1) Baker`, `1: Baker`, `1 - Baker`, and a number before a tab or a bar | In any ranking, and refused there too if it isn't the line's place |
+
+Anything else stays in the title, where reviewers see it, so look at the form's preview. That includes a full stop or a colon with a digit straight after it, as in `7.5 tonne driver`, `1:1 tutor` and `1.3D artist`. And if just one line has no number, the other lines keep any that are in the first row.
+
+**To enter a title that would be taken for a number, number every line,** as in `1. 18 tonne driver`. That's needed if all ten titles begin with a number, or if any begins with one from the second row, as `1. Offizier` does.
+
 ## What's proved
 
 About the scoring, for any placings and verdicts (share/scoring.stet and src/scoring_proofs.stet):
@@ -35,7 +50,7 @@ Those say what can't be saved. That a proper call does get saved is only tested.
 ## What's only tested
 
 - **That reviewers never see which method returned an ad.** The compiler lets just two functions read the rankings. A test plays a contest with the methods each way round, and compares every reply that a reviewer can get.
-- Reading typed rankings, and matching the ads that are in both.
+- Reading typed rankings, taking off their numbers, and matching the ads that are in both.
 - Who may see what, and what the screens show.
 - Reviewers who act at once, lost replies, crashes and restarts.
 - Whole contests on the built server, against a plain model (test/full_size.py).

@@ -22,11 +22,15 @@ pub fn Ad.byline(self) -> Text {
 
 // Reads an ad from each line that isn't blank, as in "Title | Employer | Location | Summary".
 pub fn read_list(text: Str) -> List<Ad> {
+  lines = text.lines().filter(line => not unicode.trim(line).is_empty())
+
+  // One line can't say whether "1 Baker" is numbered, since "18 tonne driver" is a title.
+  is_numbered = lines.all(line => possible_number(line) is not none)
+
   var ads = List<Ad>(), places = Map<(Text, Text, Text), Int>()
-  for line in text.lines() {
-    if unicode.trim(line).is_empty() { continue }
+  for line in lines {
     place = ads.size + 1
-    ad = read_line(line, place)
+    ad = read_line(without_number(line, place, is_numbered), place)
     if places.get(ad.identity()) is some(earlier) {
       fail BadLine { message: "Ads {earlier} and {place} are the same ad." }
     }
@@ -40,21 +44,28 @@ pub fn read_list(text: Str) -> List<Ad> {
 
 // Returns text that `read_list` reads as these ads.
 pub fn write_list(ads: [Ad]) -> Text {
-  List.filled_by(ads.size, at => write_line(ads[at], at + 1)).join("\n")
+  lines = ads.map(write_line)
+  if lines.all(line => possible_number(line) is none) { return lines.join("\n") }
+
+  // In a numbered ranking, a title keeps a number of its own.
+  List.filled_by(lines.size, at => with_number(lines[at], at + 1)).join("\n")
 }
 
-fn write_line(ad: Ad, place: Int) -> Text {
-  // A title that begins with a number would otherwise be taken for a numbered line.
-  number: Text = if ad.title.bytes is ['0'..='9', ..] { "{place}. " } else { "" }
+// In a row of cells the number gets its own, so that it can't take a bar from the title.
+fn with_number(line: Str, place: Int) -> Text {
+  if line.has('\t') { "{place}.\t{line}" } else { "{place}. {line}" }
+}
+
+fn write_line(ad: Ad) -> Text {
   var parts: List<Text> = [ad.title, ad.employer, ad.location, ad.summary]
-  if parts.any(part => part.has('|')) { return number + parts.join("\t") }
+  if parts.any(part => part.has('|')) { return parts.join("\t") }
 
   while parts.last() == "" { _ = parts.pop() }
-  number + parts.join(" | ")
+  parts.join(" | ")
 }
 
 fn read_line(line: Str, place: Int) -> Ad {
-  cells = cells_of(without_number(line, place))
+  cells = cells_of(line)
   if cells.size > part_count and cells[part_count..].any(cell => not cell.is_empty()) {
     fail BadLine {
       message: "Ad {place} has more parts than title, employer, location and summary.",
@@ -79,29 +90,80 @@ fn cells_of(line: Str) -> List<Text> {
   cells.map(cell => unicode.words(cell).join(" "))
 }
 
-// Takes off a number such as "3." at the start of a line, which would show reviewers a placing.
-fn without_number(line: Str, place: Int) -> Str {
-  text = unicode.trim(line)
-  digit_count = text.bytes.skip(0, digits)
-  if digit_count is not 1..=2 { return line }
+// Takes off the number at the start of a line, which would show reviewers a placing.
+fn without_number(line: Str, place: Int, is_in_numbered_ranking: Bool) -> Str {
+  found = if is_in_numbered_ranking {
+    possible_number(line)
+  } else {
+    sure_number(unicode.trim(line))
+  }
 
-  rest = after_number_mark(text[digit_count..]) else return line
-  if text[..digit_count].to_int() != place {
-    fail BadLine { message: "Ad {place} is numbered {text[..digit_count]}. Check the order." }
+  NumberedLine { number, rest } = found else return line
+  if number.to_int() != place {
+    fail BadLine { message: "Ad {place} is numbered {number}. Check the order." }
   }
 
   rest
 }
 
+// A line's number as it was typed, and what follows the number's marks.
+type NumberedLine { number: Str, rest: Str }
+
 const digits = ascii_set("0123456789")
-const number_marks: List<Text> = [".\t", ")\t", ". |", ".", ")", ":", " - ", "\t", "|", " |"]
+const sure_marks: List<Text> = [".\t", ")\t", ". |", ".", ")", ":", " - ", "\t", "|", " |"]
 
-fn after_number_mark(text: Str) -> Str? {
+// N stands for the number, and a space for any gap. The first form that fits is used.
+const possible_forms: List<Text> = [
+  "N - ", "N – ", "N- ", "N,", "N ", "#N. ", "#N ", "(N) ", "[N] ",
+]
+
+// A number such as "3.", which marks a place whatever the other lines are like.
+fn sure_number(line: Str) -> NumberedLine? {
+  (number, rest) = try cut_digits(line)
+
   // In "7.5 tonne driver" and "1:1 tutor", the number is part of the title.
-  if text.bytes is ['.' | ':', '0'..='9', ..] { return none }
+  if rest.bytes is ['.' | ':', '0'..='9', ..] { return none }
 
-  mark = try number_marks.first_where(it => text.starts_with(it))
-  text.strip_prefix(mark)
+  mark = try sure_marks.first_where(it => rest.starts_with(it))
+  NumberedLine { number, rest: try rest.strip_prefix(mark) }
+}
+
+// A number that marks a place if every other line has one too.
+fn possible_number(line: Str) -> NumberedLine? {
+  // The end isn't trimmed, since the tabs there show that the line is a spreadsheet's row.
+  (_, text) = cut_spacing(line)
+  if sure_number(text) is some(found) { return found }
+  possible_forms.filter_map(form => number_in_form(text, form)).first()
+}
+
+fn number_in_form(line: Str, form: Str) -> NumberedLine? {
+  var number: Str = "", rest = line
+  for symbol in form.chars {
+    match symbol {
+      'N' => (number, rest) = try cut_digits(rest)
+      ' ' => rest = try after_gap(rest)
+      else => rest = try rest.strip_prefix("{symbol}")
+    }
+  }
+
+  NumberedLine { number, rest }
+}
+
+fn cut_digits(text: Str) -> (Str, Str)? {
+  digit_count = text.bytes.skip(0, digits)
+  if digit_count is not 1..=2 { return none }
+  (text[..digit_count], text[digit_count..])
+}
+
+// A gap is any spacing. If the number has a cell to itself, that cell's tab or bar ends the gap.
+fn after_gap(text: Str) -> Str? {
+  (gap, rest) = cut_spacing(text)
+  if gap.is_empty() { return none }
+  if gap.has('\t') { text.cut('\t').1 } else { rest.trim_prefix("|") }
+}
+
+fn cut_spacing(text: Str) -> (Str, Str) {
+  unicode.split_prefix_where(text, char => char.is_space() or char == '\u{feff}')
 }
 
 fn check_lengths(ad: Ad, place: Int) {

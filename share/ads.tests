@@ -23,12 +23,32 @@ test "a line's parts are separated by bars, or by a spreadsheet's tabs" {
 test "a line's number is taken off, so that no reviewer sees it" {
   number = each("1. ", "01) ", " 1 | ", "1: ", "1 - ", "1.\t", "1\t", "1.")
   expect read_list("{number}Night nurse | St Anne's | Leeds | Band 5") == [nurse]
+  expect read_list("{number}Night nurse | St Anne's | Leeds | Band 5\nCook")[0] == nurse
   expect read_list("1\tNight nurse\tSt Anne's\tLeeds\tBand 5") == [nurse]
 }
 
 test "a title may begin with a number of its own" {
-  title = each("3D artist", "1st line support", "7.5 tonne driver", "1:1 tutor", "999 call handler")
+  title = each(
+    "3D artist",
+    "1st line support",
+    "7.5 tonne driver",
+    "1:1 tutor",
+    "999 call handler",
+    "24-hour carer",
+  )
   expect read_list(title) == [Ad { title }]
+}
+
+test "a partly numbered ranking loses only the numbers that can't be a title's" {
+  expect read_list("1. Baker\n2 Barista\n#3 Chef\nCleaner").map(ad => ad.title)
+    == ["Baker", "2 Barista", "#3 Chef", "Cleaner"]
+  expect problem_with("Baker\n3. Barista") == "Ad 2 is numbered 3. Check the order."
+}
+
+test "a numbered row keeps its empty cells" {
+  expect read_list("1. Cook | Baker\t\t\t") == [Ad { title: "Cook | Baker" }]
+  line = each("2 ", "2\t", "(2)\t\tRitz", "#2 | | Ritz")
+  expect problem_with("1 Cook\n{line}") == "Ad 2 has no title."
 }
 
 test "a mistake is explained, with the ad that it's in" {
@@ -49,12 +69,13 @@ test "any text is read or refused" (text: Text) {
 
 test "a list that's written reads back the same" {
   ad = Ad {
-    title: each("Cook", "1. Offizier", "7", "Cook | Baker"),
+    title: each("Cook", "1. Offizier", "7", "Cook | Baker", "| Cook"),
     location: each("", "Leeds"),
     summary: each("", "Mon | Tue | Wed | Thu | Fri | Sat"),
   }
 
-  expect read_list(write_list([nurse, ad])) == [nurse, ad]
+  first = each(nurse, Ad { title: "#1 seller" })
+  expect read_list(write_list([first, ad])) == [first, ad]
 }
 
 // Ways to number a line, with N for its number.
