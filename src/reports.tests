@@ -3,6 +3,7 @@ import test_tabs { BrowserTab, css }
 import server/scenarios { becomes_true }
 import ./account { joined, signed_in }
 import ./contests { Proposal, enter_sample, sample }
+import ./example
 import ./judging { judge_next }
 import ./main { play }
 
@@ -106,5 +107,16 @@ test "an open report announces the winner, which a reviewer can't see" with scen
     expect tab.count(css(".asking")) == 0
 
     expect bo.send(Server.reports.get(id)) fails e and e.kind is :forbidden
+  })
+}
+
+test "a phone shows the employers of two ads that have the same title" with scenarios, test_tabs {
+  play(() => {
+    admin = signed_in("admin")
+    id = admin.send(Server.contests.enter(admin.send(Server.example.proposal())))
+    tab = admin.open_tab("/contests/{id}")
+    tab.resize(390, 800)
+    expect tab.is_visible("Aire Valley Joinery · Leeds")
+    expect tab.is_visible("Thames Lettings · London")
   })
 }
