@@ -120,3 +120,33 @@ test "a phone shows the employers of two ads that have the same title" with scen
     expect tab.is_visible("Thames Lettings · London")
   })
 }
+
+test "a phone shows all that identifies each ad, in rows that meet their lines"
+    with scenarios, test_tabs {
+  play(() => {
+    (admin, length) = (signed_in("admin"), each(3, 40, 120))
+    part = "m".repeat(length)
+    old_ads: Text = sample().old_ads.replace("Ad J", "{part} | {part} | {part}")
+    id = admin.send(Server.contests.enter(Proposal { ..sample(), old_ads }))
+    tab = admin.open_tab("/contests/{id}")
+    for width in [320, 390, 700] {
+      tab.resize(width, 800)
+      row = tab.bounding_box(css(".ranking.old li:last-child"))
+      for (selector, letters) in [(".title", length), ("small", 2 * length)] {
+        target = css(".ranking.old li:last-child {selector}")
+        expect tab.is_visible(target) and not tab.overflows_horizontally(target)
+
+        // An m that can be read takes at least 8 by 12 pixels.
+        box = tab.bounding_box(target)
+        expect box.width * box.height >= F64(letters * 8 * 12)
+        expect row.y <= box.y and box.y + box.height <= row.y + row.height
+      }
+
+      lines = tab.bounding_box(css(".ladder > svg"))
+      for at, rung in tab.bounding_boxes(css(".ranking li")) {
+        line_end = lines.y + lines.height * (F64(at % 10) + 0.5) / 10.0
+        expect (rung.y + rung.height / 2.0 - line_end).abs() < 1.0
+      }
+    }
+  })
+}
