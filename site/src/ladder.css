@@ -38,11 +38,13 @@ path.suitable { stroke: var(--suitable); stroke-width: 2; opacity: 1 }
 path.unsuitable { stroke-dasharray: 3 4 }
 path.on-offer, path.hovered { stroke: var(--foreground); stroke-width: 2.5; opacity: 1 }
 
+/* A phone wraps each ad in full. All the rows are as tall as the tallest, so that the lines meet them. */
 @media (max-width: 44rem) {
-  .ladder { --rung-height: 4.4rem }
-  li { flex-wrap: wrap; place-content: center space-between; gap: 0; padding-inline: .5rem; font-size: .8rem }
+  .ladder { --rung-height: 1fr; grid-template-areas: "old . new" "old lines new"; align-items: stretch }
+  .ladder > svg { height: 100% }
+  .ranking { display: grid; grid-template-rows: subgrid }
+  li { flex-wrap: wrap; place-content: start space-between; gap: 0; padding: .3rem .5rem; font-size: .8rem }
   .place { width: auto }
   .ad { order: 1; flex-basis: 100% }
-  .title { display: -webkit-box; -webkit-box-orient: vertical; -webkit-line-clamp: 2; white-space: normal }
-  small { display: none }
+  .title, small { white-space: normal; overflow-wrap: anywhere }
 }
