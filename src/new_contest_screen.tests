@@ -74,3 +74,14 @@ test "the example can be entered as it is" with scenarios, test_tabs {
     expect contest_count() == 1 and tab.is_visible("No winner yet")
   })
 }
+
+const note_field = "Note for reviewers (optional)"
+
+test "the example's note isn't cut off" with scenarios, test_tabs {
+  play(() => {
+    tab = signed_in("admin").open_tab("/contests/new")
+    tab.click("Fill in an example")
+    expect tab.value(note_field).ends_with("happy to work remotely.")
+    expect not tab.overflows_horizontally(note_field)
+  })
+}
