@@ -85,3 +85,23 @@ test "the example's note isn't cut off" with scenarios, test_tabs {
     expect not tab.overflows_horizontally(note_field)
   })
 }
+
+test "the note's field has room for any note, on any screen" with scenarios, test_tabs {
+  play(() => {
+    tab = signed_in("admin").open_tab("/contests/new")
+    (line_count, length) = each((1, 500), (25, 19))
+    note = List.filled(line_count, "m".repeat(length)).join("\n")
+    tab.paste(note_field, note)
+    expect tab.value(note_field) == note
+    for width in [320, 700, 1280] {
+      tab.resize(width, 600)
+      expect not tab.overflows_horizontally(note_field)
+      expect not tab.overflows_horizontally(css("html"))
+
+      // An m in a field takes at least 10 by 18 pixels.
+      box = tab.bounding_box(note_field)
+      rows = F64(line_count) * (F64(length * 10) / box.width).ceil()
+      expect box.height >= rows * 18.0
+    }
+  })
+}
