@@ -49,6 +49,7 @@ None.
 - The form reads the lines that have been typed so far. So it objects to a lone "18 tonne driver" until a line with no number follows.
 - An ad that's in both rankings needs its summary in only one. Two different summaries are refused.
 - A search has up to 120 characters, its note for reviewers 500, and a method's name 40.
+- On the form, the note's field grows to show the whole note. Elsewhere a line break in the note shows as a space.
 - On a phone, the two rankings show each ad's whole title, employer and location.
 - The scores count only the ads that were judged, so a winner's margin is a range.
 - The tally above the list of contests counts only those that match the search and the filters.

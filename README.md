@@ -14,7 +14,7 @@ NOTES.md has the rules.
 
 Sign in at http://127.0.0.1:8081, choose **New contest**, and then **Fill in an example**. Invite a reviewer under **People**. Their link is printed in the terminal, so open it in a private window to judge as them. With no settings the server starts too, but has no accounts.
 
-`stet test --scripts` runs the tests, and `stet prove` the proofs. They need Node 22.15 or later, and one script needs Python 3.
+`stet test --scripts` runs the tests, and `stet prove` the proofs. They need Node 22.15 or later. The tests of layout need Chromium, and one script needs Python 3.
 
 ## Numbered rankings
 

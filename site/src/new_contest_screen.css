@@ -1,5 +1,6 @@
 form { max-width: none }
 .columns { --gap: 1.25rem }
-textarea { field-sizing: fixed; height: 17.5rem; max-height: none; line-height: 1.75; white-space: pre; overflow: auto; text-overflow: clip }
+textarea { max-height: none }
+.method-card textarea { field-sizing: fixed; height: 17.5rem; line-height: 1.75; white-space: pre; overflow: auto; text-overflow: clip }
 .help { max-width: none; margin-top: .75rem }
 .preview { margin-top: 1rem }

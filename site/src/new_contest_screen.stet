@@ -74,11 +74,12 @@ view ContestForm(copied: Proposal?) {
         placeholder="As a job seeker would type it"
         required
       />
-      <Field
-        label="Note for reviewers (optional)"
-        value={edit @draft.note}
-        placeholder="What is this job seeker looking for?"
-      />
+      <div>
+        <label>
+          "Note for reviewers (optional)"
+          <textarea value={edit @draft.note} rows="4" placeholder="What is this job seeker looking for?"></textarea>
+        </label>
+      </div>
     </div>
     <p class="muted help">
       "Put one ad on each line, best first, as "
