@@ -54,7 +54,9 @@ def invite_reviewer(admin):
 
 
 def longest_lines(ranking):
-    return "\n".join(f"{ad}{'𠮷' * 119}|{'𠮷' * 120}|{'𠮷' * 120}|{'𠮷' * 1000}" for ad in ranking)
+    form = random.choice(["", "", "{} ", "#{}. ", "{} – "])
+    rest = f"{'𠮷' * 119}|{'𠮷' * 120}|{'𠮷' * 120}|{'𠮷' * 1000}"
+    return "\n".join(form.format(place) + ad + rest for place, ad in enumerate(ranking, 1))
 
 
 def enter(admin):
