@@ -77,7 +77,11 @@ view ContestForm(copied: Proposal?) {
       <div>
         <label>
           "Note for reviewers (optional)"
-          <textarea value={edit @draft.note} rows="4" placeholder="What is this job seeker looking for?"></textarea>
+          <textarea
+            value={edit @draft.note}
+            rows="4"
+            placeholder="What is this job seeker looking for?"
+          ></textarea>
         </label>
       </div>
     </div>
