@@ -31,6 +31,7 @@ None.
 - Reviewers never see which method returned an ad. Nor do they see placings, scores or winners, which would give that away.
 - A reviewer never sees a number that marked an ad's place in a numbered ranking.
 - Nobody judges a contest whose rankings they could have seen. So analysts and admins don't judge, and one who becomes a reviewer only judges searches that were first entered after that.
+- A search is dated from its first contest, whatever its capitals, and even if that contest has been deleted.
 
 ### Contests
 - Only an analyst or an admin enters a contest, and only in their own name.

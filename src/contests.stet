@@ -32,10 +32,7 @@ export mutation enter(_analyst: Staff, edit db: State, edit tx: Tx, proposal: Pr
     fail calls.invalid(problem.message, field: field)
   }
 
-  same_search =
-    db.contests.all_with_key(it => it.search, unicode.name_key(search)).limit(1).values()
-  known_since = same_search.first()?.known_since else tx.now
-
+  known_since = db.known_since(search, tx.now)
   id = tx.new_id()
   db.contests.insert(id, Contest {
     search,
@@ -61,6 +58,11 @@ export mutation delete(analyst: Staff, edit db: State, edit tx: Tx, id: Text) {
   if db.judgments.count_under(id) != 0 {
     fail calls.invalid("This contest has a verdict now, so it can't be deleted.")
   }
+
+  // Its rankings have been seen, so the search mustn't count as new if it's entered again.
+  Contest { search, known_since, .. } = access.contest(db, analyst, id)
+  key = unicode.name_key(search)
+  db.deleted_searches.put(key, min(known_since, db.deleted_searches.get(key) else known_since))
 
   db.contests.remove(id)
   db.rankings.remove(id)

@@ -88,6 +88,21 @@ test "an analyst who becomes a reviewer judges only searches that are new since"
   })
 }
 
+test "a search that's deleted and entered again isn't new to a former analyst" with scenarios {
+  play(() => {
+    (admin, (al, al_id)) = (signed_in("admin"), invited("al", :analyst))
+    seen = enter_sample(al)
+    admin.send(Server.people.set_role(al_id, :reviewer))
+    admin.send(Server.contests.delete(seen))
+    wait(1s)
+    again = enter_sample(admin)
+
+    expect al.send(Server.judging.queue()).is_empty()
+    expect al.send(Server.judging.judge(again, ad_k, :suitable)) fails e and e.kind is :forbidden
+    expect judge_next(joined("bo"), again, :suitable) == "Ad K"
+  })
+}
+
 test "of four reviewers who judge an ad at once, exactly one is saved" with scenarios {
   play(() => {
     id = enter_sample(signed_in("admin"))

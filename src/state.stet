@@ -69,6 +69,8 @@ pub type State {
   pub analyst_until: store.Table<Text, Moment> = store.Table(),
   // by id
   pub contests: store.Table<Text, Contest, store.InMemory, ContestIndexes> = store.Table(),
+  // By the search's `name_key`, the `known_since` that outlasts a deleted contest.
+  pub deleted_searches: store.Table<Text, Moment> = store.Table(),
   pub rankings: store.Table<Text, Private<Rankings>> = store.Table(),  // by contest id
   pub paused_at: store.Table<Text, Moment> = store.Table(),  // by contest id, while it's paused
   pub judgments: store.Table<AdKey, Judgment, store.InMemory, JudgmentIndexes> = store.Table(),
@@ -99,6 +101,33 @@ pub fn State.ad_on_offer(self, contest_id: Str) -> Size? {
 
 pub fn State.is_on_offer(self, contest_id: Str, number: Int) -> Bool {
   @ad_on_offer(contest_id) is some(offered) and offered == number
+}
+
+// The date for a contest that's entered now, which is when its search was first entered.
+pub fn State.known_since(self, search: Str, now: Moment) -> Moment {
+  spec wanted = unicode.name_key(search)
+  claim result <= now
+  claim if @deleted_searches.row(wanted) is some(since) { result <= since }
+  claim every id: Text {
+    if @contests.row(id) is some(other) and unicode.name_key(other.search) == wanted {
+      result <= other.known_since
+    }
+  }
+
+  // It's no earlier than it has to be, so a search that's new is dated now.
+  claim result == now or @deleted_searches.row(wanted) == result or any id: Text {
+    @contests.row(id) is some(other)
+      and unicode.name_key(other.search) == wanted
+      and other.known_since == result
+  }
+
+  key = unicode.name_key(search)
+  var earliest = min(now, @deleted_searches.get(key) else now)
+  for row in @contests.all_with_key(it => it.search, key) {
+    earliest = min(earliest, row.read(contest => contest.known_since))
+  }
+
+  earliest
 }
 
 // Whether someone who is now a reviewer was an analyst while this contest's search was there.

@@ -57,9 +57,14 @@ fn is_allowed(user_id: Str, make_edit: fn(edit State)) -> Bool {
   is_allowed_from(sample_state(), user_id, make_edit)
 }
 
-fn is_allowed_from(before: State, user_id: Str, make_edit: fn(edit State)) -> Bool {
+fn is_allowed_from(
+  before: State,
+  user_id: Str,
+  make_edit: fn(edit State),
+  now: Moment = Moment.epoch(),
+) -> Bool {
   var after = copy before
-  var tx = saved_state.fake_tx(user_id, Moment.epoch(), role_of(user_id).rank())
+  var tx = saved_state.fake_tx(user_id, now, role_of(user_id).rank())
   make_edit(edit after)
   saved_state.run_rules(before, after, edit tx)
   tx.broken_rule is none
@@ -124,6 +129,7 @@ test "it's never forgotten that someone was an analyst" {
 }
 
 fn remove_contest(edit db: State, id: Str) {
+  db.deleted_searches.put("nurse", Moment.epoch())
   db.contests.remove(id)
   db.rankings.remove(id)
 }
@@ -138,4 +144,39 @@ test "only its author or an admin pauses or deletes a contest" {
 
 test "a contest that has a verdict is never deleted" {
   expect not is_allowed(each("ann", "admin"), db => remove_contest(edit db, "1"))
+}
+
+fn hour(number: Int) -> Moment { Moment.epoch() + 1h * number }
+
+// "nurse" has a contest from hour 0, "cook" had one from hour 1, and it's now hour 2.
+test "a contest is dated from when its search was first entered" {
+  (search, first_hour) = each((" NURSE", 0), ("Cook", 1), ("porter", 2))
+  var before = sample_state()
+  before.deleted_searches.put("cook", hour(1))
+  for since in 0..=3 {
+    is_saved = is_allowed_from(before, "ann", db => {
+      add_contest(edit db, "2", "ann")
+      db.contests.put("2", Contest { ..contest_by("ann"), search, known_since: hour(since) })
+    }, now: hour(2))
+
+    expect is_saved == (since == first_hour)
+  }
+}
+
+test "a search's date outlasts its contests" {
+  var before = State {}
+  add_contest(edit before, "1", "ann")
+  expect not is_allowed_from(before, "ann", db => {
+    remove_contest(edit db, "1")
+    db.deleted_searches.remove("nurse")
+  })
+
+  expect not is_allowed_from(before, "ann", db => {
+    remove_contest(edit db, "1")
+    db.deleted_searches.put("nurse", hour(1))
+  })
+
+  remove_contest(edit before, "1")
+  expect not is_allowed_from(before, "admin", db => db.deleted_searches.remove("nurse"))
+  expect not is_allowed_from(before, "admin", db => db.deleted_searches.put("nurse", hour(1)))
 }

@@ -8,7 +8,8 @@ pub State is saved_state.Stored {
   staff_role = Role.analyst.rank()  // The lowest rank for an export that takes `Staff`.
 
   fn rules(before: State, after: State, edit tx: saved_state.Tx) {
-    State { names, analyst_until, contests, rankings, paused_at, judgments } = after
+    State { names, analyst_until, contests, deleted_searches, rankings, paused_at, judgments } =
+      after
     is_analyst = tx.role >= Role.analyst.rank()
 
     // ## People
@@ -54,6 +55,30 @@ pub State is saved_state.Stored {
     )
     kept_judged = tx.keeps_rule("a contest that has a verdict is never deleted", are_kept)
     proved require kept_judged
+
+    // ## The dates of searches
+
+    is_dated = contests.all_new_values(
+      before.contests,
+      it => (it.search, it.known_since),
+      ((search, since)) => since == before.known_since(search, tx.now),
+    )
+    kept_dated =
+      tx.keeps_rule("a contest is dated from when its search was first entered", is_dated)
+    proved require kept_dated
+
+    leaves_date = contests.all_old_rows(before.contests, contest => {
+      deleted_searches.get(unicode.name_key(contest.search)) is some(since)
+        and since <= contest.known_since
+    })
+
+    dates_last = deleted_searches.all_changes(before.deleted_searches, (_, was, now) => {
+      earlier = was else return true
+      now is some(since) and since <= earlier
+    })
+
+    kept_dates = tx.keeps_rule("a search's date outlasts its contests", leaves_date and dates_last)
+    proved require kept_dates
 
     // ## Verdicts
 
