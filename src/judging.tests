@@ -5,6 +5,7 @@ import ./account { joined, signed_in }
 import ./contests { Proposal, analyst, enter_sample, sample }
 import ./main { play }
 import ./people { invited }
+import ./roles { Role }
 
 // The numbers of the sample's first two ads on offer.
 const ad_k = 10
@@ -100,6 +101,21 @@ test "a search that's deleted and entered again isn't new to a former analyst" w
     expect al.send(Server.judging.queue()).is_empty()
     expect al.send(Server.judging.judge(again, ad_k, :suitable)) fails e and e.kind is :forbidden
     expect judge_next(joined("bo"), again, :suitable) == "Ad K"
+  })
+}
+
+test "each time as an analyst or an admin rules out the searches until then" with scenarios {
+  play(() => {
+    (admin, (bo, bo_id)) = (signed_in("admin"), invited("bo"))
+    for role in [Role.analyst, :admin] {
+      _ = enter_sample(admin, "before {role.name}")
+      admin.send(Server.people.set_role(bo_id, role))
+      _ = enter_sample(admin, "while {role.name}")
+      admin.send(Server.people.set_role(bo_id, :reviewer))
+      wait(1s)
+      _ = enter_sample(admin, "after {role.name}")
+      expect bo.send(Server.judging.queue()).map(it => it.search) == ["after {role.name}"]
+    }
   })
 }
 

@@ -10,6 +10,7 @@ import server/compression
 import server/config
 import server/earlier_pages
 import server/http
+import server/members
 import server/private_rows
 import server/saved_state
 import ./access
@@ -21,6 +22,9 @@ import ./state { database }
 // Only these can look at which method returned an ad. The first takes an analyst, and the second
 // gives just the number of the next ad.
 claim never uses private_rows.read_as except [access.rankings, state.State.ad_on_offer]
+
+// So no route can make an analyst a reviewer without recording it.
+claim never uses members.set_role except [people.give_role]
 
 fn main() {
   system.private_file_modes()  // so that this machine's other users can't read what it saves

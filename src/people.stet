@@ -66,7 +66,7 @@ Invitation is backend.Change {
   fn save(self, staff: Staff, edit db: State, edit tx: Tx) {
     if @role is not :reviewer { roles.check_at_least(staff.role, :admin) }
     member = password_reset.invite(edit tx, @email, members.as_staff(staff), database)
-    members.set_role(edit tx, member.id, @role.rank(), members.as_staff(staff), database)
+    give_role(staff, edit db, edit tx, member.id, @role)
     db.names.put(member.id, @name)
   }
 }
@@ -79,6 +79,20 @@ export mutation withdraw(staff: Staff, edit db: State, edit tx: Tx, id: Text) {
 
 export mutation set_role(staff: Staff, edit db: State, edit tx: Tx, id: Text, role: Role) {
   roles.check_at_least(staff.role, :admin)
+  give_role(staff, edit db, edit tx, id, role)
+}
+
+// main.stet makes this the only way to change a role, since `State.rules` can't see the old one.
+fn give_role(staff: Staff, edit db: State, edit tx: Tx, id: Str, role: Role) {
+  claim before members.set_role(_, member_id, rank, _, _) {
+    member_id == id and rank == role.rank()
+  }
+
+  // Whoever loses sight of the rankings is recorded in the same change.
+  claim if succeeds and role is :reviewer and (old tx).members.get(id) is some(member) {
+    member.role < Role.analyst.rank() or db.analyst_until.row(id) == (old tx).now
+  }
+
   was_analyst = (tx.members.get(id)?.role else 0) >= Role.analyst.rank()
   if was_analyst and role is :reviewer { db.analyst_until.put(id, tx.now) }
   members.set_role(edit tx, id, role.rank(), members.as_staff(staff), database)
