@@ -88,6 +88,12 @@ pub fn next_to_judge(entries: [Entry]) -> Size? {
     }
   }
 
+  claim if result is some(at) {
+    every earlier in 0..at {
+      entries[earlier].verdict is not none or entries[earlier].gap() < entries[at].gap()
+    }
+  }
+
   if outcome(entries) is not :open { return none }
   widest(entries.map(entry => entry.at_stake()))
 }

@@ -7,6 +7,7 @@ import ../share/lineup { Lineup }
 import ../share/scoring { Range }
 import ./access
 import ./account
+import ./roles { Role }
 import ./state { Contest, Rankings, Search, SeekerNote, State }
 
 pub type MethodName = state.MethodName
@@ -48,6 +49,11 @@ export mutation enter(_analyst: Staff, edit db: State, edit tx: Tx, proposal: Pr
 }
 
 export mutation set_paused(analyst: Staff, edit db: State, edit tx: Tx, id: Text, is_paused: Bool) {
+  claim succeeds
+    == ((old db).contests.row(id) is some(contest)
+      and (contest.author_id == (old tx).user_id or (old tx).role >= Role.admin.rank()))
+  claim if succeeds { db.paused_at.has(id) == is_paused }
+
   access.check_may_manage(db, analyst, tx, id)
   if is_paused { db.paused_at.put(id, tx.now) } else { db.paused_at.remove(id) }
 }

@@ -1,5 +1,6 @@
 // What the server saves. Rows are held in memory, and each change is synced to a log on disk before
 // the reply is sent. state_rules.stet says how they may change.
+part saved_contests
 part state_rules
 
 import unicode
@@ -85,6 +86,8 @@ pub fn State.entries(self, contest_id: Str, placings: [Placing]) -> List<Entry> 
     result[number] == placings[number].with_verdict(@judgments.row((contest_id, number))?.verdict)
   }
 
+  claim if placings == @saved_placings(contest_id) { result == @saved_entries(contest_id) }
+
   List.filled_by(placings.size, number => {
     placings[number].with_verdict(@judgments.get((contest_id, number))?.verdict)
   })
@@ -92,6 +95,22 @@ pub fn State.entries(self, contest_id: Str, placings: [Placing]) -> List<Entry> 
 
 // The number of the ad that reviewers are asked about. It's all that they learn from the rankings.
 pub fn State.ad_on_offer(self, contest_id: Str) -> Size? {
+  spec saved = @saved_entries(contest_id)
+  claim (result is none) == (@paused_at.has(contest_id) or scoring.outcome(saved) is not :open)
+
+  // It's the first of the unjudged ads whose placings differ most.
+  claim if result is some(number) {
+    number < saved.size
+      and saved[number].verdict is none
+      and saved[number].old_place != saved[number].new_place
+      and every other in 0..saved.size {
+        if saved[other].verdict is none {
+          saved[other].gap() < saved[number].gap()
+            or (saved[other].gap() == saved[number].gap() and other >= number)
+        }
+      }
+  }
+
   if @paused_at.has(contest_id) { return none }
 
   stored = try @rankings.get(contest_id)

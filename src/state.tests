@@ -113,6 +113,12 @@ test "only the ad on offer is judged" {
   expect not is_allowed_from(settled, "cy", db => judge(edit db, ad_j, "cy"))
 }
 
+test "a paused contest takes no verdict" {
+  var paused = sample_state()
+  paused.paused_at.put("1", Moment.epoch())
+  expect not is_allowed_from(paused, "cy", db => judge(edit db, ad_a, "cy"))
+}
+
 fn with_cy_demoted() -> State {
   var sample = sample_state()
   sample.analyst_until.put("cy", Moment.epoch())
