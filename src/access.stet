@@ -54,9 +54,11 @@ pub fn reviewer(user_id: Str, rank: Int) -> Reviewer {
 
 // The contests that this reviewer can give a verdict in now, with their ids, oldest first.
 pub fn contests_to_judge(db: State, reviewer: Reviewer) -> List<(Text, Contest)> {
-  open_ids = db.contests.all().keys().filter(id => db.ad_on_offer(id) is not none)
-  db.contests.get_all(open_ids)
-    .filter(((_, contest)) => not db.could_have_seen(reviewer.id, contest))
+  db.contests.all().keys().filter_map(id => {
+    if db.ad_on_offer(id) is none { return none }
+    contest = try db.contests.get(id)
+    if db.could_have_seen(reviewer.id, contest) { none } else { some((copy id, contest)) }
+  })
 }
 
 pub fn contest_to_judge(db: State, reviewer: Reviewer, id: Str) -> Contest {

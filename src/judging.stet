@@ -5,6 +5,7 @@ import server/backend { Tx, User }
 import ../share/ads { Ad }
 import ../share/scoring { Verdict }
 import ./access
+import ./roles { Role }
 import ./state { Contest, Judgment, State }
 
 pub data WaitingSearch { key id: Text, search: Text, note: Text, entered_at: Moment }
@@ -13,7 +14,40 @@ pub data Offer { number: Int, ad: Ad }
 // `offer` is none if this search needs no verdict now.
 pub data Question { search: Text, note: Text, offer: Offer? }
 
+// The contest is there, and this person is a reviewer who has never been able to see its rankings.
+spec fn may_judge(db: State, user_id: Str, rank: Int, id: Str) -> Bool {
+  contest = db.contests.row(id) else return false
+  rank < Role.analyst.rank()
+    and if db.analyst_until.row(user_id) is some(until) {
+      until < contest.known_since
+    } else {
+      true
+    }
+}
+
+// Whether `offer` is the ad that the contest has on offer, or none if it has none.
+spec fn is_current(offer: Offer?, db: State, id: Str) -> Bool {
+  number = db.ad_on_offer(id) else return offer is none
+  offer is some(sent)
+    and sent.number == number
+    and db.contests.row(id) is some(contest)
+    and contest.ads.get(number) == sent.ad
+}
+
 export query queue(user: User, db: State) -> List<WaitingSearch> {
+  claim succeeds == (user.role < Role.analyst.rank())
+  claim if succeeds {
+    every waiting in result {
+      may_judge(db, user.id, user.role, waiting.id) and db.ad_on_offer(waiting.id) is not none
+    }
+  }
+
+  claim every id: Text {
+    if may_judge(db, user.id, user.role, id) and db.ad_on_offer(id) is not none {
+      succeeds and any waiting in result { waiting.id == id }
+    }
+  }
+
   reviewer = access.reviewer(user.id, user.role)
   access.contests_to_judge(db, reviewer).map(((id, contest)) => {
     WaitingSearch { id, search: contest.search, note: contest.note, entered_at: contest.entered_at }
@@ -21,6 +55,9 @@ export query queue(user: User, db: State) -> List<WaitingSearch> {
 }
 
 export query question(user: User, db: State, id: Text) -> Question {
+  claim succeeds == may_judge(db, user.id, user.role, id)
+  claim if succeeds { is_current(result.offer, db, id) }
+
   contest = access.contest_to_judge(db, access.reviewer(user.id, user.role), id)
   Question { search: contest.search, note: contest.note, offer: offer_in(db, id, contest) }
 }
@@ -38,6 +75,20 @@ export mutation judge(
   number: Int,
   verdict: Verdict,
 ) -> Offer? {
+  spec reviewer_id = (old tx).user_id
+  claim succeeds
+    == (may_judge(old db, reviewer_id, (old tx).role, id)
+      and (old db).ad_on_offer(id) is some(offered)
+      and offered == number)
+  claim if succeeds {
+    db.judgments.differs_only_at((old db).judgments, (id, number))
+      and db.judgments.row((id, number)) is some(saved)
+      and saved.verdict == verdict
+      and saved.reviewer_id == reviewer_id
+  }
+
+  claim if succeeds { is_current(result, db, id) }
+
   contest = access.contest_to_judge(db, access.reviewer(tx.user_id, tx.role), id)
   if db.judgments.get((id, number)) is some(first) {
     who = if first.reviewer_id == tx.user_id { "You have" } else { "Another reviewer has" }
