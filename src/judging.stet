@@ -87,6 +87,7 @@ export mutation judge(
       and saved.reviewer_id == reviewer_id
   }
 
+  claim identical(db, State { ..old db, judgments: db.judgments })
   claim if succeeds { is_current(result, db, id) }
 
   contest = access.contest_to_judge(db, access.reviewer(tx.user_id, tx.role), id)

@@ -1,6 +1,7 @@
 import tasks
 import server/scenarios { TestClient, anonymous, kill, start, wait }
 import server/two_worlds
+import ../share/lineup { ranking }
 import ./account { joined, signed_in }
 import ./contests { Proposal, analyst, enter_sample, sample }
 import ./main { play }
@@ -147,6 +148,18 @@ test "a verdict is saved once through crashes and disk faults, and outlasts a re
   })
 }
 
+// Gets the refusals that two_worlds doesn't reach by itself.
+fn make_refused_calls(reviewer: TestClient, id: Str) {
+  ad_d = 3  // It's in the same place in both rankings.
+  expect reviewer.send(Server.judging.judge(id, ad_d, :suitable)) fails _
+
+  // With the right password, the reviewer would be signed out for all the calls that follow.
+  change = Server.account.change_password("a-wrong-password", "another-password")
+  expect anonymous().send(change) fails e and e.kind is :signed_out
+  expect reviewer.send(change) fails _
+  expect reviewer.send(Server.judging.history()) succeeds
+}
+
 // The scene is played twice, with the methods the other way round. Bo then makes every call,
 // including any that's added later, and the test fails if a byte of any reply differs.
 test "nothing that a reviewer is sent says which method returned an ad" with scenarios {
@@ -171,5 +184,52 @@ test "nothing that a reviewer is sent says which method returned an ad" with sce
 
     id = bo.send(Server.judging.queue())[0].id
     for verdict in verdicts { _ = judge_next(bo, id, verdict) }
+    make_refused_calls(bo, id)
+  })
+}
+
+// Swapping the methods keeps every gap, and keeps a tie a tie. These rankings offer the sample's
+// ads in the same order, but no gap is the same: K -8, A +6, I +5, C -4, H +3, J -2. And the
+// verdicts that tie the sample give this contest a winner.
+fn rival() -> Proposal {
+  Proposal {
+    search: sample().search,
+    old_ads: ranking("CEKDJBAIFG"),
+    new_ads: ranking("AEIDCBJHFG"),
+  }
+}
+
+const tying_verdicts: List<Verdict> = [
+  :suitable, :suitable, :unsuitable, :unsuitable, :suitable, :unsuitable,
+]
+
+test "the same questions and answers can end in a tie or in a win" with scenarios {
+  play(() => {
+    (ann, bo) = (analyst("ann"), joined("bo"))
+    for proposal in [sample(), rival()] {
+      id = ann.send(Server.contests.enter(proposal))
+      expect tying_verdicts.map(verdict => judge_next(bo, id, verdict)).join("\n")
+        == ranking("KAICHJ")
+    }
+
+    expect ann.send(Server.contests.list()).map(it => it.range.outcome()) == [:new_wins, :tie]
+  })
+}
+
+test "nothing that a reviewer is sent gives away a gap, a score or the result" with scenarios {
+  set_time_limit(5m)
+  verdicts = tying_verdicts[..each(0, 5, 6)]
+  two_worlds.run(play, worlds => {
+    (ann, bo) = (analyst("ann"), joined("bo"))
+    _ = worlds.secretly_either(
+      owner: ann,
+      outsiders: [bo, anonymous()],
+      () => ann.post_call(Server.contests.enter(sample())),
+      () => ann.post_call(Server.contests.enter(rival())),
+    )
+
+    id = bo.send(Server.judging.queue())[0].id
+    for verdict in verdicts { _ = judge_next(bo, id, verdict) }
+    make_refused_calls(bo, id)
   })
 }

@@ -14,7 +14,10 @@ import server/members
 import server/private_rows
 import server/saved_state
 import ./access
+import ./blindness_proofs  // so that a release proves them
+import ./contests
 import ./people
+import ./reports
 import ./routes
 import ./scoring_proofs  // so that a release proves them
 import ./state { database }
@@ -22,6 +25,9 @@ import ./state { database }
 // Only these can look at which method returned an ad. The first takes an analyst, and the second
 // gives just the number of the next ad.
 claim never uses private_rows.read_as except [access.rankings, state.State.ad_on_offer]
+
+// The rankings are only read to answer an analyst, so no change can copy them to another table.
+claim never uses access.rankings except [contests.list, reports.get]
 
 // So no route can make an analyst a reviewer without recording it.
 claim never uses members.set_role except [people.give_role]
