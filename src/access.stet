@@ -11,6 +11,13 @@ import ./state { AdKey, Contest, Judgment, Rankings, State }
 
 // Every contest with its id, newest first.
 pub fn contests(db: State, _analyst: Staff) -> List<(Text, Contest)> {
+  claim every (id, _) in result { db.contests.has(id) }
+  claim every id: Text {
+    if db.contests.has(id) {
+      any (listed, _) in result { listed == id }
+    }
+  }
+
   db.contests.all().reversed().to_list()
 }
 
@@ -30,7 +37,15 @@ pub fn check_may_manage(db: State, analyst: Staff, tx: Tx, id: Str) {
 
 // A contest's verdicts, each with its ad's number, in the order that they were saved.
 pub fn judgments(db: State, _analyst: Staff, contest_id: Str) -> List<(Int, Judgment)> {
-  numbered = db.judgments.all().under(contest_id).map(row => (row.key().1, row.value()))
+  claim every (number, judgment) in result { db.judgments.row((contest_id, number)) == judgment }
+  claim every number: Int {
+    if db.judgments.row((contest_id, number)) is some(judgment) { result.has((number, judgment)) }
+  }
+
+  claim every at in 1..result.size { result[at - 1].1.turn <= result[at].1.turn }
+
+  numbered =
+    db.judgments.all().under(contest_id).to_list().map(((key, judgment)) => (key.1, judgment))
   numbered.sorted_by(((_, judgment)) => judgment.turn)
 }
 

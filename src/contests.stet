@@ -89,6 +89,18 @@ pub data Summary {
 }
 
 export query list(analyst: Staff, db: State) -> List<Summary> {
+  claim every id: Text {
+    succeeds and db.contests.has(id) == any summary in result { summary.id == id }
+  }
+
+  claim succeeds and every summary in result {
+    summary.range == scoring.range(db.saved_entries(summary.id))
+      and summary.judged_count == db.saved_entries(summary.id).count(it => it.verdict is not none)
+      and summary.search == db.contests.row(summary.id)?.search
+      and summary.old_name == db.saved_rankings(summary.id)?.old_name
+      and summary.new_name == db.saved_rankings(summary.id)?.new_name
+  }
+
   access.contests(db, analyst).map(((id, contest)) => {
     rankings = access.rankings(db, analyst, id)
     entries = db.entries(id, rankings.placings)

@@ -26,7 +26,42 @@ pub data Report {
   turns: List<Turn>,
 }
 
+// A contest as it stood when just the ads of these turns had been judged.
+spec fn as_of(entries: [Entry], turns: [Turn]) -> [Entry] {
+  range_list(0, entries.size).map(number => {
+    if any turn in turns { turn.number == number } {
+      entries[number]
+    } else {
+      Entry { ..entries[number], verdict: none }
+    }
+  })
+}
+
+// Each turn has its ad's saved verdict, and the range that the verdicts up to it leave.
+spec fn are_true_to(saved: [Entry], turns: [Turn]) -> Bool {
+  every at in 0..turns.size {
+    saved.get(turns[at].number)?.verdict == turns[at].verdict
+      and turns[at].range == scoring.range(as_of(saved, turns[..at + 1]))
+  }
+}
+
 export query get(analyst: Staff, db: State, id: Text) -> Report {
+  spec saved = db.saved_entries(id)
+  claim succeeds == db.contests.has(id)
+
+  // The page works out the scores, the range and the winner from `entries`.
+  claim if succeeds {
+    result.entries == saved
+      and result.ads == db.contests.row(id)?.ads
+      and result.old_name == db.saved_rankings(id)?.old_name
+      and result.new_name == db.saved_rankings(id)?.new_name
+  }
+
+  claim if succeeds { result.first_range == scoring.range(as_of(saved, [])) }
+  claim if succeeds {
+    are_true_to(saved, result.turns) and as_of(saved, result.turns) == saved
+  }
+
   contest = access.contest(db, analyst, id)
   rankings = access.rankings(db, analyst, id)
   unjudged = rankings.placings.map(placing => placing.with_verdict(none))
@@ -49,8 +84,16 @@ export query get(analyst: Staff, db: State, id: Text) -> Report {
 
 // Applies a contest's verdicts to its unjudged entries, one at a time.
 fn replay(db: State, analyst: Staff, id: Str, take entries: List<Entry>) -> List<Turn> {
+  spec saved = db.saved_entries(id)
+  proved require entries == as_of(saved, [])
+  claim are_true_to(saved, result)
+  claim as_of(saved, result) == saved
+
   var turns = List<Turn>()
   for (number, judgment) in access.judgments(db, analyst, id) {
+    invariant entries == as_of(saved, turns)
+    invariant are_true_to(saved, turns)
+
     entries[number].verdict = judgment.verdict
     turns.push(Turn {
       number,

@@ -1,6 +1,6 @@
 // What the scoring promises, in terms of every way that the remaining ads could be judged.
 // `final_lead` is written from the brief, and on purpose shares no arithmetic with the scoring.
-import ../share/scoring { Entry, Place, next_to_judge, outcome, range }
+import ../share/scoring { Entry, Place, Verdict, next_to_judge, outcome, range, score }
 
 spec fn worth(place: Place?) -> Int {
   if place is some(number) { [10, 9, 8, 7, 6, 5, 4, 3, 2, 1][number - 1] } else { 0 }
@@ -69,6 +69,31 @@ pub proof fn no_winner_is_kept_waiting(entries: [Entry]) {
 
   both_ends_can_happen(entries, false)
   both_ends_can_happen(entries, true)
+}
+
+// The page names the winner from a range, so that has to be the outcome that's proved above.
+pub proof fn a_range_gives_the_outcome(entries: [Entry]) {
+  claim range(entries).outcome() == outcome(entries)
+}
+
+pub proof fn level_scores_end_in_a_tie(entries: [Entry]) {
+  require every entry in entries {
+    entry.verdict is not none or entry.old_place == entry.new_place
+  }
+
+  claim range(entries).low == final_lead(entries) == range(entries).high
+  claim (outcome(entries) is :tie) == (final_lead(entries) == 0)
+
+  if entries.size > 0 { level_scores_end_in_a_tie(entries[..entries.size - 1]) }
+}
+
+spec fn earnings(verdict: Verdict?, place: Place?) -> Int {
+  if verdict is some(:suitable) { worth(place) } else { 0 }
+}
+
+pub proof fn a_score_adds_up_the_suitable_ads(entries: [Entry]) {
+  claim score(entries, :old_method) == entries.sum(it => earnings(it.verdict, it.old_place))
+  claim score(entries, :new_method) == entries.sum(it => earnings(it.verdict, it.new_place))
 }
 
 pub proof fn an_ad_is_offered_until_it_is_settled(entries: [Entry]) {

@@ -32,12 +32,8 @@ fn contest_by(author_id: Str) -> Contest {
 }
 
 fn judge(edit db: State, number: Int, reviewer_id: Str, verdict: Verdict = :unsuitable) {
-  db.judgments.put(("1", number), Judgment {
-    verdict,
-    reviewer_id,
-    turn: 1,
-    saved_at: Moment.epoch(),
-  })
+  turn = db.judgments.count_under("1") + 1
+  db.judgments.put(("1", number), Judgment { verdict, reviewer_id, turn, saved_at: Moment.epoch() })
 }
 
 // Only three ads matter: K is worth 10 to the new method, and A and J 9 and 1 to the old.
@@ -111,6 +107,12 @@ test "only the ad on offer is judged" {
   var settled = sample_state()
   judge(edit settled, ad_a, "bo", :suitable)
   expect not is_allowed_from(settled, "cy", db => judge(edit db, ad_j, "cy"))
+}
+
+test "a contest's verdicts are numbered as they're saved" {
+  turn = each(1, 2, 3)
+  judgment = Judgment { verdict: :suitable, reviewer_id: "cy", turn, saved_at: Moment.epoch() }
+  expect is_allowed("cy", db => db.judgments.put(("1", ad_a), judgment)) == (turn == 2)
 }
 
 test "a paused contest takes no verdict" {

@@ -94,6 +94,14 @@ pub State is saved_state.Stored {
     kept_own = tx.keeps_rule("only a reviewer gives a verdict, in their own name", is_own)
     proved require kept_own
 
+    is_in_turn = judgments.all_changes(before.judgments, (key, was, now) => {
+      judgment = now else return true
+      was is not none or judgment.turn == before.judgments.count_under(key.0) + 1
+    })
+
+    kept_turns = tx.keeps_rule("a contest's verdicts are numbered as they're saved", is_in_turn)
+    proved require kept_turns
+
     is_blind = judgments.all_changes(before.judgments, (key, _, _) => {
       until = analyst_until.get(tx.user_id) else return true
       contests.get(key.0) is some(contest) and contest.known_since > until
