@@ -20,15 +20,40 @@ pub fn Ad.byline(self) -> Text {
   [@employer, @location].filter(part => not part.is_empty()).join(" · ")
 }
 
+pub spec fn are_different(ads: [Ad]) -> Bool {
+  every later in 0..ads.size {
+    every earlier in 0..later { ads[earlier].identity() != ads[later].identity() }
+  }
+}
+
 // Reads an ad from each line that isn't blank, as in "Title | Employer | Location | Summary".
 pub fn read_list(text: Str) -> List<Ad> {
+  claim if succeeds { are_different(result) }
+
+  // No line is dropped or moved.
+  spec typed = text.lines().filter(line => not unicode.trim(line).is_empty())
+  spec are_all_numbered = typed.all(line => possible_number(line) is not none)
+  claim if succeeds {
+    result.size == typed.size and every at in 0..typed.size {
+      result[at] == read_line(without_number(typed[at], at + 1, are_all_numbered), at + 1)
+    }
+  }
+
   lines = text.lines().filter(line => not unicode.trim(line).is_empty())
 
   // One line can't say whether "1 Baker" is numbered, since "18 tonne driver" is a title.
   is_numbered = lines.all(line => possible_number(line) is not none)
 
   var ads = List<Ad>(), places = Map<(Text, Text, Text), Int>()
-  for line in lines {
+  for done, line in lines {
+    invariant ads.size == done
+    invariant every at in 0..done {
+      ads[at] == read_line(without_number(lines[at], at + 1, is_numbered), at + 1)
+    }
+
+    invariant are_different(ads)
+    invariant every listed in ads { places.has(listed.identity()) }
+
     place = ads.size + 1
     ad = read_line(without_number(line, place, is_numbered), place)
     if places.get(ad.identity()) is some(earlier) {

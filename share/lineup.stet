@@ -21,17 +21,69 @@ pub data Lineup { ads: List<Ad>, placings: Placings }
 // What's wrong with one method's ranking, in words for the analyst.
 pub data BadRanking { method: Method, message: Text }
 
-pub fn read(old_text: Str, new_text: Str) -> Lineup {
-  (old_ads, new_ads) = (read_top_ten(old_text, :old_method), read_top_ten(new_text, :new_method))
-  var all_ads = copy old_ads
-  for ad in new_ads {
-    match position_of(ad, old_ads) {
-      some(at) => all_ads[at] = merged(old_ads[at], ad)
-      none => all_ads.push(ad)
+// Whether `place` is the line that this ad is on in `ranking`, or none if it isn't there.
+spec fn is_place_of(ad: Ad, place: Place?, ranking: [Ad]) -> Bool {
+  line = place else return not has_ad(ranking, ad)
+  line <= ranking.size and ranking[line - 1].identity() == ad.identity()
+}
+
+spec fn has_ad(listed: [Ad], ad: Ad) -> Bool {
+  any other in listed { other.identity() == ad.identity() }
+}
+
+// Whether an ad's text is as it was typed. This treats both rankings alike, so the text can't say
+// which of them it came from.
+spec fn is_as_typed(ad: Ad, old_ads: [Ad], new_ads: [Ad]) -> Bool {
+  if not has_ad(new_ads, ad) { return old_ads.has(ad) }
+  if not has_ad(old_ads, ad) { return new_ads.has(ad) }
+  any a in old_ads {
+    any b in new_ads { is_merge_of(ad, a, b) }
+  }
+}
+
+spec fn is_merge_of(ad: Ad, a: Ad, b: Ad) -> Bool {
+  a.identity() == b.identity()
+    and is_first_of(ad.title, a.title, b.title)
+    and is_first_of(ad.employer, a.employer, b.employer)
+    and is_first_of(ad.location, a.location, b.location)
+    and (ad.summary == a.summary or ad.summary == b.summary)
+    and (ad.summary == a.summary or a.summary.is_empty())
+    and (ad.summary == b.summary or b.summary.is_empty())
+}
+
+spec fn is_first_of(kept: Str, a: Str, b: Str) -> Bool {
+  (kept == a and a <= b) or (kept == b and b <= a)
+}
+
+// Whether `all_ads` has each ad of the two rankings once, in alphabetical order, and no others.
+spec fn is_union(all_ads: [Ad], old_ads: [Ad], new_ads: [Ad]) -> Bool {
+  every ad in old_ads { has_ad(all_ads, ad) }
+    and every ad in new_ads { has_ad(all_ads, ad) }
+    and every ad in all_ads { is_as_typed(ad, old_ads, new_ads) }
+    and every at in 1..all_ads.size { all_ads[at - 1].identity() < all_ads[at].identity() }
+}
+
+// Whether these are just the ads of two top tens, each with the places that it has in them.
+pub spec fn lines_up(all_ads: [Ad], placings: [Placing], old_ads: [Ad], new_ads: [Ad]) -> Bool {
+  opaque
+
+  old_ads.size == 10
+    and new_ads.size == 10
+    and is_union(all_ads, old_ads, new_ads)
+    and placings.size == all_ads.size
+    and every number in 0..all_ads.size {
+      is_place_of(all_ads[number], placings[number].old_place, old_ads)
+        and is_place_of(all_ads[number], placings[number].new_place, new_ads)
     }
+}
+
+pub fn read(old_text: Str, new_text: Str) -> Lineup {
+  claim if succeeds {
+    lines_up(result.ads, result.placings, ads.read_list(old_text), ads.read_list(new_text))
   }
 
-  all_ads.sort_by(ad => ad.identity())
+  (old_ads, new_ads) = (read_top_ten(old_text, :old_method), read_top_ten(new_text, :new_method))
+  all_ads = union(old_ads, new_ads)
   placings = all_ads.map(ad => Placing {
     old_place: place_of(ad, old_ads),
     new_place: place_of(ad, new_ads),
@@ -43,7 +95,34 @@ pub fn read(old_text: Str, new_text: Str) -> Lineup {
   }
 }
 
+fn union(old_ads: [Ad], new_ads: [Ad]) -> List<Ad> {
+  proved require ads.are_different(old_ads) and ads.are_different(new_ads)
+  claim if succeeds { is_union(result, old_ads, new_ads) }
+
+  var all_ads: List<Ad> = old_ads
+  for done, ad in new_ads {
+    invariant all_ads.size >= old_ads.size
+    invariant every at in 0..old_ads.size { all_ads[at].identity() == old_ads[at].identity() }
+    invariant every at in old_ads.size..all_ads.size { has_ad(new_ads[..done], all_ads[at]) }
+    invariant every at in 0..done { has_ad(all_ads, new_ads[at]) }
+    invariant ads.are_different(all_ads)
+    invariant every kept in all_ads { is_as_typed(kept, old_ads, new_ads[..done]) }
+
+    match position_of(ad, old_ads) {
+      some(at) => all_ads[at] = merged(old_ads[at], ad)
+      none => all_ads.push(ad)
+    }
+  }
+
+  all_ads.sort_by(ad => ad.identity())
+  all_ads
+}
+
 fn read_top_ten(text: Str, method: Method) -> List<Ad> {
+  claim if succeeds {
+    result == ads.read_list(text) and result.size == 10 and ads.are_different(result)
+  }
+
   listed = ads.read_list(text) catch problem {
     fail BadRanking { method, message: problem.message }
   }
@@ -56,6 +135,12 @@ fn read_top_ten(text: Str, method: Method) -> List<Ad> {
 }
 
 fn position_of(ad: Ad, ranking: [Ad]) -> Size? {
+  claim if result is some(at) {
+    at < ranking.size and ranking[at].identity() == ad.identity()
+  } else {
+    not has_ad(ranking, ad)
+  }
+
   identity = ad.identity()
   ranking.find_where(other => other.identity() == identity)
 }
@@ -65,6 +150,10 @@ fn place_of(ad: Ad, ranking: [Ad]) -> Place? { Place.of(try position_of(ad, rank
 // An ad that's in both rankings needs its summary in only one. The spelling that's kept mustn't
 // depend on which method it came from, so it's the one that sorts first.
 fn merged(a: Ad, b: Ad) -> Ad {
+  claim if succeeds and a.identity() == b.identity() {
+    result.identity() == a.identity() and is_merge_of(result, a, b)
+  }
+
   if a.summary != b.summary and not a.summary.is_empty() and not b.summary.is_empty() {
     fail BadRanking {
       method: :new_method,

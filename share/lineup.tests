@@ -40,3 +40,22 @@ test "placings can't leave a place empty, or fill one twice" {
     each(Placing { old_place: 2, new_place: 1 }, Placing { old_place: 1, new_place: none })
   expect Placings.of(placings) is none
 }
+
+// The claims don't rule out a refusal or a panic, so this shows that good rankings get through.
+test "any two top tens are read back in the order that they were typed" (seed: u32) {
+  var rng = random.new(seed), letters = Text("ABCDEFGHIJKLMNOPQRST").into_bytes()
+  rng.shuffle(edit letters)
+  old_text = ranking(letters[..10].utf8_lossy())
+  dropped = rng.below(11)
+  var new_letters: List<u8> = copy letters[dropped..dropped + 10]
+  rng.shuffle(edit new_letters)
+  new_text = ranking(new_letters.utf8_lossy())
+
+  lineup = read(old_text, new_text)
+  expect lineup.ads.size == 10 + dropped
+  entries = lineup.placings.map(placing => placing.with_verdict(none))
+  for (method, typed) in [(Method.old_method, old_text), (Method.new_method, new_text)] {
+    expect scoring.in_ranked_order(entries, method).map(at => lineup.ads[at].title).join("\n")
+      == typed
+  }
+}

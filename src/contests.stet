@@ -3,6 +3,7 @@ import calls
 import unicode
 import server/backend { Staff, Tx }
 import server/private_rows { Private }
+import ../share/ads { read_list }
 import ../share/lineup { Lineup }
 import ../share/scoring { Range }
 import ./access
@@ -27,6 +28,21 @@ pub data Proposal {
 
 // Returns the new contest's id.
 export mutation enter(_analyst: Staff, edit db: State, edit tx: Tx, proposal: Proposal) -> Text {
+  claim if lineup.read(proposal.old_ads, proposal.new_ads) succeeds { succeeds }
+  claim if succeeds {
+    db.contests.row(result) is some(contest)
+      and db.saved_rankings(result) is some(rankings)
+      and lineup.lines_up(
+        contest.ads,
+        rankings.placings,
+        read_list(proposal.old_ads),
+        read_list(proposal.new_ads),
+      )
+      and (contest.search, contest.note) == (proposal.search, proposal.note)
+      and contest.entered_at == (old tx).now
+      and (rankings.old_name, rankings.new_name) == (proposal.old_name, proposal.new_name)
+  }
+
   Proposal { search, note, old_name, new_name, old_ads, new_ads } = proposal
   Lineup { ads, placings } = lineup.read(old_ads, new_ads) catch problem {
     field = if problem.method is :old_method { "old_ads" } else { "new_ads" }
