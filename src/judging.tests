@@ -6,6 +6,7 @@ import ./account { joined, signed_in }
 import ./contests { Proposal, analyst, enter_sample, sample }
 import ./main { play }
 import ./people { invited }
+import ./reports
 import ./roles { Role }
 
 // The numbers of the sample's first two ads on offer.
@@ -122,14 +123,20 @@ test "each time as an analyst or an admin rules out the searches until then" wit
 
 test "of four reviewers who judge an ad at once, exactly one is saved" with scenarios {
   play(() => {
-    id = enter_sample(signed_in("admin"))
-    reviewers = ["bo", "cy", "di", "ed"].map(name => joined(name))
+    admin = signed_in("admin")
+    id = enter_sample(admin)
+    names: List<Text> = ["bo", "cy", "di", "ed"]
+    reviewers = names.map(name => joined(name))
     replies = simulate(only: [], () => tasks.map_index(reviewers.size, i => {
       reviewers[i].post_call(Server.judging.judge(id, ad_k, Verdict.all[i % 2]))
     }))
 
     expect replies.count(reply => reply.status() == 200) == 1
     expect replies.count(reply => reply.contains("the first verdict stands")) == 3
+
+    first = replies.find_where(reply => reply.status() == 200) else panic("one was accepted")
+    turns = admin.send(Server.reports.get(id)).turns
+    expect turns.map(it => (it.reviewer, it.verdict)) == [(names[first], Verdict.all[first % 2])]
   })
 }
 
