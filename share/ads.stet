@@ -15,6 +15,16 @@ pub fn Ad.identity(self) -> (Text, Text, Text) {
   (unicode.name_key(@title), unicode.name_key(@employer), unicode.name_key(@location))
 }
 
+// The claims about rankings call `identity` too, so this says what it has to mean.
+pub proof fn only_the_summary_may_differ(a: Ad, b: Ad) {
+  claim (a.identity() == b.identity())
+    == (are_alike(a.title, b.title)
+      and are_alike(a.employer, b.employer)
+      and are_alike(a.location, b.location))
+}
+
+spec fn are_alike(a: Str, b: Str) -> Bool { unicode.name_key(a) == unicode.name_key(b) }
+
 // The employer and the location, or whichever of them there is.
 pub fn Ad.byline(self) -> Text {
   [@employer, @location].filter(part => not part.is_empty()).join(" · ")

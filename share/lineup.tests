@@ -11,6 +11,19 @@ test "an ad that's in both rankings is listed once, with both of its places" {
   expect lineup.placings[10] == Placing { old_place: none, new_place: 1 }
 }
 
+test "an ad is matched by its title, employer and location, apart from capitals and spacing" {
+  (line, ad_count) = each(
+    (" HEAD  baker|CRUST   co|north  LEEDS ", 10),
+    ("Head chef | Crust Co | North Leeds", 11),
+    ("Head baker | Crumb Co | North Leeds", 11),
+    ("Head baker | Crust Co | York", 11),
+    ("Head baker | Crust Co", 11),
+  )
+
+  nine = ranking("ABCDEFGHI")
+  expect read("{nine}\nHead baker | Crust Co | North Leeds", "{nine}\n{line}").ads.size == ad_count
+}
+
 test "each ranking needs exactly ten ads" {
   (ten, wrong) = (ranking("ABCDEFGHIJ"), each("", "ABCDEFGHI", "ABCDEFGHIJK"))
   message: Text = "Enter ten ads, one on each line. This has {wrong.size}."

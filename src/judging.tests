@@ -7,7 +7,7 @@ import ./contests { Proposal, analyst, enter_sample, sample }
 import ./main { play }
 import ./people { invited }
 import ./reports
-import ./roles { Role }
+import ./state { add_contest }
 
 // The numbers of the sample's first two ads on offer.
 const ad_k = 10
@@ -153,6 +153,24 @@ test "a verdict is saved once through crashes and disk faults, and outlasts a re
     expect judge_next(bo, id, :unsuitable) == "Ad A"
     expect bo.send(Server.judging.queue()).is_empty()
   })
+}
+
+test "a history counts all of a reviewer's verdicts, and lists the latest 200" {
+  var db = State {}
+  for count in 1..=201 {
+    (id, saved_at) = (Text("{count}"), Moment.epoch() + 1s * count)
+    add_contest(edit db, id, "ann")
+    db.judgments.put((id, ad_k), Judgment {
+      verdict: :suitable,
+      reviewer_id: "bo",
+      turn: 1,
+      saved_at,
+    })
+  }
+
+  History { total, latest } = history(backend.fake_user("bo"), db)
+  expect total == 201 and latest.size == 200
+  expect latest[0].id == "201-10" and latest[199].id == "2-10"
 }
 
 // Gets the refusals that two_worlds doesn't reach by itself.

@@ -15,7 +15,7 @@ fn rankings_named(old_name: MethodName) -> Private<Rankings> {
   Private(analysts, Rankings { old_name, new_name: "", placings: sample_lineup().placings })
 }
 
-fn add_contest(edit db: State, id: Str, author_id: Str) {
+pub fn add_contest(edit db: State, id: Str, author_id: Str) {
   db.contests.put(id, contest_by(author_id))
   db.rankings.put(id, rankings_named(""))
 }
@@ -59,11 +59,21 @@ fn is_allowed_from(
   make_edit: fn(edit State),
   now: Moment = Moment.epoch(),
 ) -> Bool {
+  broken_rule(before, user_id, make_edit, now: now) is none
+}
+
+// The first rule that refuses a change. Test this where a second rule would refuse it anyway.
+fn broken_rule(
+  before: State,
+  user_id: Str,
+  make_edit: fn(edit State),
+  now: Moment = Moment.epoch(),
+) -> Text? {
   var after = copy before
   var tx = saved_state.fake_tx(user_id, now, role_of(user_id).rank())
   make_edit(edit after)
   saved_state.run_rules(before, after, edit tx)
-  tx.broken_rule is none
+  tx.broken_rule.map(rule => Text("{rule.text()}"))
 }
 
 test "only an analyst can set someone else's name" {
@@ -97,8 +107,10 @@ test "only a reviewer gives a verdict, in their own name" {
 
 test "the first saved verdict is never changed or removed" {
   user_id = each("bo", "cy", "admin")
-  expect not is_allowed(user_id, db => judge(edit db, ad_k, user_id, :suitable))
-  expect not is_allowed(user_id, db => db.judgments.remove(("1", ad_k)))
+  rule = "the first saved verdict is never changed or removed"
+  expect broken_rule(sample_state(), user_id, db => judge(edit db, ad_k, user_id, :suitable))
+    == rule
+  expect broken_rule(sample_state(), user_id, db => db.judgments.remove(("1", ad_k))) == rule
 }
 
 test "only the ad on offer is judged" {
@@ -118,7 +130,8 @@ test "a contest's verdicts are numbered as they're saved" {
 test "a paused contest takes no verdict" {
   var paused = sample_state()
   paused.paused_at.put("1", Moment.epoch())
-  expect not is_allowed_from(paused, "cy", db => judge(edit db, ad_a, "cy"))
+  expect broken_rule(paused, "cy", db => judge(edit db, ad_a, "cy"))
+    == "a paused contest takes no verdict"
 }
 
 fn with_cy_demoted() -> State {
@@ -130,10 +143,31 @@ fn with_cy_demoted() -> State {
 test "a former analyst judges only later searches" {
   expect not is_allowed_from(with_cy_demoted(), "cy", db => judge(edit db, ad_a, "cy"))
   expect is_allowed_from(with_cy_demoted(), "bo", db => judge(edit db, ad_a, "bo"))
+
+  // The contest is later either way, and only its search's date differs.
+  for since in 0..=1 {
+    var before = with_cy_demoted()
+    before.contests.put("1", Contest {
+      ..contest_by("ann"),
+      entered_at: hour(1),
+      known_since: hour(since),
+    })
+
+    expect is_allowed_from(before, "cy", db => judge(edit db, ad_a, "cy")) == (since == 1)
+  }
 }
 
 test "it's never forgotten that someone was an analyst" {
   expect not is_allowed_from(with_cy_demoted(), "admin", db => db.analyst_until.remove("cy"))
+  for until in 1..=2 {
+    is_saved = is_allowed_from(
+      sample_state(),
+      "admin",
+      db => db.analyst_until.put("al", hour(until)),
+      now: hour(2),
+    )
+    expect is_saved == (until == 2)
+  }
 }
 
 fn remove_contest(edit db: State, id: Str) {

@@ -110,16 +110,16 @@ pub State is saved_state.Stored {
     kept_blind = tx.keeps_rule("a former analyst judges only later searches", is_blind)
     proved require kept_blind
 
+    was_running =
+      judgments.all_changes(before.judgments, (key, _, _) => not before.paused_at.has(key.0))
+    kept_running = tx.keeps_rule("a paused contest takes no verdict", was_running)
+    proved require kept_running
+
     was_on_offer =
       judgments.all_changes(before.judgments, (key, _, _) => { before.is_on_offer(key.0, key.1) })
 
     kept_on_offer = tx.keeps_rule("only the ad on offer is judged", was_on_offer)
     proved require kept_on_offer
-
-    was_running =
-      judgments.all_changes(before.judgments, (key, _, _) => not before.paused_at.has(key.0))
-    kept_running = tx.keeps_rule("a paused contest takes no verdict", was_running)
-    proved require kept_running
   }
 
   fn invariants(before: State, after: State, edit checks: saved_state.Checks) {
