@@ -3,7 +3,7 @@
 A *contest* is one sample search, with the top ten ads from an old and a new matching method.
 
 ## Open questions
-None.
+- Should a former analyst be kept from rankings that they saw under another search? Today only the search's words count, apart from capitals and spaces at its ends. So they may judge a copy whose search was reworded, or the form's example if it's first entered after their demotion.
 
 ## Rules that must always hold
 

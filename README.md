@@ -34,28 +34,65 @@ Anything else stays in the title, where reviewers see it, so look at the form's 
 ## What's proved
 
 About the scoring, for any placings and verdicts (share/scoring.stet and src/scoring_proofs.stet):
+- A method's score is the points of its suitable ads, from ten in first place to one in tenth.
 - However the remaining ads are judged, the final lead is inside the range, and both of its ends can happen.
-- A method is the winner exactly when no remaining verdicts could tie or reverse the result. A tie is only declared when no verdict could break it.
-- Until a contest is settled, the ad that's picked is an unjudged one whose placings differ most. After that, none is.
+- A method is the winner exactly when no remaining verdicts could tie or reverse the result. A tie is only declared when no verdict could break it, and is declared once every ad that matters is judged and the scores are level.
 - Swapping the two methods never changes which ad is picked.
 
-About every change to the saved data (src/state_rules.stet):
+About entering a contest (src/contests.stet, share/lineup.stet and share/ads.stet):
+- Its saved ads are those of the two typed rankings, each once, in alphabetical order. Two lines make one ad exactly when they're read as the same title, employer and location, apart from capitals.
+- Each ranking has ten different ads. An ad's saved place under a method is its line in that method's ranking, not counting blank lines, or none if it isn't there.
+- This stops at the single line. Splitting one into its parts and taking off its number are only tested, and so is that good rankings are accepted.
+
+About judging (src/state.stet and src/judging.stet):
+- The server has an ad on offer exactly when a contest is neither settled nor paused. It's the first of the unjudged ads whose saved placings differ most, and it's the ad that a reviewer is sent.
+- A reviewer's queue has just the contests that have an ad on offer, and that they may judge.
+- A verdict is accepted exactly when it's for the ad on offer, from a reviewer who may judge that search. It's saved as it was given, and none of the app's other rows changes.
+
+About what analysts are sent (src/reports.stet and src/contests.stet):
+- The list has every contest, with the range that its saved placings and verdicts give.
+- A report has exactly the saved placings and verdicts. Its first range is the one before any verdict, every verdict has a turn, and each turn has the range that the verdicts up to it leave.
+- Neither reply names the winner. The page works that out with the proved scoring. That it does so, and puts it in the right words, is only tested.
+
+About blindness (src/blindness_proofs.stet):
+- **Reviewers learn nothing from the saved rankings except which ad is on offer.** Put any other rankings in their place, with other names, gaps, scores or results. So long as the same ads are on offer, the queue, the question and the reply to a verdict are the same, and so is each refusal. A history is the same regardless.
+- So a reviewer can tell that an earlier ad's gap was at least as wide, and that a contest has stopped asking. An ad's number also gives its alphabetical position among the contest's ads.
+- This covers the four calls in src/judging.stet, and not how long they take. The other routes, and any that's added, are only tested.
+
+About every change to the saved data (src/state_rules.stet, where each rule is checked at run time too):
 - A saved verdict is never changed or removed, and nor is its contest deleted.
-- A verdict is a reviewer's own, and is for the ad that was on offer. That a paused contest offers none is only tested.
-- Someone who is recorded as a former analyst doesn't judge a search from their time as one. Recording that, and dating each search, are only tested.
+- A verdict is a reviewer's own, is for the ad that was on offer, and is numbered in turn. A paused contest takes none.
+- A contest is dated from when its search was first entered, and deleting contests never makes that date later.
+- Someone who is recorded as a former analyst doesn't judge a search that's dated up to then, and the record is never removed.
 - Only an analyst or an admin enters a contest, its ads and rankings are never edited, and only its author or an admin pauses or deletes it.
 
-Those say what can't be saved. That a proper call does get saved is only tested.
+An analyst or an admin who is made a reviewer is recorded in the same change. That's proved of `give_role` in src/people.stet.
+
+The compiler checks that no other function sets a role, that just two functions look inside the rankings, and that only the list and the report get them whole (src/main.stet). No change may skip its proof.
+
+### Where all the proofs stop
+
+- They take Stet's word for its store, for who is signed in, and for how capitals are compared.
+- They say nothing of a call that panics, which saves nothing and gets a 500.
+- The rules are about this build's changes, and not about rows that an earlier one saved.
+- Dates come from the server's clock. If that's set back, a search that an analyst saw can be dated after their demotion.
+
+## What's only checked at run time
+
+- Only an analyst or an admin sets someone else's name.
+- Saved placings fill each of a method's ten places once, which is checked whenever they're made or loaded.
 
 ## What's only tested
 
-- **That reviewers never see which method returned an ad.** The compiler lets just two functions read the rankings. A test plays a contest with the methods each way round, and compares every reply that a reviewer can get.
-- Reading typed rankings, taking off their numbers, and matching the ads that are in both.
-- Who may see what, and what the screens show.
+- Reading a typed line, including its spacing and its number.
+- Blindness on every route. Two tests play a contest twice, and compare every reply that a reviewer gets. One swaps the methods, and the other changes every gap and turns a tie into a win.
+- That reviewers and visitors are refused the analysts' queries, who may invite, disable or give a role, and that a history is the reviewer's own.
+- What the screens and the spreadsheet show, the order of lists, and the rest of each reply, such as people's names.
 - Reviewers who act at once, lost replies, crashes and restarts.
-- Whole contests on the built server, against a plain model (test/full_size.py).
+- Histories of role changes, deletes, pauses and verdicts, against a plain model (src/model.tests).
+- Whole contests on the built server, against another (test/full_size.py).
 
-The app can't stop an analyst from naming a method in an ad's text, or from inviting a second address of their own as a reviewer.
+The app can't stop an analyst from naming a method in an ad's text, or from inviting a second address of their own as a reviewer. Nor does it recognise rankings that a former analyst saw under another search (NOTES.md).
 
 ## Finding your way
 

@@ -1,4 +1,5 @@
-// What reviewers see and do. No reply or refusal here may depend on which method is which.
+// What reviewers see and do. All that a reply or a refusal here may take from the rankings is which
+// ad is on offer, as blindness_proofs.stet shows for each export.
 import calls
 import fields
 import server/backend { Tx, User }
