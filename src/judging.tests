@@ -1,5 +1,5 @@
 import tasks
-import server/scenarios { TestClient, anonymous, kill, start, wait }
+import server/scenarios { Reply, TestClient, anonymous, kill, start, wait }
 import server/two_worlds
 import ../share/lineup { ranking }
 import ./account { joined, signed_in }
@@ -118,6 +118,52 @@ test "each time as an analyst or an admin rules out the searches until then" wit
       _ = enter_sample(admin, "after {role.name}")
       expect bo.send(Server.judging.queue()).map(it => it.search) == ["after {role.name}"]
     }
+  })
+}
+
+// Returns the reply to a call that has begun before `meanwhile` runs, and is completed after it.
+fn held_back(client: TestClient, call: fn(TestClient) -> Reply, meanwhile: fn()) -> Reply {
+  replies = tasks.map_index(2, task => {
+    if task == 0 { return some(call(client.with_slow_body(2s))) }
+    _ = tasks.sleep(500ms)
+    meanwhile()
+    none
+  })
+
+  replies[0] else panic("the first task makes the call")
+}
+
+test "a verdict that's held back until its reviewer is an analyst is refused" with scenarios {
+  play(() => {
+    (admin, (bo, bo_id)) = (signed_in("admin"), invited("bo"))
+    (id, role) = (enter_sample(admin), each(Role.analyst, :admin))
+    reply = held_back(
+      bo,
+      it => it.post_call(Server.judging.judge(id, ad_k, :suitable)),
+      () => {
+        admin.send(Server.people.set_role(bo_id, role))
+        expect bo.send(Server.reports.get(id)).new_name == "Vectors"
+      },
+    )
+
+    expect reply.status() == 403 and admin.send(Server.reports.get(id)).turns.is_empty()
+  })
+}
+
+test "a query that's held back until its analyst is a reviewer is refused" with scenarios {
+  play(() => {
+    (admin, (al, al_id)) = (signed_in("admin"), invited("al", :analyst))
+    reply = held_back(
+      al,
+      it => it.post_call(Server.contests.list()),
+      () => {
+        admin.send(Server.people.set_role(al_id, :reviewer))
+        _ = tasks.sleep(100ms)
+        _ = enter_sample(admin)
+      },
+    )
+
+    expect reply.status() == 403 and not reply.contains("Vectors")
   })
 }
 
