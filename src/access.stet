@@ -49,7 +49,9 @@ pub fn judgments(db: State, _analyst: Staff, contest_id: Str) -> List<(Int, Judg
   numbered.sorted_by(((_, judgment)) => judgment.turn)
 }
 
-pub fn rankings(db: State, _analyst: Staff, contest_id: Str) -> Rankings {
+pub fn rankings(db: State, analyst: Staff, contest_id: Str) -> Rankings {
+  claim succeeds == (db.given_roles.row(analyst.id) is not some(:reviewer))
+
   stored = db.rankings.get(contest_id) else panic("every contest has rankings")
   stored.read(private_rows.read_as(state.analysts)) else panic("the analysts own all rankings")
 }

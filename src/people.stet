@@ -75,6 +75,7 @@ Invitation is backend.Change {
 export mutation withdraw(staff: Staff, edit db: State, edit tx: Tx, id: Text) {
   members.withdraw_invitation(edit tx, id, members.as_staff(staff), database)
   db.names.remove(id)
+  db.given_roles.remove(id)
 }
 
 export mutation set_role(staff: Staff, edit db: State, edit tx: Tx, id: Text, role: Role) {
@@ -88,6 +89,8 @@ fn give_role(staff: Staff, edit db: State, edit tx: Tx, id: Str, role: Role) {
     member_id == id and rank == role.rank()
   }
 
+  claim if succeeds { db.given_roles.row(id) == role }
+
   // Whoever loses sight of the rankings is recorded in the same change.
   claim if succeeds and role is :reviewer and (old tx).members.get(id) is some(member) {
     member.role < Role.analyst.rank() or db.analyst_until.row(id) == (old tx).now
@@ -95,6 +98,7 @@ fn give_role(staff: Staff, edit db: State, edit tx: Tx, id: Str, role: Role) {
 
   was_analyst = (tx.members.get(id)?.role else 0) >= Role.analyst.rank()
   if was_analyst and role is :reviewer { db.analyst_until.put(id, tx.now) }
+  db.given_roles.put(id, role)
   members.set_role(edit tx, id, role.rank(), members.as_staff(staff), database)
 }
 

@@ -66,6 +66,9 @@ pub JudgmentIndexes is store.Indexes<AdKey, Judgment> {
 pub type State {
   // By user id. Show these to others, and not email addresses.
   pub names: store.Table<Text, UserName> = store.Table(),
+  // By user id, the role that each person was last given. A request has the role that its caller
+  // had when it began, which may be out of date by the time that it has all arrived.
+  pub given_roles: store.Table<Text, Role> = store.Table(),
   // By user id, when each former analyst last lost sight of the rankings.
   pub analyst_until: store.Table<Text, Moment> = store.Table(),
   // by id
@@ -147,6 +150,10 @@ pub fn State.known_since(self, search: Str, now: Moment) -> Moment {
   }
 
   earliest
+}
+
+pub fn State.was_made_staff(self, user_id: Str) -> Bool {
+  @given_roles.get(user_id) is some(:analyst | :admin)
 }
 
 // Whether someone who is now a reviewer was an analyst while this contest's search was there.

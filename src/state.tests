@@ -81,6 +81,11 @@ test "only an analyst can set someone else's name" {
   expect not is_allowed("cy", db => db.names.put("bo", "Bo"))
 }
 
+test "only an analyst records a role" {
+  expect is_allowed("ann", db => db.given_roles.put("bo", :reviewer))
+  expect not is_allowed("bo", db => db.given_roles.put("bo", :reviewer))
+}
+
 test "only an analyst enters a contest, in their own name" {
   expect is_allowed("al", db => add_contest(edit db, "2", "al"))
   expect not is_allowed("al", db => add_contest(edit db, "2", "ann"))
@@ -103,6 +108,13 @@ test "only a reviewer gives a verdict, in their own name" {
   expect is_allowed("cy", db => judge(edit db, ad_a, "cy"))
   expect not is_allowed("cy", db => judge(edit db, ad_a, "bo"))
   for id in ["ann", "al", "admin"] { expect not is_allowed(id, db => judge(edit db, ad_a, id)) }
+}
+
+test "no verdict comes from someone who has been made an analyst since their call began" {
+  (role, may) = each((Role.reviewer, true), (Role.analyst, false), (Role.admin, false))
+  var before = sample_state()
+  before.given_roles.put("cy", role)
+  expect is_allowed_from(before, "cy", db => judge(edit db, ad_a, "cy")) == may
 }
 
 test "the first saved verdict is never changed or removed" {

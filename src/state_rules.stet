@@ -8,14 +8,27 @@ pub State is saved_state.Stored {
   staff_role = Role.analyst.rank()  // The lowest rank for an export that takes `Staff`.
 
   fn rules(before: State, after: State, edit tx: saved_state.Tx) {
-    State { names, analyst_until, contests, deleted_searches, rankings, paused_at, judgments } =
-      after
+    State {
+      names,
+      given_roles,
+      analyst_until,
+      contests,
+      deleted_searches,
+      rankings,
+      paused_at,
+      judgments,
+    } = after
+
     is_analyst = tx.role >= Role.analyst.rank()
 
     // ## People
 
     only_own_name = names.all_changes(before.names, (id, _, _) => id == tx.user_id)
     tx.guard_rule("only an analyst can set someone else's name", only_own_name or is_analyst)
+
+    is_by_analyst = given_roles.all_changes(before.given_roles, (_, _, _) => is_analyst)
+    kept_roles = tx.keeps_rule("only an analyst records a role", is_by_analyst)
+    proved require kept_roles
 
     is_remembered =
       analyst_until.all_changes(before.analyst_until, (_, _, until) => until == tx.now)
@@ -89,7 +102,7 @@ pub State is saved_state.Stored {
     is_own = judgments.all_new_values(
       before.judgments,
       it => it.reviewer_id,
-      id => id == tx.user_id and not is_analyst,
+      id => id == tx.user_id and not is_analyst and not before.was_made_staff(id),
     )
     kept_own = tx.keeps_rule("only a reviewer gives a verdict, in their own name", is_own)
     proved require kept_own
