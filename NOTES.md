@@ -12,6 +12,7 @@ A *contest* is one sample search, with the top ten ads from an old and a new mat
 - **A reviewer** sees the searches that need a verdict, the one ad on offer for each, and their own verdicts. They mark that ad suitable or unsuitable.
 - **An analyst** enters contests, sees every contest in full, and invites or disables reviewers. They can pause, resume or delete their own contests.
 - **An admin** is an analyst who also gives out roles, and can pause, resume or delete anyone's contest.
+- A change of role also applies to a call that's already on its way, if that would give a verdict or show rankings.
 
 ### Scoring
 - A suitable ad earns a method ten points in first place, down to one in tenth. Any other ad earns nothing.

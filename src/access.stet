@@ -52,6 +52,8 @@ pub fn judgments(db: State, _analyst: Staff, contest_id: Str) -> List<(Int, Judg
 pub fn rankings(db: State, analyst: Staff, contest_id: Str) -> Rankings {
   claim succeeds == (db.given_roles.row(analyst.id) is not some(:reviewer))
 
+  if db.was_made_reviewer(analyst.id) { fail calls.forbidden("You're no longer an analyst.") }
+
   stored = db.rankings.get(contest_id) else panic("every contest has rankings")
   stored.read(private_rows.read_as(state.analysts)) else panic("the analysts own all rankings")
 }
@@ -61,8 +63,8 @@ pub fn rankings(db: State, analyst: Staff, contest_id: Str) -> Rankings {
 // A caller who can't see rankings. Only this module can make one, so no export can skip the check.
 pub check Reviewer { pub readonly id: Text }
 
-pub fn reviewer(user_id: Str, rank: Int) -> Reviewer {
-  if rank >= Role.analyst.rank() {
+pub fn reviewer(db: State, user_id: Str, rank: Int) -> Reviewer {
+  if rank >= Role.analyst.rank() or db.was_made_staff(user_id) {
     fail calls.forbidden("Only reviewers judge ads, since you can see which method returned them.")
   }
 

@@ -105,11 +105,14 @@ pub data Summary {
 }
 
 export query list(analyst: Staff, db: State) -> List<Summary> {
-  claim every id: Text {
-    succeeds and db.contests.has(id) == any summary in result { summary.id == id }
+  claim succeeds or db.was_made_reviewer(analyst.id)
+  claim if succeeds {
+    every id: Text {
+      db.contests.has(id) == any summary in result { summary.id == id }
+    }
   }
 
-  claim succeeds and every summary in result {
+  claim fails or every summary in result {
     summary.range == scoring.range(db.saved_entries(summary.id))
       and summary.judged_count == db.saved_entries(summary.id).count(it => it.verdict is not none)
       and summary.search == db.contests.row(summary.id)?.search

@@ -15,10 +15,15 @@ pub data Offer { number: Int, ad: Ad }
 // `offer` is none if this search needs no verdict now.
 pub data Question { search: Text, note: Text, offer: Offer? }
 
+// They were a reviewer when their call began, and still are.
+spec fn is_reviewer(db: State, user_id: Str, rank: Int) -> Bool {
+  rank < Role.analyst.rank() and (db.given_roles.row(user_id) else :reviewer) is :reviewer
+}
+
 // The contest is there, and this person is a reviewer who has never been able to see its rankings.
 spec fn may_judge(db: State, user_id: Str, rank: Int, id: Str) -> Bool {
   contest = db.contests.row(id) else return false
-  rank < Role.analyst.rank()
+  is_reviewer(db, user_id, rank)
     and if db.analyst_until.row(user_id) is some(until) {
       until < contest.known_since
     } else {
@@ -36,7 +41,7 @@ spec fn is_current(offer: Offer?, db: State, id: Str) -> Bool {
 }
 
 export query queue(user: User, db: State) -> List<WaitingSearch> {
-  claim succeeds == (user.role < Role.analyst.rank())
+  claim succeeds == is_reviewer(db, user.id, user.role)
   claim if succeeds {
     every waiting in result {
       may_judge(db, user.id, user.role, waiting.id) and db.ad_on_offer(waiting.id) is not none
@@ -49,7 +54,7 @@ export query queue(user: User, db: State) -> List<WaitingSearch> {
     }
   }
 
-  reviewer = access.reviewer(user.id, user.role)
+  reviewer = access.reviewer(db, user.id, user.role)
   access.contests_to_judge(db, reviewer).map(((id, contest)) => {
     WaitingSearch { id, search: contest.search, note: contest.note, entered_at: contest.entered_at }
   })
@@ -59,7 +64,7 @@ export query question(user: User, db: State, id: Text) -> Question {
   claim succeeds == may_judge(db, user.id, user.role, id)
   claim if succeeds { is_current(result.offer, db, id) }
 
-  contest = access.contest_to_judge(db, access.reviewer(user.id, user.role), id)
+  contest = access.contest_to_judge(db, access.reviewer(db, user.id, user.role), id)
   Question { search: contest.search, note: contest.note, offer: offer_in(db, id, contest) }
 }
 
@@ -91,7 +96,7 @@ export mutation judge(
   claim identical(db, State { ..old db, judgments: db.judgments })
   claim if succeeds { is_current(result, db, id) }
 
-  contest = access.contest_to_judge(db, access.reviewer(tx.user_id, tx.role), id)
+  contest = access.contest_to_judge(db, access.reviewer(db, tx.user_id, tx.role), id)
   if db.judgments.get((id, number)) is some(first) {
     who = if first.reviewer_id == tx.user_id { "You have" } else { "Another reviewer has" }
     fail calls.invalid("{who} already judged this ad, and the first verdict stands.")
@@ -126,7 +131,7 @@ pub data History { total: Int, latest: List<GivenVerdict> }
 const history_size = 200
 
 export query history(user: User, db: State) -> History {
-  reviewer = access.reviewer(user.id, user.role)
+  reviewer = access.reviewer(db, user.id, user.role)
   latest = access.latest_judgments(db, reviewer, history_size).map((((id, number), judgment)) => {
     contest = db.contests.get(id) else panic("a contest that has a verdict is never deleted")
     GivenVerdict {

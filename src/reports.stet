@@ -47,7 +47,7 @@ spec fn are_true_to(saved: [Entry], turns: [Turn]) -> Bool {
 
 export query get(analyst: Staff, db: State, id: Text) -> Report {
   spec saved = db.saved_entries(id)
-  claim succeeds == db.contests.has(id)
+  claim succeeds == (db.contests.has(id) and not db.was_made_reviewer(analyst.id))
 
   // The page works out the scores, the range and the winner from `entries`.
   claim if succeeds {

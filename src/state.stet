@@ -156,6 +156,10 @@ pub fn State.was_made_staff(self, user_id: Str) -> Bool {
   @given_roles.get(user_id) is some(:analyst | :admin)
 }
 
+pub fn State.was_made_reviewer(self, user_id: Str) -> Bool {
+  @given_roles.get(user_id) is some(:reviewer)
+}
+
 // Whether someone who is now a reviewer was an analyst while this contest's search was there.
 pub fn State.could_have_seen(self, user_id: Str, contest: Contest) -> Bool {
   @analyst_until.get(user_id) is some(until) and contest.known_since <= until
