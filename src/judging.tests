@@ -4,6 +4,7 @@ import server/two_worlds
 import ../share/lineup { ranking }
 import ./account { joined, signed_in }
 import ./contests { Proposal, analyst, enter_sample, sample }
+import ./example
 import ./main { play }
 import ./people { invited }
 import ./reports
@@ -103,6 +104,33 @@ test "a search that's deleted and entered again isn't new to a former analyst" w
     expect al.send(Server.judging.queue()).is_empty()
     expect al.send(Server.judging.judge(again, ad_k, :suitable)) fails e and e.kind is :forbidden
     expect judge_next(joined("bo"), again, :suitable) == "Ad K"
+  })
+}
+
+test "rankings that a former analyst saw aren't new under a reworded search" with scenarios {
+  play(() => {
+    (admin, (al, al_id)) = (signed_in("admin"), invited("al", :analyst))
+    _ = enter_sample(al, "night nurse")
+    admin.send(Server.people.set_role(al_id, :reviewer))
+    wait(1s)
+    again = enter_sample(admin, each("night  nurse", "nurse for nights"))
+
+    expect al.send(Server.judging.queue()).is_empty()
+    expect al.send(Server.judging.judge(again, ad_k, :suitable)) fails e and e.kind is :forbidden
+    expect judge_next(joined("bo"), again, :suitable) == "Ad K"
+  })
+}
+
+test "the form's example is never new to a former analyst" with scenarios {
+  play(() => {
+    (admin, (al, al_id)) = (signed_in("admin"), invited("al", :analyst))
+    proposal = al.send(Server.example.proposal())
+    admin.send(Server.people.set_role(al_id, :reviewer))
+    wait(1s)
+    id = admin.send(Server.contests.enter(proposal))
+
+    expect al.send(Server.judging.queue()).is_empty()
+    expect judge_next(joined("bo"), id, :suitable) == "Part-time Barista"
   })
 }
 
