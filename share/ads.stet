@@ -3,6 +3,8 @@ import unicode
 
 pub data Ad { title: Text, employer: Text = "", location: Text = "", summary: Text = "" }
 
+pub type Identity = (Text, Text, Text)
+
 // Why a line can't be read, in words for the analyst.
 pub data BadLine { message: Text }
 
@@ -11,7 +13,7 @@ const max_heading_length = 120
 const max_summary_length = 1_000
 
 // Two lines are the same ad if these are equal. Ads are put in order by it too.
-pub fn Ad.identity(self) -> (Text, Text, Text) {
+pub fn Ad.identity(self) -> Identity {
   (unicode.name_key(@title), unicode.name_key(@employer), unicode.name_key(@location))
 }
 
@@ -54,7 +56,7 @@ pub fn read_list(text: Str) -> List<Ad> {
   // One line can't say whether "1 Baker" is numbered, since "18 tonne driver" is a title.
   is_numbered = lines.all(line => possible_number(line) is not none)
 
-  var ads = List<Ad>(), places = Map<(Text, Text, Text), Int>()
+  var ads = List<Ad>(), places = Map<Identity, Int>()
   for done, line in lines {
     invariant ads.size == done
     invariant every at in 0..done {

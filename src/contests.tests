@@ -24,6 +24,24 @@ pub fn enter_sample(author: TestClient, search: Search = "night nurse") -> Text 
   author.send(Server.contests.enter(sample(search)))
 }
 
+// The sample with an employer after each title, so that its ads are in no other employer's contest.
+pub fn sample_from(employer: Str, search: Search) -> Proposal {
+  Proposal {
+    ..sample(search),
+    old_ads: with_employer(sample().old_ads, employer),
+    new_ads: with_employer(sample().new_ads, employer),
+  }
+}
+
+fn with_employer(titles: Str, employer: Str) -> Text {
+  titles.lines().map(title => "{title} | {employer}").join("\n")
+}
+
+// Enters a contest that has no ad in common with those of other searches.
+pub fn enter_unrelated(author: TestClient, search: Search) -> Text {
+  author.send(Server.contests.enter(sample_from(search, search)))
+}
+
 test "analysts see each other's contests, newest first" with scenarios {
   play(() => {
     (ann, admin) = (analyst("ann"), signed_in("admin"))

@@ -1,6 +1,7 @@
 // An example for the form. It's served, and not part of the page, since reviewers can read the
 // page's code and may be asked to judge these ads.
 import server/backend { Staff }
+import ../share/ads { Identity }
 import ./contests { Proposal }
 
 export query proposal(_analyst: Staff) -> Proposal {
@@ -12,6 +13,14 @@ export query proposal(_analyst: Staff) -> Proposal {
     old_ads,
     new_ads,
   }
+}
+
+pub fn has_ad(identity: Identity) -> Bool { identities.has(identity) }
+
+const identities: List<Identity> = identities_in(old_ads) + identities_in(new_ads)
+
+fn identities_in(ranking: Str) -> List<Identity> {
+  (ads.read_list(ranking) catch _ { panic("the example can be read") }).map(ad => ad.identity())
 }
 
 const old_ads = """

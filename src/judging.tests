@@ -3,7 +3,7 @@ import server/scenarios { Reply, TestClient, anonymous, kill, start, wait }
 import server/two_worlds
 import ../share/lineup { ranking }
 import ./account { joined, signed_in }
-import ./contests { Proposal, analyst, enter_sample, sample }
+import ./contests { Proposal, analyst, enter_sample, enter_unrelated, sample, sample_from }
 import ./example
 import ./main { play }
 import ./people { invited }
@@ -79,7 +79,7 @@ test "an analyst who becomes a reviewer judges only searches that are new since"
     seen = enter_sample(admin, "nurse")
     for id in [al_id, bo_id] { admin.send(Server.people.set_role(id, :reviewer)) }
     wait(1s)
-    (unseen, copied) = (enter_sample(admin, "cook"), enter_sample(admin, "Nurse"))
+    (unseen, copied) = (enter_unrelated(admin, "cook"), enter_unrelated(admin, "Nurse"))
 
     expect al.send(Server.judging.queue()).map(it => it.search) == ["cook"]
     expect bo.send(Server.judging.queue()).map(it => it.search) == ["nurse", "cook", "Nurse"]
@@ -99,7 +99,10 @@ test "a search that's deleted and entered again isn't new to a former analyst" w
     admin.send(Server.people.set_role(al_id, :reviewer))
     admin.send(Server.contests.delete(seen))
     wait(1s)
-    again = enter_sample(admin)
+
+    // It has the same ads, the same search, or both.
+    proposal = each(sample("cook"), sample_from("Ritz", sample().search), sample())
+    again = admin.send(Server.contests.enter(proposal))
 
     expect al.send(Server.judging.queue()).is_empty()
     expect al.send(Server.judging.judge(again, ad_k, :suitable)) fails e and e.kind is :forbidden
@@ -138,12 +141,12 @@ test "each time as an analyst or an admin rules out the searches until then" wit
   play(() => {
     (admin, (bo, bo_id)) = (signed_in("admin"), invited("bo"))
     for role in [Role.analyst, :admin] {
-      _ = enter_sample(admin, "before {role.name}")
+      _ = enter_unrelated(admin, "before {role.name}")
       admin.send(Server.people.set_role(bo_id, role))
-      _ = enter_sample(admin, "while {role.name}")
+      _ = enter_unrelated(admin, "while {role.name}")
       admin.send(Server.people.set_role(bo_id, :reviewer))
       wait(1s)
-      _ = enter_sample(admin, "after {role.name}")
+      _ = enter_unrelated(admin, "after {role.name}")
       expect bo.send(Server.judging.queue()).map(it => it.search) == ["after {role.name}"]
     }
   })

@@ -3,7 +3,7 @@
 import server/scenarios { TestClient, kill, start, wait }
 import ../share/scoring { Range, Verdict }
 import ./account { signed_in }
-import ./contests { enter_sample }
+import ./contests { Proposal, sample_from }
 import ./judging
 import ./main { play }
 import ./people { invited }
@@ -13,9 +13,16 @@ import ./state { Search }
 // The sample's ads in the order that they're offered, each with its number and its points.
 const offers: List<(Int, Int)> = [(10, 10), (0, -8), (8, 6), (2, -5), (7, -2), (9, -1)]
 
-table Job | search: Search {
-  nurse   | "nurse"
-  cook    | "cook"
+// Two jobs have just one ad in common if they have the same agency, and otherwise none.
+table Job | search: Search | agency: Str {
+  nurse   | "nurse"        | "Care Co"
+  carer   | "carer"        | "Care Co"
+  cook    | "cook"         | "Chefs Co"
+}
+
+fn Job.proposal(self) -> Proposal {
+  own = sample_from(@search, @search)
+  Proposal { ..own, new_ads: own.new_ads.replace("Ad K | {@search}", "Ad K | {@agency}") }
 }
 
 data ModelContest { id: Text, job: Job, is_paused: Bool = false, verdicts: List<Verdict> = [] }
@@ -54,7 +61,8 @@ type Model {
 }
 
 fn Model.may_bo_judge(self, contest: ModelContest) -> Bool {
-  not @is_bo_an_analyst and not @known_jobs.has(contest.job) and contest.on_offer() is not none
+  has_seen_an_ad = @known_jobs.any(job => job.agency == contest.job.agency)
+  not @is_bo_an_analyst and not has_seen_an_ad and contest.on_offer() is not none
 }
 
 // A step that names a job is about that job's oldest contest, and is skipped if it has none.
@@ -74,7 +82,7 @@ fn Model.take_step(edit self, step: Step, cast: People) {
   People { admin, bo, bo_id } = cast
   match step {
     :enter(job) => {
-      @contests.push(ModelContest { id: enter_sample(admin, job.search), job })
+      @contests.push(ModelContest { id: admin.send(Server.contests.enter(job.proposal())), job })
       @entered_jobs.push(job)
     }
     :delete(job) => {
@@ -151,6 +159,6 @@ test "the server agrees with the model through every kind of step" with scenario
     :delete(:nurse), :delete(:nurse), :restart, :enter(:nurse), :judge(:nurse, :suitable),
     :enter(:cook), :judge(:cook, :suitable), :delete(:cook), :pause_or_resume(:cook), :restart,
     :judge(:cook, :unsuitable), :pause_or_resume(:cook), :judge(:cook, :unsuitable),
-    :judge(:cook, :suitable),
+    :judge(:cook, :suitable), :delete(:nurse), :enter(:carer), :judge(:carer, :suitable),
   ])
 }

@@ -8,9 +8,10 @@ import server/members
 import server/private_rows { Private }
 import server/saved_state
 import server/store
-import ../share/ads { Ad }
+import ../share/ads { Ad, Identity }
 import ../share/lineup { Placing, Placings }
 import ../share/scoring { Entry, Verdict }
+import ./example
 import ./roles { Role }
 
 // A form shows the message that follows each `where`.
@@ -31,7 +32,7 @@ pub data Contest {
   ads: List<Ad>,
   author_id: Text,
   entered_at: Moment,
-  // When this search was first entered. It's earlier for a copy, whose rankings were already known.
+  // When the analysts could first see this search or any of these ads. It's earlier for a copy.
   known_since: Moment,
 }
 
@@ -75,6 +76,8 @@ pub type State {
   pub contests: store.Table<Text, Contest, store.InMemory, ContestIndexes> = store.Table(),
   // By the search's `name_key`, the `known_since` that outlasts a deleted contest.
   pub deleted_searches: store.Table<Text, Moment> = store.Table(),
+  // By `identity`, when each ad was first entered, even if that contest has been deleted.
+  pub ad_dates: store.Table<Identity, Moment> = store.Table(),
   pub rankings: store.Table<Text, Private<Rankings>> = store.Table(),  // by contest id
   pub paused_at: store.Table<Text, Moment> = store.Table(),  // by contest id, while it's paused
   pub judgments: store.Table<AdKey, Judgment, store.InMemory, JudgmentIndexes> = store.Table(),
@@ -125,8 +128,8 @@ pub fn State.is_on_offer(self, contest_id: Str, number: Int) -> Bool {
   @ad_on_offer(contest_id) is some(offered) and offered == number
 }
 
-// The date for a contest that's entered now, which is when its search was first entered.
-pub fn State.known_since(self, search: Str, now: Moment) -> Moment {
+// When the analysts could first see this search, if it's entered now.
+pub fn State.search_known_since(self, search: Str, now: Moment) -> Moment {
   spec wanted = unicode.name_key(search)
   claim result <= now
   claim if @deleted_searches.row(wanted) is some(since) { result <= since }
@@ -152,6 +155,12 @@ pub fn State.known_since(self, search: Str, now: Moment) -> Moment {
   earliest
 }
 
+// When the analysts could first see this ad, if it's entered now. They've always had the example.
+pub fn State.ad_known_since(self, ad: Ad, now: Moment) -> Moment {
+  identity = ad.identity()
+  min(now, if example.has_ad(identity) { Moment.epoch() } else { @ad_dates.get(identity) else now })
+}
+
 pub fn State.was_made_staff(self, user_id: Str) -> Bool {
   @given_roles.get(user_id) is some(:analyst | :admin)
 }
@@ -160,7 +169,8 @@ pub fn State.was_made_reviewer(self, user_id: Str) -> Bool {
   @given_roles.get(user_id) is some(:reviewer)
 }
 
-// Whether someone who is now a reviewer was an analyst while this contest's search was there.
+// Whether someone who is now a reviewer was an analyst while this search or any of its ads was
+// there.
 pub fn State.could_have_seen(self, user_id: Str, contest: Contest) -> Bool {
   @analyst_until.get(user_id) is some(until) and contest.known_since <= until
 }

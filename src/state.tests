@@ -18,6 +18,7 @@ fn rankings_named(old_name: MethodName) -> Private<Rankings> {
 pub fn add_contest(edit db: State, id: Str, author_id: Str) {
   db.contests.put(id, contest_by(author_id))
   db.rankings.put(id, rankings_named(""))
+  for ad in sample_lineup().ads { db.ad_dates.put(ad.identity(), Moment.epoch()) }
 }
 
 fn contest_by(author_id: Str) -> Contest {
@@ -210,11 +211,56 @@ test "a contest is dated from when its search was first entered" {
   for since in 0..=3 {
     is_saved = is_allowed_from(before, "ann", db => {
       add_contest(edit db, "2", "ann")
-      db.contests.put("2", Contest { ..contest_by("ann"), search, known_since: hour(since) })
+      db.contests.put("2", Contest {
+        ..contest_by("ann"),
+        search,
+        ads: [],
+        known_since: hour(since),
+      })
     }, now: hour(2))
 
     expect is_saved == (since == first_hour)
   }
+}
+
+// Ad X was first entered at hour 1, and it's now hour 2. The barista is in the form's example.
+test "a contest is dated from when the first of its ads was known" {
+  (ad, first_hour) = each(
+    (Ad { title: "Part-time Barista", employer: "Bean & Ledger", location: "Leeds" }, 0),
+    (Ad { title: "AD X", summary: "Nights" }, 1),
+    (Ad { title: "Ad X", employer: "Ritz" }, 2),
+  )
+
+  var before = State {}
+  before.ad_dates.put(Ad { title: "Ad X" }.identity(), hour(1))
+  listed: List<Ad> = [Ad { title: "Ad Z" }, ad]
+  for since in 0..=3 {
+    is_saved = is_allowed_from(before, "ann", db => {
+      add_contest(edit db, "1", "ann")
+      db.contests.put("1", Contest { ..contest_by("ann"), ads: listed, known_since: hour(since) })
+      for it in listed { db.ad_dates.put(it.identity(), hour(1)) }
+    }, now: hour(2))
+
+    expect is_saved == (since == first_hour)
+  }
+}
+
+test "an ad keeps the date of its first entry" {
+  identity = sample_lineup().ads[ad_k].identity()
+  for before in [State {}, sample_state()] {
+    expect not is_allowed_from(before, "ann", db => {
+      add_contest(edit db, "2", "ann")
+      db.ad_dates.remove(identity)
+    })
+
+    expect not is_allowed_from(before, "ann", db => {
+      add_contest(edit db, "2", "ann")
+      db.ad_dates.put(identity, hour(1))
+    })
+  }
+
+  expect not is_allowed("admin", db => db.ad_dates.remove(identity))
+  expect not is_allowed("admin", db => db.ad_dates.put(identity, hour(1)))
 }
 
 test "a search's date outlasts its contests" {

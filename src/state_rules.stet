@@ -14,6 +14,7 @@ pub State is saved_state.Stored {
       analyst_until,
       contests,
       deleted_searches,
+      ad_dates,
       rankings,
       paused_at,
       judgments,
@@ -69,15 +70,20 @@ pub State is saved_state.Stored {
     kept_judged = tx.keeps_rule("a contest that has a verdict is never deleted", are_kept)
     proved require kept_judged
 
-    // ## The dates of searches
+    // ## The dates of searches and ads
 
     is_dated = contests.all_new_values(
       before.contests,
-      it => (it.search, it.known_since),
-      ((search, since)) => since == before.known_since(search, tx.now),
+      it => (it.search, it.ads, it.known_since),
+      ((search, listed, since)) => {
+        search_date = before.search_known_since(search, tx.now)
+        since <= search_date
+          and listed.all(ad => since <= before.ad_known_since(ad, tx.now))
+          and (since == search_date or listed.any(ad => since == before.ad_known_since(ad, tx.now)))
+      },
     )
     kept_dated =
-      tx.keeps_rule("a contest is dated from when its search was first entered", is_dated)
+      tx.keeps_rule("a contest is dated from when its search or an ad was first known", is_dated)
     proved require kept_dated
 
     leaves_date = contests.all_old_rows(before.contests, contest => {
@@ -85,13 +91,24 @@ pub State is saved_state.Stored {
         and since <= contest.known_since
     })
 
-    dates_last = deleted_searches.all_changes(before.deleted_searches, (_, was, now) => {
-      earlier = was else return true
-      now is some(since) and since <= earlier
-    })
+    dates_last =
+      deleted_searches.all_changes(before.deleted_searches, (_, was, now) => is_kept(was, now))
 
     kept_dates = tx.keeps_rule("a search's date outlasts its contests", leaves_date and dates_last)
     proved require kept_dates
+
+    are_ads_dated = contests.all_new_values(
+      before.contests,
+      it => it.ads,
+      listed => {
+        listed.all(ad => ad_dates.get(ad.identity()) is some(since) and since <= tx.now)
+      },
+    )
+
+    ad_dates_last = ad_dates.all_changes(before.ad_dates, (_, was, now) => is_kept(was, now))
+    kept_ad_dates =
+      tx.keeps_rule("an ad keeps the date of its first entry", are_ads_dated and ad_dates_last)
+    proved require kept_ad_dates
 
     // ## Verdicts
 
@@ -143,6 +160,12 @@ pub State is saved_state.Stored {
     kept_paired = checks.keeps_rule("a contest and its rankings come and go together", are_paired)
     proved require kept_paired
   }
+}
+
+// A date may only become earlier.
+fn is_kept(was: Moment?, now: Moment?) -> Bool {
+  earlier = was else return true
+  now is some(since) and since <= earlier
 }
 
 fn is_paired(db: State, id: Str) -> Bool { db.contests.has(id) == db.rankings.has(id) }
