@@ -3,7 +3,7 @@
 A *contest* is one sample search, with the top ten ads from an old and a new matching method.
 
 ## Open questions
-- Should a former analyst be kept from rankings that they saw under another search? Today only the search's words count, apart from capitals and spaces at its ends. So they may judge a copy whose search was reworded, or the form's example if it's first entered after their demotion.
+- Is one known ad enough to keep a former analyst from a contest? Today it is, since they could have seen which method returned it. The alternative is to allow a few, so that they can judge more of the related searches.
 
 ## Rules that must always hold
 
@@ -31,8 +31,8 @@ A *contest* is one sample search, with the top ten ads from an old and a new mat
 ### Blindness
 - Reviewers never see which method returned an ad. Nor do they see placings, scores or winners, which would give that away.
 - A reviewer never sees a number that marked an ad's place in a numbered ranking.
-- Nobody judges a contest whose rankings they could have seen. So analysts and admins don't judge, and one who becomes a reviewer only judges searches that were first entered after that.
-- A search is dated from its first contest, whatever its capitals, and even if that contest has been deleted.
+- Nobody judges a contest whose rankings they could have seen. So analysts and admins don't judge, and one who becomes a reviewer only judges contests whose search and ads were all first entered after that.
+- A search is dated from its first contest, whatever its capitals, and even if that contest has been deleted. So is an ad, under whatever search. The ads in the form's example are never new.
 
 ### Contests
 - Only an analyst or an admin enters a contest, and only in their own name.

@@ -49,7 +49,8 @@ export mutation enter(_analyst: Staff, edit db: State, edit tx: Tx, proposal: Pr
     fail calls.invalid(problem.message, field: field)
   }
 
-  known_since = db.search_known_since(search, tx.now)
+  known_since = db.known_since(search, ads, tx.now)
+  db.date_ads(ads, tx.now)
   id = tx.new_id()
   db.contests.insert(id, Contest {
     search,

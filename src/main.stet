@@ -12,6 +12,7 @@ import server/earlier_pages
 import server/http
 import server/members
 import server/private_rows
+import server/rules
 import server/saved_state
 import ./access
 import ./blindness_proofs  // so that a release proves them
@@ -42,6 +43,7 @@ fn main() {
     // After a deploy, a returning visitor then downloads only what has changed in the scripts.
     earlier_pages.remember(edit page, database.upload_folder().path)
     people.add_first_admin()
+    database.change(rules.no_caller(), (db, _) => db.date_saved_ads())
 
     // Up to four cores serve requests. They share what's provided above, and each has its own
     // copy of anything that's created inside this call (stet doc SERVICE.cores).

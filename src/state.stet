@@ -129,7 +129,7 @@ pub fn State.is_on_offer(self, contest_id: Str, number: Int) -> Bool {
 }
 
 // When the analysts could first see this search, if it's entered now.
-pub fn State.search_known_since(self, search: Str, now: Moment) -> Moment {
+fn State.search_known_since(self, search: Str, now: Moment) -> Moment {
   spec wanted = unicode.name_key(search)
   claim result <= now
   claim if @deleted_searches.row(wanted) is some(since) { result <= since }
@@ -156,9 +156,43 @@ pub fn State.search_known_since(self, search: Str, now: Moment) -> Moment {
 }
 
 // When the analysts could first see this ad, if it's entered now. They've always had the example.
-pub fn State.ad_known_since(self, ad: Ad, now: Moment) -> Moment {
+fn State.ad_known_since(self, ad: Ad, now: Moment) -> Moment {
   identity = ad.identity()
   min(now, if example.has_ad(identity) { Moment.epoch() } else { @ad_dates.get(identity) else now })
+}
+
+// The date for a contest that's entered now.
+pub fn State.known_since(self, search: Str, ads: [Ad], now: Moment) -> Moment {
+  spec search_date = @search_known_since(search, now)
+  claim result <= search_date and every ad in ads { result <= @ad_known_since(ad, now) }
+  claim result == search_date or any ad in ads { result == @ad_known_since(ad, now) }
+
+  var earliest = @search_known_since(search, now)
+  for ad in ads { earliest = min(earliest, @ad_known_since(ad, now)) }
+  earliest
+}
+
+pub fn State.date_ads(edit self, ads: [Ad], entered_at: Moment) {
+  claim every ad in ads {
+    @ad_dates.row(ad.identity()) is some(since) and since <= entered_at
+  }
+
+  claim every identity: Identity {
+    is_kept((old @ad_dates).row(identity), @ad_dates.row(identity))
+  }
+
+  for ad in ads {
+    identity = ad.identity()
+    if @ad_dates.get(identity) is some(since) and since <= entered_at { continue }
+    @ad_dates.put(identity, entered_at)
+  }
+}
+
+// For the contests that an earlier release saved, which dated only their searches.
+pub fn State.date_saved_ads(edit self) {
+  for id in @contests.all().keys() {
+    if @contests.get(id) is some(contest) { @date_ads(contest.ads, contest.entered_at) }
+  }
 }
 
 pub fn State.was_made_staff(self, user_id: Str) -> Bool {
