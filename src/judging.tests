@@ -1,5 +1,5 @@
 import tasks
-import server/scenarios { Reply, TestClient, anonymous, kill, start, wait }
+import server/scenarios { Reply, TestClient, anonymous, kill, move_clock, start, wait }
 import server/two_worlds
 import ../share/lineup { ranking }
 import ./account { joined, signed_in }
@@ -134,6 +134,19 @@ test "the form's example is never new to a former analyst" with scenarios {
 
     expect al.send(Server.judging.queue()).is_empty()
     expect judge_next(joined("bo"), id, :suitable) == "Part-time Barista"
+  })
+}
+
+test "a former analyst can't judge what they saw before the clock was set back" with scenarios {
+  play(() => {
+    (admin, (al, al_id)) = (signed_in("admin"), invited("al", :analyst))
+    move_clock(10m)
+    id = enter_sample(al)
+    move_clock(-10m)
+    admin.send(Server.people.set_role(al_id, :reviewer))
+
+    expect al.send(Server.judging.queue()).is_empty()
+    expect al.send(Server.judging.judge(id, ad_k, :suitable)) fails e and e.kind is :forbidden
   })
 }
 
