@@ -91,9 +91,11 @@ fn give_role(staff: Staff, edit db: State, edit tx: Tx, id: Str, role: Role) {
 
   claim if succeeds { db.given_roles.row(id) == role }
 
-  // Whoever loses sight of the rankings is recorded in the same change.
+  // Whoever loses sight of the rankings is recorded in the same change. Nothing that's been entered
+  // is new to them, whatever the clock says.
   claim if succeeds and role is :reviewer and (old tx).members.get(id) is some(member) {
-    member.role < Role.analyst.rank() or db.analyst_until.row(id) == (old tx).now
+    member.role < Role.analyst.rank()
+      or (db.analyst_until.row(id) is some(until) and until >= (old tx).now and db.is_all_dated_by(until))
   }
 
   was_analyst = (tx.members.get(id)?.role else 0) >= Role.analyst.rank()

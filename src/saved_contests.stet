@@ -11,6 +11,19 @@ pub spec fn State.saved_placings(self, id: Str) -> [Placing] {
   if @saved_rankings(id) is some(rankings) { rankings.placings } else { [] }
 }
 
+// Whether every contest, search and ad that has been entered is dated `moment` or earlier.
+pub spec fn State.is_all_dated_by(self, moment: Moment) -> Bool {
+  every id: Text {
+    if @contests.row(id) is some(contest) { contest.known_since <= moment }
+  }
+    and every search: Text {
+      if @deleted_searches.row(search) is some(since) { since <= moment }
+    }
+    and every ad: Identity {
+      if @ad_dates.row(ad) is some(since) { since <= moment }
+    }
+}
+
 // Each ad's saved places, with its saved verdict.
 pub spec fn State.saved_entries(self, id: Str) -> [Entry] {
   placings = @saved_placings(id)

@@ -181,6 +181,15 @@ test "it's never forgotten that someone was an analyst" {
     )
     expect is_saved == (until == 2)
   }
+
+  // The clock has been set back since Cy's last demotion.
+  var ahead = sample_state()
+  ahead.analyst_until.put("cy", hour(2))
+  for until in 1..=3 {
+    is_saved =
+      is_allowed_from(ahead, "admin", db => db.analyst_until.put("cy", hour(until)), now: hour(1))
+    expect is_saved == (until >= 2)
+  }
 }
 
 fn remove_contest(edit db: State, id: Str) {

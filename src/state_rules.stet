@@ -31,8 +31,10 @@ pub State is saved_state.Stored {
     kept_roles = tx.keeps_rule("only an analyst records a role", is_by_analyst)
     proved require kept_roles
 
-    is_remembered =
-      analyst_until.all_changes(before.analyst_until, (_, _, until) => until == tx.now)
+    is_remembered = analyst_until.all_changes(before.analyst_until, (_, was, now) => {
+      now is some(until) and until >= tx.now and until >= (was else until)
+    })
+
     kept_remembered =
       tx.keeps_rule("it's never forgotten that someone was an analyst", is_remembered)
     proved require kept_remembered
