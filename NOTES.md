@@ -55,4 +55,5 @@ A *contest* is one sample search, with the top ten ads from an old and a new mat
 - On a phone, the two rankings show each ad's whole title, employer and location.
 - The scores count only the ads that were judged, so a winner's margin is a range.
 - The tally above the list of contests counts only those that match the search and the filters.
+- If the server's clock has been set back, an analyst who is made a reviewer can't judge anything that's entered before it has caught up with the latest contest.
 - A reviewer's history lists their latest 200 verdicts.

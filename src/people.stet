@@ -85,6 +85,7 @@ export mutation set_role(staff: Staff, edit db: State, edit tx: Tx, id: Text, ro
 
 // main.stet makes this the only way to change a role, since `State.rules` can't see the old one.
 fn give_role(staff: Staff, edit db: State, edit tx: Tx, id: Str, role: Role) {
+  spec now = (old tx).now
   claim before members.set_role(_, member_id, rank, _, _) {
     member_id == id and rank == role.rank()
   }
@@ -95,11 +96,20 @@ fn give_role(staff: Staff, edit db: State, edit tx: Tx, id: Str, role: Role) {
   // is new to them, whatever the clock says.
   claim if succeeds and role is :reviewer and (old tx).members.get(id) is some(member) {
     member.role < Role.analyst.rank()
-      or (db.analyst_until.row(id) is some(until) and until >= (old tx).now and db.is_all_dated_by(until))
+      or (db.analyst_until.row(id) is some(until) and until >= now and db.is_all_dated_by(until))
+  }
+
+  // While the clock is right, that's dated now, so they can judge whatever is new from then on.
+  claim if (old db).is_all_dated_by(now) and ((old db).analyst_until.row(id) else now) <= now {
+    db.analyst_until.row(id) == (old db).analyst_until.row(id) or db.analyst_until.row(id) == now
   }
 
   was_analyst = (tx.members.get(id)?.role else 0) >= Role.analyst.rank()
-  if was_analyst and role is :reviewer { db.analyst_until.put(id, tx.now) }
+  if was_analyst and role is :reviewer {
+    earliest = max(tx.now, db.analyst_until.get(id) else tx.now)
+    db.analyst_until.put(id, db.latest_date(earliest))
+  }
+
   db.given_roles.put(id, role)
   members.set_role(edit tx, id, role.rank(), members.as_staff(staff), database)
 }

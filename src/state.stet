@@ -195,6 +195,17 @@ pub fn State.date_saved_ads(edit self) {
   }
 }
 
+// Returns `now`, unless the clock has been set back and something is dated later.
+pub fn State.latest_date(self, now: Moment) -> Moment {
+  claim result >= now and @is_all_dated_by(result)
+  claim if @is_all_dated_by(now) { result == now }
+
+  dates = @contests.all().values().map(contest => contest.known_since)
+    + @deleted_searches.all().values()
+    + @ad_dates.all().values()
+  max(now, dates.max() else now)
+}
+
 pub fn State.was_made_staff(self, user_id: Str) -> Bool {
   @given_roles.get(user_id) is some(:analyst | :admin)
 }
