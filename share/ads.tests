@@ -51,6 +51,12 @@ test "a numbered row keeps its empty cells" {
   expect problem_with("1 Cook\n{line}") == "Ad 2 has no title."
 }
 
+test "a character that can't be seen doesn't hide a number, or make another ad" {
+  expect read_list("\u{200b}1 Baker\n2 Barista").map(ad => ad.title) == ["Baker", "Barista"]
+  expect read_list("1.\u{2060} \u{2060}Baker") == [Ad { title: "Baker" }]
+  expect problem_with("Baker\n\u{200e}\nBa\u{ad}ker") == "Ads 1 and 2 are the same ad."
+}
+
 test "a mistake is explained, with the ad that it's in" {
   expect problem_with("Cook\n\nBaker\ncook") == "Ads 1 and 3 are the same ad."
   expect problem_with("Cook | Ritz\nCook | Savoy") == "none"
