@@ -177,3 +177,26 @@ test "a copy of a ranking reads back the same, whatever its titles begin with" (
   ads = drawn_ads(edit rng)
   expect read_list(write_list(ads)) == ads
 }
+
+// The invisible characters that pasted text is likely to have.
+const unseen: List<Text> = [
+  "\u{ad}", "\u{61c}", "\u{200b}", "\u{200e}", "\u{200f}", "\u{202a}", "\u{202c}", "\u{202e}",
+  "\u{2060}", "\u{2063}", "\u{2066}", "\u{2069}", "\u{feff}",
+]
+
+test "a ranking is read as it looks, wherever it has invisible characters" (seed: u32) {
+  var rng = random.new(seed), pasted = ""
+  ads = drawn_ads(edit rng)
+  lines = List.filled_by(ads.size, at => drawn_line(edit rng, at + 1, ads[at]))
+  for char in lines.join("\n\n").chars {
+    if rng.below(8) == 0 { pasted.add(unseen[rng.below(unseen.size)]) }
+    pasted.push_char(char)
+  }
+
+  expect read_list(pasted) == ads
+}
+
+test "an invisible character that shapes a word or an emoji is kept" {
+  title = each("برنامه\u{200c}نویس", "Cook 🧑\u{200d}🍳", "Pilot ✈\u{fe0f}")
+  expect read_list(title) == [Ad { title }]
+}
