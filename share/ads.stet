@@ -43,7 +43,7 @@ pub fn read_list(text: Str) -> List<Ad> {
   claim if succeeds { are_different(result) }
 
   // No line is dropped or moved.
-  spec typed = text.lines().filter(line => not unicode.trim(line).is_empty())
+  spec typed = as_seen(text).lines().filter(line => not unicode.trim(line).is_empty())
   spec are_all_numbered = typed.all(line => possible_number(line) is not none)
   claim if succeeds {
     result.size == typed.size and every at in 0..typed.size {
@@ -51,7 +51,8 @@ pub fn read_list(text: Str) -> List<Ad> {
     }
   }
 
-  lines = text.lines().filter(line => not unicode.trim(line).is_empty())
+  seen = as_seen(text)
+  lines = seen.lines().filter(line => not unicode.trim(line).is_empty())
 
   // One line can't say whether "1 Baker" is numbered, since "18 tonne driver" is a title.
   is_numbered = lines.all(line => possible_number(line) is not none)
@@ -77,6 +78,15 @@ pub fn read_list(text: Str) -> List<Ad> {
   }
 
   ads
+}
+
+// Drops the soft hyphens, zero-width spaces and direction marks that come with pasted text. They
+// would hide a line's number, or make two ads of one. The joiners that shape letters stay.
+fn as_seen(text: Str) -> Text { unicode.split_where(text, is_invisible).join("") }
+
+fn is_invisible(char: Char) -> Bool {
+  char is '\u{ad}' | '\u{61c}' | '\u{200b}' | '\u{200e}' | '\u{200f}' | '\u{202a}'..='\u{202e}'
+    | '\u{2060}'..='\u{2069}' | '\u{feff}'
 }
 
 // Returns text that `read_list` reads as these ads.
@@ -200,7 +210,7 @@ fn after_gap(text: Str) -> Str? {
 }
 
 fn cut_spacing(text: Str) -> (Str, Str) {
-  unicode.split_prefix_where(text, char => char.is_space() or char == '\u{feff}')
+  unicode.split_prefix_where(text, char => char.is_space())
 }
 
 fn check_lengths(ad: Ad, place: Int) {
