@@ -38,6 +38,13 @@ test "a summary is needed in only one ranking, and two have to agree" {
   expect read("{ten}|||Days", "{ten}|||Nights") fails e and e.message.contains("different summary")
 }
 
+test "a spreadsheet's ad with bars in its title is matched without its summary column" {
+  rows = "Nurse | Nights | Band 5 | Bank\n{ranking("ABCDEFGHI")}".lines()
+  full = rows.map(title => "{title}\tNHS\tLeeds\tApply now").join("\n")
+  short = rows.map(title => "{title}\tNHS\tLeeds").join("\n")
+  expect read(full, short).ads == read(full, full).ads
+}
+
 test "the ads are the same whichever ranking is the old one" (seed: u32) {
   var rng = random.new(seed), letters = Text("ABCDEFGHIJKLMNOP").into_bytes()
   rng.shuffle(edit letters)
