@@ -178,6 +178,38 @@ test "a copy of a ranking reads back the same, whatever its titles begin with" (
   expect read_list(write_list(ads)) == ads
 }
 
+test "a spreadsheet's rows are read by their cells, however many bars those hold" (seed: u32) {
+  var rng = random.new(seed)
+  (column_count, is_numbered) = (2 + rng.below(3), rng.below(2) == 0)
+  rows = List.filled_by(10, at => List.filled_by(column_count, column => {
+    // Only the first row is sure to have more than a title.
+    is_empty = at > 0 and column > 0 and rng.below(3) == 0
+    if is_empty { Text("") } else { "Cell {at}{" | more".repeat(rng.below(6))}" }
+  }))
+
+  lines = List.filled_by(10, at => {
+    if is_numbered { "{at + 1}\t{rows[at].join("\t")}" } else { rows[at].join("\t") }
+  })
+
+  expect read_list(lines.join("\n")) == rows.map(cells => Ad {
+    title: cells[0],
+    employer: cells[1],
+    location: cells.get(2) else "",
+    summary: cells.get(3) else "",
+  })
+}
+
+test "stray tabs don't make a spreadsheet of lines that have bars" {
+  cook = Ad { title: "Cook", employer: "Ritz", location: "York", summary: "Hours: 9 to 5" }
+  (first, second) = each(
+    ("Night nurse | St Anne's | Leeds | Band 5", "Cook | Ritz | York | Hours:\t9 to 5"),
+    ("\tNight nurse | St Anne's | Leeds | Band 5", "Cook\t| Ritz | York | Hours: 9 to 5\t"),
+    ("1\tNight nurse | St Anne's | Leeds | Band 5", "2\tCook | Ritz | York | Hours: 9 to 5"),
+  )
+
+  expect read_list("{first}\n{second}") == [nurse, cook]
+}
+
 // The invisible characters that pasted text is likely to have.
 const unseen: List<Text> = [
   "\u{ad}", "\u{61c}", "\u{200b}", "\u{200e}", "\u{200f}", "\u{202a}", "\u{202c}", "\u{202e}",
