@@ -47,6 +47,7 @@ A *contest* is one sample search, with the top ten ads from an old and a new mat
 - "Start judging" and "Next search" pick a waiting search at random, so that reviewers spread out.
 - A reviewer chooses a verdict and then saves it, since there's no undo. If someone else judges their ad meanwhile, it stays on their screen until they move on.
 - An ad is one line: a title, and optionally an employer, a location and a summary, separated by bars or tabs. The first three have up to 120 characters each, and the summary 1,000.
+- A ranking is a spreadsheet's if every line has a tab, and some line has one between two words. Its bars are then just text. In any other ranking, a line is split at its tabs if it has three, or as many as it has bars.
 - Soft hyphens, zero-width spaces and direction marks are dropped from a ranking, so it's read as it looks.
 - "Start from a copy" numbers every line of a ranking if any of its titles could be taken for a number.
 - The form reads the lines that have been typed so far. So it objects to a lone "18 tonne driver" until a line with no number follows.

@@ -47,7 +47,11 @@ pub fn read_list(text: Str) -> List<Ad> {
   spec are_all_numbered = typed.all(line => possible_number(line) is not none)
   claim if succeeds {
     result.size == typed.size and every at in 0..typed.size {
-      result[at] == read_line(without_number(typed[at], at + 1, are_all_numbered), at + 1)
+      result[at] == read_line(
+        without_number(typed[at], at + 1, are_all_numbered),
+        at + 1,
+        is_spreadsheet(typed),
+      )
     }
   }
 
@@ -56,19 +60,20 @@ pub fn read_list(text: Str) -> List<Ad> {
 
   // One line can't say whether "1 Baker" is numbered, since "18 tonne driver" is a title.
   is_numbered = lines.all(line => possible_number(line) is not none)
+  are_rows = is_spreadsheet(lines)
 
   var ads = List<Ad>(), places = Map<Identity, Int>()
   for done, line in lines {
     invariant ads.size == done
     invariant every at in 0..done {
-      ads[at] == read_line(without_number(lines[at], at + 1, is_numbered), at + 1)
+      ads[at] == read_line(without_number(lines[at], at + 1, is_numbered), at + 1, are_rows)
     }
 
     invariant are_different(ads)
     invariant every listed in ads { places.has(listed.identity()) }
 
     place = ads.size + 1
-    ad = read_line(without_number(line, place, is_numbered), place)
+    ad = read_line(without_number(line, place, is_numbered), place, are_rows)
     if places.get(ad.identity()) is some(earlier) {
       fail BadLine { message: "Ads {earlier} and {place} are the same ad." }
     }
@@ -111,8 +116,8 @@ fn write_line(ad: Ad) -> Text {
   parts.join(" | ")
 }
 
-fn read_line(line: Str, place: Int) -> Ad {
-  cells = cells_of(line)
+fn read_line(line: Str, place: Int, is_in_spreadsheet: Bool) -> Ad {
+  cells = cells_of(line, is_in_spreadsheet)
   if cells.size > part_count and cells[part_count..].any(cell => not cell.is_empty()) {
     fail BadLine {
       message: "Ad {place} has more parts than title, employer, location and summary.",
@@ -130,10 +135,19 @@ fn read_line(line: Str, place: Int) -> Ad {
   ad
 }
 
+// One line can't say whether its tab is a stray one, or its bars are part of a title. But every row
+// of a spreadsheet has a tab, and some have one between two words.
+fn is_spreadsheet(lines: [Str]) -> Bool {
+  rows = lines.map(line => possible_number(line)?.rest else line)
+  rows.all(row => row.has('\t'))
+    and rows.any(row => row.split('|').list().any(part => unicode.trim(part).has('\t')))
+}
+
 // A row that's copied from a spreadsheet has tabs between its cells, which may then hold a bar.
-fn cells_of(line: Str) -> List<Text> {
+fn cells_of(line: Str, is_in_spreadsheet: Bool) -> List<Text> {
   (by_tabs, by_bars) = (line.split('\t').list(), line.split('|').list())
-  cells = if by_tabs.size >= min(by_bars.size, part_count) { by_tabs } else { by_bars }
+  is_row = is_in_spreadsheet or by_tabs.size >= min(by_bars.size, part_count)
+  cells = if is_row { by_tabs } else { by_bars }
   cells.map(cell => unicode.words(cell).join(" "))
 }
 
