@@ -86,6 +86,14 @@ test "the example's note isn't cut off" with scenarios, test_tabs {
   })
 }
 
+test "the example isn't offered over a note that's been typed" with scenarios, test_tabs {
+  play(() => {
+    tab = signed_in("admin").open_tab("/contests/new")
+    tab.type(note_field, "Wants nights only")
+    expect not tab.is_visible("Fill in an example")
+  })
+}
+
 test "the note's field has room for any note, on any screen" with scenarios, test_tabs {
   play(() => {
     tab = signed_in("admin").open_tab("/contests/new")
