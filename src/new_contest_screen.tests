@@ -86,11 +86,24 @@ test "the example's note isn't cut off" with scenarios, test_tabs {
   })
 }
 
-test "the example isn't offered over a note that's been typed" with scenarios, test_tabs {
+test "the example isn't offered over anything that's been typed" with scenarios, test_tabs {
   play(() => {
     tab = signed_in("admin").open_tab("/contests/new")
-    tab.type(note_field, "Wants nights only")
-    expect not tab.is_visible("Fill in an example")
+    fields = [
+      "Sample search",
+      note_field,
+      "Old method's name (optional)",
+      "New method's name (optional)",
+      "Old method's top ten",
+      "New method's top ten",
+    ]
+    expect tab.count(css("form input, form textarea")) == fields.size
+    for field in fields {
+      tab.type(field, "Nights")
+      expect not tab.is_visible("Fill in an example")
+      tab.type(field, "")
+      expect tab.is_visible("Fill in an example")
+    }
   })
 }
 
