@@ -38,6 +38,9 @@ view ContestForm(copied: Proposal?) {
     Draft<Proposal>.blank().preset((edit new) => if copied is some(proposal) { new.set(proposal) })
   live typed_lineup = lineup_of(@draft.old_ads.text(), @draft.new_ads.text())
   live is_blank = @draft.search.text().is_blank()
+    and @draft.note.text().is_blank()
+    and @draft.old_name.text().is_blank()
+    and @draft.new_name.text().is_blank()
     and @draft.old_ads.text().is_blank()
     and @draft.new_ads.text().is_blank()
 
