@@ -85,6 +85,20 @@ test "a copy starts with the same rankings, and no verdicts" with scenarios, tes
   })
 }
 
+test "what's typed in a copy can still be read once its original is deleted"
+    with scenarios, test_tabs {
+  play(() => {
+    admin = signed_in("admin")
+    id = enter_sample(admin)
+    tab = admin.open_tab("/contests/{id}/copy")
+    tab.type("Old method's top ten", "A corrected ranking")
+    wait(2s)
+    admin.send(Server.contests.delete(id))
+    tab.reload()
+    expect becomes_true(5s, () => tab.screen().contains("A corrected ranking"))
+  })
+}
+
 test "the spreadsheet has each ad's places, verdict and points" with scenarios, test_tabs {
   play(() => {
     (admin, bo) = (signed_in("admin"), joined("bo"))
