@@ -110,6 +110,24 @@ test "an open report announces the winner, which a reviewer can't see" with scen
   })
 }
 
+test "the keyboard reaches an ad's summary, as the pointer does" with scenarios, test_tabs {
+  play(() => {
+    admin = signed_in("admin")
+    id = admin.send(Server.contests.enter(admin.send(Server.example.proposal())))
+    tab = admin.open_tab("/contests/{id}")
+    first_ad = css(".ranking.old li:first-child")
+    for _ in 0..20 {
+      if not tab.is_focused(first_ad) { tab.press("tab") }
+    }
+
+    expect tab.is_focused(first_ad)
+    expect becomes_true(
+      2s,
+      () => tab.texts(css("[role=tooltip]")).any(it => it.contains("Serve coffee")),
+    )
+  })
+}
+
 test "a phone shows the employers of two ads that have the same title" with scenarios, test_tabs {
   play(() => {
     admin = signed_in("admin")
