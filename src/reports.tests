@@ -115,6 +115,8 @@ test "the keyboard reaches an ad's summary, as the pointer does" with scenarios,
     admin = signed_in("admin")
     id = admin.send(Server.contests.enter(admin.send(Server.example.proposal())))
     tab = admin.open_tab("/contests/{id}")
+    expect tab.count(css("[data-tip]:not(a, button, [tabindex='0'])")) == 0
+
     first_ad = css(".ranking.old li:first-child")
     for _ in 0..20 {
       if not tab.is_focused(first_ad) { tab.press("tab") }
