@@ -48,6 +48,7 @@ view Rung(ad: Ad, entry: Entry, method: Method, ...li) {
   <li
     class={verdict_class(entry.verdict)}
     data-tip={if not ad.summary.is_empty() { ad.summary }}
+    tabindex={if not ad.summary.is_empty() { 0 }}
     ...
   >
     <span class="place">{place}</span>
