@@ -27,8 +27,11 @@ import ./state { database }
 // gives just the number of the next ad.
 claim never uses private_rows.read_as except [access.rankings, state.State.ad_on_offer]
 
-// The rankings are only read to answer an analyst, so no change can copy them to another table.
+// Only these two queries get the rankings whole.
 claim never uses access.rankings except [contests.list, reports.get]
+
+// A report has every placing, so no other file's export may get one and save or send it elsewhere.
+claim never uses reports.get except [reports.add_routes]
 
 // So no route can make an analyst a reviewer without recording it.
 claim never uses members.set_role except [people.give_role]
