@@ -4,6 +4,9 @@ A *contest* is one sample search, with the top ten ads from an old and a new mat
 
 ## Open questions
 - Is one known ad enough to keep a former analyst from a contest? Today it is, since they could have seen which method returned it. The alternative is to allow a few, so that they can judge more of the related searches.
+- Should more forms of number be taken off? Today's are the ones that you listed. So `#1: Baker` and `3.3D artist` show reviewers a placing, and `1.) Baker`, `1 — Baker` and `#1 - Baker` leave a mark in the title. Either can split one ad in two, which only the preview shows. The alternative is to refuse such a ranking.
+- Should a contest be refused when only one ranking has summaries? Today it's accepted, so a reviewer could notice that the ads with no summary all come from one method. The same goes for one ranking in capitals.
+- Should only admins invite reviewers? Today an analyst can invite a second address of their own, and judge their own contest.
 
 ## Rules that must always hold
 

@@ -42,15 +42,16 @@ About the scoring, for any placings and verdicts (share/scoring.stet and src/sco
 About entering a contest (src/contests.stet, share/lineup.stet and share/ads.stet):
 - Its saved ads are those of the two typed rankings, each once, in alphabetical order. Two lines make one ad exactly when they're read as the same title, employer and location, apart from capitals.
 - Each ranking has ten different ads. An ad's saved place under a method is its line in that method's ranking, not counting blank lines, or none if it isn't there.
-- This stops at the single line. Splitting one into its parts and taking off its number are only tested, and so is that good rankings are accepted.
+- This stops at the single line. Dropping its invisible characters, splitting it into its parts and taking off its number are only tested, and so is that good rankings are accepted.
 
 About judging (src/state.stet and src/judging.stet):
 - The server has an ad on offer exactly when a contest is neither settled nor paused. It's the first of the unjudged ads whose saved placings differ most, and it's the ad that a reviewer is sent.
 - A reviewer's queue has just the contests that have an ad on offer, and that they may judge.
-- A verdict is accepted exactly when it's for the ad on offer, from a reviewer who may judge that search. It's saved as it was given, and none of the app's other rows changes.
+- A verdict is accepted exactly when it's for the ad on offer, from a reviewer who may judge that contest. It's saved as it was given, and none of the app's other rows changes.
 
 About what analysts are sent (src/reports.stet and src/contests.stet):
 - The list has every contest, with the range that its saved placings and verdicts give.
+- Someone who has been made a reviewer gets no contest's report or range, even by a call that they began as an analyst.
 - A report has exactly the saved placings and verdicts. Its first range is the one before any verdict, every verdict has a turn, and each turn has the range that the verdicts up to it leave.
 - Neither reply names the winner. The page works that out with the proved scoring. That it does so, and puts it in the right words, is only tested.
 
@@ -61,21 +62,21 @@ About blindness (src/blindness_proofs.stet):
 
 About every change to the saved data (src/state_rules.stet, where each rule is checked at run time too):
 - A saved verdict is never changed or removed, and nor is its contest deleted.
-- A verdict is a reviewer's own, is for the ad that was on offer, and is numbered in turn. A paused contest takes none.
-- A contest is dated from when its search was first entered, and deleting contests never makes that date later.
-- Someone who is recorded as a former analyst doesn't judge a search that's dated up to then, and the record is never removed.
+- A verdict is a reviewer's own, is for the ad that was on offer, and is numbered in turn. A paused contest takes none. Someone who is made an analyst while theirs is on its way is refused.
+- A contest is dated from when its search or the oldest of its ads was first entered, and deleting contests never makes that date later.
+- Someone who is recorded as a former analyst doesn't judge a contest that's dated up to then, and the record is never removed or made earlier.
 - Only an analyst or an admin enters a contest, its ads and rankings are never edited, and only its author or an admin pauses or deletes it.
 
-An analyst or an admin who is made a reviewer is recorded in the same change. That's proved of `give_role` in src/people.stet.
+An analyst or an admin who is made a reviewer is recorded in the same change, with a date that's no earlier than any contest's, search's or ad's, even if the clock has been set back. That's proved of `give_role` in src/people.stet.
 
-The compiler checks that no other function sets a role, that just two functions look inside the rankings, and that only the list and the report get them whole (src/main.stet). No change may skip its proof.
+The compiler checks that no other function sets a role, that just two functions look inside the rankings, that only the list and the report get them whole, and that no other file's export asks for a report (src/main.stet). No change may skip its proof.
 
 ### Where all the proofs stop
 
 - They take Stet's word for its store, for who is signed in, and for how capitals are compared.
 - They say nothing of a call that panics, which saves nothing and gets a 500.
 - The rules are about this build's changes, and not about rows that an earlier one saved.
-- Dates come from the server's clock. If that's set back, a search that an analyst saw can be dated after their demotion.
+- So a contest that an earlier release saved keeps the date of its search alone, and the ads of one that it deleted aren't known.
 
 ## What's only checked at run time
 
@@ -84,7 +85,8 @@ The compiler checks that no other function sets a role, that just two functions 
 
 ## What's only tested
 
-- Reading a typed line, including its spacing and its number.
+- Reading a typed line, including its spacing, its invisible characters, its number, and whether it's a spreadsheet's row.
+- That the example's ads are never new to a former analyst, and dating the ads that an earlier release saved.
 - Blindness on every route. Two tests play a contest twice, and compare every reply that a reviewer gets. One swaps the methods, and the other changes every gap and turns a tie into a win.
 - That reviewers and visitors are refused the analysts' queries, who may invite, disable or give a role, and that a history is the reviewer's own.
 - What the screens and the spreadsheet show, the order of lists, and the rest of each reply, such as people's names.
@@ -92,7 +94,7 @@ The compiler checks that no other function sets a role, that just two functions 
 - Histories of role changes, deletes, pauses and verdicts, against a plain model (src/model.tests).
 - Whole contests on the built server, against another (test/full_size.py).
 
-The app can't stop an analyst from naming a method in an ad's text, or from inviting a second address of their own as a reviewer. Nor does it recognise rankings that a former analyst saw under another search (NOTES.md).
+The app can't stop an analyst from naming a method in an ad's text, or from inviting a second address of their own as a reviewer. Nor does it recognise what a former analyst saw if the search and every ad have been reworded, or if it was never entered here.
 
 ## Finding your way
 
