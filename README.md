@@ -63,7 +63,7 @@ About blindness (src/blindness_proofs.stet):
 About every change to the saved data (src/state_rules.stet, where each rule is checked at run time too):
 - A saved verdict is never changed or removed, and nor is its contest deleted.
 - A verdict is a reviewer's own, is for the ad that was on offer, and is numbered in turn. A paused contest takes none. Someone who is made an analyst while theirs is on its way is refused.
-- A contest is dated from when its search or the oldest of its ads was first entered, and deleting contests never makes that date later.
+- A contest is dated no later than the first entry of its search, or of any of its ads, and deleting contests never makes that date later.
 - Someone who is recorded as a former analyst doesn't judge a contest that's dated up to then, and the record is never removed or made earlier.
 - Only an analyst or an admin enters a contest, its ads and rankings are never edited, and only its author or an admin pauses or deletes it.
 

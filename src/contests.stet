@@ -106,7 +106,7 @@ pub data Summary {
 }
 
 export query list(analyst: Staff, db: State) -> List<Summary> {
-  claim succeeds or db.was_made_reviewer(analyst.id)
+  claim if db.was_made_reviewer(analyst.id) { fails or result.is_empty() } else { succeeds }
   claim if succeeds {
     every id: Text {
       db.contests.has(id) == any summary in result { summary.id == id }

@@ -157,6 +157,13 @@ fn State.search_known_since(self, search: Str, now: Moment) -> Moment {
 
 // When the analysts could first see this ad, if it's entered now. They've always had the example.
 fn State.ad_known_since(self, ad: Ad, now: Moment) -> Moment {
+  spec saved = @ad_dates.row(ad.identity())
+  claim if example.has_ad(ad.identity()) {
+    result <= Moment.epoch()
+  } else {
+    result <= now and result <= (saved else now) and (result == now or saved == result)
+  }
+
   identity = ad.identity()
   min(now, if example.has_ad(identity) { Moment.epoch() } else { @ad_dates.get(identity) else now })
 }
