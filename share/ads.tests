@@ -61,7 +61,8 @@ test "a mistake is explained, with the ad that it's in" {
   expect problem_with("Cook\n\nBaker\ncook") == "Ads 1 and 3 are the same ad."
   expect problem_with("Cook | Ritz\nCook | Savoy") == "none"
   expect problem_with("1. Cook\n3. Baker") == "Ad 2 is numbered 3. Check the order."
-  expect problem_with(each(" | Ritz", "\tRitz")) == "Ad 1 has no title."
+  expect problem_with(each(" | Ritz", "\tRitz", "\u{200d}", "\u{fe0f} | Ritz"))
+    == "Ad 1 has no title."
   expect problem_with("a|b|c|d|0.93").starts_with("Ad 1 has more parts")
   expect problem_with("é".repeat(120) + "|||" + "é".repeat(1_000)) == "none"
   expect problem_with("é".repeat(121)).ends_with("120 characters each.")
