@@ -228,7 +228,8 @@ fn cut_spacing(text: Str) -> (Str, Str) {
 }
 
 fn check_lengths(ad: Ad, place: Int) {
-  if ad.title.is_empty() { fail BadLine { message: "Ad {place} has no title." } }
+  shown = unicode.trim_where(ad.title, it => it.is_space() or unicode.is_default_ignorable(it))
+  if shown.is_empty() { fail BadLine { message: "Ad {place} has no title." } }
 
   if [ad.title, ad.employer, ad.location].any(part => part.char_count() > max_heading_length) {
     fail BadLine {
