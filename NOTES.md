@@ -3,8 +3,6 @@
 A *contest* is one sample search, with the top ten ads from an old and a new matching method.
 
 ## Open questions
-- Is one known ad enough to keep a former analyst from a contest? Today it is, since they could have seen which method returned it. The alternative is to allow a few, so that they can judge more of the related searches.
-- Should more forms of number be taken off? Today's are the ones that you listed. So `#1: Baker` and `3.3D artist` show reviewers a placing, and `1.) Baker`, `1 — Baker` and `#1 - Baker` leave a mark in the title. Either can split one ad in two, which only the preview shows. The alternative is to refuse such a ranking.
 - Should a contest be refused when only one ranking has summaries? Today it's accepted, so a reviewer could notice that the ads with no summary all come from one method. The same goes for one ranking in capitals.
 - Should only admins invite reviewers? Today an analyst can invite a second address of their own, and judge their own contest.
 
@@ -33,8 +31,8 @@ A *contest* is one sample search, with the top ten ads from an old and a new mat
 
 ### Blindness
 - Reviewers never see which method returned an ad. Nor do they see placings, scores or winners, which would give that away.
-- A reviewer never sees a number that marked an ad's place in a numbered ranking.
-- Nobody judges a contest whose rankings they could have seen. So analysts and admins don't judge, and one who becomes a reviewer only judges contests whose search and ads were all first entered after that.
+- A reviewer never sees a number that marked an ad's place in a numbered ranking. The forms of number are just those that README.md gives, and anything else stays in the title.
+- Nobody judges a contest whose rankings they could have seen. So analysts and admins don't judge, and one who becomes a reviewer only judges contests whose search and ads were all first entered after that. One known ad is enough to keep them from a contest.
 - A search is dated from its first contest, whatever its capitals, and even if that contest has been deleted. So is an ad, under whatever search. The ads in the form's example are never new.
 
 ### Contests
