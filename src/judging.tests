@@ -6,6 +6,7 @@ import ./account { joined, signed_in }
 import ./contests { Proposal, analyst, enter_sample, enter_unrelated, sample, sample_from }
 import ./example
 import ./main { play }
+import ./numbered_rankings { new_ten, old_ten }
 import ./people { invited }
 import ./reports
 import ./state { add_contest }
@@ -346,5 +347,33 @@ test "nothing that a reviewer is sent gives away a gap, a score or the result" w
     id = bo.send(Server.judging.queue())[0].id
     for verdict in verdicts { _ = judge_next(bo, id, verdict) }
     make_refused_calls(bo, id)
+  })
+}
+
+// The top of the range is New by 1 in one world and New by 2 in the other. Both offer Baker.
+test "the changes that an analyst makes afterwards tell a reviewer nothing" with scenarios {
+  set_time_limit(5m)
+  role = each(Role.analyst, :admin)
+  two_worlds.run(play, worlds => {
+    ((ann, ann_id), bo) = (invited("ann", role), joined("bo"))
+    usual = Proposal { search: "jobs", old_ads: old_ten, new_ads: new_ten }
+    chef_first = old_ten.replace("Baker\nBarista\nChef", "Chef\nBarista\nBaker")
+    _ = worlds.secretly_either(
+      owner: ann,
+      outsiders: [bo, anonymous()],
+      () => ann.post_call(Server.contests.enter(usual)),
+      () => ann.post_call(Server.contests.enter(Proposal { ..usual, new_ads: chef_first })),
+    )
+
+    id = bo.send(Server.judging.queue())[0].id
+    ann.send(Server.contests.delete(enter_sample(ann)))
+    for is_paused in [true, false] { ann.send(Server.contests.set_paused(id, is_paused)) }
+
+    expect bo.send(Server.judging.question(id)).offer?.ad.title == "Baker"
+    expect bo.send(Server.account.my_name()) == "bo"
+    make_refused_calls(bo, id)
+    for outsider in [bo, anonymous()] {
+      expect outsider.send(Server.people.withdraw(ann_id)) fails _
+    }
   })
 }

@@ -10,8 +10,8 @@ import ./main { play }
 import ./reports
 
 const last_eight = "Chef\nCleaner\nDriver\nJoiner\nNurse\nPorter\nTutor\nWelder"
-const old_ten: Text = "Baker\nBarista\n{last_eight}"
-const new_ten: Text = "Barista\nBaker\n{last_eight}"
+pub const old_ten: Text = "Baker\nBarista\n{last_eight}"
+pub const new_ten: Text = "Barista\nBaker\n{last_eight}"
 
 // Puts `form` before each line, with the line's number in place of its N.
 fn numbered(ranking: Str, form: Str, first: Int = 1) -> Text {
