@@ -71,6 +71,8 @@ An analyst or an admin who is made a reviewer is recorded in the same change, wi
 
 The compiler checks that no other function sets a role, that just two functions look inside the rankings, that only the list and the report get them whole, and that no other file's export asks for a report (src/main.stet). No change may skip its proof.
 
+**No change can read the list, a report or the saved rankings,** so none can copy a range, a score or a placing from them. It's proved that they're only read inside a query, which can't save, and that covers any export that's added later, in any file (src/main.stet and package.stet). A change can still ask which ad is on offer, and entering a contest has the rankings that were typed. That those leave no trace for a reviewer is only tested.
+
 ### Where all the proofs stop
 
 - They take Stet's word for its store, for who is signed in, and for how capitals are compared.
@@ -87,7 +89,7 @@ The compiler checks that no other function sets a role, that just two functions 
 
 - Reading a typed line, including its spacing, its invisible characters, its number, and whether it's a spreadsheet's row.
 - That the example's ads are never new to a former analyst, and dating the ads that an earlier release saved.
-- Blindness on every route. Two tests play a contest twice, and compare every reply that a reviewer gets. One swaps the methods, and the other changes every gap and turns a tie into a win.
+- Blindness on every route. Three tests play a contest twice, and compare every reply that a reviewer gets. One swaps the methods, one changes every gap and turns a tie into a win, and one changes the range before an analyst enters, deletes and pauses contests.
 - That reviewers and visitors are refused the analysts' queries, who may invite, disable or give a role, and that a history is the reviewer's own.
 - What the screens and the spreadsheet show, the order of lists, and the rest of each reply, such as people's names.
 - Reviewers who act at once, lost replies, crashes and restarts.

@@ -9,6 +9,8 @@ limits src/main.stet
   may edit ($DATA or data) including $MORE_DATA
   // So no change is left out of the proofs of src/state_rules.stet.
   nobody may use saved_state.Tx.skip_proof
+  // So only a query starts a read, and no mutation can save what it found there (src/main.stet).
+  only deps/server may use saved_state.Database.read
 
 // The sites that the page may load from or send to. It checks each address against this as it runs (stet doc NEEDS, Pages).
 limits site

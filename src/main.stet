@@ -26,12 +26,17 @@ import ./state { database }
 // Only these can look at which method returned an ad. The first takes an analyst, and the second
 // gives just the number of the next ad.
 claim never uses private_rows.read_as except [access.rankings, state.State.ad_on_offer]
+claim never uses private_rows.Private.read_for_index
 
 // Only these two queries get the rankings whole.
 claim never uses access.rankings except [contests.list, reports.get]
 
-// A report has every placing, so no other file's export may get one and save or send it elsewhere.
+// A report has every placing, so no other file's export may get one and send it elsewhere.
 claim never uses reports.get except [reports.add_routes]
+
+// The rankings are only read inside a query, which can't save, so no change can copy a range, a
+// score or a placing. package.stet keeps a mutation from starting a read of its own.
+claim before access.rankings(_, _, _) inside saved_state.Database.read { true }
 
 // So no route can make an analyst a reviewer without recording it.
 claim never uses members.set_role except [people.give_role]
