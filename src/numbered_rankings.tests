@@ -21,18 +21,18 @@ fn numbered(ranking: Str, form: Str, first: Int = 1) -> Text {
 
 fn ten_employers(title: Str) -> Text { List.filled_by(10, at => "{title} | Firm {at}").join("\n") }
 
-fn enter(old_ads: Str, new_ads: Str) -> Text {
+pub fn enter(old_ads: Str, new_ads: Str) -> Text {
   signed_in("admin").send(Server.contests.enter(Proposal { search: "jobs", old_ads, new_ads }))
 }
 
-fn contest(id: Str) -> (List<Ad>, List<Entry>) {
+pub fn contest(id: Str) -> (List<Ad>, List<Entry>) {
   report = signed_in("admin").send(Server.reports.get(id))
   (report.ads, report.entries)
 }
 
 fn titles(id: Str) -> List<Text> { contest(id).0.map(ad => ad.title) }
 
-fn enter_copy(id: Str) -> Text {
+pub fn enter_copy(id: Str) -> Text {
   admin = signed_in("admin")
   tab = admin.open_tab("/contests/{id}")
   tab.click("Start from a copy")
