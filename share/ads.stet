@@ -5,6 +5,13 @@ pub data Ad { title: Text, employer: Text = "", location: Text = "", summary: Te
 
 pub type Identity = (Text, Text, Text)
 
+// The parts that a line may leave out, in the order that they're typed.
+pub table Part | plural: Str {
+  employer | "employers"
+  location | "locations"
+  summary  | "summaries"
+}
+
 // Why a line can't be read, in words for the analyst.
 pub data BadLine { message: Text }
 
@@ -30,6 +37,18 @@ spec fn are_alike(a: Str, b: Str) -> Bool { unicode.name_key(a) == unicode.name_
 // The employer and the location, or whichever of them there is.
 pub fn Ad.byline(self) -> Text {
   [@employer, @location].filter(part => not part.is_empty()).join(" · ")
+}
+
+pub fn Ad.gives(self, part: Part) -> Bool {
+  match part {
+    :employer => shows_anything(@employer)
+    :location => shows_anything(@location)
+    :summary => shows_anything(@summary)
+  }
+}
+
+fn shows_anything(text: Str) -> Bool {
+  not unicode.trim_where(text, it => it.is_space() or unicode.is_default_ignorable(it)).is_empty()
 }
 
 pub spec fn are_different(ads: [Ad]) -> Bool {
@@ -228,8 +247,7 @@ fn cut_spacing(text: Str) -> (Str, Str) {
 }
 
 fn check_lengths(ad: Ad, place: Int) {
-  shown = unicode.trim_where(ad.title, it => it.is_space() or unicode.is_default_ignorable(it))
-  if shown.is_empty() { fail BadLine { message: "Ad {place} has no title." } }
+  if not shows_anything(ad.title) { fail BadLine { message: "Ad {place} has no title." } }
 
   if [ad.title, ad.employer, ad.location].any(part => part.char_count() > max_heading_length) {
     fail BadLine {

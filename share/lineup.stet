@@ -1,5 +1,5 @@
 // Joins two typed rankings into one set of ads, so that an ad in both gets just one verdict.
-import ./ads { Ad }
+import ./ads { Ad, Part }
 import ./scoring { Entry, list_size, Method, Place }
 
 // Where the two methods put one ad.
@@ -77,9 +77,29 @@ pub spec fn lines_up(all_ads: [Ad], placings: [Placing], old_ads: [Ad], new_ads:
     }
 }
 
+// Whether one ranking has some part on most of its lines, and the other has it on none.
+pub spec fn has_one_sided_part(old_ads: [Ad], new_ads: [Ad]) -> Bool {
+  any part: Part {
+    (old_count, new_count) =
+      (old_ads.count(ad => ad.gives(part)), new_ads.count(ad => ad.gives(part)))
+    (old_count > 5 and new_count == 0) or (new_count > 5 and old_count == 0)
+  }
+}
+
+// Whether both methods returned every ad, so that nothing about an ad can point to one of them.
+pub spec fn are_all_shared(placings: [Placing]) -> Bool {
+  every placing in placings {
+    placing.old_place is not none and placing.new_place is not none
+  }
+}
+
 pub fn read(old_text: Str, new_text: Str) -> Lineup {
   claim if succeeds {
     lines_up(result.ads, result.placings, ads.read_list(old_text), ads.read_list(new_text))
+  }
+
+  claim if succeeds and has_one_sided_part(ads.read_list(old_text), ads.read_list(new_text)) {
+    are_all_shared(result.placings)
   }
 
   (old_ads, new_ads) = (read_top_ten(old_text, :old_method), read_top_ten(new_text, :new_method))

@@ -79,3 +79,46 @@ test "any two top tens are read back in the order that they were typed" (seed: u
       == typed
   }
 }
+
+// How many of a ranking's lines give a part. Most draws are at the edges of the rule.
+const line_counts: List<Int> = [0, 0, 0, 1, 5, 6, 10]
+
+// Gives each part to the first `counts` lines, and to the rest a cell with nothing to see in it.
+fn with_parts(letters: Str, counts: [Int], blank: Str) -> Text {
+  lines = List.filled_by(10, at => {
+    cells = counts.map(count => if at < count { "Some text" } else { blank })
+    Text("Ad {Char(letters[at])} | {cells.join(" | ")}")
+  })
+
+  lines.join("\n")
+}
+
+test "two top tens are refused just when a part is one-sided, and their ads differ" (seed: u32) {
+  var rng = random.new(seed)
+  old_counts = List.filled_by(3, _ => line_counts[rng.below(line_counts.size)])
+  new_counts = List.filled_by(3, part => {
+    if rng.below(2) == 0 { old_counts[part] } else { line_counts[rng.below(line_counts.size)] }
+  })
+
+  letters = ["ABCDEFGHIJ", "ABCDEFGHIK", "KLMNOPQRST"][rng.below(3)]
+
+  // A shared ad's summaries have to match even if they're invisible, so only other ads get a
+  // joiner.
+  blank = if letters == "KLMNOPQRST" and rng.below(2) == 0 { "\u{200d}" } else { "" }
+  old_text = with_parts("ABCDEFGHIJ", old_counts, blank)
+  new_text = with_parts(letters, new_counts, blank)
+
+  are_same_ads = letters == "ABCDEFGHIJ" and old_counts[..2] == new_counts[..2]
+  for part, name in ["employers", "locations", "summaries"] {
+    (old_count, new_count) = (old_counts[part], new_counts[part])
+    if are_same_ads or min(old_count, new_count) > 0 or max(old_count, new_count) < 6 { continue }
+
+    method = if old_count == 0 { Method.old_method } else { Method.new_method }
+    expect read(old_text, new_text) fails e
+      and e.method == method
+      and e.message.starts_with("The other ranking has {name},")
+    return
+  }
+
+  expect read(old_text, new_text) succeeds
+}

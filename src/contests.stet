@@ -43,6 +43,12 @@ export mutation enter(_analyst: Staff, edit db: State, edit tx: Tx, proposal: Pr
       and (rankings.old_name, rankings.new_name) == (proposal.old_name, proposal.new_name)
   }
 
+  // No reviewer can tell the methods' ads apart by a part that only one ranking has.
+  claim if succeeds
+    and lineup.has_one_sided_part(read_list(proposal.old_ads), read_list(proposal.new_ads)) {
+    lineup.are_all_shared(db.saved_placings(result))
+  }
+
   Proposal { search, note, old_name, new_name, old_ads, new_ads } = proposal
   Lineup { ads, placings } = lineup.read(old_ads, new_ads) catch problem {
     field = if problem.method is :old_method { "old_ads" } else { "new_ads" }
