@@ -3,7 +3,6 @@
 A *contest* is one sample search, with the top ten ads from an old and a new matching method.
 
 ## Open questions
-- Should a contest be refused when only one ranking has summaries? Today it's accepted, so a reviewer could notice that the ads with no summary all come from one method. The same goes for one ranking in capitals.
 - Should only admins invite reviewers? Today an analyst can invite a second address of their own, and judge their own contest.
 
 ## Rules that must always hold
@@ -33,6 +32,7 @@ A *contest* is one sample search, with the top ten ads from an old and a new mat
 - Reviewers never see which method returned an ad. Nor do they see placings, scores or winners, which would give that away.
 - The app never copies a contest's range, scores or placings to anywhere that a reviewer can see.
 - A reviewer never sees a number that marked an ad's place in a numbered ranking. The forms of number are just those that README.md gives, and anything else stays in the title.
+- No new contest lets a reviewer tell the methods' ads apart by a part that one ranking has on most lines and the other on none. README.md gives the rule and its limit.
 - Nobody judges a contest whose rankings they could have seen. So analysts and admins don't judge, and one who becomes a reviewer only judges contests whose search and ads were all first entered after that. One known ad is enough to keep them from a contest.
 - A search is dated from its first contest, whatever its capitals, and even if that contest has been deleted. So is an ad, under whatever search. The ads in the form's example are never new.
 
@@ -54,6 +54,8 @@ A *contest* is one sample search, with the top ten ads from an old and a new mat
 - "Start from a copy" numbers every line of a ranking if any of its titles could be taken for a number.
 - The form reads the lines that have been typed so far. So it objects to a lone "18 tonne driver" until a line with no number follows.
 - An ad that's in both rankings needs its summary in only one. Two different summaries are refused.
+- A part with nothing visible in it doesn't count as given.
+- Once both rankings have ten ads, the form shows any refusal that comes of comparing them, which is a missing part or two different summaries.
 - A search has up to 120 characters, its note for reviewers 500, and a method's name 40.
 - On the form, the note's field grows to show the whole note. Elsewhere a line break in the note shows as a space.
 - On a phone, the two rankings show each ad's whole title, employer and location.

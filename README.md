@@ -31,6 +31,12 @@ Anything else stays in the title, where reviewers see it, so look at the form's 
 
 **To enter a title that would be taken for a number, number every line,** as in `1. 18 tonne driver`. That's needed if all ten titles begin with a number, or if any begins with one from the second row, as `1. Offizier` does.
 
+## Giving both rankings the same parts
+
+If one ranking gives an employer, a location or a summary on six or more of its lines, and the other gives that part on none, the contest is refused. Reviewers could otherwise tell the methods' ads apart, or be asked about one ad twice. The refusal is at the ranking that lacks the part, names the first such part in that order, and comes after any other refusal. Two rankings of the same ten ads are exempt, since a shared ad needs its summary only once. Contests that are already saved stay as they are.
+
+**Other differences of style are accepted, and are for the analyst to even out.** That includes one ranking in capitals, and a part that's on five lines against none, or on ten against one.
+
 ## What's proved
 
 About the scoring, for any placings and verdicts (share/scoring.stet and src/scoring_proofs.stet):
@@ -42,7 +48,8 @@ About the scoring, for any placings and verdicts (share/scoring.stet and src/sco
 About entering a contest (src/contests.stet, share/lineup.stet and share/ads.stet):
 - Its saved ads are those of the two typed rankings, each once, in alphabetical order. Two lines make one ad exactly when they're read as the same title, employer and location, apart from capitals.
 - Each ranking has ten different ads. An ad's saved place under a method is its line in that method's ranking, not counting blank lines, or none if it isn't there.
-- This stops at the single line. Dropping its invisible characters, splitting it into its parts and taking off its number are only tested, and so is that good rankings are accepted.
+- If one ranking gives a part on six or more lines and the other on none, the contest is only saved if every ad is in both.
+- This stops at the single line. Dropping its invisible characters, splitting it into its parts, telling which of those it gives and taking off its number are only tested. So are the words and the place of a refusal, and that good rankings are accepted.
 
 About judging (src/state.stet and src/judging.stet):
 - The server has an ad on offer exactly when a contest is neither settled nor paused. It's the first of the unjudged ads whose saved placings differ most, and it's the ad that a reviewer is sent.

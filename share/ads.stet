@@ -7,9 +7,9 @@ pub type Identity = (Text, Text, Text)
 
 // The parts that a line may leave out, in the order that they're typed.
 pub table Part | plural: Str {
-  employer | "employers"
-  location | "locations"
-  summary  | "summaries"
+  employer     | "employers"
+  location     | "locations"
+  summary      | "summaries"
 }
 
 // Why a line can't be read, in words for the analyst.

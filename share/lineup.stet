@@ -2,6 +2,9 @@
 import ./ads { Ad, Part }
 import ./scoring { Entry, list_size, Method, Place }
 
+// A ranking that gives a part on this many lines needs the other to give it too.
+const most_lines = 6
+
 // Where the two methods put one ad.
 pub data Placing { old_place: Place?, new_place: Place? }
 
@@ -109,9 +112,30 @@ pub fn read(old_text: Str, new_text: Str) -> Lineup {
     new_place: place_of(ad, new_ads),
   })
 
+  // An ad that's in both rankings can't point to either method.
+  if placings.any(it => it.old_place is none or it.new_place is none) {
+    check_parts(old_ads, new_ads)
+  }
+
   Lineup {
     ads: all_ads,
     placings: Placings.of(placings) else panic("each list has ten different ads"),
+  }
+}
+
+// A part that only one ranking gives would show reviewers its ads, or make two ads of one.
+fn check_parts(old_ads: [Ad], new_ads: [Ad]) {
+  claim fails == has_one_sided_part(old_ads, new_ads)
+
+  for part in Part.all {
+    old_count = old_ads.count(ad => ad.gives(part))
+    new_count = new_ads.count(ad => ad.gives(part))
+    if min(old_count, new_count) == 0 and max(old_count, new_count) >= most_lines {
+      fail BadRanking {
+        method: if old_count == 0 { :old_method } else { :new_method },
+        message: "The other ranking has {part.plural}, and this one has none. Give them in both or in neither.",
+      }
+    }
   }
 }
 

@@ -45,7 +45,7 @@ export mutation enter(_analyst: Staff, edit db: State, edit tx: Tx, proposal: Pr
 
   // No reviewer can tell the methods' ads apart by a part that only one ranking has.
   claim if succeeds
-    and lineup.has_one_sided_part(read_list(proposal.old_ads), read_list(proposal.new_ads)) {
+      and lineup.has_one_sided_part(read_list(proposal.old_ads), read_list(proposal.new_ads)) {
     lineup.are_all_shared(db.saved_placings(result))
   }
 

@@ -68,6 +68,16 @@ test "the form says which ranking lacks a part, before it's sent" with scenarios
   })
 }
 
+test "the whole refusal shows, on any screen" with scenarios, test_tabs {
+  play(() => {
+    tab = form_with(full(old_ten), short(other_ten))
+    for width in [320, 700, 1280] {
+      tab.resize(width, 600)
+      expect not tab.overflows_horizontally(css(".method-card.new"))
+    }
+  })
+}
+
 test "a refusal for a missing part can be mended in the other ranking" with scenarios, test_tabs {
   play(() => {
     tab = form_with(full(old_ten), short(other_ten))
@@ -81,16 +91,17 @@ test "a refusal for a missing part can be mended in the other ranking" with scen
   })
 }
 
-test "any other refusal comes before one for a missing part" with scenarios {
+test "any other refusal comes before one for a missing part" with scenarios, test_tabs {
   play(() => {
     nine = short(other_ten.replace("\nWelder", ""))
     expect_refusal(full(old_ten), nine, "new_ads", "Enter ten ads, one on each line. This has 9.")
-    expect_refusal(
-      "{each_with(old_ten.replace("\nWelder", ""), "Acme")}\nWelder | | | Days.",
-      "{other_ten} | | | Nights.",
-      "new_ads",
-      "“Welder” has a different summary in each ranking. Keep just one.",
-    )
+
+    // The new ranking has no employers either.
+    old_ads = each_with(old_ten, "Acme").replace("Welder | Acme", "Welder | | | Days.")
+    new_ads: Text = "{other_ten} | | | Nights."
+    message = "“Welder” has a different summary in each ranking. Keep just one."
+    expect_refusal(old_ads, new_ads, "new_ads", message)
+    expect form_with(old_ads, new_ads).texts(css(".progress")) == ["10 of 10 ads", message]
   })
 }
 

@@ -5,7 +5,7 @@ import icons { Icon }
 import router
 import widgets/dialog
 import ../../share/ads
-import ../../share/lineup { Lineup }
+import ../../share/lineup { BadRanking, Lineup }
 import ../../share/scoring { list_size, Method }
 import ../../src/contests { MethodName, Proposal, RankingText }
 import ../../src/example
@@ -37,6 +37,7 @@ view ContestForm(copied: Proposal?) {
   var draft =
     Draft<Proposal>.blank().preset((edit new) => if copied is some(proposal) { new.set(proposal) })
   live typed_lineup = lineup_of(@draft.old_ads.text(), @draft.new_ads.text())
+  live refusal = refusal_of(@draft.old_ads.text(), @draft.new_ads.text())
   live is_blank = @draft.search.text().is_blank()
     and @draft.note.text().is_blank()
     and @draft.old_name.text().is_blank()
@@ -91,11 +92,21 @@ view ContestForm(copied: Proposal?) {
     <p class="muted help">
       "Put one ad on each line, best first, as "
       <code>"Title | Employer | Location | Summary"</code>
-      ", or paste rows from a spreadsheet. Only the title is needed. Lines with the same title, employer and location are the same ad. Reviewers see the whole line, so leave out anything that gives away its method."
+      ", or paste rows from a spreadsheet. Only the title is needed, but give the same parts in both rankings. Lines with the same title, employer and location are the same ad. Reviewers see the whole line, so leave out anything that gives away its method."
     </p>
     <div class="columns">
-      <RankingFields method={:old_method} name={edit @draft.old_name} text={edit @draft.old_ads}/>
-      <RankingFields method={:new_method} name={edit @draft.new_name} text={edit @draft.new_ads}/>
+      <RankingFields
+        method={:old_method}
+        name={edit @draft.old_name}
+        text={edit @draft.old_ads}
+        refusal={@refusal}
+      />
+      <RankingFields
+        method={:new_method}
+        name={edit @draft.new_name}
+        text={edit @draft.new_ads}
+        refusal={@refusal}
+      />
     </div>
     if @typed_lineup is some(typed) { <Preview typed={typed}/> }
     <drafts.Autosave name="new contest"/>
@@ -116,7 +127,12 @@ view ContestForm(copied: Proposal?) {
   </form>
 }
 
-view RankingFields(method: Method, edit name: Draft<MethodName>, edit text: Draft<RankingText>) {
+view RankingFields(
+  method: Method,
+  edit name: Draft<MethodName>,
+  edit text: Draft<RankingText>,
+  refusal: BadRanking?,
+) {
   word = method_word(method)
 
   <div class="card stack method-card {method_class(method)}">
@@ -137,7 +153,7 @@ view RankingFields(method: Method, edit name: Draft<MethodName>, edit text: Draf
         ></textarea>
       </label>
     </div>
-    (tone, progress) = progress_of(@text.text())
+    (tone, progress) = progress_of(@text.text(), method, refusal)
     <p class="status progress {tone}">{progress}</p>
   </div>
 }
@@ -168,11 +184,21 @@ fn lineup_of(old_ads: Str, new_ads: Str) -> Lineup? {
   lineup.read(old_ads, new_ads) catch _ { return none }
 }
 
+fn refusal_of(old_ads: Str, new_ads: Str) -> BadRanking? {
+  _ = lineup.read(old_ads, new_ads) catch problem { return problem }
+  none
+}
+
 // A tone and a few words for how far along a typed ranking is.
-fn progress_of(text: Str) -> (Literal, Text) {
+fn progress_of(text: Str, method: Method, refusal: BadRanking?) -> (Literal, Text) {
   count = (ads.read_list(text) catch problem { return ("danger", problem.message) }).size
   if count > list_size {
     return ("danger", "{count} ads, which is {count - list_size} too many")
+  }
+
+  // A ranking of ten ads can only be refused for how it compares with the other's ten.
+  if count == list_size and refusal is some(problem) and problem.method == method {
+    return ("danger", problem.message)
   }
 
   (if count == list_size { "success" } else { "muted" }, "{count} of {list_size} ads")
