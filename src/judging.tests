@@ -167,7 +167,7 @@ test "each time as an analyst or an admin rules out the searches until then" wit
 }
 
 // Returns the reply to a call that has begun before `meanwhile` runs, and is completed after it.
-fn held_back(client: TestClient, call: fn(TestClient) -> Reply, meanwhile: fn()) -> Reply {
+pub fn held_back(client: TestClient, call: fn(TestClient) -> Reply, meanwhile: fn()) -> Reply {
   replies = tasks.map_index(2, task => {
     if task == 0 { return some(call(client.with_slow_body(2s))) }
     _ = tasks.sleep(500ms)
