@@ -2,9 +2,20 @@
 // test the caller themselves.
 import calls
 import server/backend { Staff, Tx }
+import server/members
 import server/private_rows
 import ./roles { Role }
 import ./state { AdKey, Contest, Judgment, Rankings, State }
+
+// ## Admins
+
+// What it takes to invite someone or to change their account. main.stet makes this the only way to
+// get it. The store refuses a change if its caller has been demoted since their call began.
+pub fn over_accounts(staff: Staff) -> members.Permission {
+  claim succeeds == (staff.role >= Role.admin.rank())
+
+  members.as_staff(staff)
+}
 
 // ## Analysts
 // Only an analyst or an admin has a `Staff` to pass.

@@ -37,10 +37,7 @@ test "only staff can tell what a member's email address is" with scenarios {
 }
 
 // List what a lower role may use after `except`, so that a route that's added later is refused too.
-const only_for_admins = """
-  /_calls/people/* except /_calls/people/list /_calls/people/invite /_calls/people/withdraw
-  /_calls/people/set_disabled
-  """
+const only_for_admins = "/_calls/people/* except /_calls/people/list"
 
 const not_for_reviewers = """
   /_calls/* except /_calls/judging/* /_calls/account/* /_calls/reset/* /_calls/session

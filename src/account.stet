@@ -28,6 +28,8 @@ export mutation join(
 ) by anyone {
   safe to repeat
 
+  claim fails  // since only an admin gives anyone access
+
   if not anyone_may_join { fail calls.forbidden("You need an invitation to join.") }
   account_mail.check_can_send()
   backend.sign_up_with_code(edit session, email, password, code, database, (draft, user) => {

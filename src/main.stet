@@ -38,6 +38,12 @@ claim never uses reports.get except [reports.add_routes]
 // score or a placing. package.stet keeps a mutation from starting a read of its own.
 claim before access.rankings(_, _, _) inside saved_state.Database.read { true }
 
+// Nobody but an admin gives anyone access. Inviting, enabling and giving a role each take a
+// permission, so this covers any route that does them. Adding an account outright takes none.
+claim never uses members.as_staff except [access.over_accounts]
+claim never uses members.allowed_by_app
+claim never uses members.add_account
+
 // So no route can make an analyst a reviewer without recording it.
 claim never uses members.set_role except [people.give_role]
 

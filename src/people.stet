@@ -8,6 +8,7 @@ import fields
 import server/backend { After, Staff, Tx }
 import server/members
 import server/password_reset
+import ./access
 import ./account
 import ./account { UserName }
 import ./account_mail
@@ -65,7 +66,7 @@ data Invitation { name: UserName, email: Text, role: Role }
 Invitation is backend.Change {
   fn save(self, staff: Staff, edit db: State, edit tx: Tx) {
     if @role is not :reviewer { roles.check_at_least(staff.role, :admin) }
-    member = password_reset.invite(edit tx, @email, members.as_staff(staff), database)
+    member = password_reset.invite(edit tx, @email, access.over_accounts(staff), database)
     give_role(staff, edit db, edit tx, member.id, @role)
     db.names.put(member.id, @name)
   }
@@ -73,7 +74,7 @@ Invitation is backend.Change {
 
 // Removes someone who hasn't accepted, which ends their link and frees their address.
 export mutation withdraw(staff: Staff, edit db: State, edit tx: Tx, id: Text) {
-  members.withdraw_invitation(edit tx, id, members.as_staff(staff), database)
+  members.withdraw_invitation(edit tx, id, access.over_accounts(staff), database)
   db.names.remove(id)
   db.given_roles.remove(id)
 }
@@ -111,7 +112,7 @@ fn give_role(staff: Staff, edit db: State, edit tx: Tx, id: Str, role: Role) {
   }
 
   db.given_roles.put(id, role)
-  members.set_role(edit tx, id, role.rank(), members.as_staff(staff), database)
+  members.set_role(edit tx, id, role.rank(), access.over_accounts(staff), database)
 }
 
 // For someone who has left. They're signed out and can't sign in, and their rows stay.
@@ -123,8 +124,8 @@ export mutation set_disabled(
   is_disabled: Bool,
 ) {
   if is_disabled {
-    members.disable(edit tx, id, members.as_staff(staff), database)
+    members.disable(edit tx, id, access.over_accounts(staff), database)
   } else {
-    members.enable(edit tx, id, members.as_staff(staff), database)
+    members.enable(edit tx, id, access.over_accounts(staff), database)
   }
 }

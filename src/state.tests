@@ -77,14 +77,14 @@ fn broken_rule(
   tx.broken_rule.map(rule => Text("{rule.text()}"))
 }
 
-test "only an analyst can set someone else's name" {
-  expect is_allowed(each("bo", "ann"), db => db.names.put("bo", "Bo"))
-  expect not is_allowed("cy", db => db.names.put("bo", "Bo"))
+test "only an admin can set someone else's name" {
+  expect is_allowed(each("bo", "admin"), db => db.names.put("bo", "Bo"))
+  expect not is_allowed(each("cy", "ann"), db => db.names.put("bo", "Bo"))
 }
 
-test "only an analyst records a role" {
-  expect is_allowed("ann", db => db.given_roles.put("bo", :reviewer))
-  expect not is_allowed("bo", db => db.given_roles.put("bo", :reviewer))
+test "only an admin records a role" {
+  expect is_allowed("admin", db => db.given_roles.put("bo", :reviewer))
+  expect not is_allowed(each("bo", "ann"), db => db.given_roles.put("bo", :reviewer))
 }
 
 test "only an analyst enters a contest, in their own name" {

@@ -21,14 +21,15 @@ pub State is saved_state.Stored {
     } = after
 
     is_analyst = tx.role >= Role.analyst.rank()
+    is_admin = tx.role >= Role.admin.rank()
 
     // ## People
 
     only_own_name = names.all_changes(before.names, (id, _, _) => id == tx.user_id)
-    tx.guard_rule("only an analyst can set someone else's name", only_own_name or is_analyst)
+    tx.guard_rule("only an admin can set someone else's name", only_own_name or is_admin)
 
-    is_by_analyst = given_roles.all_changes(before.given_roles, (_, _, _) => is_analyst)
-    kept_roles = tx.keeps_rule("only an analyst records a role", is_by_analyst)
+    is_by_admin = given_roles.all_changes(before.given_roles, (_, _, _) => is_admin)
+    kept_roles = tx.keeps_rule("only an admin records a role", is_by_admin)
     proved require kept_roles
 
     is_remembered = analyst_until.all_changes(before.analyst_until, (_, was, now) => {
@@ -61,7 +62,7 @@ pub State is saved_state.Stored {
       )
     kept_owners = tx.keeps_rule(
       "only its author or an admin pauses or deletes a contest",
-      is_by_owner or tx.role >= Role.admin.rank(),
+      is_by_owner or is_admin,
     )
     proved require kept_owners
 
