@@ -3,16 +3,17 @@
 A *contest* is one sample search, with the top ten ads from an old and a new matching method.
 
 ## Open questions
-- Should only admins invite reviewers? Today an analyst can invite a second address of their own, and judge their own contest.
+- Should the form for a forgotten password ignore someone who hasn't accepted their invitation yet? Today anyone, including an analyst, can have it mail that address a new link, which replaces the old one and expires when that would have. It gives nobody else access. The alternative is that someone who has lost the mail has to ask an admin.
 
 ## Rules that must always hold
 
 ### Who may see and do what
 - **A visitor** can only sign in. People join by invitation, since a stranger's verdict couldn't be taken back.
 - **A reviewer** sees the searches that need a verdict, the one ad on offer for each, and their own verdicts. They mark that ad suitable or unsuitable.
-- **An analyst** enters contests, sees every contest in full, and invites or disables reviewers. They can pause, resume or delete their own contests.
+- **An analyst** enters contests, sees every contest in full, and sees who has an account. They can pause, resume or delete their own contests.
 - **An admin** is an analyst who also gives out roles, and can pause, resume or delete anyone's contest.
-- A change of role also applies to a call that's already on its way, if that would give a verdict or show rankings.
+- Nobody but an admin can give anyone access to the app. Only an admin invites someone, sends an invitation again, withdraws one, or disables or enables an account. An analyst who tries is refused as forbidden, nothing changes, and no mail is sent.
+- A change of role also applies to a call that's already on its way, if that would give a verdict, show rankings or change an account.
 
 ### Scoring
 - A suitable ad earns a method ten points in first place, down to one in tenth. Any other ad earns nothing.
@@ -62,4 +63,5 @@ A *contest* is one sample search, with the top ten ads from an old and a new mat
 - The scores count only the ads that were judged, so a winner's margin is a range.
 - The tally above the list of contests counts only those that match the search and the filters.
 - If the server's clock has been set back, an analyst who is made a reviewer can't judge anything that's entered before it has caught up with the latest contest.
+- An analyst sees People without the invitation form or the menus, and with a line that says to ask an admin.
 - A reviewer's history lists their latest 200 verdicts.

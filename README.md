@@ -4,7 +4,7 @@ A web app, written in Stet, that compares two rankings of job ads and asks revie
 
 - **Analysts** type or paste a search with each method's top ten. They watch the range of possible outcomes narrow until there's a winner or a tie, and can pause, copy or download a contest.
 - **Reviewers** get one ad at a time, with no sign of where it came from, and mark it suitable or unsuitable.
-- **Admins** are analysts who also give out roles. They can demote or disable each other.
+- **Admins** are analysts who also invite people, give out roles, and disable or enable accounts. They can demote or disable each other. They're trusted not to invite themselves at a second address, which would let them judge their own contests.
 
 NOTES.md has the rules.
 
@@ -76,7 +76,9 @@ About every change to the saved data (src/state_rules.stet, where each rule is c
 
 An analyst or an admin who is made a reviewer is recorded in the same change, with a date that's no earlier than any contest's, search's or ad's, even if the clock has been set back. That's proved of `give_role` in src/people.stet.
 
-The compiler checks that no other function sets a role, that just two functions look inside the rankings, that only the list and the report get them whole, and that no other file's export asks for a report (src/main.stet). No change may skip its proof.
+Only an admin can invite someone, withdraw an invitation, give a role, or disable or enable an account. Each of those takes a permission, which one function gives to admins and to nobody else (src/access.stet), and the compiler checks that no route gets it another way. The call to join without an invitation is always refused, though nothing stops a later route from signing people up.
+
+The compiler checks that only `give_role` sets a role, that just two functions look inside the rankings, that only the list and the report get them whole, and that no other file's export asks for a report (src/main.stet). No change may skip its proof.
 
 **No change can read the list, a report or the saved rankings,** so none can copy a range, a score or a placing from them. It's proved that they're only read inside a query, which can't save, and that covers any export that's added later, in any file (src/main.stet and package.stet). A change can still ask which ad is on offer, and entering a contest has the rankings that were typed. That those leave no trace for a reviewer is only tested.
 
@@ -89,7 +91,7 @@ The compiler checks that no other function sets a role, that just two functions 
 
 ## What's only checked at run time
 
-- Only an analyst or an admin sets someone else's name.
+- Only an admin sets someone else's name.
 - Saved placings fill each of a method's ten places once, which is checked whenever they're made or loaded.
 
 ## What's only tested
@@ -97,13 +99,13 @@ The compiler checks that no other function sets a role, that just two functions 
 - Reading a typed line, including its spacing, its invisible characters, its number, and whether it's a spreadsheet's row.
 - That the example's ads are never new to a former analyst, and dating the ads that an earlier release saved.
 - Blindness on every route. Three tests play a contest twice, and compare every reply that a reviewer gets. One swaps the methods, one changes every gap and turns a tie into a win, and one changes the range before an analyst enters, deletes and pauses contests.
-- That reviewers and visitors are refused the analysts' queries, who may invite, disable or give a role, and that a history is the reviewer's own.
+- That reviewers and visitors are refused the analysts' queries, that a refused invitation sends no mail, that an admin who has just been demoted or disabled can't finish changing an account, and that a history is the reviewer's own.
 - What the screens and the spreadsheet show, the order of lists, and the rest of each reply, such as people's names.
 - Reviewers who act at once, lost replies, crashes and restarts.
 - Histories of role changes, deletes, pauses and verdicts, against a plain model (src/model.tests).
 - Whole contests on the built server, against another (test/full_size.py).
 
-The app can't stop an analyst from naming a method in an ad's text, or from inviting a second address of their own as a reviewer. Nor does it recognise what a former analyst saw if the search and every ad have been reworded, or if it was never entered here.
+The app can't stop an analyst from naming a method in an ad's text, or an admin from inviting a second address of their own as a reviewer. Nor does it recognise what a former analyst saw if the search and every ad have been reworded, or if it was never entered here.
 
 ## Finding your way
 

@@ -14,6 +14,7 @@ import ./state { AdKey, Contest, Judgment, Rankings, State }
 pub fn over_accounts(staff: Staff) -> members.Permission {
   claim succeeds == (staff.role >= Role.admin.rank())
 
+  roles.check_at_least(staff.role, :admin)
   members.as_staff(staff)
 }
 

@@ -59,7 +59,7 @@ pub fn sign_in_by_form(tab: BrowserTab, name: Str, password: Str) {
 test "signing in takes the right password, which its owner can change" with scenarios, test_tabs {
   play(() => {
     (_, tab) = (joined("ann"), open_tab("/"))
-    expect tab.is_visible("No account yet? Ask an analyst to invite you.")
+    expect tab.is_visible("No account yet? Ask an admin to invite you.")
     sign_in_by_form(tab, "ann", "a-wrong-one")
     expect tab.is_visible("Those details don't match an account.")
     sign_in_by_form(tab, "ann", "a-password")

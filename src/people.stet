@@ -1,6 +1,5 @@
-// What analysts and admins do to other people's accounts. Each can change those of a lower rank,
-// and admins can also demote or disable each other. Nobody can change their own, so an admin is
-// always left.
+// What admins do to other people's accounts, which analysts can only list. Admins can also demote
+// or disable each other. Nobody can change their own account, so an admin is always left.
 //
 // Nothing here sets a password or an address, since whoever can do that can sign in as anyone, and
 // read what's private to them. People choose their own passwords, by a link that's mailed to them.
@@ -48,8 +47,7 @@ export query list(staff: Staff) -> List<Person> {
     role: roles.with_rank(member.role),
     is_invited: member.invited,
     is_disabled: member.disabled,
-    may_change: member.role < staff.role
-      or (member.role == staff.role and staff.role >= Role.admin.rank() and member.id != staff.id),
+    may_change: staff.role >= Role.admin.rank() and member.id != staff.id,
   })
 }
 
@@ -65,7 +63,6 @@ data Invitation { name: UserName, email: Text, role: Role }
 
 Invitation is backend.Change {
   fn save(self, staff: Staff, edit db: State, edit tx: Tx) {
-    if @role is not :reviewer { roles.check_at_least(staff.role, :admin) }
     member = password_reset.invite(edit tx, @email, access.over_accounts(staff), database)
     give_role(staff, edit db, edit tx, member.id, @role)
     db.names.put(member.id, @name)
@@ -80,7 +77,6 @@ export mutation withdraw(staff: Staff, edit db: State, edit tx: Tx, id: Text) {
 }
 
 export mutation set_role(staff: Staff, edit db: State, edit tx: Tx, id: Text, role: Role) {
-  roles.check_at_least(staff.role, :admin)
   give_role(staff, edit db, edit tx, id, role)
 }
 

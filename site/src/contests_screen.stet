@@ -47,7 +47,7 @@ view NoContests() {
     <Icon name={icons.git_compare_arrows}/>
     <h2>"No contests yet"</h2>
     <p>
-      <a href="/contests/new">"Enter a search"</a> " with each method's top ten, and "
+      <a href="/contests/new">"Enter a search"</a> " with each method's top ten, and have an admin "
       <a href="/people">"invite reviewers"</a>
       ". They'll be asked only about the ads that could settle it."
     </p>

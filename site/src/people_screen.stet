@@ -22,16 +22,21 @@ view PeopleScreen() at "/people" in Shell {
   <div class="columns">
     <section class="wide">
       <h2>"Everyone"</h2>
-      <PeopleTable everyone={@everyone} is_admin={@is_admin}/>
+      if not @is_admin {
+        <p class="muted">"Ask an admin to invite someone, or to change an account."</p>
+      }
+      <PeopleTable everyone={@everyone}/>
     </section>
-    <section>
-      <h2>"Invite someone"</h2>
-      <InviteForm is_admin={@is_admin}/>
-    </section>
+    if @is_admin {
+      <section>
+        <h2>"Invite someone"</h2>
+        <InviteForm/>
+      </section>
+    }
   </div>
 }
 
-view PeopleTable(everyone: List<Person>, is_admin: Bool) {
+view PeopleTable(everyone: List<Person>) {
   live columns = [
     data_table.column("name", "Name", also_shows: ["email"]),
     data_table.column("role", "Role"),
@@ -48,17 +53,17 @@ view PeopleTable(everyone: List<Person>, is_admin: Bool) {
           if person.is_invited { <span class="badge warning">"invited"</span> }
           if person.is_disabled { <span class="badge danger">"disabled"</span> }
         </div>
-        else => if person.may_change { <PersonMenu person={person} is_admin={is_admin}/> }
+        else => if person.may_change { <PersonMenu person={person}/> }
       }
     }
   </data_table.Table>
   <data_table.Footer table={@table}/>
 }
 
-view PersonMenu(person: Person, is_admin: Bool) {
+view PersonMenu(person: Person) {
   <menus.Menu class="ghost icon" aria-label="Change {person.email}">
     view label() { <Icon name={icons.ellipsis}/> }
-    for role in Role.all.filter(it => is_admin and it != person.role) key role {
+    for role in Role.all.filter(it => it != person.role) key role {
       <menus.MenuItem on.click={Server.people.set_role(person.id, role)}>
         "Make {role.name}"
       </menus.MenuItem>
@@ -74,7 +79,7 @@ view PersonMenu(person: Person, is_admin: Bool) {
   </menus.Menu>
 }
 
-view InviteForm(is_admin: Bool) {
+view InviteForm() {
   <form
     on.submit={
       await Server.people.invite(form)
@@ -87,14 +92,12 @@ view InviteForm(is_admin: Bool) {
     <label>
       "Their role"
       <select name="role">
-        for role in Role.all.filter(it => is_admin or it is :reviewer) key role {
+        for role in Role.all key role {
           <option value={role}>{role.name}</option>
         }
       </select>
     </label>
-    if is_admin {
-      <p class="muted">"An admin can demote or disable any other admin, including you."</p>
-    }
+    <p class="muted">"An admin can demote or disable any other admin, including you."</p>
     <button class="primary">"Invite"</button>
   </form>
 }

@@ -31,7 +31,7 @@ pub view SignInForm() {
         if @is_joining { "Back" } else { "Create an account" }
       </button>
     } else {
-      <p class="muted">"No account yet? Ask an analyst to invite you."</p>
+      <p class="muted">"No account yet? Ask an admin to invite you."</p>
     }
   </div>
 }
