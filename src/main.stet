@@ -41,6 +41,7 @@ claim before access.rankings(_, _, _) inside saved_state.Database.read { true }
 // Nobody but an admin gives anyone access. Inviting, enabling and giving a role each take a
 // permission, so this covers any route that does them. Adding an account outright takes none.
 claim never uses members.as_staff except [access.over_accounts]
+claim never uses members.as_self
 claim never uses members.allowed_by_app
 claim never uses members.add_account
 
