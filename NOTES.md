@@ -1,18 +1,19 @@
 # Notes
 
-A *contest* is one sample search, with the top ten ads from an old and a new matching method.
+A *contest* is one sample search, with the top ten ads from an old and a new matching method. A *study* is many searches with one result. Each of its searches is a contest, and follows a contest's rules unless one below says otherwise.
 
 ## Open questions
-- Should the form for a forgotten password ignore someone who hasn't accepted their invitation yet? Today anyone, including an analyst, can have it mail that address a new link, which replaces the old one and expires when that would have. It gives nobody else access. The alternative is that someone who has lost the mail has to ask an admin.
+- Should a study be refused if all ten titles of a ranking begin with their own places, as in "1. Baker" to "10. Welder"? Leading numbers in a study's file are just text, so today reviewers would see those, and could read the placings from them. The form says to leave them out.
 
 ## Rules that must always hold
 
 ### Who may see and do what
 - **A visitor** can only sign in. People join by invitation, since a stranger's verdict couldn't be taken back.
 - **A reviewer** sees the searches that need a verdict, the one ad on offer for each, and their own verdicts. They mark that ad suitable or unsuitable.
-- **An analyst** enters contests, sees every contest in full, and sees who has an account. They can pause, resume or delete their own contests.
-- **An admin** is an analyst who also gives out roles, and can pause, resume or delete anyone's contest.
+- **An analyst** enters contests, sees every contest in full, and sees who has an account. They can pause, resume or delete their own contests. The same goes for studies.
+- **An admin** is an analyst who also gives out roles, and can pause, resume or delete anyone's contest or study.
 - Nobody but an admin can give anyone access to the app. Only an admin invites someone, sends an invitation again, withdraws one, or disables or enables an account. An analyst who tries is refused as forbidden, nothing changes, and no mail is sent.
+- The form for a forgotten password also works for someone who is still invited. Anyone can have it mail that address a new link, which replaces the old one and expires when that would have. It gives nobody else access.
 - A change of role also applies to a call that's already on its way, if that would give a verdict, show rankings or change an account.
 
 ### Scoring
@@ -24,7 +25,7 @@ A *contest* is one sample search, with the top ten ads from an old and a new mat
 
 ### Judging
 - Reviewers are offered the unjudged ad whose two placings differ most, and can't judge any other.
-- Nobody is asked about an ad that both methods put in the same place, or about a contest that's settled or paused.
+- Nobody is asked about an ad that both methods put in the same place, or about a contest that's settled or paused. For a study's search, it's the study that's settled or paused.
 - The first saved verdict on an ad applies to both lists. Nobody can change or remove it.
 - Each contest is judged afresh. A verdict never carries over to another, even one with the same search.
 - A verdict carries the name of the reviewer who gave it.
@@ -44,6 +45,15 @@ A *contest* is one sample search, with the top ten ads from an old and a new mat
 - A numbered ranking makes exactly the contest that it would make without its numbers. README.md says when a ranking is numbered.
 - A contest's search, ads and rankings never change once it's entered.
 - A contest that has a verdict is never deleted.
+
+### Studies
+- A study has 2 to 100 searches. It's saved whole or not at all, and its searches never change.
+- Nobody adds, pauses or deletes a single search. Only its author or an admin pauses, resumes or deletes the whole study, and one that has a verdict is never deleted.
+- A study's lead is the sum of its searches' leads. It has a winner when, and only when, no verdicts on its remaining ads could tie or reverse that total. Both ends of its range can happen.
+- While a study is open, a search offers its own widest unjudged ad whenever that gap is at least half the widest unjudged gap in the whole study, even if the search has its own winner. Otherwise it waits. A settled study offers nothing.
+- An ad in two searches is judged separately for each.
+- Reviewers see a study's searches like any others, and nothing of the study. They learn nothing from its rankings except which ads are on offer, and nothing from the order of its file's rows.
+- A former analyst is kept from each search as from any contest.
 
 ## Other rules that a user would notice
 - Of two ads with the same gap, the one that's first alphabetically is offered first, so the order says nothing about the methods.
@@ -65,3 +75,8 @@ A *contest* is one sample search, with the top ten ads from an old and a new mat
 - If the server's clock has been set back, an analyst who is made a reviewer can't judge anything that's entered before it has caught up with the latest contest.
 - An analyst sees People without the invitation form or the menus, and with a line that says to ask an admin.
 - A reviewer's history lists their latest 200 verdicts.
+- A study's searches join the queue, and its download, in alphabetical order.
+- Studies are listed apart. Their searches aren't in Contests or its tally.
+- A study's page lists its searches by the middle of their ranges, best for the old method first, and then alphabetically.
+- A search is "no longer needed" once its study is settled, or it has no ad left that matters, even while the study is paused.
+- "Start from a copy" of a study's search makes a contest outside any study.
