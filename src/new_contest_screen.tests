@@ -126,3 +126,16 @@ test "the note's field has room for any note, on any screen" with scenarios, tes
     }
   })
 }
+
+test "the two rankings are stacked on a phone, and side by side on a wider screen"
+    with scenarios, test_tabs {
+  play(() => {
+    tab = filled_in_form()
+    for (width, is_phone) in [(320, true), (390, true), (700, true), (1280, false)] {
+      tab.resize(width, 800)
+      [first, second] = tab.bounding_boxes(css(".method-card")) else panic("there are two")
+      expect (second.y >= first.y + first.height) == is_phone
+      expect (second.x == first.x) == is_phone and not tab.overflows_horizontally(css("html"))
+    }
+  })
+}

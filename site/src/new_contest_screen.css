@@ -5,3 +5,5 @@ textarea { max-height: none }
 .progress { white-space: normal; align-items: baseline }
 .help { max-width: none; margin-top: .75rem }
 .preview { margin-top: 1rem }
+
+@media (max-width: 44rem) { .method-card { min-width: 100% } }
