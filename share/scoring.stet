@@ -108,3 +108,55 @@ fn widest(stakes: [Int]) -> Size? {
   most = try stakes.max()
   if most > 0 { stakes.find(most) } else { none }
 }
+
+// ## Studies
+// Each search has its own entries, so an ad that's in two is judged separately for each.
+
+// A study's lead is the sum of its searches' leads.
+pub fn study_range(searches: [List<Entry>]) -> Range {
+  Range {
+    low: searches.sum(search => range(search).low),
+    high: searches.sum(search => range(search).high),
+  }
+}
+
+// The widest unjudged gap in a whole study, or none once it's settled.
+pub fn widest_open_gap(searches: [List<Entry>]) -> Int? {
+  claim (result is none) == (study_range(searches).outcome() is not :open)
+  claim if result is some(gap) {
+    every search in searches {
+      every entry in search { entry.at_stake() <= gap }
+    }
+      and any search in searches {
+        any entry in search { entry.needs_verdict() and entry.gap() == gap }
+      }
+  }
+
+  if study_range(searches).outcome() is not :open { return none }
+  searches.flat_map(search => search.map(entry => entry.at_stake())).max()
+}
+
+// Returns the position of the ad that one of a study's searches offers, given the study's
+// `widest_open_gap`. The search's own outcome plays no part, since its margin counts.
+pub fn next_in_study(search: [Entry], study_gap: Int?) -> Size? {
+  claim (result is not none)
+    == (study_gap is some(gap)
+      and any entry in search { entry.needs_verdict() and 2 * entry.gap() >= gap })
+  claim if result is some(at) { is_first_of_widest(search, at) }
+
+  at = try widest(search.map(entry => entry.at_stake()))
+  if 2 * search[at].gap() >= try study_gap { at } else { none }
+}
+
+// Whether this is the first of the unjudged ads whose placings differ most.
+pub spec fn is_first_of_widest(entries: [Entry], at: Int) -> Bool {
+  0 <= at < entries.size
+    and entries[at].verdict is none
+    and entries[at].old_place != entries[at].new_place
+    and every other in 0..entries.size {
+      if entries[other].verdict is none {
+        entries[other].gap() < entries[at].gap()
+          or (entries[other].gap() == entries[at].gap() and other >= at)
+      }
+    }
+}

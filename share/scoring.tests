@@ -34,3 +34,24 @@ test "the unjudged ad with the widest gap is next, and the earlier of two" {
 test "nothing is offered once there's a winner" {
   expect next_to_judge([ad(none, 1, :suitable), ad(9, none)]) is none
 }
+
+test "a study adds up its searches' margins, and not their wins" {
+  (big_win, small_loss) = (study_search(ad(none, 1, :suitable)), study_search(ad(1, 2, :suitable)))
+  expect study_range([small_loss, big_win, small_loss]) == Range { low: 8, high: 8 }
+  expect study_range([big_win, study_search(ad(1, none))]).outcome() is :open
+}
+
+fn study_search(only_ad: Entry) -> List<Entry> { [only_ad] }
+
+test "a search is asked about while its widest gap is at least half of its study's" {
+  (study_gap, is_asked) = each((4, true), (7, true), (8, true), (9, false), (10, false))
+  search = [ad(1, 2), ad(1, 5), ad(none, 1, :unsuitable)]
+  expect next_in_study(search, study_gap) == if is_asked { some(1) } else { none }
+}
+
+test "a search that has its own winner goes on until its study is settled" {
+  won: List<Entry> = [ad(none, 1, :suitable), ad(1, 4), ad(7, 1), ad(8, 2)]
+  expect next_to_judge(won) is none
+  expect widest_open_gap([won, study_search(ad(2, none))]) == 9 and next_in_study(won, 9) == 2
+  expect widest_open_gap([won, won]) is none and next_in_study(won, none) is none
+}
