@@ -47,7 +47,7 @@ pub fn Ad.gives(self, part: Part) -> Bool {
   }
 }
 
-fn shows_anything(text: Str) -> Bool {
+pub fn shows_anything(text: Str) -> Bool {
   not unicode.trim_where(text, it => it.is_space() or unicode.is_default_ignorable(it)).is_empty()
 }
 
@@ -167,8 +167,14 @@ fn cells_of(line: Str, is_in_spreadsheet: Bool) -> List<Text> {
   (by_tabs, by_bars) = (line.split('\t').list(), line.split('|').list())
   is_row = is_in_spreadsheet or by_tabs.size >= min(by_bars.size, part_count)
   cells = if is_row { by_tabs } else { by_bars }
-  cells.map(cell => unicode.words(cell).join(" "))
+  cells.map(with_plain_spacing)
 }
+
+fn with_plain_spacing(part: Str) -> Text { unicode.words(part).join(" ") }
+
+// A cell of a study's file, cleaned as a typed line's parts are. Its bars and numbers are just
+// text.
+pub fn clean_cell(cell: Str) -> Text { with_plain_spacing(as_seen(cell)) }
 
 // Takes off the number at the start of a line, which would show reviewers a placing.
 fn without_number(line: Str, place: Int, is_in_numbered_ranking: Bool) -> Str {
@@ -246,7 +252,7 @@ fn cut_spacing(text: Str) -> (Str, Str) {
   unicode.split_prefix_where(text, char => char.is_space())
 }
 
-fn check_lengths(ad: Ad, place: Int) {
+pub fn check_lengths(ad: Ad, place: Int) {
   if not shows_anything(ad.title) { fail BadLine { message: "Ad {place} has no title." } }
 
   if [ad.title, ad.employer, ad.location].any(part => part.char_count() > max_heading_length) {

@@ -6,10 +6,11 @@ import server/private_rows { Private }
 import ../share/ads { read_list }
 import ../share/lineup { Lineup }
 import ../share/scoring { Range }
+import ../share/searches { Search, SeekerNote }
 import ./access
 import ./account
 import ./roles { Role }
-import ./state { Contest, Rankings, Search, SeekerNote, State }
+import ./state { Contest, Rankings, State }
 
 pub type MethodName = state.MethodName
 

@@ -2,13 +2,13 @@
 // for mistakes that take several, such as a demotion, a delete and a new contest.
 import server/scenarios { TestClient, kill, start, wait }
 import ../share/scoring { Range, Verdict }
+import ../share/searches { Search }
 import ./account { signed_in }
 import ./contests { Proposal, sample_from }
 import ./judging
 import ./main { play }
 import ./people { invited }
 import ./reports
-import ./state { Search }
 
 // The sample's ads in the order that they're offered, each with its number and its points.
 const offers: List<(Int, Int)> = [(10, 10), (0, -8), (8, 6), (2, -5), (7, -2), (9, -1)]

@@ -11,17 +11,13 @@ import server/store
 import ../share/ads { Ad, Identity }
 import ../share/lineup { Placing, Placings }
 import ../share/scoring { Entry, Verdict }
+import ../share/searches { Search, SeekerNote }
 import ./example
 import ./roles { Role }
 
 // A form shows the message that follows each `where`.
 pub type UserName = Text
   where not it.is_blank() and it.char_count() <= 100, "Enter a name of up to 100 characters."
-
-pub type Search = Text
-  where not it.is_blank() and it.char_count() <= 120, "Enter a search of up to 120 characters."
-
-pub type SeekerNote = Text where it.char_count() <= 500, "Keep the note to 500 characters."
 
 pub type MethodName = Text where it.char_count() <= 40, "Keep the name to 40 characters."
 

@@ -1,0 +1,124 @@
+// Reads the rows of a study's CSV file. Each is one ad in one method's ranking of one search.
+import csv
+import unicode
+import ./ads { Ad }
+import ./scoring { Method, Place }
+import ./searches { Search }
+
+pub table Column | heading: Str | is_required: Bool {
+  search         | "Search"     | true
+  method         | "Method"     | true
+  place          | "Place"      | true
+  title          | "Title"      | true
+  employer       | "Employer"   | false
+  location       | "Location"   | false
+  summary        | "Summary"    | false
+  note           | "Note"       | false
+}
+
+pub data Row { search: Search, note: Text, method: Method, place: Place, ad: Ad }
+
+// Something that's wrong, in words for the analyst. `subject` names the row or the search.
+pub data Problem { subject: Text, reason: Text }
+
+// Why a whole study is refused.
+pub data BadStudy { problems: List<Problem> }
+
+pub fn refusal(reason: Str) -> BadStudy {
+  BadStudy { problems: [Problem { subject: "The file", reason }] }
+}
+
+// Where each column is among a row's cells.
+type Layout { positions: Map<Column, Size> }
+
+// Returns every row that isn't blank, or fails with all the bad ones.
+pub fn read(text: Str) -> List<Row> {
+  repaired = csv.repair(text, ',')  // An old Mac ends its lines in CR.
+  var reader = csv.reader(repaired, ',')
+  layout = read_heading(edit reader)
+
+  var rows = List<Row>(), problems = List<Problem>()
+  while next_row(edit reader, problems) {
+    if Column.all.all(column => is_blank(layout.cell(reader.row, column))) { continue }
+    row = layout.read_row(reader.row) catch bad {
+      problems.push(Problem { subject: "Row {reader.row_number}", reason: bad.message })
+      continue
+    }
+
+    rows.push(row)
+  }
+
+  if not problems.is_empty() { fail BadStudy { problems } }
+  rows
+}
+
+// A broken quote ends the list of problems, since the rows after it can't be told apart.
+fn next_row(edit reader: csv.Reader, problems_so_far: [Problem]) -> Bool {
+  reader.next() catch broken {
+    reason: Text = "This isn't valid CSV, since {broken.kind.message()}."
+    fail BadStudy {
+      problems: problems_so_far + [Problem { subject: "Row {reader.row_number}", reason }],
+    }
+  }
+}
+
+fn read_heading(edit reader: csv.Reader) -> Layout {
+  while next_row(edit reader, []) {
+    names = reader.row.map(cell => unicode.name_key(ads.clean_cell(cell)))
+    if not names.all(is_blank) { return layout_of(names, reader.row_number) }
+  }
+
+  fail refusal("There's nothing in it.")
+}
+
+fn layout_of(names: [Text], row_number: Int) -> Layout {
+  var positions = Map<Column, Size>(), reasons = List<Text>()
+  for column in Column.all {
+    if names.find(column.name) is some(at) {
+      positions[column] = at
+      if names[at + 1..].has(column.name) {
+        reasons.push("There's more than one {column.heading} column.")
+      }
+    } else if column.is_required {
+      reasons.push("There's no {column.heading} column.")
+    }
+  }
+
+  if reasons.is_empty() { return Layout { positions } }
+  fail BadStudy { problems: reasons.map(reason => Problem { subject: "Row {row_number}", reason }) }
+}
+
+// A column that's left out, or that a short row doesn't reach, is blank.
+fn Layout.cell(self, cells: [Text], column: Column) -> Text {
+  at = @positions.get(column) else return ""
+  ads.clean_cell(cells.get(at) else "")
+}
+
+fn Layout.read_row(self, cells: [Text]) -> Row {
+  search = Search.of(@cell(cells, :search)) else fail bad_search
+  if is_blank(search) { fail bad_search }
+
+  method: Method = match unicode.name_key(@cell(cells, :method)) {
+    "old" => :old_method
+    "new" => :new_method
+    else => fail ads.BadLine { message: "The method has to be old or new." }
+  }
+
+  place = place_in(@cell(cells, :place))
+    else fail ads.BadLine { message: "The place has to be a number from 1 to 10." }
+  ad = Ad {
+    title: @cell(cells, :title),
+    employer: @cell(cells, :employer),
+    location: @cell(cells, :location),
+    summary: @cell(cells, :summary),
+  }
+
+  ads.check_lengths(ad, place)
+  Row { search, note: @cell(cells, :note), method, place, ad }
+}
+
+const bad_search = ads.BadLine { message: "Give a search of up to 120 characters." }
+
+fn place_in(cell: Str) -> Place? { Place.of(try cell.parse_digits(10)) }
+
+fn is_blank(cell: Str) -> Bool { not ads.shows_anything(cell) }

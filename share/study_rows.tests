@@ -1,0 +1,84 @@
+const heading = "Search,Method,Place,Title"
+
+fn problems_in(text: Str) -> List<Text> {
+  _ = read(text) catch bad { return bad.problems.map(it => "{it.subject}: {it.reason}") }
+  []
+}
+
+test "columns come in any order and capitals, and others are ignored" {
+  ending = each("\n", "\r\n", "\r")
+  text = [
+    "\u{feff}\"NOTE\", place ,Score,summary,TITLE,Score,Location,employer,method,Search,",
+    "Early starts,10,0.93,Bread,Baker,1,Leeds,Crust Co,NeW,bakery,,spare",
+  ].join(ending)
+  ad = Ad { title: "Baker", employer: "Crust Co", location: "Leeds", summary: "Bread" }
+  expect read(text)
+    == [Row { search: "bakery", note: "Early starts", method: :new_method, place: 10, ad }]
+}
+
+test "a cell is cleaned as a typed part is, but its bars and its number are just text" {
+  (cell, title) = each(
+    (" Head\u{a0} ba\u{ad}ker\u{200b} ", "Head baker"),
+    ("\"Head\r\n\tbaker\"", "Head baker"),
+    ("2. Baker | Crust Co", "2. Baker | Crust Co"),
+    ("\"1 - 2 days,\n\"\"flexible\"\" | Florist\"", "1 - 2 days, \"flexible\" | Florist"),
+  )
+  expect read("{heading},Summary\nbakery,old,1,{cell}").map(row => row.ad) == [Ad { title }]
+}
+
+test "blank rows are ignored, and every bad one is listed by its number in a spreadsheet" {
+  text = """
+
+    {heading},Score
+    bakery,old,1,"Head
+    baker"
+
+    , ,\u{200b},,0.5
+    bakery,newer,2,Chef
+    bakery,old,11,Chef
+    ,old,2,Chef
+    bakery,old,2
+    bakery,old,2,Chef
+    bakery,old,2,12" pizza chef
+    bakery,old,0,Chef
+    """
+  expect problems_in(text) == [
+    "Row 6: The method has to be old or new.",
+    "Row 7: The place has to be a number from 1 to 10.",
+    "Row 8: Give a search of up to 120 characters.",
+    "Row 9: Ad 2 has no title.",
+    "Row 11: This isn't valid CSV, since an unquoted cell contains a quote.",
+  ]
+}
+
+test "a place is a whole number from 1 to 10" {
+  place = each("0", "11", "-1", "1.5", "first", "", "99999999999999999999999")
+  expect problems_in("{heading}\nbakery,old,{place},Baker").size == 1
+}
+
+test "a search and each part of an ad have a contest's limits" {
+  (at, limit) = each((0, 120), (3, 120), (4, 120), (5, 120), (6, 1_000))
+  for extra in 0..=1 {
+    var cells: List<Text> = ["bakery", "old", "1", "Baker", "", "", ""]
+    cells[at] = "é".repeat(limit + extra)
+    expect problems_in("{heading},Employer,Location,Summary\n{cells.join(",")}").size == extra
+  }
+}
+
+test "a column that's missing or repeated is named" {
+  expect problems_in("Search,title,Title,Rank\nbakery,Baker,Baker,1") == [
+    "Row 1: There's no Method column.",
+    "Row 1: There's no Place column.",
+    "Row 1: There's more than one Title column.",
+  ]
+  expect problems_in(each("", "\u{feff}", ",,\n\n")) == ["The file: There's nothing in it."]
+}
+
+test "any text is either read or refused with a reason" (text: Text) {
+  for file in [text, "{heading}\n{text}"] {
+    _ = read(file) catch bad {
+      expect not bad.problems.is_empty()
+      continue
+    }
+  }
+}
