@@ -1,4 +1,4 @@
-// Joins two typed rankings into one set of ads, so that an ad in both gets just one verdict.
+// Joins two rankings into one set of ads, so that an ad in both gets just one verdict.
 import ./ads { Ad, Part }
 import ./scoring { Entry, list_size, Method, Place }
 
@@ -105,7 +105,15 @@ pub fn read(old_text: Str, new_text: Str) -> Lineup {
     are_all_shared(result.placings)
   }
 
-  (old_ads, new_ads) = (read_top_ten(old_text, :old_method), read_top_ten(new_text, :new_method))
+  join(read_top_ten(old_text, :old_method), read_top_ten(new_text, :new_method))
+}
+
+pub fn join(old_ads: [Ad], new_ads: [Ad]) -> Lineup {
+  proved require old_ads.size == 10 and ads.are_different(old_ads)
+  proved require new_ads.size == 10 and ads.are_different(new_ads)
+  claim if succeeds { lines_up(result.ads, result.placings, old_ads, new_ads) }
+  claim if succeeds and has_one_sided_part(old_ads, new_ads) { are_all_shared(result.placings) }
+
   all_ads = union(old_ads, new_ads)
   placings = all_ads.map(ad => Placing {
     old_place: place_of(ad, old_ads),

@@ -24,9 +24,9 @@ pub data Problem { subject: Text, reason: Text }
 // Why a whole study is refused.
 pub data BadStudy { problems: List<Problem> }
 
-pub fn refusal(reason: Str) -> BadStudy {
-  BadStudy { problems: [Problem { subject: "The file", reason }] }
-}
+pub fn about_file(reason: Str) -> Problem { Problem { subject: "The file", reason } }
+
+pub fn refusal(reason: Str) -> BadStudy { BadStudy { problems: [about_file(reason)] } }
 
 // Where each column is among a row's cells.
 type Layout { positions: Map<Column, Size> }

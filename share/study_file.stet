@@ -1,0 +1,108 @@
+// Makes a study's searches from its file. The form runs this before sending, and the server again.
+import unicode
+import ./ads { Ad, Identity }
+import ./lineup { BadRanking, Lineup }
+import ./scoring { list_size, Method }
+import ./searches { Search, SeekerNote }
+import ./study_rows { BadStudy, Problem, Row }
+
+pub const max_bytes = 1_000_000
+pub const fewest_searches = 2
+pub const most_searches = 100
+
+pub const too_large: Text = "Keep it to {max_bytes.with_commas()} bytes."
+
+pub data ListedSearch { search: Search, note: SeekerNote, lineup: Lineup }
+
+// Returns the searches in alphabetical order. Reviewers see that order, and the file's own might
+// have come from the rankings, as when it's sorted by a score.
+pub fn read(file: [u8]) -> List<ListedSearch> {
+  claim if succeeds { 2 <= result.size <= 100 }
+
+  if file.size > max_bytes { fail study_rows.refusal(too_large) }
+  text = file.utf8() else fail study_rows.refusal("It isn't UTF-8 text. Save it as “CSV UTF-8”.")
+  groups = by_search(study_rows.read(text))
+
+  var listed = List<ListedSearch>(), problems = List<Problem>()
+  if not (fewest_searches <= groups.size <= most_searches) {
+    needed: Text = "A study needs {fewest_searches} to {most_searches} searches."
+    problems.push(study_rows.about_file("{needed} This has {groups.size.with_commas()}."))
+  }
+
+  for rows in groups {
+    search = search_from(rows) catch problem {
+      problems.push(problem)
+      continue
+    }
+
+    listed.push(search)
+  }
+
+  if not problems.is_empty() { fail BadStudy { problems } }
+  listed
+}
+
+// Each search's rows, in the order that the file has them.
+fn by_search(rows: [Row]) -> List<List<Row>> {
+  var groups = Map<Text, List<Row>>()
+  for row in rows {
+    groups.get_or_insert(unicode.name_key(row.search), []).push(row)
+  }
+
+  groups.keys().sorted().map(key => groups[key])
+}
+
+fn search_from(rows: [Row]) -> ListedSearch {
+  claim if succeeds {
+    (old_ads, new_ads) = (ranking(rows, :old_method), ranking(rows, :new_method))
+    lineup.lines_up(result.lineup.ads, result.lineup.placings, old_ads, new_ads)
+      and (not lineup.has_one_sided_part(old_ads, new_ads)
+        or lineup.are_all_shared(result.lineup.placings))
+  }
+
+  search = rows[0].search
+  joined = lineup.join(ranking(rows, :old_method), ranking(rows, :new_method)) catch bad {
+    side = if bad.method is :old_method { "old" } else { "new" }
+    fail Problem { subject: "“{search}”, {side} method", reason: bad.message }
+  }
+
+  first_note = rows.first_where(row => ads.shows_anything(row.note))?.note else ""
+  note = SeekerNote.of(first_note)
+    else fail Problem { subject: "“{search}”", reason: "Keep the note to 500 characters." }
+  ListedSearch { search, note, lineup: joined }
+}
+
+// One method's ads for a search, from first place to tenth.
+fn ranking(rows: [Row], method: Method) -> List<Ad> {
+  claim if succeeds { result.size == 10 and ads.are_different(result) }
+
+  // No row is dropped or moved, and no ad is made up.
+  claim fails or every row in rows {
+    if row.method == method { result[row.place - 1] == row.ad }
+  }
+
+  claim fails or every at in 0..10 {
+    any row in rows { row.method == method and row.place == at + 1 }
+  }
+
+  var ranked = List<Ad>(), places = Map<Identity, Int>()
+  for place in 1..=list_size {
+    ad = ad_in_place(rows, method, place)
+    if places.get(ad.identity()) is some(earlier) {
+      fail BadRanking { method, message: "Ads {earlier} and {place} are the same ad." }
+    }
+
+    places[ad.identity()] = place
+    ranked.push(ad)
+  }
+
+  ranked
+}
+
+fn ad_in_place(rows: [Row], method: Method, place: Int) -> Ad {
+  found = rows.filter(row => row.method == method and row.place == place)
+  if found.size == 1 { return found[0].ad }
+
+  count: Text = if found.is_empty() { "no row" } else { "{found.size.with_commas()} rows" }
+  fail BadRanking { method, message: "Place {place} has {count}. Give each place once." }
+}
