@@ -4,8 +4,9 @@ import calls
 import server/backend { Staff, Tx }
 import server/members
 import server/private_rows
+import ../share/scoring { Entry }
 import ./roles { Role }
-import ./state { AdKey, Contest, Judgment, Rankings, State }
+import ./state { AdKey, Contest, Judgment, Rankings, State, Study }
 
 // ## Admins
 
@@ -21,28 +22,35 @@ pub fn over_accounts(staff: Staff) -> members.Permission {
 // ## Analysts
 // Only an analyst or an admin has a `Staff` to pass.
 
-// Every contest with its id, newest first.
+// Every contest that's outside a study, with its id, newest first.
 pub fn contests(db: State, _analyst: Staff) -> List<(Text, Contest)> {
-  claim every (id, _) in result { db.contests.has(id) }
+  claim every (id, _) in result { db.contests.has(id) and not db.study_ids.has(id) }
   claim every id: Text {
-    if db.contests.has(id) {
+    if db.contests.has(id) and not db.study_ids.has(id) {
       any (listed, _) in result { listed == id }
     }
   }
 
-  db.contests.all().reversed().to_list()
+  db.contests.all().reversed().keys().filter_map(id => {
+    if db.study_ids.has(id) { none } else { some((copy id, try db.contests.get(id))) }
+  })
 }
 
 pub fn contest(db: State, _analyst: Staff, id: Str) -> Contest {
   db.contests.get(id) else fail calls.not_found("That contest doesn't exist, or has been deleted.")
 }
 
-pub fn may_manage(user_id: Str, rank: Int, saved: Contest) -> Bool {
-  saved.author_id == user_id or rank >= Role.admin.rank()
+pub fn may_manage(user_id: Str, rank: Int, author_id: Str) -> Bool {
+  author_id == user_id or rank >= Role.admin.rank()
 }
 
 pub fn check_may_manage(db: State, analyst: Staff, tx: Tx, id: Str) {
-  if not may_manage(tx.user_id, tx.role, contest(db, analyst, id)) {
+  // Dropping a search that's going badly would rig its study.
+  if db.study_ids.has(id) {
+    fail calls.forbidden("This search is part of a study, which is only paused or deleted whole.")
+  }
+
+  if not may_manage(tx.user_id, tx.role, contest(db, analyst, id).author_id) {
     fail calls.forbidden("Only its author or an admin can pause or delete this contest.")
   }
 }
@@ -68,6 +76,26 @@ pub fn rankings(db: State, analyst: Staff, contest_id: Str) -> Rankings {
 
   stored = db.rankings.get(contest_id) else panic("every contest has rankings")
   stored.read(private_rows.read_as(state.analysts)) else panic("the analysts own all rankings")
+}
+
+// Every study with its id, newest first.
+pub fn studies(db: State, _analyst: Staff) -> List<(Text, Study)> {
+  claim every (id, saved) in result { db.studies.row(id) == saved }
+  claim every id: Text {
+    if db.studies.has(id) {
+      any (listed, _) in result { listed == id }
+    }
+  }
+
+  db.studies.all().reversed().to_list()
+}
+
+// The placings and verdicts of each of a study's searches.
+pub fn searches(db: State, analyst: Staff, study: Study) -> List<List<Entry>> {
+  claim succeeds == not db.was_made_reviewer(analyst.id)
+  claim if succeeds { result == study.search_ids.map(id => db.saved_entries(id)) }
+
+  study.search_ids.map(id => db.entries(id, rankings(db, analyst, id).placings))
 }
 
 // ## Reviewers

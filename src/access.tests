@@ -1,11 +1,13 @@
 import server/access_test { Customer }
 import server/scenarios { anonymous }
 import server/two_worlds
+import ../share/study_file { file_for }
 import ./account { joined, signed_in }
 import ./contests { enter_sample }
 import ./judging { judge_next }
 import ./main { play }
 import ./people { invited }
+import ./studies { enter_study, try_to_enter_study }
 
 // This fails if a user can see or change what's another's, or use what's only for staff. It finds
 // each export by itself.
@@ -33,6 +35,8 @@ test "only staff can tell what a member's email address is" with scenarios {
       () => admin.post_call(Server.people.invite("Ann", "ann@example.com", :reviewer)),
       () => admin.post_call(Server.people.invite("Ann", "amy@example.com", :reviewer)),
     )
+
+    try_to_enter_study(bo)
   })
 }
 
@@ -52,11 +56,13 @@ fn set_up_users(name: Str) -> Customer {
   ((clerk, _), (leaver, leaver_id)) =
     (invited("clerk-{name}", :analyst), invited("left-{name}", :analyst))
   _ = judge_next(user, enter_sample(admin), :suitable)
+  _ = enter_study(admin, file_for(["bakery", "care"]))
   Customer {
     people: [user],
     staff: [copy admin, copy clerk],  // They may see every user's data.
     staff_only: [
       "/_calls/people/*", "/_calls/contests/*", "/_calls/example/*", "/_calls/reports/*",
+      "/_calls/studies/*",
     ],
     refused: [
       (signed_out, "/_calls/account/my_name"),

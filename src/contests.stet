@@ -75,6 +75,7 @@ export mutation enter(_analyst: Staff, edit db: State, edit tx: Tx, proposal: Pr
 export mutation set_paused(analyst: Staff, edit db: State, edit tx: Tx, id: Text, is_paused: Bool) {
   claim succeeds
     == ((old db).contests.row(id) is some(contest)
+      and not (old db).study_ids.has(id)
       and (contest.author_id == (old tx).user_id or (old tx).role >= Role.admin.rank()))
   claim if succeeds { db.paused_at.has(id) == is_paused }
 
@@ -116,7 +117,8 @@ export query list(analyst: Staff, db: State) -> List<Summary> {
   claim if db.was_made_reviewer(analyst.id) { fails or result.is_empty() } else { succeeds }
   claim if succeeds {
     every id: Text {
-      db.contests.has(id) == any summary in result { summary.id == id }
+      (db.contests.has(id) and not db.study_ids.has(id))
+        == any summary in result { summary.id == id }
     }
   }
 

@@ -10,6 +10,7 @@ import ./numbered_rankings { new_ten, old_ten }
 import ./people { invited }
 import ./reports
 import ./state { add_contest }
+import ./studies { try_to_enter_study }
 
 // The numbers of the sample's first two ads on offer.
 const ad_k = 10
@@ -274,6 +275,7 @@ fn make_refused_calls(reviewer: TestClient, id: Str) {
   expect anonymous().send(change) fails e and e.kind is :signed_out
   expect reviewer.send(change) fails _
   expect reviewer.send(Server.judging.history()) succeeds
+  try_to_enter_study(reviewer)
 }
 
 // The scene is played twice, with the methods the other way round. Bo then makes every call,

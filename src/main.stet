@@ -22,14 +22,15 @@ import ./reports
 import ./routes
 import ./scoring_proofs  // so that a release proves them
 import ./state { database }
+import ./studies
 
 // Only these can look at which method returned an ad. The first takes an analyst, and the second
 // gives just the number of the next ad.
 claim never uses private_rows.read_as except [access.rankings, state.State.ad_on_offer]
 claim never uses private_rows.Private.read_for_index
 
-// Only these two queries get the rankings whole.
-claim never uses access.rankings except [contests.list, reports.get]
+// Only these queries get the rankings whole.
+claim never uses access.rankings except [contests.list, reports.get, studies.list]
 
 // A report has every placing, so no other file's export may get one and send it elsewhere.
 claim never uses reports.get except [reports.add_routes]

@@ -24,6 +24,12 @@ pub spec fn State.is_all_dated_by(self, moment: Moment) -> Bool {
     }
 }
 
+// Each search's `saved_entries`, for a study.
+pub spec fn State.saved_searches(self, study_id: Str) -> [List<Entry>] {
+  study = @studies.row(study_id) else return []
+  study.search_ids.map(id => @saved_entries(id))
+}
+
 // Each ad's saved places, with its saved verdict.
 pub spec fn State.saved_entries(self, id: Str) -> [Entry] {
   placings = @saved_placings(id)

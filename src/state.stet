@@ -12,6 +12,7 @@ import ../share/ads { Ad, Identity }
 import ../share/lineup { Placing, Placings }
 import ../share/scoring { Entry, Verdict }
 import ../share/searches { Search, SeekerNote }
+import ../share/study_file { fewest_searches, most_searches }
 import ./example
 import ./roles { Role }
 
@@ -20,6 +21,9 @@ pub type UserName = Text
   where not it.is_blank() and it.char_count() <= 100, "Enter a name of up to 100 characters."
 
 pub type MethodName = Text where it.char_count() <= 40, "Keep the name to 40 characters."
+
+pub type StudyName = Text
+  where not it.is_blank() and it.char_count() <= 120, "Enter a name of up to 120 characters."
 
 // Nothing here says which method returned an ad. An ad's number is its position in `ads`.
 pub data Contest {
@@ -42,6 +46,12 @@ pub ContestIndexes is store.Indexes<Text, Contest> {
 
 // What reviewers must never see. `placings` has an item for each of the contest's ads.
 pub data Rankings { old_name: MethodName, new_name: MethodName, placings: Placings }
+
+// Each of a study's searches is saved as a contest, and these are their ids.
+pub type SearchIds = List<Text> where fewest_searches <= it.size <= most_searches
+
+// Its methods' names are in each search's rankings.
+pub data Study { name: StudyName, search_ids: SearchIds, author_id: Text, entered_at: Moment }
 
 // The analysts share all rankings, so this is the owner of each private row.
 pub const analysts = "analysts"
@@ -77,6 +87,9 @@ pub type State {
   pub rankings: store.Table<Text, Private<Rankings>> = store.Table(),  // by contest id
   pub paused_at: store.Table<Text, Moment> = store.Table(),  // by contest id, while it's paused
   pub judgments: store.Table<AdKey, Judgment, store.InMemory, JudgmentIndexes> = store.Table(),
+  pub studies: store.Table<Text, Study> = store.Table(),  // by id
+  // By contest id, the study that it's a search of, if any.
+  pub study_ids: store.Table<Text, Text> = store.Table(),
 }
 
 pub State is store.Tables

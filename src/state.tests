@@ -299,3 +299,61 @@ test "a search's date outlasts its contests" {
   expect not is_allowed_from(before, "admin", db => db.deleted_searches.remove("nurse"))
   expect not is_allowed_from(before, "admin", db => db.deleted_searches.put("nurse", hour(1)))
 }
+
+// ## Studies
+
+fn study_of(search_ids: SearchIds, author_id: Str = "ann") -> Study {
+  Study { name: "Spring", search_ids, author_id, entered_at: Moment.epoch() }
+}
+
+// Adds the study "s", whose searches are "1" and "2".
+fn add_study(edit db: State, author_id: Str) {
+  db.studies.put("s", study_of(["1", "2"], author_id))
+  for id in ["1", "2"] {
+    add_contest(edit db, id, author_id)
+    db.study_ids.put(id, "s")
+  }
+}
+
+fn with_study() -> State {
+  var sample = State {}
+  add_study(edit sample, "ann")
+  sample
+}
+
+test "only an analyst enters a study, in their own name" {
+  expect is_allowed_from(State {}, "al", db => add_study(edit db, "al"))
+  expect broken_rule(State {}, "al", db => {
+    add_study(edit db, "al")
+    db.studies.put("s", study_of(["1", "2"], "ann"))
+  }) == "only an analyst enters a study, in their own name"
+}
+
+test "a study is saved or deleted whole, and never edited" {
+  rule = "a study is saved or deleted whole, and never edited"
+  expect broken_rule(State {}, "ann", db => {
+    add_study(edit db, "ann")
+    db.studies.put("s", study_of(["1", "2", "3"]))
+  }) == rule
+
+  // This one takes in a contest that's already under way.
+  expect broken_rule(sample_state(), "ann", db => add_study(edit db, "ann")) == rule
+  expect broken_rule(with_study(), "ann", db => db.studies.remove("s")) == rule
+  expect broken_rule(with_study(), "ann", db => db.studies.put("s", study_of(["1", "1"]))) == rule
+}
+
+test "no single search joins or leaves a study" {
+  rule = "no single search joins or leaves a study"
+  expect broken_rule(with_study(), "admin", db => remove_contest(edit db, "1")) == rule
+  expect broken_rule(with_study(), "admin", db => db.study_ids.remove("1")) == rule
+  expect broken_rule(with_study(), "admin", db => db.study_ids.put("1", "t")) == rule
+  expect broken_rule(with_study(), "ann", db => {
+    add_contest(edit db, "3", "ann")
+    db.study_ids.put("3", "s")
+  }) == rule
+}
+
+test "a study's search isn't paused by itself" {
+  expect broken_rule(with_study(), "admin", db => db.paused_at.put("1", Moment.epoch()))
+    == "a study's search isn't paused by itself"
+}

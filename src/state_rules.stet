@@ -18,6 +18,8 @@ pub State is saved_state.Stored {
       rankings,
       paused_at,
       judgments,
+      studies,
+      study_ids,
     } = after
 
     is_analyst = tx.role >= Role.analyst.rank()
@@ -72,6 +74,49 @@ pub State is saved_state.Stored {
     )
     kept_judged = tx.keeps_rule("a contest that has a verdict is never deleted", are_kept)
     proved require kept_judged
+
+    // ## Studies
+
+    is_own_study = studies.all_new_values(
+      before.studies,
+      it => it.author_id,
+      id => id == tx.user_id and is_analyst,
+    )
+    kept_own_study =
+      tx.keeps_rule("only an analyst enters a study, in their own name", is_own_study)
+    proved require kept_own_study
+
+    is_whole = studies.all_changes(before.studies, (id, was, now) => match (was, now) {
+      (none, some(study)) => study.search_ids.all(search_id => {
+        not before.contests.has(search_id)
+          and contests.has(search_id)
+          and study_ids.get(search_id) == id
+      })
+      (some(study), none) => study.search_ids.all(search_id => not contests.has(search_id))
+      else => false
+    })
+
+    kept_whole = tx.keeps_rule("a study is saved or deleted whole, and never edited", is_whole)
+    proved require kept_whole
+
+    are_fixed = study_ids.all_changes(before.study_ids, (id, was, now) => match (was, now) {
+      (none, some(study_id)) => not before.studies.has(study_id)
+        and studies.get(study_id) is some(study)
+        and study.search_ids.has(id)
+      (some(study_id), none) => not studies.has(study_id)
+      else => false
+    })
+      and contests.all_changes(
+        before.contests,
+        (id, _, now) => now is not none or not study_ids.has(id),
+      )
+    kept_fixed = tx.keeps_rule("no single search joins or leaves a study", are_fixed)
+    proved require kept_fixed
+
+    are_unpaused =
+      paused_at.all_changes(before.paused_at, (id, _, now) => now is none or not study_ids.has(id))
+    kept_unpaused = tx.keeps_rule("a study's search isn't paused by itself", are_unpaused)
+    proved require kept_unpaused
 
     // ## The dates of searches and ads
 
