@@ -113,8 +113,7 @@ pub fn reviewer(db: State, user_id: Str, rank: Int) -> Reviewer {
 
 // The contests that this reviewer can give a verdict in now, with their ids, oldest first.
 pub fn contests_to_judge(db: State, reviewer: Reviewer) -> List<(Text, Contest)> {
-  db.contests.all().keys().filter_map(id => {
-    if db.ad_on_offer(id) is none { return none }
+  db.contests_asking().filter_map(id => {
     contest = try db.contests.get(id)
     if db.could_have_seen(reviewer.id, contest) { none } else { some((copy id, contest)) }
   })

@@ -266,7 +266,7 @@ test "a history counts all of a reviewer's verdicts, and lists the latest 200" {
 }
 
 // Gets the refusals that two_worlds doesn't reach by itself.
-fn make_refused_calls(reviewer: TestClient, id: Str) {
+pub fn make_refused_calls(reviewer: TestClient, id: Str) {
   ad_d = 3  // It's in the same place in both rankings.
   expect reviewer.send(Server.judging.judge(id, ad_d, :suitable)) fails _
 

@@ -24,9 +24,9 @@ import ./scoring_proofs  // so that a release proves them
 import ./state { database }
 import ./studies
 
-// Only these can look at which method returned an ad. The first takes an analyst, and the second
-// gives just the number of the next ad.
-claim never uses private_rows.read_as except [access.rankings, state.State.ad_on_offer]
+// Only these can look at which method returned an ad. The first takes an analyst, and the others
+// say just what's on offer.
+claim never uses private_rows.read_as except [access.rankings, state.State.ad_on_offer, state.State.contests_asking]
 claim never uses private_rows.Private.read_for_index
 
 // Only these queries get the rankings whole.

@@ -110,27 +110,44 @@ pub fn State.entries(self, contest_id: Str, placings: [Placing]) -> List<Entry> 
 
 // The number of the ad that reviewers are asked about. It's all that they learn from the rankings.
 pub fn State.ad_on_offer(self, contest_id: Str) -> Size? {
-  spec saved = @saved_entries(contest_id)
-  claim (result is none) == (@paused_at.has(contest_id) or scoring.outcome(saved) is not :open)
-
-  // It's the first of the unjudged ads whose placings differ most.
+  claim (result is not none) == @is_asking(contest_id)
   claim if result is some(number) {
-    number < saved.size
-      and saved[number].verdict is none
-      and saved[number].old_place != saved[number].new_place
-      and every other in 0..saved.size {
-        if saved[other].verdict is none {
-          saved[other].gap() < saved[number].gap()
-            or (saved[other].gap() == saved[number].gap() and other >= number)
-        }
-      }
+    scoring.is_first_of_widest(@saved_entries(contest_id), number)
+  }
+
+  if @study_ids.get(contest_id) is some(study_id) {
+    return scoring.next_in_study(@read_entries(contest_id), @study_gap(study_id))
   }
 
   if @paused_at.has(contest_id) { return none }
+  scoring.next_to_judge(@read_entries(contest_id))
+}
 
-  stored = try @rankings.get(contest_id)
-  rankings = try stored.read(private_rows.read_as(analysts))
-  scoring.next_to_judge(@entries(contest_id, rankings.placings))
+// The ids of the contests that have an ad on offer, oldest first. This reads each study once, where
+// `ad_on_offer` would read it again for each of its searches.
+pub fn State.contests_asking(self) -> List<Text> {
+  claim result == @contests.all().keys().filter(id => @ad_on_offer(id) is not none)
+
+  gaps = Map.of(@studies.all().keys(), id => (id, @study_gap(id)))
+  @contests.all().keys().filter(id => {
+    study_id = @study_ids.get(id) else return @ad_on_offer(id) is not none
+    scoring.next_in_study(@read_entries(id), gaps[study_id]) is not none
+  })
+}
+
+// The gap that a study's searches are measured against, or none if it asks about nothing.
+fn State.study_gap(self, study_id: Str) -> Int? {
+  study = try @studies.get(study_id)
+  scoring.widest_open_gap(study.search_ids.map(id => @read_entries(id)))
+}
+
+// main.stet keeps this for working out what's on offer.
+fn State.read_entries(self, contest_id: Str) -> List<Entry> {
+  claim result == @saved_entries(contest_id)
+
+  stored = @rankings.get(contest_id) else return []
+  rankings = stored.read(private_rows.read_as(analysts)) else return []
+  @entries(contest_id, rankings.placings)
 }
 
 pub fn State.is_on_offer(self, contest_id: Str, number: Int) -> Bool {

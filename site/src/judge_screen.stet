@@ -66,7 +66,7 @@ view JudgeScreen(id: Text) at "/review/{id}" in Shell {
           <p>"This search needs another verdict."</p>
         } else {
           <p>
-            "This ad no longer needs a verdict. It has just been judged, or its search was paused."
+            "This ad no longer needs a verdict. It has just been judged, or its search was paused or closed."
           </p>
         }
         <button class="primary" on.click={show(@question.offer)}>"Continue"</button>

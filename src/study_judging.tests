@@ -1,0 +1,183 @@
+// How a study's searches are offered to reviewers. share/study_file.tests describes them.
+import tasks
+import server/scenarios { TestClient, anonymous, kill, start, wait }
+import server/two_worlds
+import ../share/scoring { Verdict }
+import ../share/study_file {
+  file_for, four, four_from_a_spreadsheet, like_bakery, with_methods_swapped,
+}
+import ./account { joined, signed_in }
+import ./contests { analyst, enter_sample }
+import ./judging { judge_next, make_refused_calls }
+import ./main { play }
+import ./people { invited }
+import ./reports
+import ./studies { Names, enter_study, queued, upload }
+
+// Baker is first alphabetically, and Florist is sixth in a search like bakery.
+pub const baker = 0
+const florist = 5
+
+// Each search in the queue, with the ad that it offers.
+pub fn offers(reviewer: TestClient) -> List<Text> {
+  reviewer.send(Server.judging.queue()).map(it => {
+    offer = reviewer.send(Server.judging.question(it.id)).offer else panic("it's in the queue")
+    Text("{it.search}: {offer.ad.title}")
+  })
+}
+
+// Judges the ad that a search offers, which has to have this title.
+pub fn judge_in(reviewer: TestClient, search: Str, title: Str, verdict: Verdict) {
+  expect judge_next(reviewer, queued(reviewer, search), verdict) == title
+}
+
+// The ends of the newest study's range.
+fn ends(staff: TestClient) -> (Int, Int) {
+  range = staff.send(Server.studies.list())[0].range
+  (range.low, range.high)
+}
+
+test "only the searches with the widest gaps are offered, until the study is settled"
+    with scenarios {
+  play(() => {
+    (admin, bo) = (signed_in("admin"), joined("bo"))
+    _ = enter_study(admin, each(four(), four_from_a_spreadsheet()))
+    expect ends(admin) == (-19, 19) and offers(bo) == ["bakery: Baker", "care: Baker"]
+
+    care = queued(bo, "care")
+    judge_in(bo, "bakery", "Baker", :unsuitable)
+    judge_in(bo, "bakery", "Florist", :suitable)
+    for _ in 0..2 {
+      expect ends(admin) == (1, 19) and offers(bo).is_empty()
+      expect bo.send(Server.judging.judge(care, baker, :suitable)) fails e
+        and e.message == "This ad doesn't need a verdict now."
+      kill()
+      start([])
+    }
+  })
+}
+
+test "a search that waits is offered once the wider gaps are judged" with scenarios {
+  play(() => {
+    (admin, bo) = (signed_in("admin"), joined("bo"))
+    _ = enter_study(admin, four())
+    judge_in(bo, "bakery", "Baker", :unsuitable)
+    judge_in(bo, "bakery", "Florist", :unsuitable)
+    expect ends(admin) == (-9, 9) and offers(bo) == ["care: Baker", "farm: Baker"]
+
+    judge_in(bo, "care", "Baker", :unsuitable)
+    judge_in(bo, "care", "Joiner", :suitable)
+    expect ends(admin) == (1, 9) and offers(bo).is_empty()
+  })
+}
+
+test "a search that has its own winner is still offered, since its margin counts" with scenarios {
+  play(() => {
+    (admin, bo) = (signed_in("admin"), joined("bo"))
+    _ = enter_study(admin, file_for(["bakery", "events"]))
+    judge_in(bo, "events", "Baker", :suitable)
+    judge_in(bo, "events", "Florist", :unsuitable)
+    judge_in(bo, "events", "Barista", :unsuitable)
+    judge_in(bo, "events", "Glazier", :suitable)
+    expect ends(admin) == (-11, 9)
+
+    judge_in(bo, "bakery", "Baker", :unsuitable)
+    judge_in(bo, "bakery", "Florist", :suitable)
+    expect ends(admin) == (9, 9)
+  })
+}
+
+test "an ad in two searches is judged for each, and a possible tie keeps the study open"
+    with scenarios {
+  play(() => {
+    (admin, bo) = (signed_in("admin"), joined("bo"))
+    _ = enter_study(admin, file_for(["bakery", "market"]))
+    judge_in(bo, "bakery", "Baker", :suitable)
+    judge_in(bo, "bakery", "Florist", :unsuitable)
+    judge_in(bo, "market", "Baker", :unsuitable)
+    expect ends(admin) == (-10, 0) and offers(bo) == ["market: Florist"]
+
+    (verdict, lead) = each((Verdict.suitable, 0), (Verdict.unsuitable, -10))
+    judge_in(bo, "market", "Florist", verdict)
+    expect ends(admin) == (lead, lead) and offers(bo).is_empty()
+  })
+}
+
+test "a title with a number, quotes, a bar and a line break is offered whole" with scenarios {
+  play(() => {
+    file = four().replace("Florist", "\"1 - 2 days,\n\"\"flexible\"\" | Florist\"")
+    _ = enter_study(signed_in("admin"), file)
+    expect offers(joined("bo"))[0] == "bakery: 1 - 2 days, \"flexible\" | Florist"
+  })
+}
+
+test "another study's gaps, or a contest's, keep no search waiting" with scenarios {
+  play(() => {
+    (admin, bo) = (signed_in("admin"), joined("bo"))
+    _ = (enter_study(admin, file_for(["farm", "depot"])), enter_sample(admin, "cook"))
+    _ = enter_study(admin, file_for(["farm", "market"]))
+    expect offers(bo) == ["farm: Baker", "cook: Ad K", "market: Baker"]
+  })
+}
+
+test "a former analyst is kept from just the searches that they could have seen" with scenarios {
+  play(() => {
+    (admin, (al, al_id)) = (signed_in("admin"), invited("al", :analyst))
+    _ = enter_sample(al, "Bakery")
+    admin.send(Server.people.set_role(al_id, :reviewer))
+    wait(1s)
+
+    // They've seen bakery's search, and one of events' ads.
+    _ = enter_study(admin, file_for(["bakery", "events", "market"]).replace("Glazier", "Ad K"))
+    expect offers(al) == ["market: Baker"]
+    expect al.send(Server.judging.judge(queued(joined("bo"), "events"), baker, :suitable)) fails e
+      and e.kind is :forbidden
+  })
+}
+
+test "of two verdicts at once that would each settle a study, exactly one is saved" with scenarios {
+  set_time_limit(5m)
+  play(() => {
+    (admin, reviewers) = (signed_in("admin"), [joined("bo"), joined("cy")])
+    _ = enter_study(admin, like_bakery(100))
+    queue = reviewers[0].send(Server.judging.queue())
+    expect ends(admin) == (-1_000, 1_000) and queue.size == 100
+    for it in queue {
+      _ = reviewers[0].send(Server.judging.judge(it.id, baker, :unsuitable))
+    }
+
+    expect ends(admin) == (0, 1_000)
+
+    replies = simulate(only: [], () => tasks.map_index(2, i => {
+      reviewers[i].post_call(Server.judging.judge(queue[i].id, florist, :suitable))
+    }))
+
+    expect replies.count(reply => reply.status() == 200) == 1
+    expect replies.count(reply => reply.contains("doesn't need a verdict now")) == 1
+    expect ends(admin) == (10, 1_000)
+  })
+}
+
+// The second world has another name, the methods exchanged, and the searches in another order.
+test "nothing that a reviewer is sent gives away a study, or which method is which" with scenarios {
+  set_time_limit(5m)
+  last_verdict = each(none, some(Verdict.suitable), some(Verdict.unsuitable))
+  two_worlds.run(play, worlds => {
+    (ann, bo) = (analyst("ann"), joined("bo"))
+    (usual, swapped) =
+      (file_for(["bakery", "market"]), with_methods_swapped(file_for(["market", "bakery"])))
+    _ = worlds.secretly_either(
+      owner: ann,
+      outsiders: [bo, anonymous()],
+      () => ann.post_call(Server.studies.enter(Names { name: "Spring" }, upload(usual))),
+      () => ann.post_call(Server.studies.enter(Names { name: "Autumn" }, upload(swapped))),
+    )
+
+    market = queued(bo, "market")
+    judge_in(bo, "bakery", "Baker", :suitable)
+    judge_in(bo, "bakery", "Florist", :unsuitable)
+    judge_in(bo, "market", "Baker", :unsuitable)
+    if last_verdict is some(verdict) { judge_in(bo, "market", "Florist", verdict) }
+    make_refused_calls(bo, market)
+  })
+}
