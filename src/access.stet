@@ -90,12 +90,25 @@ pub fn studies(db: State, _analyst: Staff) -> List<(Text, Study)> {
   db.studies.all().reversed().to_list()
 }
 
-// The placings and verdicts of each of a study's searches.
-pub fn searches(db: State, analyst: Staff, study: Study) -> List<List<Entry>> {
-  claim succeeds == not db.was_made_reviewer(analyst.id)
-  claim if succeeds { result == study.search_ids.map(id => db.saved_entries(id)) }
+pub fn study(db: State, _analyst: Staff, id: Str) -> Study {
+  db.studies.get(id) else fail calls.not_found("That study doesn't exist, or has been deleted.")
+}
 
-  study.search_ids.map(id => db.entries(id, rankings(db, analyst, id).placings))
+pub fn study_to_manage(db: State, analyst: Staff, tx: Tx, id: Str) -> Study {
+  saved = study(db, analyst, id)
+  if not may_manage(tx.user_id, tx.role, saved.author_id) {
+    fail calls.forbidden("Only its author or an admin can pause or delete this study.")
+  }
+
+  saved
+}
+
+// The placings and verdicts of each of a study's searches.
+pub fn searches(db: State, analyst: Staff, saved: Study) -> List<List<Entry>> {
+  claim succeeds == not db.was_made_reviewer(analyst.id)
+  claim if succeeds { result == saved.search_ids.map(id => db.saved_entries(id)) }
+
+  saved.search_ids.map(id => db.entries(id, rankings(db, analyst, id).placings))
 }
 
 // ## Reviewers

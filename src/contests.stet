@@ -1,6 +1,5 @@
 // What analysts do with contests.
 import calls
-import unicode
 import server/backend { Staff, Tx }
 import server/private_rows { Private }
 import ../share/ads { read_list }
@@ -90,14 +89,7 @@ export mutation delete(analyst: Staff, edit db: State, edit tx: Tx, id: Text) {
     fail calls.invalid("This contest has a verdict now, so it can't be deleted.")
   }
 
-  // Its rankings have been seen, so the search mustn't count as new if it's entered again.
-  Contest { search, known_since, .. } = access.contest(db, analyst, id)
-  key = unicode.name_key(search)
-  db.deleted_searches.put(key, min(known_since, db.deleted_searches.get(key) else known_since))
-
-  db.contests.remove(id)
-  db.rankings.remove(id)
-  db.paused_at.remove(id)
+  db.delete_contest(id, access.contest(db, analyst, id))
 }
 
 pub data Summary {

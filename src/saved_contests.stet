@@ -40,13 +40,14 @@ pub spec fn State.saved_entries(self, id: Str) -> [Entry] {
   })
 }
 
-// Whether a contest should have an ad on offer. A study's search does while the study is open, and
-// it has an unjudged ad whose gap is at least half of every unjudged gap there.
+// Whether a contest should have an ad on offer. A study's search does while the study is open and
+// unpaused, and it has an unjudged ad whose gap is at least half of every unjudged gap there.
 pub spec fn State.is_asking(self, id: Str) -> Bool {
   study_id = @study_ids.row(id)
     else return not @paused_at.has(id) and scoring.outcome(@saved_entries(id)) is :open
   searches = @saved_searches(study_id)
-  scoring.study_range(searches).outcome() is :open
+  not @paused_studies.has(study_id)
+    and scoring.study_range(searches).outcome() is :open
     and any own in @saved_entries(id) {
       own.needs_verdict() and every search in searches {
         every other in search { other.verdict is not none or other.gap() <= 2 * own.gap() }

@@ -90,6 +90,7 @@ pub type State {
   pub studies: store.Table<Text, Study> = store.Table(),  // by id
   // By contest id, the study that it's a search of, if any.
   pub study_ids: store.Table<Text, Text> = store.Table(),
+  pub paused_studies: store.Table<Text, Moment> = store.Table(),  // by id, while it's paused
 }
 
 pub State is store.Tables
@@ -137,6 +138,8 @@ pub fn State.contests_asking(self) -> List<Text> {
 
 // The gap that a study's searches are measured against, or none if it asks about nothing.
 fn State.study_gap(self, study_id: Str) -> Int? {
+  if @paused_studies.has(study_id) { return none }
+
   study = try @studies.get(study_id)
   scoring.widest_open_gap(study.search_ids.map(id => @read_entries(id)))
 }
@@ -148,6 +151,12 @@ fn State.read_entries(self, contest_id: Str) -> List<Entry> {
   stored = @rankings.get(contest_id) else return []
   rankings = stored.read(private_rows.read_as(analysts)) else return []
   @entries(contest_id, rankings.placings)
+}
+
+// A study's search is paused with its study.
+pub fn State.is_paused(self, contest_id: Str) -> Bool {
+  study_id = @study_ids.get(contest_id) else return @paused_at.has(contest_id)
+  @paused_studies.has(study_id)
 }
 
 pub fn State.is_on_offer(self, contest_id: Str, number: Int) -> Bool {
@@ -219,6 +228,16 @@ pub fn State.date_ads(edit self, ads: [Ad], entered_at: Moment) {
     if @ad_dates.get(identity) is some(since) and since <= entered_at { continue }
     @ad_dates.put(identity, entered_at)
   }
+}
+
+pub fn State.delete_contest(edit self, id: Str, contest: Contest) {
+  // Its rankings have been seen, so the search mustn't count as new if it's entered again.
+  (key, since) = (unicode.name_key(contest.search), contest.known_since)
+  @deleted_searches.put(key, min(since, @deleted_searches.get(key) else since))
+
+  @contests.remove(id)
+  @rankings.remove(id)
+  @paused_at.remove(id)
 }
 
 // For the contests that an earlier release saved, which dated only their searches.

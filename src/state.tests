@@ -357,3 +357,39 @@ test "a study's search isn't paused by itself" {
   expect broken_rule(with_study(), "admin", db => db.paused_at.put("1", Moment.epoch()))
     == "a study's search isn't paused by itself"
 }
+
+fn remove_study(edit db: State) {
+  db.studies.remove("s")
+  for id in ["1", "2"] {
+    remove_contest(edit db, id)
+    db.study_ids.remove(id)
+  }
+}
+
+test "only its author or an admin pauses or deletes a study" {
+  (user_id, may) = each(("ann", true), ("admin", true), ("al", false), ("bo", false))
+  expect is_allowed_from(with_study(), user_id, db => db.paused_studies.put("s", hour(0))) == may
+  expect is_allowed_from(with_study(), user_id, db => remove_study(edit db)) == may
+}
+
+test "a study that has a verdict is never deleted" {
+  var judged = with_study()
+  judge(edit judged, ad_k, "bo")
+  expect not is_allowed_from(judged, "admin", db => remove_study(edit db))
+}
+
+test "a paused study takes no verdict" {
+  var paused = with_study()
+  expect is_allowed_from(paused, "cy", db => judge(edit db, ad_k, "cy"))
+  paused.paused_studies.put("s", Moment.epoch())
+  expect broken_rule(paused, "cy", db => judge(edit db, ad_k, "cy"))
+    == "a paused contest takes no verdict"
+}
+
+test "a search that's waiting takes no verdict" {
+  // Only J is left in the first search, and its gap of 1 is less than half of the other's 10.
+  var waiting = with_study()
+  for number in [ad_k, ad_a] { judge(edit waiting, number, "bo") }
+  expect broken_rule(waiting, "cy", db => judge(edit db, ad_j, "cy"))
+    == "only the ad on offer is judged"
+}

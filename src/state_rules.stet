@@ -20,6 +20,7 @@ pub State is saved_state.Stored {
       judgments,
       studies,
       study_ids,
+      paused_studies,
     } = after
 
     is_analyst = tx.role >= Role.analyst.rank()
@@ -85,6 +86,17 @@ pub State is saved_state.Stored {
     kept_own_study =
       tx.keeps_rule("only an analyst enters a study, in their own name", is_own_study)
     proved require kept_own_study
+
+    is_by_study_owner = studies.all_old_rows(before.studies, it => it.author_id == tx.user_id)
+      and paused_studies.all_changes(
+        before.paused_studies,
+        (id, _, _) => before.studies.get(id)?.author_id == tx.user_id,
+      )
+    kept_study_owners = tx.keeps_rule(
+      "only its author or an admin pauses or deletes a study",
+      is_by_study_owner or is_admin,
+    )
+    proved require kept_study_owners
 
     is_whole = studies.all_changes(before.studies, (id, was, now) => match (was, now) {
       (none, some(study)) => study.search_ids.all(search_id => {
@@ -189,7 +201,7 @@ pub State is saved_state.Stored {
     proved require kept_blind
 
     was_running =
-      judgments.all_changes(before.judgments, (key, _, _) => not before.paused_at.has(key.0))
+      judgments.all_changes(before.judgments, (key, _, _) => not before.is_paused(key.0))
     kept_running = tx.keeps_rule("a paused contest takes no verdict", was_running)
     proved require kept_running
 

@@ -8,6 +8,7 @@ import ../share/study_file { ListedSearch }
 import ../share/study_rows { Problem }
 import ./access
 import ./account
+import ./roles { Role }
 import ./state { Contest, MethodName, Rankings, SearchIds, State, Study, StudyName }
 
 pub data Names { name: StudyName, old_name: MethodName = "", new_name: MethodName = "" }
@@ -66,12 +67,39 @@ fn refusal_words(problems: [Problem]) -> Text {
   "{first} That's the first of {problems.size.with_commas()} problems."
 }
 
+export mutation set_paused(analyst: Staff, edit db: State, edit tx: Tx, id: Text, is_paused: Bool) {
+  claim succeeds
+    == ((old db).studies.row(id) is some(study)
+      and (study.author_id == (old tx).user_id or (old tx).role >= Role.admin.rank()))
+  claim if succeeds { db.paused_studies.has(id) == is_paused }
+
+  _ = access.study_to_manage(db, analyst, tx, id)
+  if is_paused { db.paused_studies.put(id, tx.now) } else { db.paused_studies.remove(id) }
+}
+
+// All that can change after a study was shown is that it gains a verdict, which is checked here.
+export mutation delete(analyst: Staff, edit db: State, edit tx: Tx, id: Text) {
+  study = access.study_to_manage(db, analyst, tx, id)
+  if study.search_ids.any(search_id => db.judgments.count_under(search_id) != 0) {
+    fail calls.invalid("This study has a verdict now, so it can't be deleted.")
+  }
+
+  for search_id in study.search_ids {
+    db.delete_contest(search_id, access.contest(db, analyst, search_id))
+    db.study_ids.remove(search_id)
+  }
+
+  db.studies.remove(id)
+  db.paused_studies.remove(id)
+}
+
 pub data Summary {
   key id: Text,
   name: Text,
   old_name: Text,
   new_name: Text,
   range: Range,
+  is_paused: Bool,
   search_count: Int,
   judged_count: Int,
   ad_count: Int,
@@ -103,6 +131,7 @@ fn summary_of(db: State, analyst: Staff, id: Str, study: Study) -> Summary {
     old_name,
     new_name,
     range: scoring.study_range(searches),
+    is_paused: db.paused_studies.has(id),
     search_count: searches.size,
     judged_count: searches.sum(search => search.count(entry => entry.verdict is not none)),
     ad_count: searches.sum(search => search.size),

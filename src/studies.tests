@@ -1,10 +1,13 @@
 // share/study_file.tests describes the searches that these use.
-import server/scenarios { TestClient, anonymous, kill, start }
+import tasks
+import server/scenarios { TestClient, anonymous, kill, start, wait }
 import ../share/study_file { bad_files, file_for, four }
 import ./account { joined, signed_in }
 import ./contests { analyst, enter_sample }
 import ./judging
 import ./main { play }
+import ./people { invited }
+import ./study_judging { baker, judge_in, offers }
 
 pub fn upload(file: Str) -> calls.Upload<1_000_000> {
   calls.Upload { client_file_name: "study.csv", client_content_type: "text/csv", bytes: file.bytes }
@@ -95,5 +98,82 @@ test "nobody can pause or delete a single search" with scenarios {
     }
 
     expect queued(bo, "bakery") == bakery
+  })
+}
+
+test "only its author or an admin can pause or delete a study" with scenarios {
+  play(() => {
+    (id, admin) = (enter_study(analyst("ann"), four()), signed_in("admin"))
+    for other in [analyst("al"), joined("bo")] {
+      expect other.send(Server.studies.set_paused(id, true)) fails e and e.kind is :forbidden
+      expect other.send(Server.studies.delete(id)) fails e and e.kind is :forbidden
+    }
+
+    admin.send(Server.studies.set_paused(id, true))
+    admin.send(Server.studies.delete(id))
+    expect admin.send(Server.studies.delete(id)) fails e and e.kind is :not_found
+  })
+}
+
+test "a paused study offers nothing until it's resumed" with scenarios {
+  play(() => {
+    (ann, bo) = (analyst("ann"), joined("bo"))
+    (id, bakery) = (enter_study(ann, four()), queued(bo, "bakery"))
+    ann.send(Server.studies.set_paused(id, true))
+    expect offers(bo).is_empty() and ann.send(Server.studies.list())[0].is_paused
+    expect bo.send(Server.judging.judge(bakery, baker, :suitable)) fails e
+      and e.message == "This ad doesn't need a verdict now."
+
+    ann.send(Server.studies.set_paused(id, false))
+    expect offers(bo) == ["bakery: Baker", "care: Baker"]
+  })
+}
+
+test "a deleted study's searches go too, but aren't new to a former analyst" with scenarios {
+  play(() => {
+    (admin, (ann, ann_id), bo) = (signed_in("admin"), invited("ann", :analyst), joined("bo"))
+    (first, bakery) = (enter_study(ann, four()), queued(bo, "bakery"))
+    ann.send(Server.studies.delete(first))
+    expect ann.send(Server.studies.list()).is_empty()
+      and ann.send(Server.contests.list()).is_empty()
+    expect offers(bo).is_empty()
+    expect bo.send(Server.judging.question(bakery)) fails e and e.kind is :not_found
+
+    admin.send(Server.people.set_role(ann_id, :reviewer))
+    wait(1s)
+
+    // It has the same ads, the same searches, or both.
+    other_ads = four().lines().map(row => Text("{row},Ritz")).join("\n")
+    file = each(four(), other_ads.replace("Title,Ritz", "Title,Employer"), file_for(["a", "b"]))
+    _ = enter_study(admin, file)
+    expect offers(ann).is_empty() and offers(bo).size == 2
+    expect ann.send(Server.studies.list()) fails e and e.kind is :forbidden
+  })
+}
+
+test "one verdict, in any search, stops a study from being deleted" with scenarios {
+  play(() => {
+    admin = signed_in("admin")
+    id = enter_study(admin, four())
+    judge_in(joined("bo"), each("bakery", "care"), "Baker", :suitable)
+    expect admin.send(Server.studies.delete(id)) fails e
+      and e.message == "This study has a verdict now, so it can't be deleted."
+  })
+}
+
+test "of a delete and a verdict at once, exactly one is saved" with scenarios {
+  play(() => {
+    (admin, bo) = (signed_in("admin"), joined("bo"))
+    (id, care) = (enter_study(admin, four()), queued(bo, "care"))
+    replies = simulate(only: [], () => tasks.map_index(2, task => {
+      if task == 0 { return admin.post_call(Server.studies.delete(id)) }
+      bo.post_call(Server.judging.judge(care, baker, :suitable))
+    }))
+
+    expect replies.count(reply => reply.status() == 200) == 1
+    expect replies.all(reply => reply.status() < 500)
+    is_deleted = replies[0].status() == 200
+    expect admin.send(Server.studies.list()).is_empty() == is_deleted
+    expect offers(bo).is_empty() == is_deleted
   })
 }
