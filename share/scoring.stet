@@ -148,6 +148,15 @@ pub fn next_in_study(search: [Entry], study_gap: Int?) -> Size? {
   if 2 * search[at].gap() >= try study_gap { at } else { none }
 }
 
+// Where one of a study's searches stands with reviewers.
+pub type Progress = with_reviewers | waiting | paused | not_needed
+
+pub fn progress(search: [Entry], study_gap: Int?, is_paused: Bool) -> Progress {
+  if study_gap is none or not search.any(entry => entry.needs_verdict()) { return :not_needed }
+  if is_paused { return :paused }
+  if next_in_study(search, study_gap) is none { :waiting } else { :with_reviewers }
+}
+
 // Whether this is the first of the unjudged ads whose placings differ most.
 pub spec fn is_first_of_widest(entries: [Entry], at: Int) -> Bool {
   0 <= at < entries.size

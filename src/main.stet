@@ -30,7 +30,7 @@ claim never uses private_rows.read_as except [access.rankings, state.State.ad_on
 claim never uses private_rows.Private.read_for_index
 
 // Only these queries get the rankings whole.
-claim never uses access.rankings except [contests.list, reports.get, studies.list]
+claim never uses access.rankings except [contests.list, reports.get, studies.list, studies.get]
 
 // A report has every placing, so no other file's export may get one and send it elsewhere.
 claim never uses reports.get except [reports.add_routes]

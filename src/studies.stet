@@ -1,9 +1,10 @@
 // What analysts do with studies. Each search is saved as a contest, which is all that reviewers
 // see.
 import calls
+import unicode
 import server/backend { Staff, Tx }
 import server/private_rows { Private }
-import ../share/scoring { Range }
+import ../share/scoring { Entry, Progress, Range }
 import ../share/study_file { ListedSearch }
 import ../share/study_rows { Problem }
 import ./access
@@ -119,11 +120,18 @@ export query list(analyst: Staff, db: State) -> List<Summary> {
     summary.range == scoring.study_range(db.saved_searches(summary.id))
   }
 
-  access.studies(db, analyst).map(((id, study)) => summary_of(db, analyst, id, study))
+  access.studies(db, analyst).map(((id, study)) => {
+    summary_of(db, analyst, id, study, access.searches(db, analyst, study))
+  })
 }
 
-fn summary_of(db: State, analyst: Staff, id: Str, study: Study) -> Summary {
-  searches = access.searches(db, analyst, study)
+fn summary_of(
+  db: State,
+  analyst: Staff,
+  id: Str,
+  study: Study,
+  searches: [List<Entry>],
+) -> Summary {
   Rankings { old_name, new_name, .. } = access.rankings(db, analyst, study.search_ids[0])
   Summary {
     id,
@@ -133,9 +141,67 @@ fn summary_of(db: State, analyst: Staff, id: Str, study: Study) -> Summary {
     range: scoring.study_range(searches),
     is_paused: db.paused_studies.has(id),
     search_count: searches.size,
-    judged_count: searches.sum(search => search.count(entry => entry.verdict is not none)),
+    judged_count: searches.sum(search => judged_in(search)),
     ad_count: searches.sum(search => search.size),
     author: account.name_of(db, study.author_id),
     entered_at: study.entered_at,
+  }
+}
+
+fn judged_in(search: [Entry]) -> Int { search.count(entry => entry.verdict is not none) }
+
+// One of a study's searches. `id` is its contest's.
+pub data SearchSummary {
+  key id: Text,
+  search: Text,
+  range: Range,
+  progress: Progress,
+  judged_count: Int,
+  ad_count: Int,
+}
+
+// `searches` begins with the best for the old method.
+pub data Overview {
+  summary: Summary,
+  may_manage: Bool,
+  old_score: Int,
+  new_score: Int,
+  first_range: Range,
+  searches: List<SearchSummary>,
+}
+
+export query get(analyst: Staff, db: State, id: Text) -> Overview {
+  spec saved = db.saved_searches(id)
+  claim succeeds == (db.studies.has(id) and not db.was_made_reviewer(analyst.id))
+  claim if succeeds {
+    result.summary.range == scoring.study_range(saved)
+      and result.old_score == saved.sum(search => scoring.score(search, :old_method))
+      and result.new_score == saved.sum(search => scoring.score(search, :new_method))
+  }
+
+  claim fails or every listed in result.searches {
+    listed.range == scoring.range(db.saved_entries(listed.id))
+  }
+
+  study = access.study(db, analyst, id)
+  searches = access.searches(db, analyst, study)
+  (gap, is_paused) = (scoring.widest_open_gap(searches), db.paused_studies.has(id))
+  listed = List.filled_by(searches.size, at => SearchSummary {
+    id: study.search_ids[at],
+    search: access.contest(db, analyst, study.search_ids[at]).search,
+    range: scoring.range(searches[at]),
+    progress: scoring.progress(searches[at], gap, is_paused),
+    judged_count: judged_in(searches[at]),
+    ad_count: searches[at].size,
+  })
+
+  unjudged = searches.map(search => search.map(entry => Entry { ..entry, verdict: none }))
+  Overview {
+    summary: summary_of(db, analyst, id, study, searches),
+    may_manage: access.may_manage(analyst.id, analyst.role, study.author_id),
+    old_score: searches.sum(search => scoring.score(search, :old_method)),
+    new_score: searches.sum(search => scoring.score(search, :new_method)),
+    first_range: scoring.study_range(unjudged),
+    searches: listed.sorted_by(it => (it.range.low + it.range.high, unicode.name_key(it.search))),
   }
 }

@@ -4,7 +4,7 @@ import server/scenarios { TestClient, anonymous, kill, start, wait }
 import ../share/study_file { bad_files, file_for, four }
 import ./account { joined, signed_in }
 import ./contests { analyst, enter_sample }
-import ./judging
+import ./judging { held_back }
 import ./main { play }
 import ./people { invited }
 import ./study_judging { baker, judge_in, offers }
@@ -27,6 +27,11 @@ pub fn try_to_enter_study(reviewer: TestClient) {
 pub fn queued(reviewer: TestClient, search: Str) -> Text {
   queue = reviewer.send(Server.judging.queue())
   copy (queue.first_where(it => it.search == search) else panic("it isn't in the queue")).id
+}
+
+pub fn search_id(staff: TestClient, study_id: Str, search: Str) -> Text {
+  listed = staff.send(Server.studies.get(study_id)).searches
+  copy (listed.first_where(it => it.search == search) else panic("it isn't in the study")).id
 }
 
 test "analysts see each other's studies, newest first, and apart from the contests" with scenarios {
@@ -145,9 +150,10 @@ test "a deleted study's searches go too, but aren't new to a former analyst" wit
     // It has the same ads, the same searches, or both.
     other_ads = four().lines().map(row => Text("{row},Ritz")).join("\n")
     file = each(four(), other_ads.replace("Title,Ritz", "Title,Employer"), file_for(["a", "b"]))
-    _ = enter_study(admin, file)
+    second = enter_study(admin, file)
     expect offers(ann).is_empty() and offers(bo).size == 2
     expect ann.send(Server.studies.list()) fails e and e.kind is :forbidden
+    expect ann.send(Server.studies.get(second)) fails e and e.kind is :forbidden
   })
 }
 
@@ -175,5 +181,23 @@ test "of a delete and a verdict at once, exactly one is saved" with scenarios {
     is_deleted = replies[0].status() == 200
     expect admin.send(Server.studies.list()).is_empty() == is_deleted
     expect offers(bo).is_empty() == is_deleted
+  })
+}
+
+test "a study isn't shown to an analyst who has become a reviewer since they asked" with scenarios {
+  play(() => {
+    (admin, (al, al_id)) = (signed_in("admin"), invited("al", :analyst))
+    (id, wants_list) = (enter_study(admin, four()), each(true, false))
+    reply = held_back(
+      al,
+      it => if wants_list {
+        it.post_call(Server.studies.list())
+      } else {
+        it.post_call(Server.studies.get(id))
+      },
+      () => admin.send(Server.people.set_role(al_id, :reviewer)),
+    )
+
+    expect reply.status() == 403 and not reply.contains("Vectors")
   })
 }

@@ -2,7 +2,7 @@
 import tasks
 import server/scenarios { TestClient, anonymous, kill, start, wait }
 import server/two_worlds
-import ../share/scoring { Verdict }
+import ../share/scoring { Range, Verdict }
 import ../share/study_file {
   file_for, four, four_from_a_spreadsheet, like_bakery, with_methods_swapped,
 }
@@ -11,8 +11,7 @@ import ./contests { analyst, enter_sample }
 import ./judging { judge_next, make_refused_calls }
 import ./main { play }
 import ./people { invited }
-import ./reports
-import ./studies { Names, enter_study, queued, upload }
+import ./studies { Names, Overview, enter_study, queued, search_id, upload }
 
 // Baker is first alphabetically, and Florist is sixth in a search like bakery.
 pub const baker = 0
@@ -37,18 +36,30 @@ fn ends(staff: TestClient) -> (Int, Int) {
   (range.low, range.high)
 }
 
+fn progress(staff: TestClient, id: Str) -> List<Text> {
+  staff.send(Server.studies.get(id)).searches.map(it => Text("{it.search} {it.progress.name}"))
+}
+
 test "only the searches with the widest gaps are offered, until the study is settled"
     with scenarios {
   play(() => {
     (admin, bo) = (signed_in("admin"), joined("bo"))
-    _ = enter_study(admin, each(four(), four_from_a_spreadsheet()))
+    id = enter_study(admin, each(four(), four_from_a_spreadsheet()))
     expect ends(admin) == (-19, 19) and offers(bo) == ["bakery: Baker", "care: Baker"]
+    expect progress(admin, id)
+      == ["bakery with_reviewers", "care with_reviewers", "depot not_needed", "farm waiting"]
+    expect bo.send(Server.judging.judge(search_id(admin, id, "farm"), baker, :suitable)) fails e
+      and e.message == "This ad doesn't need a verdict now."
 
     care = queued(bo, "care")
     judge_in(bo, "bakery", "Baker", :unsuitable)
     judge_in(bo, "bakery", "Florist", :suitable)
     for _ in 0..2 {
       expect ends(admin) == (1, 19) and offers(bo).is_empty()
+      Overview { summary, old_score, new_score, .. } = admin.send(Server.studies.get(id))
+      expect (old_score, new_score, summary.judged_count, summary.ad_count) == (0, 10, 2, 41)
+      expect progress(admin, id)
+        == ["care not_needed", "depot not_needed", "farm not_needed", "bakery not_needed"]
       expect bo.send(Server.judging.judge(care, baker, :suitable)) fails e
         and e.message == "This ad doesn't need a verdict now."
       kill()
@@ -60,7 +71,7 @@ test "only the searches with the widest gaps are offered, until the study is set
 test "a search that waits is offered once the wider gaps are judged" with scenarios {
   play(() => {
     (admin, bo) = (signed_in("admin"), joined("bo"))
-    _ = enter_study(admin, four())
+    id = enter_study(admin, four())
     judge_in(bo, "bakery", "Baker", :unsuitable)
     judge_in(bo, "bakery", "Florist", :unsuitable)
     expect ends(admin) == (-9, 9) and offers(bo) == ["care: Baker", "farm: Baker"]
@@ -68,22 +79,27 @@ test "a search that waits is offered once the wider gaps are judged" with scenar
     judge_in(bo, "care", "Baker", :unsuitable)
     judge_in(bo, "care", "Joiner", :suitable)
     expect ends(admin) == (1, 9) and offers(bo).is_empty()
+    expect admin.send(Server.studies.get(id)).searches.map(it => (it.search, it.judged_count))
+      == [("bakery", 2), ("depot", 0), ("farm", 0), ("care", 2)]
   })
 }
 
 test "a search that has its own winner is still offered, since its margin counts" with scenarios {
   play(() => {
     (admin, bo) = (signed_in("admin"), joined("bo"))
-    _ = enter_study(admin, file_for(["bakery", "events"]))
+    id = enter_study(admin, file_for(["bakery", "events"]))
     judge_in(bo, "events", "Baker", :suitable)
     judge_in(bo, "events", "Florist", :unsuitable)
+    expect admin.send(Server.studies.get(id)).searches[0].range == Range { low: -19, high: -1 }
     judge_in(bo, "events", "Barista", :unsuitable)
     judge_in(bo, "events", "Glazier", :suitable)
     expect ends(admin) == (-11, 9)
 
     judge_in(bo, "bakery", "Baker", :unsuitable)
     judge_in(bo, "bakery", "Florist", :suitable)
-    expect ends(admin) == (9, 9)
+    Overview { old_score, new_score, searches, .. } = admin.send(Server.studies.get(id))
+    expect ends(admin) == (9, 9) and (old_score, new_score) == (10, 19)
+    expect searches.map(it => it.range.outcome()) == [:old_wins, :new_wins]
   })
 }
 
