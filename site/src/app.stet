@@ -12,6 +12,7 @@ import ./people_screen
 import ./queue_screen
 import ./report_screen
 import ./reset_screens
+import ./studies_screen
 import ./verdicts_screen
 import ./welcome { Welcome }
 

@@ -6,8 +6,8 @@ import widgets/relative_time { RelativeTime }
 import ../../share/scoring { Outcome, Range }
 import ../../src/contests { Summary }
 import ./layout { Shell }
-import ./range_bar { RangeBar }
-import ./wording { range_words }
+import ./result_cells { RangeCell, ResultBadge }
+import ./wording { methods_words, outcome_words, result_words }
 
 // A contest as the table sorts, searches and filters it.
 data Row {
@@ -71,11 +71,8 @@ view ContestTable(rows: List<Row>) {
     view cell(row, field) {
       match field {
         "search" => <a class="row-link" href="/contests/{row.id}"><b>{row.search}</b></a>
-        "result" => <span class="badge result {row.range().outcome().name}">{row.result}</span>
-        "range" => <div class="range">
-          <RangeBar range={row.range()} within={widest_range}/>
-          <small class="muted">{range_words(row.range())}</small>
-        </div>
+        "result" => <ResultBadge range={row.range()} words={row.result}/>
+        "range" => <RangeCell range={row.range()} within={widest_range}/>
         "judged_count" => <span class="judged">"{row.judged_count} of {row.ad_count}"</span>
         "entered_at" => <RelativeTime at={row.entered_at} is_past={true}/>
         else => "{@table.cell_text(row, field)}"
@@ -104,16 +101,11 @@ fn Row.range(self) -> Range { Range { low: @low, high: @high } }
 
 fn row_for(summary: Summary) -> Row {
   Summary { id, search, range, judged_count, ad_count, author, entered_at, .. } = summary
-  methods: Text = "{name_or(summary.old_name, "Old")} → {name_or(summary.new_name, "New")}"
   Row {
     id,
     search,
-    methods,
-    result: if summary.is_paused and range.outcome() is :open {
-      "Paused"
-    } else {
-      outcome_words(range.outcome())
-    },
+    methods: methods_words(summary.old_name, summary.new_name),
+    result: result_words(range, summary.is_paused),
     low: range.low,
     high: range.high,
     judged_count,
@@ -121,15 +113,4 @@ fn row_for(summary: Summary) -> Row {
     author,
     entered_at,
   }
-}
-
-fn name_or(name: Str, fallback: Str) -> Text {
-  if name.is_blank() { fallback } else { name.trim() }
-}
-
-table outcome_words(outcome: Outcome) -> Str {
-  :open     => "No winner yet"
-  :old_wins => "Old wins"
-  :new_wins => "New wins"
-  :tie      => "Tie"
 }

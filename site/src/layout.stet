@@ -39,6 +39,7 @@ pub view Shell(children: view()) in Layout {
       <nav>
         if @is_analyst {
           <NavLink section="contests"><Icon name={icons.git_compare_arrows}/>"Contests"</NavLink>
+          <NavLink section="studies"><Icon name={icons.layers}/>"Studies"</NavLink>
           <NavLink section="people"><Icon name={icons.users}/>"People"</NavLink>
         } else {
           <NavLink section="review"><Icon name={icons.inbox}/>"To judge"</NavLink>

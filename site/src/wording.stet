@@ -1,5 +1,5 @@
 // The words that several screens use for methods, verdicts and leads.
-import ../../share/scoring { Method, Range, Verdict }
+import ../../share/scoring { Method, Outcome, Range, Verdict }
 
 pub table method_word(method: Method) -> Str {
   :old_method => "Old"
@@ -10,6 +10,25 @@ pub table method_word(method: Method) -> Str {
 pub table method_class(method: Method) -> Literal {
   :old_method => "old"
   :new_method => "new"
+}
+
+pub fn methods_words(old_name: Str, new_name: Str) -> Text {
+  "{name_or(old_name, "Old")} → {name_or(new_name, "New")}"
+}
+
+fn name_or(name: Str, fallback: Str) -> Text {
+  if name.is_blank() { fallback } else { name.trim() }
+}
+
+pub table outcome_words(outcome: Outcome) -> Str {
+  :open     => "No winner yet"
+  :old_wins => "Old wins"
+  :new_wins => "New wins"
+  :tie      => "Tie"
+}
+
+pub fn result_words(range: Range, is_paused: Bool) -> Text {
+  if is_paused and range.outcome() is :open { "Paused" } else { outcome_words(range.outcome()) }
 }
 
 pub table verdict_word(verdict: Verdict) -> Str {
@@ -24,13 +43,14 @@ pub view VerdictBadge(verdict: Verdict) {
 }
 
 pub fn lead_words(lead: Int) -> Text {
-  if lead > 0 { "New by {lead}" } else if lead < 0 { "Old by {-lead}" } else { "Tie" }
+  points = lead.abs().with_commas()
+  if lead > 0 { "New by {points}" } else if lead < 0 { "Old by {points}" } else { "Tie" }
 }
 
 pub fn range_words(range: Range) -> Text {
   Range { low, high } = range
   if low == high { return lead_words(low) }
-  if low > 0 { return "New by {low} to {high}" }
-  if high < 0 { return "Old by {-high} to {-low}" }
+  if low > 0 { return "{lead_words(low)} to {high.with_commas()}" }
+  if high < 0 { return "{lead_words(high)} to {low.abs().with_commas()}" }
   "{lead_words(low)} to {lead_words(high)}"
 }

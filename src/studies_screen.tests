@@ -1,0 +1,46 @@
+import test_tabs { css }
+import server/scenarios
+import ../share/study_file { file_for, four, like_bakery }
+import ./account { joined, signed_in }
+import ./main { play }
+import ./studies { enter_study }
+import ./study_judging { judge_in }
+
+test "the list has each study's result and range, and Contests has none of their searches"
+    with scenarios, test_tabs {
+  set_time_limit(2m)
+  play(() => {
+    (admin, bo) = (signed_in("admin"), joined("bo"))
+    tab = admin.open_tab("/contests")
+    tab.click("Studies")
+    expect tab.is_visible("No studies yet")
+
+    _ = enter_study(admin, four(), "Four")
+    judge_in(bo, "bakery", "Baker", :unsuitable)
+    judge_in(bo, "bakery", "Florist", :suitable)
+    admin.send(
+      Server.studies.set_paused(enter_study(admin, file_for(["care", "farm"]), "Two"), true)
+    )
+    _ = enter_study(admin, like_bakery(100), "Hundred")
+
+    tab.reload()
+    expect tab.texts(css(".row-link")) == ["Hundred", "Two", "Four"]
+    expect tab.texts(css(".result")) == ["No winner yet", "Paused", "New wins"]
+    expect tab.texts(css(".range"))
+      == ["Old by 1,000 to New by 1,000", "Old by 9 to New by 9", "New by 1 to 19"]
+    expect tab.has_text(css("tbody"), "Keywords → Vectors")
+
+    tab.click("Contests")
+    expect tab.is_visible("No contests yet")
+  })
+}
+
+test "a reviewer has no link to the studies, and is refused them" with scenarios, test_tabs {
+  play(() => {
+    _ = enter_study(signed_in("admin"), four())
+    tab = joined("bo").open_tab("/")
+    expect tab.is_visible("Judge bakery") and not tab.is_visible("Studies")
+    tab.visit("/studies")
+    expect tab.is_visible("Go to the start") and not tab.screen().contains("Spring")
+  })
+}
