@@ -73,7 +73,8 @@ export query get(analyst: Staff, db: State, id: Text) -> Report {
     author: account.name_of(db, contest.author_id),
     entered_at: contest.entered_at,
     is_paused: db.is_paused(id),
-    may_manage: not db.study_ids.has(id) and access.may_manage(analyst.id, analyst.role, contest.author_id),
+    may_manage: not db.study_ids.has(id)
+      and access.may_manage(analyst.id, analyst.role, contest.author_id),
     ads: contest.ads,
     entries: db.entries(id, rankings.placings),
     on_offer: db.ad_on_offer(id),

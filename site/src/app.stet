@@ -13,6 +13,7 @@ import ./queue_screen
 import ./report_screen
 import ./reset_screens
 import ./studies_screen
+import ./study_screen
 import ./verdicts_screen
 import ./welcome { Welcome }
 

@@ -20,29 +20,42 @@ pub view ReportActions(id: Text, report: Report) {
       <Icon name={icons.copy_plus}/>"Start from a copy"
     </a>
     if report.may_manage and scoring.outcome(report.entries) is :open {
-      if report.is_paused {
-        <button class="primary" on.click={await Server.contests.set_paused(id, false)}>
-          <Icon name={icons.play}/>"Resume"
-        </button>
-      } else {
-        <button class="ghost" on.click={await Server.contests.set_paused(id, true)}>
-          <Icon name={icons.pause}/>"Pause"
-        </button>
-      }
+      <PauseButton
+        is_paused={report.is_paused}
+        on.change={await Server.contests.set_paused(id, value)}
+      />
     }
     if report.may_manage and report.turns.is_empty() {
-      <DeleteButton id={id} search={report.search}/>
+      <DeleteButton
+        question="Delete “{report.search}”?"
+        on.delete={
+          await Server.contests.delete(id)
+          router.replace("/contests")
+        }
+      />
     }
   </div>
 }
 
-view DeleteButton(id: Text, search: Text) {
+// `on.change` is given whether to be paused.
+pub view PauseButton(is_paused: Bool, on.change: Bool) {
+  if is_paused {
+    <button class="primary" on.click={await on.change(false)}>
+      <Icon name={icons.play}/>"Resume"
+    </button>
+  } else {
+    <button class="ghost" on.click={await on.change(true)}>
+      <Icon name={icons.pause}/>"Pause"
+    </button>
+  }
+}
+
+pub view DeleteButton(question: Text, on.delete) {
   <button
     class="ghost"
     on.click={
-      if await dialog.confirm("Delete “{search}”?", accept: "Delete it", is_destructive: true) {
-        await Server.contests.delete(id)
-        router.replace("/contests")
+      if await dialog.confirm(question, accept: "Delete it", is_destructive: true) {
+        await on.delete()
       }
     }
   >

@@ -1,5 +1,5 @@
 // The words that several screens use for methods, verdicts and leads.
-import ../../share/scoring { Method, Outcome, Range, Verdict }
+import ../../share/scoring { Method, Outcome, Progress, Range, Verdict }
 
 pub table method_word(method: Method) -> Str {
   :old_method => "Old"
@@ -29,6 +29,19 @@ pub table outcome_words(outcome: Outcome) -> Str {
 
 pub fn result_words(range: Range, is_paused: Bool) -> Text {
   if is_paused and range.outcome() is :open { "Paused" } else { outcome_words(range.outcome()) }
+}
+
+pub fn judged_words(judged_count: Int, ad_count: Int) -> Text {
+  "{judged_count.with_commas()} of {ad_count.with_commas()} ads judged."
+}
+
+pub const settled_words = "No further verdict could change the result."
+
+pub table progress_words(progress: Progress) -> Str {
+  :with_reviewers => "With reviewers"
+  :waiting        => "Waiting"
+  :paused         => "Paused"
+  :not_needed     => "No longer needed"
 }
 
 pub table verdict_word(verdict: Verdict) -> Str {

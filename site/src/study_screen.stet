@@ -1,0 +1,130 @@
+// One study, as analysts see it. It follows the verdicts as they're saved.
+import fields
+import router
+import extra/data_table { DataTable }
+import widgets/relative_time { RelativeTime }
+import ../../share/scoring { Range }
+import ../../src/studies { Overview, SearchSummary, Summary }
+import ./layout { Shell }
+import ./report_actions { DeleteButton, PauseButton }
+import ./result_cells { RangeCell, ResultBadge }
+import ./standing { Scoreboard, Side }
+import ./wording { judged_words, outcome_words, progress_words, settled_words }
+
+view StudyScreen(id: Text) at "/studies/{id}" in Shell {
+  live study = await Server.studies.get(id)
+  live summary = @study.summary
+
+  <title>{@summary.name}</title>
+  <header>
+    <hgroup>
+      <h1>{@summary.name}</h1>
+      <p>
+        "A study of {@summary.search_count} searches, entered by {@summary.author} "
+        <RelativeTime at={@summary.entered_at} is_past={true}/>
+      </p>
+    </hgroup>
+    <StudyActions study={@study}/>
+  </header>
+  <Scoreboard
+    old_side={Side { name: @summary.old_name, score: @study.old_score }}
+    new_side={Side { name: @summary.new_name, score: @study.new_score }}
+    range={@summary.range}
+    first_range={@study.first_range}
+    is_paused={@summary.is_paused}
+    caption={caption(@summary)}
+  />
+  <section>
+    <hgroup>
+      <h2>"The searches"</h2>
+      <p>
+        "The study adds up their margins, and the best for the old method come first. A search waits while its widest unjudged gap is less than half the widest in the study."
+      </p>
+    </hgroup>
+    <SearchTable rows={@study.searches.map(row_for)}/>
+  </section>
+}
+
+fn caption(summary: Summary) -> Text {
+  judged = judged_words(summary.judged_count, summary.ad_count)
+  if summary.range.outcome() is :open { judged } else { "{judged} {settled_words}" }
+}
+
+view StudyActions(study: Overview) {
+  Summary { id, name, range, is_paused, judged_count, .. } = study.summary
+
+  <div class="row">
+    if study.may_manage and range.outcome() is :open {
+      <PauseButton is_paused={is_paused} on.change={await Server.studies.set_paused(id, value)}/>
+    }
+    if study.may_manage and judged_count == 0 {
+      <DeleteButton
+        question="Delete “{name}” and all of its searches?"
+        on.delete={
+          await Server.studies.delete(id)
+          router.replace("/studies")
+        }
+      />
+    }
+  </div>
+}
+
+// A search as the table sorts, searches and filters it.
+data Row {
+  id: Text,
+  search: Text,
+  result: Text,
+  low: Int,
+  high: Int,
+  judged_count: Int,
+  ad_count: Int,
+  progress: Text,
+}
+
+Row is fields.Fields
+
+view SearchTable(rows: List<Row>) {
+  live columns = [
+    data_table.column("search", "Search", cell_class: "wrap"),
+    data_table.column("result", "Result", filter: true),
+    data_table.column("range", "Possible outcomes", has_data: false),
+    data_table.column("judged_count", "Judged", searchable: false),
+    data_table.column("progress", "Status", filter: true),
+  ]
+  live table = data_table.table(rows, row => row.id, @columns)
+
+  // Every bar is drawn to one scale.
+  live widest = Range {
+    low: rows.map(row => row.low).min() else 0,
+    high: rows.map(row => row.high).max() else 0,
+  }
+
+  <DataTable table={@table} label="Searches">
+    view cell(row, field) {
+      match field {
+        "search" => <a class="row-link" href="/contests/{row.id}"><b>{row.search}</b></a>
+        "result" => <ResultBadge range={row.range()} words={row.result}/>
+        "range" => <RangeCell range={row.range()} within={@widest}/>
+        "judged_count" => <span class="judged">"{row.judged_count} of {row.ad_count}"</span>
+        "progress" => <span class="progress">{row.progress}</span>
+        else => "{@table.cell_text(row, field)}"
+      }
+    }
+  </DataTable>
+}
+
+fn Row.range(self) -> Range { Range { low: @low, high: @high } }
+
+fn row_for(listed: SearchSummary) -> Row {
+  SearchSummary { id, search, range, progress, judged_count, ad_count } = listed
+  Row {
+    id,
+    search,
+    result: outcome_words(range.outcome()),
+    low: range.low,
+    high: range.high,
+    judged_count,
+    ad_count,
+    progress: progress_words(progress),
+  }
+}

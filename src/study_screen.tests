@@ -1,0 +1,78 @@
+// The figures here are worked out by hand, from the searches in share/study_file.tests.
+import test_tabs { BrowserTab, css }
+import server/scenarios { becomes_true }
+import ../share/study_file { file_for, four }
+import ./account { joined, signed_in }
+import ./contests { analyst }
+import ./main { play }
+import ./studies { enter_study }
+import ./study_judging { judge_in, offers }
+
+fn result(tab: BrowserTab) -> List<Text> { tab.texts(css(".standing .result > *")) }
+fn scores(tab: BrowserTab) -> List<Text> { tab.texts(css(".score strong")) }
+fn ends(tab: BrowserTab) -> List<Text> { tab.texts(css(".outcomes dd")) }
+fn column(tab: BrowserTab, class: Str) -> List<Text> { tab.texts(css("tbody .{class}")) }
+
+test "a study's page follows the verdicts until there's a winner" with scenarios, test_tabs {
+  play(() => {
+    (admin, bo) = (signed_in("admin"), joined("bo"))
+    _ = enter_study(admin, four(), "Four")
+    tab = admin.open_tab("/studies")
+    tab.click("Four")
+    expect result(tab) == ["No winner yet", "0 of 41 ads judged."]
+    expect scores(tab) == ["0", "0"] and ends(tab) == ["Old by 19", "New by 19"]
+    expect tab.texts(css(".score span")) == ["Keywords", "Vectors"]
+    expect column(tab, "row-link") == ["bakery", "care", "depot", "farm"]
+    expect column(tab, "progress")
+      == ["With reviewers", "With reviewers", "No longer needed", "Waiting"]
+
+    judge_in(bo, "bakery", "Baker", :unsuitable)
+    judge_in(bo, "bakery", "Florist", :suitable)
+    expect becomes_true(5s, () => tab.is_visible("The new method wins"))
+    expect result(tab)[1] == "2 of 41 ads judged. No further verdict could change the result."
+    expect scores(tab) == ["0", "10"] and ends(tab) == ["New by 1", "New by 19"]
+    expect tab.attribute(css(".outcomes svg"), "viewBox") == "-19 0 39 10"
+    expect column(tab, "row-link") == ["care", "depot", "farm", "bakery"]
+    expect column(tab, "result") == ["No winner yet", "Tie", "No winner yet", "New wins"]
+    expect column(tab, "range")
+      == ["Old by 5 to New by 5", "Tie", "Old by 4 to New by 4", "New by 10"]
+    expect column(tab, "judged") == ["0 of 10", "0 of 10", "0 of 10", "2 of 11"]
+    expect column(tab, "progress").all(words => words == "No longer needed")
+    expect not tab.is_visible("Pause") and not tab.is_visible("Delete")
+  })
+}
+
+test "the searches go by the middles of their ranges, and then by name in any capitals"
+    with scenarios, test_tabs {
+  play(() => {
+    (admin, bo) = (signed_in("admin"), joined("bo"))
+    id = enter_study(admin, file_for(["Zoo", "events", "care", "bakery", "market"]))
+    judge_in(bo, "market", "Baker", :suitable)    // Old by 10 to Tie
+    judge_in(bo, "care", "Baker", :unsuitable)    // Tie to New by 5
+    judge_in(bo, "bakery", "Baker", :unsuitable)  // Tie to New by 10
+    expect column(admin.open_tab("/studies/{id}"), "row-link")
+      == ["market", "events", "Zoo", "care", "bakery"]
+  })
+}
+
+test "its author pauses, resumes and deletes a study, which other analysts only see"
+    with scenarios, test_tabs {
+  play(() => {
+    (ann, bo) = (analyst("ann"), joined("bo"))
+    id = enter_study(ann, four())
+    onlooker = analyst("al").open_tab("/studies/{id}")
+    expect onlooker.is_visible("Spring")
+    expect not onlooker.is_visible("Pause") and not onlooker.is_visible("Delete")
+
+    tab = ann.open_tab("/studies/{id}")
+    tab.click("Pause")
+    expect tab.is_visible("Paused, with no winner") and offers(bo).is_empty()
+    expect column(tab, "progress") == ["Paused", "Paused", "No longer needed", "Paused"]
+    tab.click("Resume")
+    expect offers(bo) == ["bakery: Baker", "care: Baker"]
+
+    tab.click("Delete")
+    tab.click("Delete it")
+    expect tab.address() == "/studies" and tab.is_visible("No studies yet")
+  })
+}
