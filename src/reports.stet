@@ -1,13 +1,16 @@
 // One contest in full, for analysts.
 import server/backend { Staff }
 import ../share/ads { Ad }
-import ../share/scoring { Entry, Range, Verdict }
+import ../share/scoring { Entry, Progress, Range, Verdict }
 import ./access
 import ./account
 import ./state { State }
 
 // A verdict, and the range that it left. `number` is its ad's.
 pub data Turn { key number: Int, verdict: Verdict, reviewer: Text, saved_at: Moment, range: Range }
+
+// The study that a contest is a search of.
+pub data InStudy { id: Text, name: Text, progress: Progress }
 
 // `entries` has an item for each of `ads`, and `turns` are in the order that they were saved.
 pub data Report {
@@ -24,6 +27,7 @@ pub data Report {
   on_offer: Int?,
   first_range: Range,
   turns: List<Turn>,
+  study: InStudy?,
 }
 
 // A contest as it stood when just the ads of these turns had been judged.
@@ -64,6 +68,7 @@ export query get(analyst: Staff, db: State, id: Text) -> Report {
 
   contest = access.contest(db, analyst, id)
   rankings = access.rankings(db, analyst, id)
+  entries = db.entries(id, rankings.placings)
   unjudged = rankings.placings.map(placing => placing.with_verdict(none))
   Report {
     search: contest.search,
@@ -76,10 +81,22 @@ export query get(analyst: Staff, db: State, id: Text) -> Report {
     may_manage: not db.study_ids.has(id)
       and access.may_manage(analyst.id, analyst.role, contest.author_id),
     ads: contest.ads,
-    entries: db.entries(id, rankings.placings),
+    entries,
     on_offer: db.ad_on_offer(id),
     first_range: scoring.range(unjudged),
     turns: replay(db, analyst, id, unjudged),
+    study: study_of(db, analyst, id, entries),
+  }
+}
+
+fn study_of(db: State, analyst: Staff, contest_id: Str, entries: [Entry]) -> InStudy? {
+  id = try db.study_ids.get(contest_id)
+  study = db.studies.get(id) else panic("a study's searches are deleted with it")
+  gap = scoring.widest_open_gap(access.searches(db, analyst, study))
+  InStudy {
+    id,
+    name: study.name,
+    progress: scoring.progress(entries, gap, db.is_paused(contest_id)),
   }
 }
 

@@ -5,8 +5,9 @@ import ../share/study_file { file_for, four }
 import ./account { joined, signed_in }
 import ./contests { analyst }
 import ./main { play }
-import ./studies { enter_study }
+import ./studies { enter_study, search_id }
 import ./study_judging { judge_in, offers }
+import ./reports
 
 fn result(tab: BrowserTab) -> List<Text> { tab.texts(css(".standing .result > *")) }
 fn scores(tab: BrowserTab) -> List<Text> { tab.texts(css(".score strong")) }
@@ -74,5 +75,59 @@ test "its author pauses, resumes and deletes a study, which other analysts only 
     tab.click("Delete")
     tab.click("Delete it")
     expect tab.address() == "/studies" and tab.is_visible("No studies yet")
+  })
+}
+
+test "a search's report says where it stands in its study, and links back"
+    with scenarios, test_tabs {
+  play(() => {
+    (admin, bo) = (signed_in("admin"), joined("bo"))
+    id = enter_study(admin, four())
+    farm = admin.open_tab("/contests/{search_id(admin, id, "farm")}")
+    expect result(farm)[1]
+      == "0 of 10 ads judged. It's waiting while the study's wider gaps are judged."
+    expect farm.count(css(".asking")) == 0
+
+    tab = admin.open_tab("/studies/{id}")
+    tab.click("care")
+    expect result(tab) == ["No winner yet", "0 of 10 ads judged. It's with reviewers."]
+    expect tab.is_visible("With reviewers now, and worth 5 points")
+    expect not tab.is_visible("Pause") and not tab.is_visible("Delete")
+
+    admin.send(Server.studies.set_paused(id, true))
+    expect becomes_true(5s, () => tab.is_visible("0 of 10 ads judged. It's paused with its study."))
+    admin.send(Server.studies.set_paused(id, false))
+    judge_in(bo, "bakery", "Baker", :unsuitable)
+    judge_in(bo, "bakery", "Florist", :suitable)
+    expect becomes_true(5s, () => tab.is_visible("0 of 10 ads judged. It's no longer needed."))
+
+    tab.click("Spring")
+    expect tab.address() == "/studies/{id}"
+  })
+}
+
+test "a search that has its own winner says that it's still with reviewers"
+    with scenarios, test_tabs {
+  play(() => {
+    (admin, bo) = (signed_in("admin"), joined("bo"))
+    id = enter_study(admin, file_for(["bakery", "events"]))
+    judge_in(bo, "events", "Baker", :suitable)
+    judge_in(bo, "events", "Florist", :unsuitable)
+    tab = admin.open_tab("/contests/{search_id(admin, id, "events")}")
+    expect result(tab) == ["The old method wins", "2 of 12 ads judged. It's with reviewers."]
+    expect ends(tab) == ["Old by 19", "Old by 1"]
+    expect tab.texts(css(".narrowing b")) == ["Baker", "Florist", "Barista"]
+  })
+}
+
+test "a copy of a search is a contest outside the study, with the same ads"
+    with scenarios, test_tabs {
+  play(() => {
+    admin = signed_in("admin")
+    id = enter_study(admin, four().replace("Florist", "1 - 2 days | Florist"))
+    bakery = search_id(admin, id, "bakery")
+    admin.open_tab("/contests/{bakery}/copy").click("Start the contest")
+    copied = admin.send(Server.reports.get(admin.send(Server.contests.list())[0].id))
+    expect copied.study is none and copied.ads == admin.send(Server.reports.get(bakery)).ads
   })
 }

@@ -15,6 +15,9 @@ view ReportScreen(id: Text) at "/contests/{id}" in Shell {
     <hgroup>
       <h1>"“{@report.search}”"</h1>
       <p>"Entered by {@report.author} " <RelativeTime at={@report.entered_at} is_past={true}/></p>
+      if @report.study is some(study) {
+        <p>"A search in the study " <a href="/studies/{study.id}">{study.name}</a></p>
+      }
       if not @report.note.is_blank() { <p>"Note for reviewers: {@report.note}"</p> }
     </hgroup>
     <ReportActions id={id} report={@report}/>

@@ -1,6 +1,6 @@
 // The top of a report or a study: the result so far, the scores, and the range of possible outcomes.
 import icons { Icon }
-import ../../share/scoring { Method, Range }
+import ../../share/scoring { Method, Progress, Range }
 import ../../src/reports { Report }
 import ./forecast
 import ./range_bar { RangeBar }
@@ -72,8 +72,17 @@ fn headline(range: Range, is_paused: Bool) -> Text {
 
 fn explanation(report: Report) -> Text {
   judged = judged_words(report.turns.size, report.ads.size)
+  if report.study is some(study) { return "{judged} {progress_sentence(study.progress)}" }
   if scoring.outcome(report.entries) is not :open { return "{judged} {settled_words}" }
 
   fewest = forecast.fewest_verdicts_left(report.entries)
   "{judged} It needs at least {fewest.with_noun("more verdict", "more verdicts")}."
+}
+
+// A study's search isn't judged until it has a winner, but for as long as the study needs it.
+table progress_sentence(progress: Progress) -> Str {
+  :with_reviewers => "It's with reviewers."
+  :waiting        => "It's waiting while the study's wider gaps are judged."
+  :paused         => "It's paused with its study."
+  :not_needed     => "It's no longer needed."
 }
