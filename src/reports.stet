@@ -89,6 +89,11 @@ export query get(analyst: Staff, db: State, id: Text) -> Report {
   }
 }
 
+// The report on each of a study's searches, for its download.
+export query of_study(analyst: Staff, db: State, id: Text) -> List<Report> {
+  access.study(db, analyst, id).search_ids.map(search_id => get(analyst, db, search_id))
+}
+
 fn study_of(db: State, analyst: Staff, contest_id: Str, entries: [Entry]) -> InStudy? {
   id = try db.study_ids.get(contest_id)
   study = db.studies.get(id) else panic("a study's searches are deleted with it")

@@ -1,7 +1,7 @@
 // The figures here are worked out by hand, from the searches in share/study_file.tests.
 import test_tabs { BrowserTab, css }
 import server/scenarios { becomes_true }
-import ../share/study_file { file_for, four }
+import ../share/study_file { file_for, four, four_from_a_spreadsheet }
 import ./account { joined, signed_in }
 import ./contests { analyst }
 import ./main { play }
@@ -129,5 +129,27 @@ test "a copy of a search is a contest outside the study, with the same ads"
     admin.open_tab("/contests/{bakery}/copy").click("Start the contest")
     copied = admin.send(Server.reports.get(admin.send(Server.contests.list())[0].id))
     expect copied.study is none and copied.ads == admin.send(Server.reports.get(bakery)).ads
+  })
+}
+
+test "one download has every search's rows, and nothing else from the file"
+    with scenarios, test_tabs {
+  play(() => {
+    (admin, bo) = (signed_in("admin"), joined("bo"))
+    id = enter_study(admin, each(four(), four_from_a_spreadsheet()))
+    judge_in(bo, "bakery", "Baker", :unsuitable)
+    judge_in(bo, "bakery", "Florist", :suitable)
+    tab = admin.open_tab("/studies/{id}")
+    tab.click("Download CSV")
+    sheet = tab.downloads()[0].text().replace("\"", "")
+    rows = sheet.lines()
+    expect rows.size == 42 and not sheet.contains("98765")
+    expect rows[0].ends_with(
+      "Search,Title,Employer,Location,Old place,New place,Verdict,Reviewer,Old points,New points"
+    )
+    expect rows[1] == "bakery,Baker,,,1,,unsuitable,bo,0,0"
+    expect rows[6] == "bakery,Florist,,,,1,suitable,bo,0,10"
+    expect rows[12] == "care,Baker,,,1,6,,,0,0"
+    expect rows[41] == "farm,Welder,,,10,10,,,0,0"
   })
 }

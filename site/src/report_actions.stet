@@ -12,7 +12,7 @@ pub view ReportActions(id: Text, report: Report) {
   <div class="row">
     <button
       class="ghost"
-      on.click={Files.download(File([report_sheet.text(report)], "contest.csv"))}
+      on.click={Files.download(File([report_sheet.text([report])], "contest.csv"))}
     >
       <Icon name={icons.download}/>"Download CSV"
     </button>

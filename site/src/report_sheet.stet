@@ -1,4 +1,4 @@
-// A contest as a spreadsheet, with a row for each ad.
+// A contest, or all of a study's searches, as a spreadsheet with a row for each ad.
 import csv
 import ../../share/scoring { Place }
 import ../../src/reports { Report }
@@ -8,10 +8,13 @@ const headings: List<Text> = [
   "Old points", "New points",
 ]
 
-pub fn text(report: Report) -> Text {
+pub fn text(reports: [Report]) -> Text {
   var sheet = csv.Writer.for_people(',')
   sheet.write_row(headings)
-  for number in 0..report.ads.size { sheet.write_row(row(report, number)) }
+  for report in reports {
+    for number in 0..report.ads.size { sheet.write_row(row(report, number)) }
+  }
+
   "\u{feff}{sheet.take_text()}"  // Excel needs this mark to read the file as UTF-8.
 }
 

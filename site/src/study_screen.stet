@@ -1,12 +1,16 @@
 // One study, as analysts see it. It follows the verdicts as they're saved.
+import browser
 import fields
+import icons { Icon }
 import router
 import extra/data_table { DataTable }
 import widgets/relative_time { RelativeTime }
 import ../../share/scoring { Range }
+import ../../src/reports
 import ../../src/studies { Overview, SearchSummary, Summary }
 import ./layout { Shell }
 import ./report_actions { DeleteButton, PauseButton }
+import ./report_sheet
 import ./result_cells { RangeCell, ResultBadge }
 import ./standing { Scoreboard, Side }
 import ./wording { judged_words, outcome_words, progress_words, settled_words }
@@ -54,6 +58,15 @@ view StudyActions(study: Overview) {
   Summary { id, name, range, is_paused, judged_count, .. } = study.summary
 
   <div class="row">
+    <button
+      class="ghost"
+      on.click={
+        all_reports = await Server.reports.of_study(id)
+        Files.download(File([report_sheet.text(all_reports)], "study.csv"))
+      }
+    >
+      <Icon name={icons.download}/>"Download CSV"
+    </button>
     if study.may_manage and range.outcome() is :open {
       <PauseButton is_paused={is_paused} on.change={await Server.studies.set_paused(id, value)}/>
     }
