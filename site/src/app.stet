@@ -8,6 +8,7 @@ import ./account_screen
 import ./contests_screen
 import ./judge_screen
 import ./new_contest_screen
+import ./new_study_screen
 import ./people_screen
 import ./queue_screen
 import ./report_screen

@@ -33,6 +33,7 @@ view StudiesScreen() at "/studies" in Shell {
       <h1>"Studies"</h1>
       <p>"An old matching method against a new one, over many searches at once."</p>
     </hgroup>
+    <a class="button primary" href="/studies/new"><Icon name={icons.plus}/>"New study"</a>
   </header>
   if @summaries.is_empty() { <NoStudies/> } else { <StudyTable rows={@summaries.map(row_for)}/> }
 }
@@ -41,7 +42,10 @@ view NoStudies() {
   <div class="empty">
     <Icon name={icons.layers}/>
     <h2>"No studies yet"</h2>
-    <p>"A study adds up the margins of many searches, and has one result."</p>
+    <p>
+      <a href="/studies/new">"Enter a file of searches"</a>
+      ", and their margins will add up to one result."
+    </p>
   </div>
 }
 
