@@ -1,9 +1,11 @@
 #!/usr/bin/env python3
 # Fills the built server with contests whose ads are as long as they may be. Then it judges some at
 # random, and compares each step with a plain model that lists every lead that can still happen.
-import http.client, json, os, random, re, subprocess, time, uuid
+# It does the same with studies, whose files are as large as they may be.
+import csv, http.client, io, json, os, random, re, subprocess, time, uuid
 
 CONTESTS, JUDGED = 300, 40
+LARGEST_STUDIES, SMALL_STUDIES, FILE_BYTES = 10, 20, 1_000_000
 PASSWORD = "a-long-test-password"
 
 
@@ -12,18 +14,29 @@ class Client:
         self.cookie = ""
 
     def call(self, export, **arguments):
+        return self.post(export, "application/json", json.dumps(arguments, ensure_ascii=False).encode())
+
+    def upload(self, export, file, status=200, **arguments):
+        boundary = uuid.uuid4().hex
+        body = (
+            f'--{boundary}\r\nContent-Disposition: form-data; name="arguments"\r\n\r\n'
+            f'{json.dumps(dict(arguments, file=1))}\r\n'
+            f'--{boundary}\r\nContent-Disposition: form-data; name="file"; filename="study.csv"\r\n\r\n'
+        ).encode() + file + f"\r\n--{boundary}--\r\n".encode()
+        return self.post(export, f"multipart/form-data; boundary={boundary}", body, status)
+
+    def post(self, export, content_type, body, status=200):
         connection = http.client.HTTPConnection("127.0.0.1", int(os.environ["PORT"]), timeout=30)
         headers = {
-            "Content-Type": "application/json",
+            "Content-Type": content_type,
             "Origin": os.environ["URL"].rstrip("/"),
             "Idempotency-Key": str(uuid.uuid4()),
             "Cookie": self.cookie,
         }
-        body = json.dumps(arguments, ensure_ascii=False).encode()
         connection.request("POST", f"/_calls/{export}", body, headers)
         reply = connection.getresponse()
         text = reply.read()
-        assert reply.status < 300, (export, reply.status, text)
+        assert reply.status == status, (export, reply.status, text)
         if cookies := reply.headers.get_all("Set-Cookie"):
             self.cookie = "; ".join(cookie.split(";")[0] for cookie in cookies)
         return json.loads(text or "null")
@@ -67,11 +80,16 @@ def enter(admin):
     return admin.call("contests/enter", proposal=proposal), old, new
 
 
-def judge_to_the_end(admin, reviewer, contest_id, old, new):
+# What each ad adds to the new method's lead if it's suitable, in alphabetical order.
+def swings(old, new):
     def points(ranking, ad):
         return 10 - ranking.index(ad) if ad in ranking else 0
 
-    unjudged = {ad: points(new, ad) - points(old, ad) for ad in sorted(old + new)}
+    return {ad: points(new, ad) - points(old, ad) for ad in sorted(old + new)}
+
+
+def judge_to_the_end(admin, reviewer, contest_id, old, new):
+    unjudged = swings(old, new)
     lead = 0
     while True:
         leads = {lead}
@@ -96,10 +114,92 @@ def judge_to_the_end(admin, reviewer, contest_id, old, new):
         lead += swing if verdict == "suitable" else 0
 
 
+# Returns the study's id, and each search's swings. Some searches' rankings barely differ.
+def enter_study(admin, search_count, summary_length):
+    searches, rows = {}, []
+    for number in range(search_count):
+        pool = "ABCDEFGHIJKLMNOPQRSTUVWXYZ"[: random.randint(10, 26)]
+        old, new = random.sample(pool, 10), random.sample(pool, 10)
+        if random.random() < 0.5:
+            start = random.randint(0, 9)
+            new = old[:start] + random.sample(old[start:], 10 - start)
+        search = f"search {number:03}"
+        searches[search] = swings(old, new)
+        for method, ranking in [("old", old), ("new", new)]:
+            for place, ad in enumerate(ranking, 1):
+                rows.append([search, method, place, ad, ('𠮷"' * summary_length)[:summary_length]])
+
+    random.shuffle(rows)
+    text = io.StringIO()
+    csv.writer(text).writerows([["Search", "Method", "Place", "Title", "Summary"]] + rows)
+    file = text.getvalue().encode()
+    if search_count == 100:
+        assert 0.99 * FILE_BYTES < len(file) <= FILE_BYTES
+        file = file.ljust(FILE_BYTES)
+    return admin.upload("studies/enter", file, names=dict(name="n" * 120)), searches
+
+
+def judge_study_to_the_end(admin, reviewer, study_id, unjudged):
+    lead = 0
+    while True:
+        # Bit n is set if the lead can end as n - 5,500, which is the least that it could ever be.
+        leads = 1 << (lead + 5_500)
+        for ads in unjudged.values():
+            for swing in ads.values():
+                leads |= leads << swing if swing > 0 else leads >> -swing
+        low, high = (leads & -leads).bit_length() - 5_501, leads.bit_length() - 5_501
+
+        page = admin.call("studies/get", id=study_id)
+        assert page["summary"]["range"] == {"low": low, "high": high}
+        assert page["new_score"] - page["old_score"] == lead
+
+        gaps = {search: max(map(abs, ads.values()), default=0) for search, ads in unjudged.items()}
+        is_open = not (low > 0 or high < 0 or low == high)
+        asking = [search for search in gaps if is_open and gaps[search] >= max(gaps.values()) / 2]
+        ids = {it["search"]: it["id"] for it in page["searches"]}
+        queue = reviewer.call("judging/queue")
+        assert [it["search"] for it in queue if it["id"] == ids.get(it["search"])] == asking
+        assert sorted(it["search"] for it in page["searches"] if it["progress"] == "with_reviewers") == asking
+        if not asking:
+            return
+
+        search = random.choice(asking)
+        ad = max(unjudged[search], key=lambda ad: abs(unjudged[search][ad]))
+        offer = reviewer.call("judging/question", id=ids[search])["offer"]
+        assert offer["ad"]["title"] == ad
+        verdict = random.choice(["suitable", "unsuitable"])
+        reviewer.call("judging/judge", id=ids[search], number=offer["number"], verdict=verdict)
+        swing = unjudged[search].pop(ad)
+        lead += swing if verdict == "suitable" else 0
+
+
+def check_studies(admin, reviewer):
+    for _ in range(SMALL_STUDIES):
+        judge_study_to_the_end(admin, reviewer, *enter_study(admin, random.randint(2, 6), 0))
+
+    study_id, searches = enter_study(admin, 100, 158)
+    ad_count = sum(map(len, searches.values()))
+    judge_study_to_the_end(admin, reviewer, study_id, searches)
+    assert sum(len(it["ads"]) for it in admin.call("reports/of_study", id=study_id)) == ad_count
+
+    more = [enter_study(admin, 100, 158)[0] for _ in range(LARGEST_STUDIES)]
+    assert len(admin.call("studies/list")) == SMALL_STUDIES + 1 + LARGEST_STUDIES
+    assert len(reviewer.call("judging/queue")) > 50 * LARGEST_STUDIES
+    for study_id in more:
+        admin.call("studies/delete", id=study_id)
+
+    # The most bad rows, and the most bad searches, that a file has room for.
+    heading = b"Search,Method,Place,Title\n"
+    for rows in [b"x\n" * 499_980, b"".join(b"%d,old,1,A\n" % n for n in range(63_000))]:
+        refusal = admin.upload("studies/enter", heading + rows, status=400, names=dict(name="n"))
+        assert "That's the first of" in json.dumps(refusal)
+
+
 def main():
     random.seed(1)
     admin = eventually(lambda: signed_in("admin@example.com"))
     reviewer = invite_reviewer(admin)
+    check_studies(admin, reviewer)
     contests = [enter(admin) for _ in range(CONTESTS)]
     for contest in contests[:JUDGED]:
         judge_to_the_end(admin, reviewer, *contest)
