@@ -58,6 +58,8 @@ pub fn Entry.range(self) -> Range {
 }
 
 pub fn range(entries: [Entry]) -> Range {
+  claim -list_size * entries.size <= result.low <= result.high <= list_size * entries.size
+
   Range {
     low: entries.sum(entry => entry.range().low),
     high: entries.sum(entry => entry.range().high),
@@ -76,6 +78,7 @@ pub fn outcome(entries: [Entry]) -> Outcome { range(entries).outcome() }
 // Returns the position of the ad to offer reviewers, or none if the contest is settled. Of two with
 // the same gap, it's the earlier.
 pub fn next_to_judge(entries: [Entry]) -> Size? {
+  claim (result is none) == (outcome(entries) is not :open)
   claim if result is some(at) {
     at < entries.size
       and entries[at].verdict is none
@@ -112,8 +115,14 @@ fn widest(stakes: [Int]) -> Size? {
 // ## Studies
 // Each search has its own entries, so an ad that's in two is judged separately for each.
 
+pub const fewest_searches = 2
+pub const most_searches = 100
+
 // A study's lead is the sum of its searches' leads.
 pub fn study_range(searches: [List<Entry>]) -> Range {
+  require searches.size <= most_searches
+  claim never panics
+
   Range {
     low: searches.sum(search => range(search).low),
     high: searches.sum(search => range(search).high),
@@ -122,6 +131,8 @@ pub fn study_range(searches: [List<Entry>]) -> Range {
 
 // The widest unjudged gap in a whole study, or none once it's settled.
 pub fn widest_open_gap(searches: [List<Entry>]) -> Int? {
+  require searches.size <= most_searches
+  claim never panics
   claim (result is none) == (study_range(searches).outcome() is not :open)
   claim if result is some(gap) {
     every search in searches {
@@ -133,7 +144,25 @@ pub fn widest_open_gap(searches: [List<Entry>]) -> Int? {
   }
 
   if study_range(searches).outcome() is not :open { return none }
-  searches.flat_map(search => search.map(entry => entry.at_stake())).max()
+  proof an_open_study_has_a_gap(searches)
+  searches.map(search => widest_gap(search)).max()
+}
+
+// The widest unjudged gap in one search, which is 0 if nothing there needs a verdict.
+fn widest_gap(search: [Entry]) -> Int {
+  claim every entry in search { entry.at_stake() <= result }
+  claim result == 0 or any entry in search { entry.needs_verdict() and entry.gap() == result }
+
+  search.map(entry => entry.at_stake()).max() else 0
+}
+
+proof fn an_open_study_has_a_gap(searches: [List<Entry>]) {
+  require searches.size <= most_searches and study_range(searches).outcome() is :open
+  claim any search in searches { widest_gap(search) > 0 }
+
+  prove every search in searches {
+    widest_gap(search) > 0 or range(search).low == range(search).high
+  }
 }
 
 // Returns the position of the ad that one of a study's searches offers, given the study's

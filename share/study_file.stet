@@ -2,15 +2,11 @@
 import unicode
 import ./ads { Ad, Identity }
 import ./lineup { BadRanking, Lineup }
-import ./scoring { list_size, Method }
+import ./scoring { fewest_searches, list_size, Method, most_searches }
 import ./searches { Search, SeekerNote }
 import ./study_rows { BadStudy, Problem, Row }
 
 pub const max_bytes = 1_000_000
-pub const fewest_searches = 2
-pub const most_searches = 100
-
-pub const too_large: Text = "Keep it to {max_bytes.with_commas()} bytes."
 
 pub data ListedSearch { search: Search, note: SeekerNote, lineup: Lineup }
 
@@ -19,7 +15,10 @@ pub data ListedSearch { search: Search, note: SeekerNote, lineup: Lineup }
 pub fn read(file: [u8]) -> List<ListedSearch> {
   claim if succeeds { 2 <= result.size <= 100 }
 
-  if file.size > max_bytes { fail study_rows.refusal(too_large) }
+  if file.size > max_bytes {
+    fail study_rows.refusal("Keep it to {max_bytes.with_commas()} bytes.")
+  }
+
   text = file.utf8() else fail study_rows.refusal("It isn't UTF-8 text. Save it as “CSV UTF-8”.")
   groups = by_search(study_rows.read(text))
 
@@ -29,7 +28,9 @@ pub fn read(file: [u8]) -> List<ListedSearch> {
     problems.push(study_rows.about_file("{needed} This has {groups.size.with_commas()}."))
   }
 
-  for rows in groups {
+  for done, rows in groups {
+    invariant not problems.is_empty() or (listed.size == done and 2 <= groups.size <= 100)
+
     search = search_from(rows) catch problem {
       problems.push(problem)
       continue

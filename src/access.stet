@@ -103,6 +103,16 @@ pub fn study_to_manage(db: State, analyst: Staff, tx: Tx, id: Str) -> Study {
   saved
 }
 
+// One of the searches that a study lists.
+pub fn search(db: State, _analyst: Staff, study_id: Str, saved: Study, id: Str) -> Contest {
+  found = db.contests.get(id) else panic("a search is only deleted with its study")
+  if db.study_ids.get(id) != study_id or found.author_id != saved.author_id {
+    panic("a search is entered with its study")
+  }
+
+  found
+}
+
 // The placings and verdicts of each of a study's searches.
 pub fn searches(db: State, analyst: Staff, saved: Study) -> List<List<Entry>> {
   claim succeeds == not db.was_made_reviewer(analyst.id)
@@ -126,6 +136,12 @@ pub fn reviewer(db: State, user_id: Str, rank: Int) -> Reviewer {
 
 // The contests that this reviewer can give a verdict in now, with their ids, oldest first.
 pub fn contests_to_judge(db: State, reviewer: Reviewer) -> List<(Text, Contest)> {
+  claim every id: Text {
+    if db.contests.row(id) is some(contest) and db.ad_on_offer(id) is not none {
+      db.could_have_seen(reviewer.id, contest) or any (listed, _) in result { listed == id }
+    }
+  }
+
   db.contests_asking().filter_map(id => {
     contest = try db.contests.get(id)
     if db.could_have_seen(reviewer.id, contest) { none } else { some((copy id, contest)) }

@@ -26,7 +26,12 @@ import ./studies
 
 // Only these can look at which method returned an ad. The first takes an analyst, and the others
 // say just what's on offer.
-claim never uses private_rows.read_as except [access.rankings, state.State.ad_on_offer, state.State.contests_asking]
+claim never uses private_rows.read_as except [
+  access.rankings,
+  state.State.ad_on_offer,
+  state.State.contests_asking,
+]
+
 claim never uses private_rows.Private.read_for_index
 
 // Only these queries get the rankings whole.

@@ -1,6 +1,9 @@
 // What the scoring promises, in terms of every way that the remaining ads could be judged.
 // `final_lead` is written from the brief, and on purpose shares no arithmetic with the scoring.
-import ../share/scoring { Entry, Place, Verdict, next_to_judge, outcome, range, score }
+import ../share/scoring {
+  Entry, Place, Verdict, next_in_study, next_to_judge, outcome, range, score, study_range,
+  widest_open_gap,
+}
 
 spec fn worth(place: Place?) -> Int {
   if place is some(number) { [10, 9, 8, 7, 6, 5, 4, 3, 2, 1][number - 1] } else { 0 }
@@ -125,4 +128,113 @@ pub proof fn swapping_the_methods_offers_the_same_ad(entries: [Entry]) {
 
   swapping_mirrors_the_range(entries)
   prove swapped(entries).map(it => it.at_stake()) == entries.map(it => it.at_stake())
+}
+
+// ## Studies
+
+spec fn total_lead(endings: [List<Entry>]) -> Int { endings.sum(ending => final_lead(ending)) }
+
+spec fn can_all_end_as(searches: [List<Entry>], endings: [List<Entry>]) -> Bool {
+  endings.size == searches.size
+    and every i in 0..searches.size { can_end_as(searches[i], endings[i]) }
+}
+
+pub proof fn every_total_is_in_range(searches: [List<Entry>], endings: [List<Entry>]) {
+  require searches.size <= 100 and can_all_end_as(searches, endings)
+  claim study_range(searches).low <= total_lead(endings) <= study_range(searches).high
+
+  if searches.size > 0 {
+    last = searches.size - 1
+    every_total_is_in_range(searches[..last], endings[..last])
+    every_ending_is_in_range(searches[last], endings[last])
+  }
+}
+
+pub proof fn no_ending_upsets_a_study(searches: [List<Entry>], endings: [List<Entry>]) {
+  require searches.size <= 100 and can_all_end_as(searches, endings)
+  claim if study_range(searches).outcome() is :new_wins { total_lead(endings) > 0 }
+  claim if study_range(searches).outcome() is :old_wins { total_lead(endings) < 0 }
+  claim if study_range(searches).outcome() is :tie { total_lead(endings) == 0 }
+
+  every_total_is_in_range(searches, endings)
+}
+
+spec fn best_total(searches: [List<Entry>], favors_new: Bool) -> Int {
+  searches.sum(search => final_lead(best_ending(search, favors_new)))
+}
+
+// `both_ends_can_happen` shows that each search can end as its `best_ending`.
+pub proof fn both_ends_of_a_study_can_happen(searches: [List<Entry>], favors_new: Bool) {
+  require searches.size <= 100
+  claim best_total(searches, favors_new)
+    == if favors_new { study_range(searches).high } else { study_range(searches).low }
+
+  prove every search in searches {
+    final_lead(best_ending(search, favors_new))
+      == if favors_new { range(search).high } else { range(search).low }
+  } by {
+    both_ends_can_happen(search, favors_new)
+  }
+
+  if favors_new {
+    prove best_total(searches, favors_new) == searches.sum(search => range(search).high)
+  } else {
+    prove best_total(searches, favors_new) == searches.sum(search => range(search).low)
+  }
+}
+
+pub proof fn no_study_is_kept_waiting(searches: [List<Entry>]) {
+  require searches.size <= 100
+  claim study_range(searches).outcome() is :new_wins or best_total(searches, false) <= 0
+  claim study_range(searches).outcome() is :old_wins or best_total(searches, true) >= 0
+
+  both_ends_of_a_study_can_happen(searches, false)
+  both_ends_of_a_study_can_happen(searches, true)
+}
+
+// The harm that waiting could do: an open study in which every search waits for another.
+pub proof fn a_study_asks_until_it_is_settled(searches: [List<Entry>]) {
+  require searches.size <= 100
+  claim (study_range(searches).outcome() is :open)
+    == any search in searches { next_in_study(search, widest_open_gap(searches)) is not none }
+}
+
+spec fn all_swapped(searches: [List<Entry>]) -> [List<Entry>] {
+  searches.map(search => swapped(search))
+}
+
+proof fn adding_a_search(searches: [List<Entry>]) {
+  require 0 < searches.size <= 100
+
+  spec last = searches.size - 1
+  claim study_range(searches).low == study_range(searches[..last]).low + range(searches[last]).low
+  claim study_range(searches).high
+    == study_range(searches[..last]).high + range(searches[last]).high
+}
+
+proof fn swapping_mirrors_a_study(searches: [List<Entry>]) {
+  require searches.size <= 100
+  claim study_range(all_swapped(searches)).low == -study_range(searches).high
+  claim study_range(all_swapped(searches)).high == -study_range(searches).low
+
+  if searches.size > 0 {
+    last = searches.size - 1
+    swapping_mirrors_a_study(searches[..last])
+    swapping_mirrors_the_range(searches[last])
+    prove all_swapped(searches)[..last] == all_swapped(searches[..last])
+    prove all_swapped(searches)[last] == swapped(searches[last])
+    adding_a_search(searches)
+    adding_a_search(all_swapped(searches))
+  }
+}
+
+pub proof fn swapping_a_studys_methods_offers_the_same_ads(
+  search: [Entry],
+  searches: [List<Entry>],
+) {
+  require searches.size <= 100
+  claim next_in_study(swapped(search), widest_open_gap(all_swapped(searches)))
+    == next_in_study(search, widest_open_gap(searches))
+
+  swapping_mirrors_a_study(searches)
 }

@@ -10,9 +10,8 @@ import server/saved_state
 import server/store
 import ../share/ads { Ad, Identity }
 import ../share/lineup { Placing, Placings }
-import ../share/scoring { Entry, Verdict }
+import ../share/scoring { Entry, fewest_searches, most_searches, Verdict }
 import ../share/searches { Search, SeekerNote }
-import ../share/study_file { fewest_searches, most_searches }
 import ./example
 import ./roles { Role }
 
@@ -128,6 +127,9 @@ pub fn State.ad_on_offer(self, contest_id: Str) -> Size? {
 // `ad_on_offer` would read it again for each of its searches.
 pub fn State.contests_asking(self) -> List<Text> {
   claim result == @contests.all().keys().filter(id => @ad_on_offer(id) is not none)
+  claim every id: Text {
+    if @contests.has(id) and @ad_on_offer(id) is not none { result.has(id) }
+  }
 
   gaps = Map.of(@studies.all().keys(), id => (id, @study_gap(id)))
   @contests.all().keys().filter(id => {

@@ -31,6 +31,26 @@ export mutation enter(
   id = tx.new_id()
   var search_ids = List<Text>()
   for at, contest in contests {
+    invariant search_ids.size == at
+    invariant every i in 0..at {
+      not (old db).contests.has(search_ids[i])
+        and not (old db).study_ids.has(search_ids[i])
+        and db.contests.row(search_ids[i]) == contests[i]
+        and db.study_ids.row(search_ids[i]) == id
+    }
+
+    invariant every other: Text {
+      search_ids.has(other)
+        or (db.contests.row(other) == (old db).contests.row(other)
+          and db.study_ids.row(other) == (old db).study_ids.row(other))
+    }
+
+    invariant every i in 0..at {
+      every ad in contests[i].ads {
+        db.ad_dates.row(ad.identity()) is some(since) and since <= tx.now
+      }
+    }
+
     search_id = tx.new_id()
     rankings = Rankings { old_name, new_name, placings: listed[at].lineup.placings }
     db.date_ads(contest.ads, tx.now)
@@ -86,7 +106,7 @@ export mutation delete(analyst: Staff, edit db: State, edit tx: Tx, id: Text) {
   }
 
   for search_id in study.search_ids {
-    db.delete_contest(search_id, access.contest(db, analyst, search_id))
+    db.delete_contest(search_id, access.search(db, analyst, id, study, search_id))
     db.study_ids.remove(search_id)
   }
 
@@ -188,7 +208,7 @@ export query get(analyst: Staff, db: State, id: Text) -> Overview {
   (gap, is_paused) = (scoring.widest_open_gap(searches), db.paused_studies.has(id))
   listed = List.filled_by(searches.size, at => SearchSummary {
     id: study.search_ids[at],
-    search: access.contest(db, analyst, study.search_ids[at]).search,
+    search: access.search(db, analyst, id, study, study.search_ids[at]).search,
     range: scoring.range(searches[at]),
     progress: scoring.progress(searches[at], gap, is_paused),
     judged_count: judged_in(searches[at]),

@@ -4,16 +4,15 @@ import icons { Icon }
 import router
 import uploads
 import extra/data_table
-import ../../share/study_file { fewest_searches, max_bytes, most_searches }
+import ../../share/scoring { fewest_searches, most_searches }
+import ../../share/study_file { max_bytes }
 import ../../share/study_rows { Column, Problem }
 import ../../src/studies { Names }
 import ./layout { Field, Shell }
 
 // A file that has been chosen and read. What's sent is the bytes that were checked, even if the
 // file has been edited since.
-type Checked =
-  | accepted(bytes: List<u8>, search_count: Int, ad_count: Int)
-  | refused(List<Problem>)
+type Checked = accepted(bytes: List<u8>, search_count: Int, ad_count: Int) | refused(List<Problem>)
 
 view NewStudyScreen() at "/studies/new" in Shell {
   var file_name = ""
@@ -39,9 +38,13 @@ view NewStudyScreen() at "/studies/new" in Shell {
   <header>
     <hgroup>
       <h1>"New study"</h1>
-      <p>"Compare two methods over {fewest_searches} to {most_searches} searches, with one result."</p>
+      <p>
+        "Compare two methods over {fewest_searches} to {most_searches} searches, with one result."
+      </p>
     </hgroup>
   </header>
+
+  // allow(unchecked-edit): the fields start blank, and this only adds a study
   <form
     on.submit={
       await start(form)

@@ -1,4 +1,5 @@
-// The top of a report or a study: the result so far, the scores, and the range of possible outcomes.
+// The top of a report or a study: the result so far, the scores, and the range of possible
+// outcomes.
 import icons { Icon }
 import ../../share/scoring { Method, Progress, Range }
 import ../../src/reports { Report }
