@@ -181,6 +181,9 @@ pub fn next_in_study(search: [Entry], study_gap: Int?) -> Size? {
 pub type Progress = with_reviewers | waiting | paused | not_needed
 
 pub fn progress(search: [Entry], study_gap: Int?, is_paused: Bool) -> Progress {
+  claim (result is :with_reviewers)
+    == (not is_paused and next_in_study(search, study_gap) is not none)
+
   if study_gap is none or not search.any(entry => entry.needs_verdict()) { return :not_needed }
   if is_paused { return :paused }
   if next_in_study(search, study_gap) is none { :waiting } else { :with_reviewers }

@@ -1,20 +1,30 @@
-// Proves that reviewers learn nothing from the rankings except which ad is on offer.
+// Proves that reviewers learn nothing from the rankings or the studies except which ad is on offer.
 //
-// Each function makes one of their calls twice, the second time with any other rankings in place of
-// all the saved ones. So the methods, their names, the gaps, the scores and the results may all
-// differ. Nothing calls this code. Add a function here for each new export in judging.stet.
+// Each function makes one of their calls twice, the second time with any others in place of all the
+// saved ones. So the methods, their names, the gaps, the scores and the results may all differ, and
+// so may which searches are in a study. Nothing calls this code. Add a function here for each new
+// export in judging.stet.
 import server/backend { Tx, User }
 import server/private_rows { Private }
 import server/store
 import ../share/scoring { Verdict }
 import ./judging
-import ./state { Rankings, State }
+import ./state { Rankings, State, Study }
 
-pub type AllRankings = store.Table<Text, Private<Rankings>>
+// All that's saved about the rankings and the studies.
+pub data Secrets {
+  rankings: store.Table<Text, Private<Rankings>>,
+  studies: store.Table<Text, Study>,
+  study_ids: store.Table<Text, Text>,
+  paused_studies: store.Table<Text, Moment>,
+}
 
-fn with_rankings(db: State, rankings: AllRankings) -> State {
+fn with_secrets(db: State, secrets: Secrets) -> State {
   var other = copy db
-  other.rankings = copy rankings
+  other.rankings = copy secrets.rankings
+  other.studies = copy secrets.studies
+  other.study_ids = copy secrets.study_ids
+  other.paused_studies = copy secrets.paused_studies
   other
 }
 
@@ -25,11 +35,10 @@ fn reply_to<T, E>(call: fn() -> T fails E) -> Reply<T, E> {
   :answered(call() catch refusal { return :refused(refusal) })
 }
 
-pub fn queue_is_blind(user: User, db: State, rankings: AllRankings) -> ProofOnly<Bool>
-    fails nothing {
+pub fn queue_is_blind(user: User, db: State, secrets: Secrets) -> ProofOnly<Bool> fails nothing {
   claim result
 
-  other = with_rankings(db, rankings)
+  other = with_secrets(db, secrets)
   first = reply_to(() => judging.queue(user, db))
   second = reply_to(() => judging.queue(user, other))
   proof_only(
@@ -41,11 +50,11 @@ pub fn queue_is_blind(user: User, db: State, rankings: AllRankings) -> ProofOnly
   )
 }
 
-pub fn question_is_blind(user: User, db: State, rankings: AllRankings, id: Text) -> ProofOnly<Bool>
+pub fn question_is_blind(user: User, db: State, secrets: Secrets, id: Text) -> ProofOnly<Bool>
     fails nothing {
   claim result
 
-  other = with_rankings(db, rankings)
+  other = with_secrets(db, secrets)
   first = reply_to(() => judging.question(user, db, id))
   second = reply_to(() => judging.question(user, other, id))
   proof_only(db.ad_on_offer(id) != other.ad_on_offer(id) or identical(first, second))
@@ -54,14 +63,14 @@ pub fn question_is_blind(user: User, db: State, rankings: AllRankings, id: Text)
 pub fn judge_is_blind(
   edit db: State,
   edit tx: Tx,
-  rankings: AllRankings,
+  secrets: Secrets,
   id: Text,
   number: Int,
   verdict: Verdict,
 ) -> ProofOnly<Bool> fails nothing {
   claim result
 
-  var other = with_rankings(db, rankings), other_tx = copy tx
+  var other = with_secrets(db, secrets), other_tx = copy tx
   if db.ad_on_offer(id) != other.ad_on_offer(id) { return proof_only(true) }
 
   first = reply_to(() => judging.judge(edit db, edit tx, id, number, verdict))
@@ -76,11 +85,10 @@ pub fn judge_is_blind(
   )
 }
 
-pub fn history_is_blind(user: User, db: State, rankings: AllRankings) -> ProofOnly<Bool>
-    fails nothing {
+pub fn history_is_blind(user: User, db: State, secrets: Secrets) -> ProofOnly<Bool> fails nothing {
   claim result
 
-  other = with_rankings(db, rankings)
+  other = with_secrets(db, secrets)
   first = reply_to(() => judging.history(user, db))
   second = reply_to(() => judging.history(user, other))
   proof_only(identical(first, second))

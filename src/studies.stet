@@ -14,6 +14,13 @@ import ./state { Contest, MethodName, Rankings, SearchIds, State, Study, StudyNa
 
 pub data Names { name: StudyName, old_name: MethodName = "", new_name: MethodName = "" }
 
+spec fn is_saved_as(listed: ListedSearch, db: State, id: Str) -> Bool {
+  db.contests.row(id) is some(contest)
+    and (contest.search, contest.note) == (listed.search, listed.note)
+    and contest.ads == listed.lineup.ads
+    and db.saved_placings(id) == listed.lineup.placings
+}
+
 // Returns the new study's id.
 export mutation enter(
   _analyst: Staff,
@@ -22,6 +29,15 @@ export mutation enter(
   names: Names,
   file: calls.Upload<1_000_000>,
 ) -> Text {
+  claim succeeds == (study_file.read(file.bytes) succeeds)
+
+  // It has every search that was read from the file, and no others.
+  claim if succeeds and study_file.read(file.bytes) returns in_file {
+    db.studies.row(result) is some(study)
+      and study.search_ids.size == in_file.size
+      and every at in 0..in_file.size { is_saved_as(in_file[at], db, study.search_ids[at]) }
+  }
+
   listed = study_file.read(file.bytes) catch bad {
     fail calls.invalid(refusal_words(bad.problems), field: "file")
   }
@@ -39,6 +55,7 @@ export mutation enter(
         and db.study_ids.row(search_ids[i]) == id
     }
 
+    invariant every i in 0..at { is_saved_as(listed[i], db, search_ids[i]) }
     invariant every other: Text {
       search_ids.has(other)
         or (db.contests.row(other) == (old db).contests.row(other)
@@ -180,6 +197,11 @@ pub data SearchSummary {
   ad_count: Int,
 }
 
+spec fn is_true_of(listed: SearchSummary, db: State) -> Bool {
+  listed.range == scoring.range(db.saved_entries(listed.id))
+    and (listed.progress is :with_reviewers) == (db.ad_on_offer(listed.id) is not none)
+}
+
 // `searches` begins with the best for the old method.
 pub data Overview {
   summary: Summary,
@@ -199,22 +221,17 @@ export query get(analyst: Staff, db: State, id: Text) -> Overview {
       and result.new_score == saved.sum(search => scoring.score(search, :new_method))
   }
 
-  claim fails or every listed in result.searches {
-    listed.range == scoring.range(db.saved_entries(listed.id))
+  claim fails or every listed in result.searches { is_true_of(listed, db) }
+  claim if succeeds and db.studies.row(id) is some(saved_study) {
+    result.searches.size == saved_study.search_ids.size
+      and every search_id in saved_study.search_ids {
+        any listed in result.searches { listed.id == search_id }
+      }
   }
 
   study = access.study(db, analyst, id)
   searches = access.searches(db, analyst, study)
-  (gap, is_paused) = (scoring.widest_open_gap(searches), db.paused_studies.has(id))
-  listed = List.filled_by(searches.size, at => SearchSummary {
-    id: study.search_ids[at],
-    search: access.search(db, analyst, id, study, study.search_ids[at]).search,
-    range: scoring.range(searches[at]),
-    progress: scoring.progress(searches[at], gap, is_paused),
-    judged_count: judged_in(searches[at]),
-    ad_count: searches[at].size,
-  })
-
+  listed = search_summaries(db, analyst, id, study, searches)
   unjudged = searches.map(search => search.map(entry => Entry { ..entry, verdict: none }))
   Overview {
     summary: summary_of(db, analyst, id, study, searches),
@@ -224,4 +241,27 @@ export query get(analyst: Staff, db: State, id: Text) -> Overview {
     first_range: scoring.study_range(unjudged),
     searches: listed.sorted_by(it => (it.range.low + it.range.high, unicode.name_key(it.search))),
   }
+}
+
+fn search_summaries(
+  db: State,
+  analyst: Staff,
+  id: Str,
+  study: Study,
+  searches: [List<Entry>],
+) -> List<SearchSummary> {
+  proved require db.studies.row(id) == study and searches == db.saved_searches(id)
+  claim result.size == study.search_ids.size
+  claim every at in 0..result.size { result[at].id == study.search_ids[at] }
+  claim every listed in result { is_true_of(listed, db) }
+
+  (gap, is_paused) = (scoring.widest_open_gap(searches), db.paused_studies.has(id))
+  List.filled_by(searches.size, at => SearchSummary {
+    id: study.search_ids[at],
+    search: access.search(db, analyst, id, study, study.search_ids[at]).search,
+    range: scoring.range(searches[at]),
+    progress: scoring.progress(searches[at], gap, is_paused),
+    judged_count: judged_in(searches[at]),
+    ad_count: searches[at].size,
+  })
 }
