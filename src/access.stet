@@ -136,13 +136,22 @@ pub fn reviewer(db: State, user_id: Str, rank: Int) -> Reviewer {
 
 // The contests that this reviewer can give a verdict in now, with their ids, oldest first.
 pub fn contests_to_judge(db: State, reviewer: Reviewer) -> List<(Text, Contest)> {
+  // Asking each contest in turn would be slower, but gives the same list.
+  claim identical(result, db.contests.all().keys().filter_map(id => {
+    if db.ad_on_offer(id) is none { return none }
+    contest = try db.contests.get(id)
+    if db.could_have_seen(reviewer.id, contest) { none } else { some((copy id, contest)) }
+  }))
+
   claim every id: Text {
     if db.contests.row(id) is some(contest) and db.ad_on_offer(id) is not none {
       db.could_have_seen(reviewer.id, contest) or any (listed, _) in result { listed == id }
     }
   }
 
-  db.contests_asking().filter_map(id => {
+  asking = db.contests_asking()
+  db.contests.all().keys().filter_map(id => {
+    if not asking.has(id) { return none }
     contest = try db.contests.get(id)
     if db.could_have_seen(reviewer.id, contest) { none } else { some((copy id, contest)) }
   })

@@ -123,19 +123,18 @@ pub fn State.ad_on_offer(self, contest_id: Str) -> Size? {
   scoring.next_to_judge(@read_entries(contest_id))
 }
 
-// The ids of the contests that have an ad on offer, oldest first. This reads each study once, where
+// The ids of the contests that have an ad on offer. This reads each study once, where
 // `ad_on_offer` would read it again for each of its searches.
-pub fn State.contests_asking(self) -> List<Text> {
-  claim result == @contests.all().keys().filter(id => @ad_on_offer(id) is not none)
+pub fn State.contests_asking(self) -> Set<Text> {
   claim every id: Text {
-    if @contests.has(id) and @ad_on_offer(id) is not none { result.has(id) }
+    result.has(id) == (@contests.has(id) and @ad_on_offer(id) is not none)
   }
 
   gaps = Map.of(@studies.all().keys(), id => (id, @study_gap(id)))
-  @contests.all().keys().filter(id => {
+  Set.of(@contests.all().keys().filter(id => {
     study_id = @study_ids.get(id) else return @ad_on_offer(id) is not none
     scoring.next_in_study(@read_entries(id), gaps[study_id]) is not none
-  })
+  }))
 }
 
 // The gap that a study's searches are measured against, or none if it asks about nothing.

@@ -44,6 +44,13 @@ export mutation enter(
 
   Names { name, old_name, new_name } = names
   contests = listed.map(it => contest_for(it, db, tx))
+  db.date_ads(contests.flat_map(it => it.ads), tx.now)
+  prove every contest in contests {
+    every ad in contest.ads {
+      db.ad_dates.row(ad.identity()) is some(since) and since <= tx.now
+    }
+  }
+
   id = tx.new_id()
   var search_ids = List<Text>()
   for at, contest in contests {
@@ -62,15 +69,8 @@ export mutation enter(
           and db.study_ids.row(other) == (old db).study_ids.row(other))
     }
 
-    invariant every i in 0..at {
-      every ad in contests[i].ads {
-        db.ad_dates.row(ad.identity()) is some(since) and since <= tx.now
-      }
-    }
-
     search_id = tx.new_id()
     rankings = Rankings { old_name, new_name, placings: listed[at].lineup.placings }
-    db.date_ads(contest.ads, tx.now)
     db.contests.insert(search_id, contest)
     db.rankings.insert(search_id, Private(state.analysts, rankings))
     db.study_ids.insert(search_id, id)
