@@ -33,7 +33,7 @@ A *contest* is one sample search, with the top ten ads from an old and a new mat
 ### Blindness
 - Reviewers never see which method returned an ad. Nor do they see placings, scores or winners, which would give that away.
 - The app never copies a contest's range, scores or placings to anywhere that a reviewer can see.
-- A reviewer never sees a number that marked an ad's place in a numbered ranking. The forms of number are just those that README.md gives, and anything else stays in the title.
+- A reviewer never sees a number that marked an ad's place in a numbered ranking. The forms of number are just those that README.md gives, and anything else stays in the title. A study's file has no numbered rankings, since its places have a column.
 - No new contest lets a reviewer tell the methods' ads apart by a part that one ranking has on most lines and the other on none. README.md gives the rule and its limit.
 - Nobody judges a contest whose rankings they could have seen. So analysts and admins don't judge, and one who becomes a reviewer only judges contests whose search and ads were all first entered after that. One known ad is enough to keep them from a contest.
 - A search is dated from its first contest, whatever its capitals, and even if that contest has been deleted. So is an ad, under whatever search. The ads in the form's example are never new.
@@ -52,13 +52,13 @@ A *contest* is one sample search, with the top ten ads from an old and a new mat
 - A study's lead is the sum of its searches' leads. It has a winner when, and only when, no verdicts on its remaining ads could tie or reverse that total. Both ends of its range can happen.
 - While a study is open, a search offers its own widest unjudged ad whenever that gap is at least half the widest unjudged gap in the whole study, even if the search has its own winner. Otherwise it waits. A settled study offers nothing.
 - An ad in two searches is judged separately for each.
-- Reviewers see a study's searches like any others, and nothing of the study. They learn nothing from its rankings except which ads are on offer, and nothing from the order of its file's rows.
+- Reviewers see a study's searches like any others, and nothing of the study. They learn nothing from its rankings except which ads are on offer.
 - A former analyst is kept from each search as from any contest.
 
 ## Other rules that a user would notice
 - Of two ads with the same gap, the one that's first alphabetically is offered first, so the order says nothing about the methods.
 - "Start judging" and "Next search" pick a waiting search at random, so that reviewers spread out.
-- A reviewer chooses a verdict and then saves it, since there's no undo. If someone else judges their ad meanwhile, it stays on their screen until they move on.
+- A reviewer chooses a verdict and then saves it, since there's no undo. If someone else judges their ad meanwhile, it stays on their screen until they move on. So it does if its study is settled, and they're told only that it was judged, paused or closed.
 - An ad is one line: a title, and optionally an employer, a location and a summary, separated by bars or tabs. The first three have up to 120 characters each, and the summary 1,000.
 - A ranking is a spreadsheet's if every line has a tab, and some line has one between two words. Its bars are then just text. In any other ranking, a line is split at its tabs if it has three, or as many as it has bars.
 - Soft hyphens, zero-width spaces and direction marks are dropped from a ranking, so it's read as it looks.
@@ -75,7 +75,7 @@ A *contest* is one sample search, with the top ten ads from an old and a new mat
 - If the server's clock has been set back, an analyst who is made a reviewer can't judge anything that's entered before it has caught up with the latest contest.
 - An analyst sees People without the invitation form or the menus, and with a line that says to ask an admin.
 - A reviewer's history lists their latest 200 verdicts.
-- A study's searches join the queue, and its download, in alphabetical order.
+- A study's searches join the queue, and its download, in alphabetical order, since the file's order might come from the rankings.
 - Studies are listed apart. Their searches aren't in Contests or its tally.
 - A study's page lists its searches by the middle of their ranges, best for the old method first, and then alphabetically.
 - A search is "no longer needed" once its study is settled, or it has no ad left that matters, even while the study is paused.

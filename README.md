@@ -2,7 +2,7 @@
 
 A web app, written in Stet, that compares two rankings of job ads and asks reviewers only about the ads that could settle the contest.
 
-- **Analysts** type or paste a search with each method's top ten. They watch the range of possible outcomes narrow until there's a winner or a tie, and can pause, copy or download a contest.
+- **Analysts** type or paste a search with each method's top ten. They watch the range of possible outcomes narrow until there's a winner or a tie, and can pause, copy or download a contest. To compare two methods over many searches at once, they enter a **study** from a CSV file.
 - **Reviewers** get one ad at a time, with no sign of where it came from, and mark it suitable or unsuitable.
 - **Admins** are analysts who also invite people, give out roles, and disable or enable accounts. They can demote or disable each other. They're trusted not to invite themselves at a second address, which would let them judge their own contests.
 
@@ -37,6 +37,22 @@ If one ranking gives an employer, a location or a summary on six or more of its 
 
 **Other differences of style are accepted, and are for the analyst to even out.** That includes one ranking in capitals, and a part that's on five lines against none, or on ten against one.
 
+## A study's file
+
+Under **Studies**, choose **New study**. The file is UTF-8 CSV with commas, of up to 1,000,000 bytes, and has 2 to 100 searches.
+
+    Search,Method,Place,Title,Employer
+    night nurse,old,1,Staff Nurse,City Hospital
+    night nurse,new,1,Care Assistant,Elm Lodge
+
+- The first row that isn't blank names the columns, in any order and capitals: Search, Method, Place, Title, and optionally Employer, Location, Summary and Note. None of those may come twice. Other columns are ignored, and so are cells that have no heading, and rows that have nothing in those eight.
+- Each other row is one ad, and they can come in any order. Method is old or new, and Place is 1 to 10.
+- Searches match apart from capitals and spacing. Each takes its first spelling, and its first note that isn't blank.
+- Cells are cleaned as typed parts are, and tabs and line breaks are spaces. **Bars and leading numbers are just text, which reviewers see.**
+- Each search needs every place once for each method, and has to pass the other rules for a contest, including the one above.
+
+Any problem refuses the whole study. The form lists the bad rows by their numbers in a spreadsheet, or else the bad searches, each with its first reason. A broken quote ends that list, since the rows after it can't be told apart. The server's own refusal gives the first problem, and how many there are.
+
 ## What's proved
 
 About the scoring, for any placings and verdicts (share/scoring.stet and src/scoring_proofs.stet):
@@ -45,42 +61,56 @@ About the scoring, for any placings and verdicts (share/scoring.stet and src/sco
 - A method is the winner exactly when no remaining verdicts could tie or reverse the result. A tie is only declared when no verdict could break it, and is declared once every ad that matters is judged and the scores are level.
 - Swapping the two methods never changes which ad is picked.
 
+About a study's scoring, for up to 100 searches (the same files):
+- However the remaining ads are judged, the sum of the searches' final leads is inside the study's range, and both of its ends can happen.
+- A method wins the study exactly when no remaining verdicts could tie or reverse that sum. A tie is only declared when no verdict could break it.
+- While a study is open, at least one of its searches has an ad to ask about, so they can't all wait.
+- Swapping the two methods throughout never changes which ads are picked.
+
 About entering a contest (src/contests.stet, share/lineup.stet and share/ads.stet):
 - Its saved ads are those of the two typed rankings, each once, in alphabetical order. Two lines make one ad exactly when they're read as the same title, employer and location, apart from capitals.
 - Each ranking has ten different ads. An ad's saved place under a method is its line in that method's ranking, not counting blank lines, or none if it isn't there.
 - If one ranking gives a part on six or more lines and the other on none, the contest is only saved if every ad is in both.
 - This stops at the single line. Dropping its invisible characters, splitting it into its parts, telling which of those it gives and taking off its number are only tested. So are the words and the place of a refusal, and that good rankings are accepted.
 
+About entering a study (src/studies.stet and share/study_file.stet):
+- It's saved exactly when its file can be read, and has just the 2 to 100 searches that were read, with their notes, ads and placings.
+- Given a search's rows, each method has ten different ads, each row's ad is in its place, and every place has a row. The two rankings are then joined as a contest's are, with the same rule on parts.
+- Reading the CSV, sorting its rows into searches and passing those on, picking a search's spelling and note, and the problems that are listed are only tested. So is that a good file can be read.
+
 About judging (src/state.stet and src/judging.stet):
-- The server has an ad on offer exactly when a contest is neither settled nor paused. It's the first of the unjudged ads whose saved placings differ most, and it's the ad that a reviewer is sent.
+- A contest outside a study has an ad on offer exactly when it's neither settled nor paused. A study's search has one exactly when the study is neither, and the search has an unjudged gap that's at least half the widest in the study.
+- That ad is the first of the unjudged ads whose saved placings differ most, and it's the ad that a reviewer is sent.
 - A reviewer's queue has just the contests that have an ad on offer, and that they may judge.
 - A verdict is accepted exactly when it's for the ad on offer, from a reviewer who may judge that contest. It's saved as it was given, and none of the app's other rows changes.
 
-About what analysts are sent (src/reports.stet and src/contests.stet):
-- The list has every contest, with the range that its saved placings and verdicts give.
-- Someone who has been made a reviewer gets no contest's report or range, even by a call that they began as an analyst.
+About what analysts are sent (src/reports.stet, src/contests.stet and src/studies.stet):
+- The list of contests has just those that are outside a study, and the list of studies has every study. Each has the range that its saved placings and verdicts give.
+- A study's page has that range, both total scores, and each of its searches with its own range. It's sent a search as being with reviewers exactly when that has an ad on offer. Telling waiting, paused and no longer needed apart is only tested, as are a report's word on its study, and the download.
+- Someone who has been made a reviewer gets no report, no study's page and no range, even by a call that they began as an analyst.
 - A report has exactly the saved placings and verdicts. Its first range is the one before any verdict, every verdict has a turn, and each turn has the range that the verdicts up to it leave.
-- Neither reply names the winner. The page works that out with the proved scoring. That it does so, and puts it in the right words, is only tested.
+- No reply names the winner. The page works that out with the proved scoring. That it does so, and puts it in the right words, is only tested.
 
 About blindness (src/blindness_proofs.stet):
-- **Reviewers learn nothing from the saved rankings except which ad is on offer.** Put any other rankings in their place, with other names, gaps, scores or results. So long as the same ads are on offer, the queue, the question and the reply to a verdict are the same, and so is each refusal. A history is the same regardless.
-- So a reviewer can tell that an earlier ad's gap was at least as wide, and that a contest has stopped asking. An ad's number also gives its alphabetical position among the contest's ads.
+- **Reviewers learn nothing from the saved rankings or studies except which ads are on offer.** Put any other rankings in their place, with other names, gaps, scores or results, and any other studies, or none. So long as the same ads are on offer, the queue, the question and the reply to a verdict are the same, and so is each refusal. A history is the same regardless.
+- So a reviewer can tell that an earlier ad's gap was at least as wide, and that a contest has stopped asking. An ad's number also gives its alphabetical position among the contest's ads. They may guess that searches belong together, since a study's are added at the same time, and start and stop asking together. A search that joins the queue late had narrower gaps.
 - This covers the four calls in src/judging.stet, and not how long they take. The other routes, and any that's added, are only tested.
 
 About every change to the saved data (src/state_rules.stet, where each rule is checked at run time too):
 - A saved verdict is never changed or removed, and nor is its contest deleted.
-- A verdict is a reviewer's own, is for the ad that was on offer, and is numbered in turn. A paused contest takes none. Someone who is made an analyst while theirs is on its way is refused.
+- A verdict is a reviewer's own, is for the ad that was on offer, and is numbered in turn. A paused contest or study takes none. Someone who is made an analyst while theirs is on its way is refused.
 - A contest is dated no later than the first entry of its search, or of any of its ads, and deleting contests never makes that date later.
 - Someone who is recorded as a former analyst doesn't judge a contest that's dated up to then, and the record is never removed or made earlier.
-- Only an analyst or an admin enters a contest, its ads and rankings are never edited, and only its author or an admin pauses or deletes it.
+- Only an analyst or an admin enters a contest, its ads and rankings are never edited, and only its author or an admin pauses or deletes it. The same goes for a study.
+- A study is saved with all of its searches in one change, and deleted with all of them. No search joins or leaves it, or is paused by itself.
 
 An analyst or an admin who is made a reviewer is recorded in the same change, with a date that's no earlier than any contest's, search's or ad's, even if the clock has been set back. That's proved of `give_role` in src/people.stet.
 
 Only an admin can invite someone, withdraw an invitation, give a role, or disable or enable an account. Each of those takes a permission, which one function gives to admins and to nobody else (src/access.stet), and the compiler checks that no route gets it another way. The call to join without an invitation is always refused, though nothing stops a later route from signing people up.
 
-The compiler checks that only `give_role` sets a role, that just two functions look inside the rankings, that only the list and the report get them whole, and that no other file's export asks for a report (src/main.stet). No change may skip its proof.
+The compiler checks that only `give_role` sets a role, that just three functions lead inside the rankings, that only the two lists, a report and a study's page get them whole, and that no other file's export asks for a report (src/main.stet). No change may skip its proof.
 
-**No change can read the list, a report or the saved rankings,** so none can copy a range, a score or a placing from them. It's proved that they're only read inside a query, which can't save, and that covers any export that's added later, in any file (src/main.stet and package.stet). A change can still ask which ad is on offer, and entering a contest has the rankings that were typed. That those leave no trace for a reviewer is only tested.
+**No change can read a list, a report, a study's page or the saved rankings,** so none can copy a range, a score or a placing from them. It's proved that they're only read inside a query, which can't save, and that covers any export that's added later, in any file (src/main.stet and package.stet). A change can still ask which ads are on offer, and entering a contest or a study has the rankings that were given. That those leave no trace for a reviewer is only tested.
 
 ### Where all the proofs stop
 
@@ -92,26 +122,28 @@ The compiler checks that only `give_role` sets a role, that just two functions l
 ## What's only checked at run time
 
 - Only an admin sets someone else's name.
+- Each search that a study lists is there, is marked as that study's, and has its author, which is checked when the study is shown or deleted.
 - Saved placings fill each of a method's ten places once, which is checked whenever they're made or loaded.
 
 ## What's only tested
 
 - Reading a typed line, including its spacing, its invisible characters, its number, and whether it's a spreadsheet's row.
 - That the example's ads are never new to a former analyst, and dating the ads that an earlier release saved.
-- Blindness on every route. Three tests play a contest twice, and compare every reply that a reviewer gets. One swaps the methods, one changes every gap and turns a tie into a win, and one changes the range before an analyst enters, deletes and pauses contests.
+- Blindness on every route. Three tests play a contest twice, and compare every reply that a reviewer gets. One swaps the methods, one changes every gap and turns a tie into a win, and one changes the range before an analyst enters, deletes and pauses contests. A fourth does so for a study, with its methods swapped, another name and its searches in another order.
 - That reviewers and visitors are refused the analysts' queries, that a refused invitation sends no mail, that an admin who has just been demoted or disabled can't finish changing an account, and that a history is the reviewer's own.
 - What the screens and the spreadsheet show, the order of lists, and the rest of each reply, such as people's names.
 - Reviewers who act at once, lost replies, crashes and restarts.
-- Histories of role changes, deletes, pauses and verdicts, against a plain model (src/model.tests).
-- Whole contests on the built server, against another (test/full_size.py).
+- Histories of role changes, deletes, pauses and verdicts, in contests and studies, against a plain model (src/model.tests).
+- Whole contests and studies on the built server, with the largest files, against another (test/full_size.py).
 
 The app can't stop an analyst from naming a method in an ad's text, or an admin from inviting a second address of their own as a reviewer. Nor does it recognise what a former analyst saw if the search and every ad have been reworded, or if it was never entered here.
 
 ## Finding your way
 
-share/ has the scoring and the reading of rankings, which both sides use. src/ is the server: begin with state.stet for the data, and access.stet for who may do what. site/src/ is the page, and its screens' tests are in src/.
+share/ has the scoring and the reading of rankings and of studies' files, which both sides use. src/ is the server: begin with state.stet for the data, and access.stet for who may do what. site/src/ is the page, and its screens' tests are in src/.
 
-The page uses Stet's look, data tables, dialogs, menus, toasts, tooltips, shortcuts and icons. It leaves out:
+The page uses Stet's look, data tables, dialogs, menus, toasts, tooltips, shortcuts, icons, and the file button and drop zone of uploads. It leaves out:
+- the queue of uploads, since a study's one file is checked first, and then sent with its form.
 - extra/sortable, since a ranking's order comes from the method, and isn't the analyst's to rearrange.
 - extra/diff_view, which compares lines of text, and has no place for points or verdicts.
 - extra/data_table for a contest's own verdicts, which are a drawing that only makes sense in one order.
@@ -120,6 +152,6 @@ The page uses Stet's look, data tables, dialogs, menus, toasts, tooltips, shortc
 For a hosting service, run `stet release --verify --target x86_64-linux-gnu` and then `stet deploy docker`, which adds a Dockerfile and out/backup. Ship everything in out/, and give it these settings. `stet doc DEPLOY BACKUPS` has the rest.
 - HOST=0.0.0.0 serves other machines, and PORT is 8080 by default. HOSTS lists the names that people call it by, separated by commas, such as notes.example.com or a router's nas.lan or nas.fritz.box. The server refuses any other, apart from an address or a local name such as localhost.
 - STET_BEHIND_PROXY=https says that a proxy in front of it handles TLS. With no proxy, as on a local network, set it to `none`. Passwords and cookies then travel unencrypted.
-- DATA is the folder that it saves in, which has to be on a disk that lasts. After the first start, set DATA_THERE=1, so that it won't start empty if that disk is missing. Back it up with `out/backup --from FOLDER --to NEW_FOLDER`, and never with cp.
+- DATA is the folder that it saves in, which has to be on a disk that lasts. After the first start, set DATA_THERE=1, so that it won't start empty if that disk is missing. Back it up with `out/backup --from FOLDER --to NEW_FOLDER`, and never with cp. A release from before studies can't open this one's data, so going back takes a backup.
 - ADMIN_EMAIL and ADMIN_PASSWORD add an admin. Use an address that's yours, since its mail can reset the password. If no admin can sign in, a new address adds another.
 - SMTP is the mail relay's HOST:PORT, and SMTP_LOGIN is user:password@HOST if it needs a login. MAIL_FROM is the sender's address, and SITE_URL is where a mail's links lead.
