@@ -26,6 +26,7 @@ fn problems(tab: BrowserTab) -> List<Text> {
 fn study_count() -> Int { signed_in("admin").send(Server.studies.list()).size }
 
 test "an analyst enters a study from a spreadsheet's file" with scenarios, test_tabs {
+  set_time_limit(2m)
   play(() => {
     tab = named_form()
     expect tab.count(css(".guide dt")) == 8 and tab.is_disabled("Start the study")

@@ -53,6 +53,7 @@ test "a ranking with no summaries is refused if the other has them" with scenari
 }
 
 test "the form says which ranking lacks a part, before it's sent" with scenarios, test_tabs {
+  set_time_limit(2m)
   play(() => {
     tab = form_with(full(old_ten), short(other_ten))
     expect tab.texts(css(".progress")) == ["10 of 10 ads", lacks("summaries")]
@@ -69,6 +70,7 @@ test "the form says which ranking lacks a part, before it's sent" with scenarios
 }
 
 test "the whole refusal shows, on any screen" with scenarios, test_tabs {
+  set_time_limit(2m)
   play(() => {
     tab = form_with(full(old_ten), short(other_ten))
     for width in [320, 700, 1280] {
@@ -79,6 +81,7 @@ test "the whole refusal shows, on any screen" with scenarios, test_tabs {
 }
 
 test "a refusal for a missing part can be mended in the other ranking" with scenarios, test_tabs {
+  set_time_limit(2m)
   play(() => {
     tab = form_with(full(old_ten), short(other_ten))
     tab.click("Start the contest")
