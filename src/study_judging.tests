@@ -174,6 +174,24 @@ test "of two verdicts at once that would each settle a study, exactly one is sav
   })
 }
 
+test "two reviewers who race in a small study can't judge past its winner" with scenarios {
+  set_time_limit(2m)
+  play(() => {
+    (admin, reviewers) = (signed_in("admin"), [joined("bo"), joined("cy")])
+    _ = enter_study(admin, file_for(["bakery", "market"]))
+    queue = reviewers[0].send(Server.judging.queue())
+    for it in queue {
+      _ = reviewers[0].send(Server.judging.judge(it.id, baker, :unsuitable))
+    }
+
+    replies = simulate(only: [], () => tasks.map_index(2, i => {
+      reviewers[i].post_call(Server.judging.judge(queue[i].id, florist, :suitable))
+    }))
+
+    expect replies.count(reply => reply.status() == 200) == 1 and ends(admin) == (10, 20)
+  })
+}
+
 // The second world has another name, the methods exchanged, and the searches in another order.
 test "nothing that a reviewer is sent gives away a study, or which method is which" with scenarios {
   set_time_limit(5m)
