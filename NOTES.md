@@ -3,7 +3,8 @@
 A *contest* is one sample search, with the top ten ads from an old and a new matching method. A *study* is many searches with one result. Each of its searches is a contest, and follows a contest's rules unless one below says otherwise.
 
 ## Open questions
-- Should a study be refused if all ten titles of a ranking begin with their own places, as in "1. Baker" to "10. Welder"? Leading numbers in a study's file are just text, so today reviewers would see those, and could read the placings from them. The form says to leave them out.
+- Should an author who has been made a reviewer, or whose account is disabled, still be mailed their result? They aren't, since reviewers never see a winner and a disabled account has no access. Nobody is told in their place, and the mail isn't kept in case they come back.
+- Should results that were settled while no mail was set up be sent once it is? They aren't, so that setting it up doesn't bring a flood of old results.
 
 ## Rules that must always hold
 
@@ -33,7 +34,7 @@ A *contest* is one sample search, with the top ten ads from an old and a new mat
 ### Blindness
 - Reviewers never see which method returned an ad. Nor do they see placings, scores or winners, which would give that away.
 - The app never copies a contest's range, scores or placings to anywhere that a reviewer can see.
-- A reviewer never sees a number that marked an ad's place in a numbered ranking. The forms of number are just those that README.md gives, and anything else stays in the title. A study's file has no numbered rankings, since its places have a column.
+- A reviewer never sees a number that marked an ad's place in a numbered ranking. The forms of number are just those that README.md gives, and anything else stays in the title. A study's file has no numbered rankings, since its places have a column. So a new study is refused if, in any search, all ten of one method's titles begin with their own places. Any other leading number there is just text.
 - No new contest lets a reviewer tell the methods' ads apart by a part that one ranking has on most lines and the other on none. README.md gives the rule and its limit.
 - Nobody judges a contest whose rankings they could have seen. So analysts and admins don't judge, and one who becomes a reviewer only judges contests whose search and ads were all first entered after that. One known ad is enough to keep them from a contest.
 - A search is dated from its first contest, whatever its capitals, and even if that contest has been deleted. So is an ad, under whatever search. The ads in the form's example are never new.
@@ -54,6 +55,13 @@ A *contest* is one sample search, with the top ten ads from an old and a new mat
 - An ad in two searches is judged separately for each.
 - Reviewers see a study's searches like any others, and nothing of the study. They learn nothing from its rankings except which ads are on offer.
 - A former analyst is kept from each search as from any contest.
+
+### Mailing a result
+- The verdict that settles a contest or a study brings one mail, to whoever entered it and nobody else. Nothing else brings one, and a study's searches bring none of their own.
+- A result is mailed only once it's final, and agrees with its page.
+- It only goes to someone who is an analyst or an admin, and isn't disabled, when it's sent.
+- Trouble with mail never delays, refuses or loses a verdict.
+- If the relay is down, the mail goes when it's back, however long that takes, and even after a restart. With no mail set up, none is sent.
 
 ## Other rules that a user would notice
 - Of two ads with the same gap, the one that's first alphabetically is offered first, so the order says nothing about the methods.
@@ -80,3 +88,5 @@ A *contest* is one sample search, with the top ten ads from an old and a new mat
 - A study's page lists its searches by the middle of their ranges, best for the old method first, and then alphabetically.
 - A search is "no longer needed" once its study is settled, or it has no ad left that matters, even while the study is paused.
 - "Start from a copy" of a study's search makes a contest outside any study.
+- On the report of a study's search, the navigation highlights Studies.
+- A tab, a line break or another control character in a search or a study's name is a space in the mail's subject.
