@@ -48,8 +48,9 @@ Under **Studies**, choose **New study**. The file is UTF-8 CSV with commas, of u
 - The first row that isn't blank names the columns, in any order and capitals: Search, Method, Place, Title, and optionally Employer, Location, Summary and Note. None of those may come twice. Other columns are ignored, and so are cells that have no heading, and rows that have nothing in those eight.
 - Each other row is one ad, and they can come in any order. Method is old or new, and Place is 1 to 10.
 - Searches match apart from capitals and spacing. Each takes its first spelling, and its first note that isn't blank.
-- Cells are cleaned as typed parts are, and tabs and line breaks are spaces. **Bars and leading numbers are just text, which reviewers see.**
+- Cells are cleaned as typed parts are, and tabs and line breaks are spaces. Bars are just text.
 - Each search needs every place once for each method, and has to pass the other rules for a contest, including the one above.
+- A search is refused if all ten of one method's titles begin with their own places, in any of the forms under "Numbered rankings". That comes after its other reasons, and names the old method if both have it. **Any other leading number is just text, which reviewers see,** even if nine of the ten titles begin with their places. Studies that are already saved stay as they are.
 
 Any problem refuses the whole study. The form lists the bad rows by their numbers in a spreadsheet, or else the bad searches, each with its first reason. A broken quote ends that list, since the rows after it can't be told apart. The server's own refusal gives the first problem, and how many there are.
 

@@ -192,6 +192,11 @@ fn without_number(line: Str, place: Int, is_in_numbered_ranking: Bool) -> Str {
   rest
 }
 
+// Whether a title begins with this place, in any of a typed ranking's forms of number.
+pub fn begins_with_place(title: Str, place: Int) -> Bool {
+  possible_number(title) is some(found) and found.number.to_int() == place
+}
+
 // A line's number as it was typed, and what follows the number's marks.
 type NumberedLine { number: Str, rest: Str }
 

@@ -61,16 +61,36 @@ fn search_from(rows: [Row]) -> ListedSearch {
         or lineup.are_all_shared(result.lineup.placings))
   }
 
+  // Each method has a title that doesn't begin with its place.
+  claim fails or every method: Method {
+    any row in rows {
+      row.method == method and not ads.begins_with_place(row.ad.title, row.place)
+    }
+  }
+
   search = rows[0].search
   joined = lineup.join(ranking(rows, :old_method), ranking(rows, :new_method)) catch bad {
-    side = if bad.method is :old_method { "old" } else { "new" }
-    fail Problem { subject: "“{search}”, {side} method", reason: bad.message }
+    fail about_ranking(search, bad.method, bad.message)
   }
 
   first_note = rows.first_where(row => ads.shows_anything(row.note))?.note else ""
   note = SeekerNote.of(first_note)
     else fail Problem { subject: "“{search}”", reason: "Keep the note to 500 characters." }
+  for method in [Method.old_method, :new_method] {
+    if rows.all(row => row.method != method or ads.begins_with_place(row.ad.title, row.place)) {
+      fail about_ranking(search, method, numbered_reason)
+    }
+  }
+
   ListedSearch { search, note, lineup: joined }
+}
+
+const numbered_reason =
+  "These titles begin with their places, which reviewers would see. Take the numbers off."
+
+fn about_ranking(search: Str, method: Method, reason: Str) -> Problem {
+  side = if method is :old_method { "old" } else { "new" }
+  Problem { subject: "“{search}”, {side} method", reason }
 }
 
 // One method's ads for a search, from first place to tenth.

@@ -56,6 +56,28 @@ pub fn four_from_a_spreadsheet() -> Text {
   "\u{feff}place,TITLE,Score,method,Search\r\n{rows.join("")}"
 }
 
+// Numbers the first `count` titles of one ranking, such as "bakery,old". N stands for the place.
+fn numbered(file: Str, which: Str, form: Str, count: Int = 10) -> Text {
+  var edited = Text(file)
+  for place in 1..=count {
+    start: Text = "{which},{place},"
+    row = copy (edited.lines().first_where(it => it.starts_with(start)) else panic("no such row"))
+    title = row.trim_prefix(start)
+    edited = edited.replace(row, "{start}\"{form.replace("N", "{place}")}{title}\"")
+  }
+
+  edited
+}
+
+// Bakery's old titles begin "1. Baker", and market's new ones "#1 Florist".
+pub fn with_numbered_titles(count: Int) -> Text {
+  file = numbered(file_for(["bakery", "market"]), "bakery,old", "N. ", count: count)
+  numbered(file, "market,new", "#N ", count: count)
+}
+
+const take_them_off =
+  "These titles begin with their places, which reviewers would see. Take the numbers off."
+
 // Files that are refused, each with all that's wrong with it.
 pub fn bad_files() -> List<(Text, List<Text>)> {
   bad_rows =
@@ -82,6 +104,10 @@ pub fn bad_files() -> List<(Text, List<Text>)> {
         "“care”, new method: Place 10 has no row. Give each place once.",
         "“farm”, old method: Place 3 has 2 rows. Give each place once.",
       ],
+    ),
+    (
+      with_numbered_titles(10),
+      ["“bakery”, old method: {take_them_off}", "“market”, new method: {take_them_off}"],
     ),
     (four().replace("Place", "Rank"), ["Row 1: There's no Place column."]),
     (file_for(["bakery"]), ["The file: A study needs 2 to 100 searches. This has 1."]),
@@ -140,6 +166,55 @@ test "a search has to pass the other rules for a contest" {
     noted = plain.replace("care,old,3,Chef", "care,old,3,Chef,,{"é".repeat(length)}")
     expect problems_in(noted).size == length - 500
   }
+}
+
+test "ten titles that begin with their places are refused, in any form of number" {
+  form = each(
+    "N ",
+    "#N ",
+    "#N. ",
+    "(N) ",
+    "[N] ",
+    "N- ",
+    "N – ",
+    "N,",
+    "N. ",
+    "N.",
+    "N) ",
+    "N: ",
+    "N - ",
+    "N\t",
+    "N|",
+    "N | ",
+    " \u{200b}N\u{a0}",
+  )
+  expect problems_in(numbered(four(), "care,new", form)) == ["“care”, new method: {take_them_off}"]
+  expect problems_in(numbered(four(), "care,new", form, count: 9)).is_empty()
+}
+
+test "the forms can be mixed, and the rows in any order" {
+  file = numbered(four(), "care,old", "N. ").replace("3. Chef", "(03) Chef")
+  expect problems_in("{heading}\n{file.lines()[1..].reversed().join("\n")}")
+    == ["“care”, old method: {take_them_off}"]
+}
+
+test "any other leading number is just text" {
+  expect problems_in(
+    numbered(four(), "care,old", each("N.5 tonne ", "N:1 ", "No. N ", "1N ", "Nx"))
+  ).is_empty()
+
+  // Each title has a number, but one isn't its place.
+  expect problems_in(numbered(four(), "care,old", "N. ").replace("3. Chef", "4. Chef")).is_empty()
+}
+
+test "numbered titles are a search's last reason, and the old method's come first" {
+  both = numbered(numbered(four(), "care,new", "N. "), "care,old", "N. ")
+    .replace(heading, "{heading},Summary,Note")
+  expect problems_in(both) == ["“care”, old method: {take_them_off}"]
+  expect problems_in(both.replace("care,new,10,", "care,new,9,"))
+    == ["“care”, new method: Place 9 has 2 rows. Give each place once."]
+  expect problems_in(both.replace("3. Chef\"", "3. Chef\",,{"é".repeat(501)}"))
+    == ["“care”: Keep the note to 500 characters."]
 }
 
 test "a misspelled search is named, even if it makes one too many" {

@@ -1,13 +1,14 @@
 // share/study_file.tests describes the searches that these use.
 import tasks
 import server/scenarios { TestClient, anonymous, kill, start, wait }
-import ../share/study_file { bad_files, file_for, four }
+import ../share/study_file { bad_files, file_for, four, with_numbered_titles }
 import ./account { joined, signed_in }
 import ./contests { analyst, enter_sample }
 import ./judging { held_back }
 import ./main { play }
 import ./people { invited }
 import ./study_judging { baker, judge_in, offers }
+import ./reports
 
 pub fn upload(file: Str) -> calls.Upload<1_000_000> {
   calls.Upload { client_file_name: "study.csv", client_content_type: "text/csv", bytes: file.bytes }
@@ -70,6 +71,20 @@ test "the server refuses a whole study for any problem, and saves nothing" with 
     expect admin.send(Server.studies.list()).is_empty()
     expect admin.send(Server.contests.list()).is_empty()
     expect bo.send(Server.judging.queue()).is_empty()
+  })
+}
+
+test "titles keep their numbers if just one of the ten has none" with scenarios {
+  play(() => {
+    admin = signed_in("admin")
+    id = enter_study(admin, with_numbered_titles(9))
+    for (search, first, ninth) in [
+      ("bakery", "1. Baker", "9. Tutor"),
+      ("market", "#1 Florist", "#9 Tutor"),
+    ] {
+      titles = admin.send(Server.reports.get(search_id(admin, id, search))).ads.map(it => it.title)
+      expect titles.has(first) and titles.has(ninth) and titles.has("Welder")
+    }
   })
 }
 
