@@ -3,7 +3,7 @@ import test_tabs { BrowserTab, css }
 import server/scenarios { becomes_true }
 import ../share/study_file { file_for, four, four_from_a_spreadsheet }
 import ./account { joined, signed_in }
-import ./contests { analyst }
+import ./contests { analyst, enter_sample }
 import ./main { play }
 import ./studies { enter_study, search_id }
 import ./study_judging { judge_in, offers }
@@ -103,6 +103,30 @@ test "a search's report says where it stands in its study, and links back"
 
     tab.click("Spring")
     expect tab.address() == "/studies/{id}"
+  })
+}
+
+test "the navigation highlights Studies on a search's report, and Contests on any other"
+    with scenarios, test_tabs {
+  play(() => {
+    admin = signed_in("admin")
+    bakery = search_id(admin, enter_study(admin, four()), "bakery")
+    _ = enter_sample(admin, "cook")
+    highlighted = css("header nav [aria-current=page]")
+    tab = admin.open_tab("/contests/{bakery}")
+    expect tab.texts(highlighted) == ["Studies"]
+    for target in ["Contests", "cook"] {
+      tab.click(target)
+      expect tab.texts(highlighted) == ["Contests"]
+    }
+
+    for target in ["Studies", "Spring", "care"] {
+      tab.click(target)
+      expect tab.texts(highlighted) == ["Studies"]
+    }
+
+    tab.click("Start from a copy")
+    expect tab.texts(highlighted) == ["Contests"]
   })
 }
 

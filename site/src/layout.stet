@@ -61,8 +61,20 @@ pub view Shell(children: view()) in Layout {
   <tooltips.Tooltips/>
 }
 
+// The ids of the studies' searches whose reports have been shown. Their addresses are like any
+// contest's, and a search never leaves its study.
+var study_searches = Set<Text>()
+
+pub action list_under_studies(contest_id: Text) { @study_searches.add(contest_id) }
+
 view NavLink(section: Str, children: view()) {
-  <a href="/{section}" aria-current={if router.segments().first() == section { "page" }}>
+  live current: Text? = match router.segments() {
+    ["contests", id] if @study_searches.has(id) => "studies"
+    [first, ..] => first
+    [] => none
+  }
+
+  <a href="/{section}" aria-current={if @current == section { "page" }}>
     children()
   </a>
 }

@@ -10,6 +10,10 @@ import ./standing { Standing }
 view ReportScreen(id: Text) at "/contests/{id}" in Shell {
   live report = await Server.reports.get(id)
 
+  task highlight_studies {
+    if @report.study is not none { layout.list_under_studies(id) }
+  }
+
   <title>{@report.search}</title>
   <header>
     <hgroup>
