@@ -1,11 +1,12 @@
 // A contest's verdicts in order, each with the range that it left, and then the ad that's on offer.
 import widgets/relative_time { RelativeTime }
 import ../../share/ads { Ad }
+import ../../share/result_text { range_words }
 import ../../share/scoring { Range, Verdict }
 import ../../src/reports { Report }
 import ./forecast
 import ./range_bar { RangeBar }
-import ./wording { VerdictBadge, range_words }
+import ./wording { VerdictBadge }
 
 pub view Narrowing(report: Report) {
   <ol class="narrowing">

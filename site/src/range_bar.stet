@@ -1,6 +1,6 @@
 // Draws a range of leads, with the old method's wins on the left and the new one's on the right.
+import ../../share/result_text { range_words }
 import ../../share/scoring { Range }
-import ./wording { range_words }
 
 // A contest whose rankings barely differ would otherwise be drawn as if it were wide open.
 const least_reach = 10

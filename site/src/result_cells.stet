@@ -1,7 +1,7 @@
 // How a table shows the result and the range of a contest, a study or a study's search.
+import ../../share/result_text { range_words }
 import ../../share/scoring { Range }
 import ./range_bar { RangeBar }
-import ./wording { range_words }
 
 pub view ResultBadge(range: Range, words: Str) {
   <span class="badge result {range.outcome().name}">{words}</span>

@@ -1,11 +1,12 @@
 // The top of a report or a study: the result so far, the scores, and the range of possible
 // outcomes.
 import icons { Icon }
+import ../../share/result_text { headline, judged_words, lead_words, settled_words }
 import ../../share/scoring { Method, Progress, Range }
 import ../../src/reports { Report }
 import ./forecast
 import ./range_bar { RangeBar }
-import ./wording { judged_words, lead_words, method_class, method_word, settled_words }
+import ./wording { method_class, method_word }
 
 // A method's name, and what it has earned so far.
 pub data Side { name: Text, score: Int }
@@ -59,16 +60,6 @@ view Score(method: Method, side: Side) {
     <strong>{side.score.with_commas()}</strong>
     <small>"points from judged ads"</small>
   </div>
-}
-
-fn headline(range: Range, is_paused: Bool) -> Text {
-  match range.outcome() {
-    :old_wins => "The old method wins"
-    :new_wins => "The new method wins"
-    :tie => "It's a tie"
-    :open if is_paused => "Paused, with no winner"
-    :open => "No winner yet"
-  }
 }
 
 fn explanation(report: Report) -> Text {

@@ -5,6 +5,7 @@ import icons { Icon }
 import router
 import extra/data_table { DataTable }
 import widgets/relative_time { RelativeTime }
+import ../../share/result_text { judged_words, settled_words }
 import ../../share/scoring { Range }
 import ../../src/reports
 import ../../src/studies { Overview, SearchSummary, Summary }
@@ -13,7 +14,7 @@ import ./report_actions { DeleteButton, PauseButton }
 import ./report_sheet
 import ./result_cells { RangeCell, ResultBadge }
 import ./standing { Scoreboard, Side }
-import ./wording { judged_words, outcome_words, progress_words, settled_words }
+import ./wording { outcome_words, progress_words }
 
 view StudyScreen(id: Text) at "/studies/{id}" in Shell {
   live study = await Server.studies.get(id)

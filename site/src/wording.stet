@@ -1,4 +1,4 @@
-// The words that several screens use for methods, verdicts and leads.
+// The words that several screens use for methods, verdicts and outcomes.
 import ../../share/scoring { Method, Outcome, Progress, Range, Verdict }
 
 pub table method_word(method: Method) -> Str {
@@ -31,12 +31,6 @@ pub fn result_words(range: Range, is_paused: Bool) -> Text {
   if is_paused and range.outcome() is :open { "Paused" } else { outcome_words(range.outcome()) }
 }
 
-pub fn judged_words(judged_count: Int, ad_count: Int) -> Text {
-  "{judged_count.with_commas()} of {ad_count.with_commas()} ads judged."
-}
-
-pub const settled_words = "No further verdict could change the result."
-
 pub table progress_words(progress: Progress) -> Str {
   :with_reviewers => "With reviewers"
   :waiting        => "Waiting"
@@ -53,17 +47,4 @@ pub view VerdictBadge(verdict: Verdict) {
   <span class="badge" class.success={verdict is :suitable} class.danger={verdict is :unsuitable}>
     {verdict_word(verdict)}
   </span>
-}
-
-pub fn lead_words(lead: Int) -> Text {
-  points = lead.abs().with_commas()
-  if lead > 0 { "New by {points}" } else if lead < 0 { "Old by {points}" } else { "Tie" }
-}
-
-pub fn range_words(range: Range) -> Text {
-  Range { low, high } = range
-  if low == high { return lead_words(low) }
-  if low > 0 { return "{lead_words(low)} to {high.with_commas()}" }
-  if high < 0 { return "{lead_words(high)} to {low.abs().with_commas()}" }
-  "{lead_words(low)} to {lead_words(high)}"
 }
