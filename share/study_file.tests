@@ -2,7 +2,7 @@ import random
 
 pub const heading = "Search,Method,Place,Title"
 
-const old_titles: List<Text> = [
+pub const old_titles: List<Text> = [
   "Baker", "Barista", "Chef", "Cleaner", "Driver", "Joiner", "Nurse", "Porter", "Tutor", "Welder",
 ]
 
@@ -12,7 +12,7 @@ const old_titles: List<Text> = [
 //   care swaps Baker and Joiner, with two gaps of 5, and farm Baker and Driver, with two of 4
 //   depot changes nothing
 // Any other search is like bakery.
-fn new_titles(search: Str) -> List<Text> {
+pub fn new_titles(search: Str) -> List<Text> {
   var titles = copy old_titles
   match search {
     "events" => (titles[0], titles[1]) = ("Florist", "Glazier")

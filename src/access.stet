@@ -4,7 +4,7 @@ import calls
 import server/backend { Staff, Tx }
 import server/members
 import server/private_rows
-import ../share/scoring { Entry }
+import ../share/scoring { Entry, Range }
 import ./roles { Role }
 import ./state { AdKey, Contest, Judgment, Rankings, State, Study }
 
@@ -73,7 +73,10 @@ pub fn rankings(db: State, analyst: Staff, contest_id: Str) -> Rankings {
   claim succeeds == (db.given_roles.row(analyst.id) is not some(:reviewer))
 
   if db.was_made_reviewer(analyst.id) { fail calls.forbidden("You're no longer an analyst.") }
+  open_rankings(db, contest_id)
+}
 
+fn open_rankings(db: State, contest_id: Str) -> Rankings {
   stored = db.rankings.get(contest_id) else panic("every contest has rankings")
   stored.read(private_rows.read_as(state.analysts)) else panic("the analysts own all rankings")
 }
@@ -119,6 +122,38 @@ pub fn searches(db: State, analyst: Staff, saved: Study) -> List<List<Entry>> {
   claim if succeeds { result == saved.search_ids.map(id => db.saved_entries(id)) }
 
   saved.search_ids.map(id => db.entries(id, rankings(db, analyst, id).placings))
+}
+
+// ## Mail
+
+// The address of a contest's author, unless they could no longer open its report.
+pub fn author_to_mail(db: State, everyone: members.Members, contest_id: Str) -> Text? {
+  author = try everyone.get((try db.contests.get(contest_id)).author_id)
+  if author.disabled or author.role < Role.analyst.rank() { none } else { author.name }
+}
+
+pub data FinalResult { email: Text, range: Range, judged_count: Int, ad_count: Int }
+
+// The result of a settled contest, or of the study that it's a search of, with the address to send
+// it to. It's none if there's nobody to tell. main.stet keeps this for the mail.
+pub fn final_result(db: State, everyone: members.Members, contest_id: Str) -> FinalResult? {
+  email = try author_to_mail(db, everyone, contest_id)
+  ids: List<Text> = if db.study_ids.get(contest_id) is some(study_id) {
+    (db.studies.get(study_id) else panic("a study's searches are deleted with it")).search_ids
+  } else {
+    [contest_id]
+  }
+
+  all_entries = ids.map(id => db.entries(id, open_rankings(db, id).placings))
+  range = scoring.study_range(all_entries)
+  if range.outcome() is :open { panic("a result is only mailed once it's settled") }
+
+  FinalResult {
+    email,
+    range,
+    judged_count: all_entries.sum(entries => entries.count(it => it.verdict is not none)),
+    ad_count: all_entries.sum(entries => entries.size),
+  }
 }
 
 // ## Reviewers

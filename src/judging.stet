@@ -6,6 +6,7 @@ import server/backend { Tx, User }
 import ../share/ads { Ad }
 import ../share/scoring { Verdict }
 import ./access
+import ./result_mail
 import ./roles { Role }
 import ./state { Contest, Judgment, State }
 
@@ -112,7 +113,10 @@ export mutation judge(
     saved_at: tx.now,
   })
 
-  offer_in(db, id, contest)
+  // It wasn't paused, so if it has stopped asking, this verdict has settled it.
+  next = offer_in(db, id, contest)
+  if next is none and db.has_stopped_asking(id) { result_mail.add(edit tx, contest.author_id, id) }
+  next
 }
 
 pub data GivenVerdict {

@@ -19,17 +19,20 @@ import ./blindness_proofs  // so that a release proves them
 import ./contests
 import ./people
 import ./reports
+import ./result_mail
 import ./routes
 import ./scoring_proofs  // so that a release proves them
 import ./state { database }
 import ./studies
 
-// Only these can look at which method returned an ad. The first takes an analyst, and the others
-// say just what's on offer.
+// Only these can look at which method returned an ad. The first takes an analyst, the second is
+// for the mail to one, and the others say just what's on offer.
 claim never uses private_rows.read_as except [
   access.rankings,
+  access.final_result,
   state.State.ad_on_offer,
   state.State.contests_asking,
+  state.State.has_stopped_asking,
 ]
 
 claim never uses private_rows.Private.read_for_index
@@ -40,9 +43,12 @@ claim never uses access.rankings except [contests.list, reports.get, studies.lis
 // A report has every placing, so no other file's export may get one and send it elsewhere.
 claim never uses reports.get except [reports.add_routes]
 
-// The rankings are only read inside a query, which can't save, so no change can copy a range, a
+// `access.rankings` only runs inside a query, which can't save, so no change can copy a range, a
 // score or a placing. package.stet keeps a mutation from starting a read of its own.
 claim before access.rankings(_, _, _) inside saved_state.Database.read { true }
+
+// A result is only read to be mailed, by a function that saves nothing and returns nothing.
+claim never uses access.final_result except [result_mail.send]
 
 // Nobody but an admin gives anyone access. Inviting, enabling and giving a role each take a
 // permission, so this covers any route that does them. Adding an account outright takes none.

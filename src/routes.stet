@@ -9,6 +9,7 @@ import ./judging
 import ./people
 import ./reports
 import ./reset
+import ./result_mail
 import ./state { database }
 import ./studies
 
@@ -32,6 +33,7 @@ pub fn add(edit router: backend.Router) {
   backend.add_sign_out(edit router, database)
   router.background(() => account_mail.send_codes(database))
   router.background(() => account_mail.send_links(database))
+  router.background(() => result_mail.send_all())
 }
 
 // Says who sent each request.

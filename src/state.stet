@@ -137,6 +137,12 @@ pub fn State.contests_asking(self) -> Set<Text> {
   }))
 }
 
+// Whether no ad is on offer in a contest, or in the whole study that it's a search of.
+pub fn State.has_stopped_asking(self, contest_id: Str) -> Bool {
+  study_id = @study_ids.get(contest_id) else return @ad_on_offer(contest_id) is none
+  @study_gap(study_id) is none
+}
+
 // The gap that a study's searches are measured against, or none if it asks about nothing.
 fn State.study_gap(self, study_id: Str) -> Int? {
   if @paused_studies.has(study_id) { return none }

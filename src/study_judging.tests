@@ -15,7 +15,7 @@ import ./studies { Names, Overview, enter_study, queued, search_id, upload }
 
 // Baker is first alphabetically, and Florist is sixth in a search like bakery.
 pub const baker = 0
-const florist = 5
+pub const florist = 5
 
 // Each search in the queue, with the ad that it offers.
 pub fn offers(reviewer: TestClient) -> List<Text> {
