@@ -1,15 +1,20 @@
 // The figures here are worked out by hand, from the searches in share/study_file.tests.
 import tasks
 import test_tabs { css }
-import server/scenarios { Checkpoint, TestClient, checkpoint, kill, start, wait }
+import server/scenarios {
+  Checkpoint, TestClient, checkpoint, kill, mail_relay_address, set_peer, start, wait,
+}
 import ../share/searches { Search }
 import ../share/study_file { file_for, new_titles, old_titles }
 import ./account { joined, signed_in }
 import ./contests { Proposal, analyst }
 import ./main { play }
+import ./people { invited }
+import ./reports
 import ./studies { enter_study, queued }
 import ./study_judging { florist, judge_in }
 import ./judging
+import ../share/scoring
 
 // Enters a contest with the rankings of the search that it's `like`.
 fn enter_like(author: TestClient, like: Str, search: Search) -> Text {
@@ -180,5 +185,121 @@ test "a control character in a search can't stop its mail, or add to its headers
     _ = enter_like(admin, "bakery", Search.of(search) else panic("it's a search"))
     settle(bo, search)
     expect mails(since) == ["MAIL admin@example.com Settled: {subject}"]
+  })
+}
+
+// ## Trouble with mail
+
+fn has_new_won(staff: TestClient, id: Str) -> Bool {
+  scoring.outcome(staff.send(Server.reports.get(id)).entries) is :new_wins
+}
+
+test "verdicts are saved at once while the relay is down, and the mail goes when it's back"
+    with scenarios {
+  set_time_limit(2m)
+  (trouble, outage) = each(
+    (scenarios.PeerResponse.down, 1h),
+    (scenarios.PeerResponse.stall, 1h),
+    (scenarios.PeerResponse.down, 120h),
+  )
+  play(() => {
+    (ann, bo) = (analyst("ann"), joined("bo"))
+    id = enter_like(ann, "bakery", "bakery")
+    set_peer("smtp", trouble)
+    began = Clock.now()
+    settle(bo, "bakery")
+    expect Clock.now() - began < 1s and has_new_won(ann, id)
+
+    wait(1m)
+    kill()
+    start([])
+    wait(outage)
+    since = checkpoint()
+    set_peer("smtp", :ok)
+    wait(1h)
+    expect mails(since) == ["MAIL ann@example.com Settled: bakery"]
+  })
+}
+
+test "through crashes and faults, a saved verdict's mail arrives, and any repeat has the same id"
+    with scenarios {
+  set_time_limit(5m)
+  play(() => {
+    (admin, bo) = (signed_in("admin"), joined("bo"))
+    since = checkpoint()
+    id = enter_like(admin, "bakery", "bakery")
+    judge_in(bo, "bakery", "Baker", :unsuitable)
+    reply = simulate(() => {
+      answer = bo.post_call(Server.judging.judge(id, florist, :suitable))
+      wait(1s)  // The mail is sent in this time.
+      answer
+    })
+
+    wait(30m)
+    is_settled = has_new_won(admin, id)
+    expect is_settled or reply.end is not :status(200)
+    mail_ids = Set.of(since.outgoing_calls("MAIL").map(it => it.header("message-id")))
+    expect mail_ids.size == if is_settled { 1 } else { 0 }
+  })
+}
+
+test "with no relay set up, a result is dropped, but it waits for a wrong setting to be corrected"
+    with scenarios {
+  (setting, expected) = each(("SMTP=", 0), ("MAIL_FROM=nonsense", 1))
+  play(() => {
+    (ann, bo) = (analyst("ann"), joined("bo"))
+    start([setting])
+    since = checkpoint()
+    id = enter_like(ann, "bakery", "bakery")
+    settle(bo, "bakery")
+    expect has_new_won(ann, id) and mails(since).is_empty()
+
+    start(["SMTP={mail_relay_address("smtp")}", "MAIL_FROM=app@example.com"])
+    expect mails(since).size == expected
+  })
+}
+
+// With no relay, a server is left with just the rows that a release before these mails would save.
+test "of an earlier release's contests, only one that's still open gets a mail" with scenarios {
+  play(() => {
+    (ann, bo) = (analyst("ann"), joined("bo"))
+    start(["SMTP="])
+    since = checkpoint()
+    _ = (enter_like(ann, "bakery", "bakery"), enter_like(ann, "market", "market"))
+    settle(bo, "bakery")
+    judge_in(bo, "market", "Baker", :unsuitable)
+    wait(1s)
+
+    start(["SMTP={mail_relay_address("smtp")}"])
+    expect mails(since).is_empty()
+    judge_in(bo, "market", "Florist", :suitable)
+    expect mails(since) == ["MAIL ann@example.com Settled: market"]
+  })
+}
+
+// ## Authors who have lost their access
+
+test "an author who is made a reviewer, or is disabled, isn't mailed" with scenarios {
+  (is_disabled, is_while_waiting) = (each(false, true), each(false, true))
+  play(() => {
+    (admin, (ann, ann_id), bo) = (signed_in("admin"), invited("ann", :analyst), joined("bo"))
+    _ = (enter_like(ann, "bakery", "bakery"), enter_like(admin, "market", "market"))
+    since = checkpoint()
+    if is_while_waiting {
+      set_peer("smtp", :down)
+      settle(bo, "bakery")
+      wait(1m)
+    }
+
+    if is_disabled {
+      admin.send(Server.people.set_disabled(ann_id, true))
+    } else {
+      admin.send(Server.people.set_role(ann_id, :reviewer))
+    }
+
+    if is_while_waiting { set_peer("smtp", :ok) } else { settle(bo, "bakery") }
+    settle(bo, "market")
+    wait(1h)
+    expect mails(since) == ["MAIL admin@example.com Settled: market"]
   })
 }
