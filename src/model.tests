@@ -1,6 +1,6 @@
 // Runs drawn histories on the server and on a plain model. Each proof is about one call, so this is
 // for mistakes that take several, such as a demotion, a delete and a new contest.
-import server/scenarios { TestClient, kill, start, wait }
+import server/scenarios { TestClient, checkpoint, kill, start, wait }
 import ../share/scoring { Range, Verdict }
 import ../share/searches { Search }
 import ./account { signed_in }
@@ -78,11 +78,13 @@ fn ModelContest.goes_with(self, other: ModelContest) -> Bool {
 }
 
 // It has no dates. `known_jobs` are the searches that were entered before Bo's last demotion.
+// `mails` has the subject and the first line of each that should have been sent.
 type Model {
   contests: List<ModelContest> = [],
   entered_jobs: List<Job> = [],
   known_jobs: List<Job> = [],
   is_bo_an_analyst: Bool = false,
+  mails: List<(Text, Text)> = [],
 }
 
 fn Model.group_of(self, contest: ModelContest) -> List<ModelContest> {
@@ -95,6 +97,15 @@ fn Model.on_offer(self, contest: ModelContest) -> Int? {
   waits = group.any(other => other.widest_gap() > 2 * contest.widest_gap())
   if contest.is_paused or results.size == 1 or waits { return none }
   offers[contest.verdicts.size].0
+}
+
+// The mail that's due after a verdict in this contest, if just one result is left.
+fn Model.mail_for(self, contest: ModelContest) -> (Text, Text)? {
+  leads = leads_of(@group_of(contest))
+  name = if contest.study_id is none { contest.job.search } else { "Spring" }
+  if leads.all(lead => lead > 0) { return ("Settled: {name}", "The new method wins") }
+  if leads.all(lead => lead < 0) { return ("Settled: {name}", "The old method wins") }
+  if leads.all(lead => lead == 0) { ("Settled: {name}", "It's a tie") } else { none }
 }
 
 fn Model.may_bo_judge(self, contest: ModelContest) -> Bool {
@@ -161,7 +172,9 @@ fn Model.take_step(edit self, step: Step, cast: People) {
       (number, _) = offers.get(@contests[at].verdicts.size) else return
       status = bo.post_call(Server.judging.judge(@contests[at].id, number, verdict)).status()
       expect status < 500 and (status == 200) == @may_bo_judge(@contests[at])
-      if status == 200 { @contests[at].verdicts.push(verdict) }
+      if status != 200 { return }
+      @contests[at].verdicts.push(verdict)
+      if @mail_for(@contests[at]) is some(due) { @mails.push(due) }
     }
     :change_role => {
       admin.send(
@@ -207,11 +220,16 @@ fn check_history(steps: [Step]) {
     (bo, bo_id) = invited("bo")
     cast = People { admin: signed_in("admin"), bo, bo_id }
     var model = Model {}
+    since = checkpoint()
     for step in steps {
       wait(1s)
       model.take_step(step, cast)
       model.compare(cast)
     }
+
+    wait(1s)
+    expect since.outgoing_calls("MAIL").map(it => (it.header("subject"), Text(it.body.lines()[0])))
+      == model.mails
   })
 }
 

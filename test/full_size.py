@@ -1,12 +1,15 @@
 #!/usr/bin/env python3
 # Fills the built server with contests whose ads are as long as they may be. Then it judges some at
 # random, and compares each step with a plain model that lists every lead that can still happen.
-# It does the same with studies, whose files are as large as they may be.
-import csv, http.client, io, json, os, random, re, subprocess, time, uuid
+# It does the same with studies, whose files are as large as they may be. Each result has to
+# reach a mail relay, once.
+import csv, email, email.policy, http.client, io, json, os, random, re
+import socketserver, subprocess, threading, time, uuid
 
 CONTESTS, JUDGED = 300, 40
 LARGEST_STUDIES, SMALL_STUDIES, FILE_BYTES = 10, 20, 1_000_000
 PASSWORD = "a-long-test-password"
+LONGEST_NAME = "𠮷" * 120
 
 
 class Client:
@@ -42,6 +45,26 @@ class Client:
         return json.loads(text or "null")
 
 
+# Takes mail as a relay does. While `is_ready` is clear, it keeps each sender waiting.
+class Relay(socketserver.StreamRequestHandler):
+    mails, is_ready, is_called, is_cut_off = [], threading.Event(), threading.Event(), threading.Event()
+
+    def handle(self):
+        Relay.is_called.set()
+        Relay.is_ready.wait()
+        self.wfile.write(b"220 relay\r\n")
+        for command in self.rfile:
+            if command.startswith(b"DATA"):
+                self.wfile.write(b"354 go on\r\n")
+                text = b""
+                while (line := self.rfile.readline()) != b".\r\n":
+                    if not line:
+                        return Relay.is_cut_off.set()
+                    text += line.removeprefix(b".")
+                Relay.mails.append(email.message_from_bytes(text, policy=email.policy.default))
+            self.wfile.write(b"221 bye\r\n" if command.startswith(b"QUIT") else b"250 ok\r\n")
+
+
 def eventually(attempt):
     for _ in range(300):
         try:
@@ -59,11 +82,33 @@ def signed_in(email):
     return client
 
 
-def invite_reviewer(admin):
-    admin.call("people/invite", name="Bo", email="bo@example.com", role="reviewer")
-    link = eventually(lambda: re.search(r"/reset#([\w-]+)", open("log").read()))
+def next_mail():
+    return eventually(lambda: Relay.mails).pop(0)
+
+
+def invite(admin, name, role):
+    admin.call("people/invite", name=name, email=f"{name}@example.com", role=role)
+    link = re.search(r"/reset#([\w-]+)", next_mail().get_content())
     Client().call("reset/set_password", code=link[1], password=PASSWORD)
-    return signed_in("bo@example.com")
+    return signed_in(f"{name}@example.com")
+
+
+# One that's a tie before any verdict brings no mail, and a stray mail fails the next check.
+def check_mail(name, path, low, high, judged_count, ad_count):
+    if judged_count == 0:
+        return
+
+    side, (least, most) = "New" if low > 0 else "Old", sorted([abs(low), abs(high)])
+    margin = f"{side} by {least:,}" + (f" to {most:,}" if most != least else "")
+    mail = next_mail()
+    assert (mail["to"], mail["subject"]) == ("admin@example.com", f"Settled: {name}")
+    assert mail.get_content().splitlines() == [
+        f"The {side.lower()} method wins" if most else "It's a tie",
+        f"Possible outcomes: {margin if most else 'Tie'}",
+        f"{judged_count:,} of {ad_count:,} ads judged. No further verdict could change the result.",
+        "",
+        f"https://app.example/{path}",
+    ]
 
 
 def longest_lines(ranking):
@@ -75,7 +120,7 @@ def longest_lines(ranking):
 def enter(admin):
     pool = "ABCDEFGHIJKLMNOPQRSTUVWXYZ"[: random.randint(10, 26)]
     old, new = random.sample(pool, 10), random.sample(pool, 10)
-    proposal = dict(search="s" * 120, note="n" * 500, old_name="", new_name="",
+    proposal = dict(search=LONGEST_NAME, note="n" * 500, old_name="", new_name="",
                     old_ads=longest_lines(old), new_ads=longest_lines(new))
     return admin.call("contests/enter", proposal=proposal), old, new
 
@@ -90,7 +135,7 @@ def swings(old, new):
 
 def judge_to_the_end(admin, reviewer, contest_id, old, new):
     unjudged = swings(old, new)
-    lead = 0
+    lead, ad_count = 0, len(unjudged)
     while True:
         leads = {lead}
         for swing in unjudged.values():
@@ -104,7 +149,8 @@ def judge_to_the_end(admin, reviewer, contest_id, old, new):
         results = {(other > 0, other < 0) for other in leads}
         if len(results) == 1:
             assert offer is None
-            return
+            judged_count = ad_count - len(unjudged)
+            return check_mail(LONGEST_NAME, f"contests/{contest_id}", min(leads), max(leads), judged_count, ad_count)
 
         ad = max(unjudged, key=lambda ad: abs(unjudged[ad]))
         assert offer["ad"]["title"][0] == ad
@@ -136,11 +182,11 @@ def enter_study(admin, search_count, summary_length):
     if search_count == 100:
         assert 0.99 * FILE_BYTES < len(file) <= FILE_BYTES
         file = file.ljust(FILE_BYTES)
-    return admin.upload("studies/enter", file, names=dict(name="n" * 120)), searches
+    return admin.upload("studies/enter", file, names=dict(name=LONGEST_NAME)), searches
 
 
 def judge_study_to_the_end(admin, reviewer, study_id, unjudged):
-    lead = 0
+    lead, ad_count = 0, sum(map(len, unjudged.values()))
     while True:
         # Bit n is set if the lead can end as n - 5,500, which is the least that it could ever be.
         leads = 1 << (lead + 5_500)
@@ -161,7 +207,8 @@ def judge_study_to_the_end(admin, reviewer, study_id, unjudged):
         assert [it["search"] for it in queue if it["id"] == ids.get(it["search"])] == asking
         assert sorted(it["search"] for it in page["searches"] if it["progress"] == "with_reviewers") == asking
         if not asking:
-            return
+            judged_count = ad_count - sum(map(len, unjudged.values()))
+            return check_mail(LONGEST_NAME, f"studies/{study_id}", low, high, judged_count, ad_count)
 
         search = random.choice(asking)
         ad = max(unjudged[search], key=lambda ad: abs(unjudged[search][ad]))
@@ -195,10 +242,26 @@ def check_studies(admin, reviewer):
         assert "That's the first of" in json.dumps(refusal)
 
 
+# A scene's relay takes a whole mail at once, so only this one can be caught in the middle.
+def check_demotion_during_mail(admin, reviewer):
+    contest_id, _, _ = enter(invite(admin, "ann", "analyst"))
+    Relay.is_ready.clear()
+    Relay.is_called.clear()
+    offer = reviewer.call("judging/question", id=contest_id)["offer"]
+    while offer:
+        offer = reviewer.call("judging/judge", id=contest_id, number=offer["number"], verdict="suitable")
+
+    assert Relay.is_called.wait(30)
+    ann = next(person for person in admin.call("people/list") if person["name"] == "ann")
+    admin.call("people/set_role", id=ann["id"], role="reviewer")
+    Relay.is_ready.set()
+    assert Relay.is_cut_off.wait(30) and not Relay.mails
+
+
 def main():
     random.seed(1)
     admin = eventually(lambda: signed_in("admin@example.com"))
-    reviewer = invite_reviewer(admin)
+    reviewer = invite(admin, "bo", "reviewer")
     check_studies(admin, reviewer)
     contests = [enter(admin) for _ in range(CONTESTS)]
     for contest in contests[:JUDGED]:
@@ -206,9 +269,17 @@ def main():
 
     assert len(admin.call("contests/list")) == CONTESTS
     assert len(reviewer.call("judging/queue")) == CONTESTS - JUDGED
+    check_demotion_during_mail(admin, reviewer)
 
 
-settings = dict(os.environ, ADMIN_EMAIL="admin@example.com", ADMIN_PASSWORD=PASSWORD, SMTP="log")
+relay = socketserver.ThreadingTCPServer(("127.0.0.1", 0), Relay)
+relay.daemon_threads = True
+Relay.is_ready.set()
+threading.Thread(target=relay.serve_forever, daemon=True).start()
+
+settings = dict(os.environ, ADMIN_EMAIL="admin@example.com", ADMIN_PASSWORD=PASSWORD,
+                SMTP=f"127.0.0.1:{relay.server_address[1]}", MAIL_FROM="app@example.com",
+                SITE_URL="https://app.example")
 with open("log", "w") as log:
     server = subprocess.Popen([os.environ["PROGRAM"]], env=settings, stdout=log, stderr=log)
     try:
