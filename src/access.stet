@@ -137,6 +137,29 @@ pub data FinalResult { email: Text, range: Range, judged_count: Int, ad_count: I
 // The result of a settled contest, or of the study that it's a search of, with the address to send
 // it to. It's none if there's nobody to tell. main.stet keeps this for the mail.
 pub fn final_result(db: State, everyone: members.Members, contest_id: Str) -> FinalResult? {
+  spec author = everyone.get(db.contests.row(contest_id)?.author_id else "")
+  claim (result is not none)
+    == (db.contests.has(contest_id)
+      and author is some(member)
+      and member.role >= Role.analyst.rank()
+      and not member.disabled)
+  claim if result is some(sent) {
+    sent.email == author?.name
+      and db.is_settled(contest_id)
+      and sent.range == db.deciding_range(contest_id)
+  }
+
+  claim if result is some(sent) {
+    if db.study_ids.row(contest_id) is some(study_id) {
+      saved = db.saved_searches(study_id)
+      sent.judged_count == saved.sum(entries => entries.count(it => it.verdict is not none))
+        and sent.ad_count == saved.sum(entries => entries.size)
+    } else {
+      saved = db.saved_entries(contest_id)
+      sent.judged_count == saved.count(it => it.verdict is not none) and sent.ad_count == saved.size
+    }
+  }
+
   email = try author_to_mail(db, everyone, contest_id)
   ids: List<Text> = if db.study_ids.get(contest_id) is some(study_id) {
     (db.studies.get(study_id) else panic("a study's searches are deleted with it")).search_ids

@@ -60,9 +60,12 @@ pub fn question_is_blind(user: User, db: State, secrets: Secrets, id: Text) -> P
   proof_only(db.ad_on_offer(id) != other.ad_on_offer(id) or identical(first, second))
 }
 
+// A Tx holds the mail that's waiting, which depends on the results. So the second run has any other
+// Tx with the same caller and time.
 pub fn judge_is_blind(
   edit db: State,
   edit tx: Tx,
+  edit other_tx: Tx,
   secrets: Secrets,
   id: Text,
   number: Int,
@@ -70,7 +73,11 @@ pub fn judge_is_blind(
 ) -> ProofOnly<Bool> fails nothing {
   claim result
 
-  var other = with_secrets(db, secrets), other_tx = copy tx
+  if (tx.user_id, tx.role, tx.now) != (other_tx.user_id, other_tx.role, other_tx.now) {
+    return proof_only(true)
+  }
+
+  var other = with_secrets(db, secrets)
   if db.ad_on_offer(id) != other.ad_on_offer(id) { return proof_only(true) }
 
   first = reply_to(() => judging.judge(edit db, edit tx, id, number, verdict))
@@ -78,7 +85,14 @@ pub fn judge_is_blind(
   // allow(lost-edit): this run is only for comparing
   second = reply_to(() => judging.judge(edit other, edit other_tx, id, number, verdict))
 
-  // It saves the same either way, so it leaves no trace of the rankings for a later call to show.
+  prove (first is :answered(_)) == (second is :answered(_))
+  prove db.judgments.row((id, number)) == other.judgments.row((id, number))
+  prove if first is :refused(_) { identical(first, second) }
+  prove if first is :answered(_) and db.ad_on_offer(id) == other.ad_on_offer(id) {
+    identical(first, second)
+  }
+
+  // It saves the same rows either way, so they have no trace of the rankings for a later call.
   proof_only(
     db.judgments.row((id, number)) == other.judgments.row((id, number))
       and (db.ad_on_offer(id) != other.ad_on_offer(id) or identical(first, second))

@@ -97,6 +97,11 @@ export mutation judge(
   claim identical(db, State { ..old db, judgments: db.judgments })
   claim if succeeds { is_current(result, db, id) }
 
+  // Just the verdict that settles it leaves a mail to send, and none is accepted after that.
+  claim result_mail.add.calls.size == if succeeds and db.is_settled(id) { 1 } else { 0 }
+  claim before result_mail.add(_, _, settled_id) { settled_id == id }
+  claim if (old db).is_settled(id) { fails }
+
   contest = access.contest_to_judge(db, access.reviewer(db, tx.user_id, tx.role), id)
   if db.judgments.get((id, number)) is some(first) {
     who = if first.reviewer_id == tx.user_id { "You have" } else { "Another reviewer has" }

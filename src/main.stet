@@ -17,6 +17,7 @@ import server/saved_state
 import ./access
 import ./blindness_proofs  // so that a release proves them
 import ./contests
+import ./judging
 import ./people
 import ./reports
 import ./result_mail
@@ -49,6 +50,9 @@ claim before access.rankings(_, _, _) inside saved_state.Database.read { true }
 
 // A result is only read to be mailed, by a function that saves nothing and returns nothing.
 claim never uses access.final_result except [result_mail.send]
+
+// Only a verdict brings that mail.
+claim never uses result_mail.add except [judging.judge]
 
 // Nobody but an admin gives anyone access. Inviting, enabling and giving a role each take a
 // permission, so this covers any route that does them. Adding an account outright takes none.

@@ -47,6 +47,16 @@ pub fn send_all() {
 fn send(mailer: Mailer, site_url: Href, job: jobs.Job<Text>) {
   claim never uses saved_state.Database.change
 
+  // It sends the result that was read for this job, to that result's address and no other.
+  claim before access.final_result(_, _, contest_id) { contest_id == job.value }
+  claim before mail.try_send_smtp_if(_, _, sent, _, _, _) {
+    last access.final_result returned some(found)
+      and sent.to.size + sent.cc.size + sent.bcc.size == 1
+      and sent.to.first()?.address == smtp.Address.parse_international(found.email)
+      and last name_and_link returned (_, page)
+      and sent.text == text_for(found, page)
+  }
+
   settled = access.final_result(database.state(), database.members(), job.value) else return
   address = smtp.Address.parse_international(settled.email)
     else fail error.other("a result's author has an address that can't be mailed")

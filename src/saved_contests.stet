@@ -40,6 +40,14 @@ pub spec fn State.saved_entries(self, id: Str) -> [Entry] {
   })
 }
 
+// The range that decides a contest, which for a study's search is the study's.
+pub spec fn State.deciding_range(self, id: Str) -> scoring.Range {
+  study_id = @study_ids.row(id) else return scoring.range(@saved_entries(id))
+  scoring.study_range(@saved_searches(study_id))
+}
+
+pub spec fn State.is_settled(self, id: Str) -> Bool { @deciding_range(id).outcome() is not :open }
+
 // Whether a contest should have an ad on offer. A study's search does while the study is open and
 // unpaused, and it has an unjudged ad whose gap is at least half of every unjudged gap there.
 pub spec fn State.is_asking(self, id: Str) -> Bool {

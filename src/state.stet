@@ -139,6 +139,8 @@ pub fn State.contests_asking(self) -> Set<Text> {
 
 // Whether no ad is on offer in a contest, or in the whole study that it's a search of.
 pub fn State.has_stopped_asking(self, contest_id: Str) -> Bool {
+  claim result == (@is_paused(contest_id) or @is_settled(contest_id))
+
   study_id = @study_ids.get(contest_id) else return @ad_on_offer(contest_id) is none
   @study_gap(study_id) is none
 }
