@@ -89,4 +89,4 @@ A *contest* is one sample search, with the top ten ads from an old and a new mat
 - A search is "no longer needed" once its study is settled, or it has no ad left that matters, even while the study is paused.
 - "Start from a copy" of a study's search makes a contest outside any study.
 - On the report of a study's search, the navigation highlights Studies.
-- A tab, a line break or another control character in a search or a study's name is a space in the mail's subject.
+- A tab, a line break or another ASCII control character in a search or a study's name is a space in the mail's subject.

@@ -2,7 +2,7 @@
 
 A web app, written in Stet, that compares two rankings of job ads and asks reviewers only about the ads that could settle the contest.
 
-- **Analysts** type or paste a search with each method's top ten. They watch the range of possible outcomes narrow until there's a winner or a tie, and can pause, copy or download a contest. To compare two methods over many searches at once, they enter a **study** from a CSV file.
+- **Analysts** type or paste a search with each method's top ten. They watch the range of possible outcomes narrow until there's a winner or a tie, and can pause, copy or download a contest. To compare two methods over many searches at once, they enter a **study** from a CSV file. They're mailed each result when it's settled.
 - **Reviewers** get one ad at a time, with no sign of where it came from, and mark it suitable or unsuitable.
 - **Admins** are analysts who also invite people, give out roles, and disable or enable accounts. They can demote or disable each other. They're trusted not to invite themselves at a second address, which would let them judge their own contests.
 
@@ -54,6 +54,21 @@ Under **Studies**, choose **New study**. The file is UTF-8 CSV with commas, of u
 
 Any problem refuses the whole study. The form lists the bad rows by their numbers in a spreadsheet, or else the bad searches, each with its first reason. A broken quote ends that list, since the rows after it can't be told apart. The server's own refusal gives the first problem, and how many there are.
 
+## The mail with a result
+
+When a verdict settles a contest or a study, whoever entered it gets one mail. Its subject is "Settled: " and the search or the study's name, and it reads:
+
+    The old method wins
+    Possible outcomes: Old by 1 to 19
+    2 of 12 ads judged. No further verdict could change the result.
+
+    https://app.example/contests/…
+
+- There's none for a study's searches, for a tie that needed no verdict, or for anything that was settled before there were these mails.
+- There's none for an author who is a reviewer, or is disabled, when it would be sent.
+- If the relay is down or refuses it, it's tried again at least every ten minutes until it goes, even after a restart. It also waits while SMTP is set and a mail setting is wrong. While SMTP isn't set, results are dropped, and aren't sent later.
+- If the server stops just as the relay takes a mail, that may be sent twice. Both have the same Message-ID, so many mailboxes show one.
+
 ## What's proved
 
 About the scoring, for any placings and verdicts (share/scoring.stet and src/scoring_proofs.stet):
@@ -76,8 +91,8 @@ About entering a contest (src/contests.stet, share/lineup.stet and share/ads.ste
 
 About entering a study (src/studies.stet and share/study_file.stet):
 - It's saved exactly when its file can be read, and has just the 2 to 100 searches that were read, with their notes, ads and placings.
-- Given a search's rows, each method has ten different ads, each row's ad is in its place, and every place has a row. The two rankings are then joined as a contest's are, with the same rule on parts.
-- Reading the CSV, sorting its rows into searches and passing those on, picking a search's spelling and note, and the problems that are listed are only tested. So is that a good file can be read.
+- Given a search's rows, each method has ten different ads, each row's ad is in its place, and every place has a row. The two rankings are then joined as a contest's are, with the same rule on parts. Each method has a title that isn't read as beginning with its place.
+- Reading the CSV, sorting its rows into searches and passing those on, picking a search's spelling and note, recognising a title's number, and the problems that are listed are only tested. So is that a good file can be read.
 
 About judging (src/state.stet and src/judging.stet):
 - A contest outside a study has an ad on offer exactly when it's neither settled nor paused. A study's search has one exactly when the study is neither, and the search has an unjudged gap that's at least half the widest in the study.
@@ -91,6 +106,13 @@ About what analysts are sent (src/reports.stet, src/contests.stet and src/studie
 - Someone who has been made a reviewer gets no report, no study's page and no range, even by a call that they began as an analyst.
 - A report has exactly the saved placings and verdicts. Its first range is the one before any verdict, every verdict has a turn, and each turn has the range that the verdicts up to it leave.
 - No reply names the winner. The page works that out with the proved scoring. That it does so, and puts it in the right words, is only tested.
+
+About mailing a result (src/judging.stet, src/access.stet and src/result_mail.stet):
+- A verdict leaves one mail to send exactly when it settles its contest, or for a study's search, the whole study. No other change leaves one. No verdict is accepted after that, so the result is final.
+- Whether a verdict is accepted doesn't depend on mail, and the change that saves it can't call the relay.
+- The mail is written from the range that the saved placings and verdicts give, as the page's is, and from their counts of ads. That this range is settled is also checked on every call.
+- It has one recipient, who is the author of that contest or search, and is an analyst or an admin who isn't disabled.
+- Its words, which it shares with the screens, its subject and its link are only tested. So is that it arrives, through outages, crashes and restarts, and that it's stopped if its author is demoted while the relay is taking it.
 
 About blindness (src/blindness_proofs.stet):
 - **Reviewers learn nothing from the saved rankings or studies except which ads are on offer.** Put any other rankings in their place, with other names, gaps, scores or results, and any other studies, or none. So long as the same ads are on offer, the queue, the question and the reply to a verdict are the same, and so is each refusal. A history is the same regardless.
@@ -109,9 +131,9 @@ An analyst or an admin who is made a reviewer is recorded in the same change, wi
 
 Only an admin can invite someone, withdraw an invitation, give a role, or disable or enable an account. Each of those takes a permission, which one function gives to admins and to nobody else (src/access.stet), and the compiler checks that no route gets it another way. The call to join without an invitation is always refused, though nothing stops a later route from signing people up.
 
-The compiler checks that only `give_role` sets a role, that just three functions lead inside the rankings, that only the two lists, a report and a study's page get them whole, and that no other file's export asks for a report (src/main.stet). No change may skip its proof.
+The compiler checks that only `give_role` sets a role, that just five functions lead inside the rankings, that only the two lists, a report and a study's page get them whole, that only the mail gets a result outside a query, and that no other file's export asks for a report (src/main.stet). No change may skip its proof.
 
-**No change can read a list, a report, a study's page or the saved rankings,** so none can copy a range, a score or a placing from them. It's proved that they're only read inside a query, which can't save, and that covers any export that's added later, in any file (src/main.stet and package.stet). A change can still ask which ads are on offer, and entering a contest or a study has the rankings that were given. That those leave no trace for a reviewer is only tested.
+**No change can read a list, a report, a study's page or the saved rankings,** so none can copy a range, a score or a placing from them. It's proved that they're only read inside a query, which can't save, or by the function that mails a result, which makes no change. That covers any export that's added later, in any file (src/main.stet and package.stet). A change can still ask which ads are on offer, and entering a contest or a study has the rankings that were given. That those leave no trace for a reviewer is only tested.
 
 ### Where all the proofs stop
 
@@ -134,14 +156,14 @@ The compiler checks that only `give_role` sets a role, that just three functions
 - That reviewers and visitors are refused the analysts' queries, that a refused invitation sends no mail, that an admin who has just been demoted or disabled can't finish changing an account, and that a history is the reviewer's own.
 - What the screens and the spreadsheet show, the order of lists, and the rest of each reply, such as people's names.
 - Reviewers who act at once, lost replies, crashes and restarts.
-- Histories of role changes, deletes, pauses and verdicts, in contests and studies, against a plain model (src/model.tests).
-- Whole contests and studies on the built server, with the largest files, against another (test/full_size.py).
+- Histories of role changes, deletes, pauses, verdicts and the mails that they bring, in contests and studies, against a plain model (src/model.tests).
+- Whole contests and studies on the built server, with the largest files and a real mail relay, against another (test/full_size.py).
 
 The app can't stop an analyst from naming a method in an ad's text, or an admin from inviting a second address of their own as a reviewer. Nor does it recognise what a former analyst saw if the search and every ad have been reworded, or if it was never entered here.
 
 ## Finding your way
 
-share/ has the scoring and the reading of rankings and of studies' files, which both sides use. src/ is the server: begin with state.stet for the data, and access.stet for who may do what. site/src/ is the page, and its screens' tests are in src/.
+share/ has the scoring, the words for a result, and the reading of rankings and of studies' files, which both sides use. src/ is the server: begin with state.stet for the data, and access.stet for who may do what. site/src/ is the page, and its screens' tests are in src/.
 
 The page uses Stet's look, data tables, dialogs, menus, toasts, tooltips, shortcuts, icons, and the file button and drop zone of uploads. It leaves out:
 - the queue of uploads, since a study's one file is checked first, and then sent with its form.
@@ -155,4 +177,4 @@ For a hosting service, run `stet release --verify --target x86_64-linux-gnu` and
 - STET_BEHIND_PROXY=https says that a proxy in front of it handles TLS. With no proxy, as on a local network, set it to `none`. Passwords and cookies then travel unencrypted.
 - DATA is the folder that it saves in, which has to be on a disk that lasts. After the first start, set DATA_THERE=1, so that it won't start empty if that disk is missing. Back it up with `out/backup --from FOLDER --to NEW_FOLDER`, and never with cp. A release from before studies can't open this one's data, so going back takes a backup.
 - ADMIN_EMAIL and ADMIN_PASSWORD add an admin. Use an address that's yours, since its mail can reset the password. If no admin can sign in, a new address adds another.
-- SMTP is the mail relay's HOST:PORT, and SMTP_LOGIN is user:password@HOST if it needs a login. MAIL_FROM is the sender's address, and SITE_URL is where a mail's links lead.
+- SMTP is the mail relay's HOST:PORT, and SMTP_LOGIN is user:password@HOST if it needs a login. MAIL_FROM is the sender's address, and SITE_URL is where a mail's links lead. Invitations, forgotten passwords and results all use these.
