@@ -71,6 +71,8 @@ When a verdict settles a contest or a study, whoever entered it gets one mail. I
 
 ## What's proved
 
+The *lead* is the new method's score minus the old one's, and the *range* runs from the lowest lead that's still possible to the highest. An ad's *gap* is how far apart its two placings are. The ad *on offer* is the one that reviewers are being asked about. A *change* is a call that saves something.
+
 About the scoring, for any placings and verdicts (share/scoring.stet and src/scoring_proofs.stet):
 - A method's score is the points of its suitable ads, from ten in first place to one in tenth.
 - However the remaining ads are judged, the final lead is inside the range, and both of its ends can happen.
@@ -86,61 +88,64 @@ About a study's scoring, for up to 100 searches (the same files):
 About entering a contest (src/contests.stet, share/lineup.stet and share/ads.stet):
 - Its saved ads are those of the two typed rankings, each once, in alphabetical order. Two lines make one ad exactly when they're read as the same title, employer and location, apart from capitals.
 - Each ranking has ten different ads. An ad's saved place under a method is its line in that method's ranking, not counting blank lines, or none if it isn't there.
-- If one ranking gives a part on six or more lines and the other on none, the contest is only saved if every ad is in both.
-- This stops at the single line. Dropping its invisible characters, splitting it into its parts, telling which of those it gives and taking off its number are only tested. So are the words and the place of a refusal, and that good rankings are accepted.
+- If one ranking gives an employer, a location or a summary on six or more lines and the other on none, the contest is only saved if every ad is in both.
+- How each line is read is only tested. That covers taking off its number, cleaning it, and finding its title, employer, location and summary. It's also only tested that good rankings are accepted, and what a refusal says.
 
 About entering a study (src/studies.stet and share/study_file.stet):
-- It's saved exactly when its file can be read, and has just the 2 to 100 searches that were read, with their notes, ads and placings.
-- Given a search's rows, each method has ten different ads, each row's ad is in its place, and every place has a row. The two rankings are then joined as a contest's are, with the same rule on parts. Each method has a title that isn't read as beginning with its place.
-- Reading the CSV, sorting its rows into searches and passing those on, picking a search's spelling and note, recognising a title's number, and the problems that are listed are only tested. So is that a good file can be read.
+- It's saved exactly when its file passes the checks. It has just the 2 to 100 searches that were read from the file, with their notes, ads and placings.
+- Once a search's rows have been read, each row's ad is put in that row's place, and each method needs ten different ads, one for each place. The two rankings are then joined as a contest's are, with the same rule on employers, locations and summaries.
+- A search is refused if all ten of one method's titles are read as beginning with their places. Recognising those numbers is only tested.
+- **That the saved rankings are the ones in the file is only tested,** since reading each row's search, method, place and ad isn't proved, and nor is gathering the rows into searches. It's also only tested that a good file is accepted, which problems are listed, and that the two methods' names are saved the right way round.
 
 About judging (src/state.stet and src/judging.stet):
 - A contest outside a study has an ad on offer exactly when it's neither settled nor paused. A study's search has one exactly when the study is neither, and the search has an unjudged gap that's at least half the widest in the study.
-- That ad is the first of the unjudged ads whose saved placings differ most, and it's the ad that a reviewer is sent.
+- That ad is the unjudged one with the widest gap, or the first of them if several are equal. It's the ad that a reviewer is sent. That it comes with the right search and note is only tested.
 - A reviewer's queue has just the contests that have an ad on offer, and that they may judge.
-- A verdict is accepted exactly when it's for the ad on offer, from a reviewer who may judge that contest. It's saved as it was given, and none of the app's other rows changes.
+- A verdict is accepted exactly when it's for the ad on offer, from a reviewer who may judge that contest. It's saved as it was given, and no other verdict, contest or study changes.
 
 About what analysts are sent (src/reports.stet, src/contests.stet and src/studies.stet):
 - The list of contests has just those that are outside a study, and the list of studies has every study. Each has the range that its saved placings and verdicts give.
-- A study's page has that range, both total scores, and each of its searches with its own range. It's sent a search as being with reviewers exactly when that has an ad on offer. Telling waiting, paused and no longer needed apart is only tested, as are a report's word on its study, and the download.
-- Someone who has been made a reviewer gets no report, no study's page and no range, even by a call that they began as an analyst.
-- A report has exactly the saved placings and verdicts. Its first range is the one before any verdict, every verdict has a turn, and each turn has the range that the verdicts up to it leave.
-- No reply names the winner. The page works that out with the proved scoring. That it does so, and puts it in the right words, is only tested.
+- A study's page has that range, both total scores, and each of its searches with its own range. A search is marked "with reviewers" exactly when it has an ad on offer. The other statuses are only tested.
+- A report has exactly the saved placings and verdicts, with the range before any verdict and the range after each.
+- Someone who has been made a reviewer gets no report, no study's page and no range, even by a call that they began as an analyst. Disabling an account doesn't stop a read that has already begun.
+- The page works out the winner from these figures. That it uses the proved scoring to do so is only tested.
 
 About mailing a result (src/judging.stet, src/access.stet and src/result_mail.stet):
-- A verdict leaves one mail to send exactly when it settles its contest, or for a study's search, the whole study. No other change leaves one. No verdict is accepted after that, so the result is final.
-- Whether a verdict is accepted doesn't depend on mail, and the change that saves it can't call the relay.
-- The mail is written from the range that the saved placings and verdicts give, as the page's is, and from their counts of ads. That this range is settled is also checked on every call.
-- It has one recipient, who is the author of that contest or search, and is an analyst or an admin who isn't disabled.
-- Its words, which it shares with the screens, its subject and its link are only tested. So is that it arrives, through outages, crashes and restarts, and that it's stopped if its author is demoted while the relay is taking it.
+- A verdict asks for a mail exactly when it settles its contest, or for a study's search, the whole study. Nothing else asks for one. No verdict is accepted after that, so the result is final.
+- Whether a verdict is accepted doesn't depend on mail, and saving it never waits for the relay.
+- The mail is written from the same range and counts of ads as the page. That the range is settled is checked each time, before it's sent.
+- It's addressed only to whoever entered the contest or study, and only if they're still an analyst or an admin, and aren't disabled.
+- That just one mail is then sent, and that it arrives through outages, crashes and restarts, is only tested. So are its words, subject and link, and that it's stopped if its author is demoted while the relay is taking it.
 
 About blindness (src/blindness_proofs.stet):
-- **Reviewers learn nothing from the saved rankings or studies except which ads are on offer.** Put any other rankings in their place, with other names, gaps, scores or results, and any other studies, or none. So long as the same ads are on offer, the queue, the question and the reply to a verdict are the same, and so is each refusal. A history is the same regardless.
-- So a reviewer can tell that an earlier ad's gap was at least as wide, and that a contest has stopped asking. An ad's number also gives its alphabetical position among the contest's ads. They may guess that searches belong together, since a study's are added at the same time, and start and stop asking together. A search that joins the queue late had narrower gaps.
-- This covers the four calls in src/judging.stet, and not how long they take. The other routes, and any that's added, are only tested.
+- **A reviewer's queue, question, history and reply to a verdict give away nothing of the saved rankings or studies, except which ads are on offer.** With any other placings, methods' names or studies, those replies and their refusals would be the same, so long as the same ads were on offer.
+- Reviewers can still tell that an earlier ad's gap was at least as wide, that a contest has stopped asking, and an ad's alphabetical position in its contest. They may guess that searches belong to one study, since those are added together, and start and stop asking together. A search that joins the queue late had narrower gaps.
+- **An ad's own text can still give away its method or its place,** as a number that's left in its title does. The proof doesn't cover that, or how long a reply takes.
+- That no other route tells a reviewer anything is only tested.
 
 About every change to the saved data (src/state_rules.stet, where each rule is checked at run time too):
 - A saved verdict is never changed or removed, and nor is its contest deleted.
 - A verdict is a reviewer's own, is for the ad that was on offer, and is numbered in turn. A paused contest or study takes none. Someone who is made an analyst while theirs is on its way is refused.
-- A contest is dated no later than the first entry of its search, or of any of its ads, and deleting contests never makes that date later.
-- Someone who is recorded as a former analyst doesn't judge a contest that's dated up to then, and the record is never removed or made earlier.
+- Someone who is recorded as a former analyst never judges a contest whose search, or any of whose ads, had been entered by the time that they lost the role. That holds even if the earlier contest has been deleted, and the record is never removed or backdated.
 - Only an analyst or an admin enters a contest, its ads and rankings are never edited, and only its author or an admin pauses or deletes it. The same goes for a study.
 - A study is saved with all of its searches in one change, and deleted with all of them. No search joins or leaves it, or is paused by itself.
 
-An analyst or an admin who is made a reviewer is recorded in the same change, with a date that's no earlier than any contest's, search's or ad's, even if the clock has been set back. That's proved of `give_role` in src/people.stet.
+About accounts (src/people.stet, src/access.stet and src/main.stet):
+- An analyst or an admin who is made a reviewer is recorded as a former analyst in the same change. Everything that's been entered until then counts as seen by them, even if the clock has been set back.
+- Only an admin can invite someone, withdraw an invitation, give a role, or disable or enable an account.
+- Joining without an invitation is always refused, though nothing stops a later route from signing people up.
 
-Only an admin can invite someone, withdraw an invitation, give a role, or disable or enable an account. Each of those takes a permission, which one function gives to admins and to nobody else (src/access.stet), and the compiler checks that no route gets it another way. The call to join without an invitation is always refused, though nothing stops a later route from signing people up.
-
-The compiler checks that only `give_role` sets a role, that just five functions lead inside the rankings, that only the two lists, a report and a study's page get them whole, that only the mail gets a result outside a query, and that no other file's export asks for a report (src/main.stet). No change may skip its proof.
-
-**No change can read a list, a report, a study's page or the saved rankings,** so none can copy a range, a score or a placing from them. It's proved that they're only read inside a query, which can't save, or by the function that mails a result, which makes no change. That covers any export that's added later, in any file (src/main.stet and package.stet). A change can still ask which ads are on offer, and entering a contest or a study has the rankings that were given. That those leave no trace for a reviewer is only tested.
+About who can read the rankings, including in code that's added later (src/main.stet and package.stet):
+- Only the two lists, a study's page, a report and the download that's made from reports get the rankings whole. The mail gets just a result.
+- **No change can read any of those,** so none can copy a range, a score or a placing from them to where a reviewer would see it.
+- A change can still ask which ads are on offer, and entering a contest or a study has the rankings that were given. That those leave no trace for a reviewer is only tested.
 
 ### Where all the proofs stop
 
 - They take Stet's word for its store, for who is signed in, and for how capitals are compared.
+- They stop at what the server sends. The screens and the downloads are only tested.
 - They say nothing of a call that panics, which saves nothing and gets a 500.
-- The rules are about this build's changes, and not about rows that an earlier one saved.
-- So a contest that an earlier release saved keeps the date of its search alone, and the ads of one that it deleted aren't known.
+- They're about what this release saves, and not what an earlier one did. The earliest releases didn't record when each ad was first entered. So a former analyst is kept from a contest of that time only if they could have seen its search, and the ads of one that was deleted then count as new.
 
 ## What's only checked at run time
 
@@ -154,7 +159,7 @@ The compiler checks that only `give_role` sets a role, that just five functions 
 - That the example's ads are never new to a former analyst, and dating the ads that an earlier release saved.
 - Blindness on every route. Three tests play a contest twice, and compare every reply that a reviewer gets. One swaps the methods, one changes every gap and turns a tie into a win, and one changes the range before an analyst enters, deletes and pauses contests. A fourth does so for a study, with its methods swapped, another name and its searches in another order.
 - That reviewers and visitors are refused the analysts' queries, that a refused invitation sends no mail, that an admin who has just been demoted or disabled can't finish changing an account, and that a history is the reviewer's own.
-- What the screens and the spreadsheet show, the order of lists, and the rest of each reply, such as people's names.
+- The order of lists, and the rest of each reply, such as people's names.
 - Reviewers who act at once, lost replies, crashes and restarts.
 - Histories of role changes, deletes, pauses, verdicts and the mails that they bring, in contests and studies, against a plain model (src/model.tests).
 - Whole contests and studies on the built server, with the largest files and a real mail relay, against another (test/full_size.py).
