@@ -37,6 +37,16 @@ pub fn file_for(names: [Text]) -> Text { "{heading}\n{rows_for(names).join("\n")
 
 pub fn four() -> Text { file_for(["bakery", "care", "farm", "depot"]) }
 
+// Two searches, in which both methods have the same ten titles.
+pub fn plain_file() -> Text { file_for(["bakery", "market"]).replace("Florist", "Baker") }
+
+// Bakery's two first titles gain a comma, and have `quote` at each end.
+pub fn with_commas_in_titles(quote: Str) -> Text {
+  plain_file()
+    .replace("bakery,old,1,Baker", "bakery,old,1,{quote}Baker, nights{quote}")
+    .replace("bakery,new,1,Baker", "bakery,new,1,{quote}Baker, days{quote}")
+}
+
 pub fn like_bakery(count: Size) -> Text {
   file_for(List.filled_by(count, at => Text("search {at.zero_pad(3)}")))
 }
@@ -78,6 +88,9 @@ pub fn with_numbered_titles(count: Int) -> Text {
 const take_them_off =
   "These titles begin with their places, which reviewers would see. Take the numbers off."
 
+const add_quotes =
+  "This row has more cells than the heading. Put quotes round any cell that has a comma."
+
 // Files that are refused, each with all that's wrong with it.
 pub fn bad_files() -> List<(Text, List<Text>)> {
   bad_rows =
@@ -108,6 +121,13 @@ pub fn bad_files() -> List<(Text, List<Text>)> {
     (
       with_numbered_titles(10),
       ["“bakery”, old method: {take_them_off}", "“market”, new method: {take_them_off}"],
+    ),
+    (with_commas_in_titles(""), ["Row 2: {add_quotes}", "Row 12: {add_quotes}"]),
+    (
+      plain_file()
+        .replace(heading, "{heading},Employer,Location")
+        .replace("bakery,old,1,Baker", "bakery,old,1,Baker, nights,Acme,"),
+      ["Row 2: {add_quotes}"],
     ),
     (four().replace("Place", "Rank"), ["Row 1: There's no Place column."]),
     (file_for(["bakery"]), ["The file: A study needs 2 to 100 searches. This has 1."]),

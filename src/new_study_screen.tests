@@ -1,6 +1,8 @@
 import test_tabs { BrowserTab, css }
 import server/scenarios { wait }
-import ../share/study_file { bad_files, four, four_from_a_spreadsheet }
+import ../share/study_file {
+  bad_files, four, four_from_a_spreadsheet, heading, plain_file, with_commas_in_titles,
+}
 import ./account { signed_in }
 import ./main { play }
 import ./studies
@@ -58,6 +60,30 @@ test "the form lists the bad rows, or else the bad searches, until the file is c
     }
 
     expect study_count() == 0
+  })
+}
+
+test "titles keep the commas that are in quotes" with scenarios, test_tabs {
+  play(() => {
+    tab = named_form()
+    choose(tab, with_commas_in_titles("\""))
+    expect tab.has_text(css(".alert"), "study.csv has 2 searches and 21 ads.")
+    tab.click("Start the study")
+    expect tab.texts(css(".outcomes dd")) == ["Old by 10", "New by 10"]
+  })
+}
+
+test "the form names the headed columns that it ignores" with scenarios, test_tabs {
+  play(() => {
+    tab = named_form()
+    accepted = "study.csv has 2 searches and 20 ads. They can't be changed once the study starts."
+    rows = plain_file().lines()[1..].map(row => Text("0,{row},Acme,0.9"))
+    choose(tab, ",{heading},Company,Score\n{rows.join("\n")}")
+    expect tab.texts(css(".alert")) == [accepted, "Ignored columns: Company, Score."]
+    expect not tab.is_disabled("Start the study")
+
+    choose(tab, plain_file().replace(heading, "{heading},Employer,Location") + ",".repeat(12))
+    expect tab.texts(css(".alert")) == [accepted]
   })
 }
 
