@@ -1,4 +1,5 @@
 import random
+import ./study_rows { too_long }
 
 pub const heading = "Search,Method,Place,Title"
 
@@ -88,9 +89,6 @@ pub fn with_numbered_titles(count: Int) -> Text {
 const take_them_off =
   "These titles begin with their places, which reviewers would see. Take the numbers off."
 
-const add_quotes =
-  "This row has more cells than the heading. Put quotes round any cell that has a comma."
-
 // Files that are refused, each with all that's wrong with it.
 pub fn bad_files() -> List<(Text, List<Text>)> {
   bad_rows =
@@ -122,12 +120,12 @@ pub fn bad_files() -> List<(Text, List<Text>)> {
       with_numbered_titles(10),
       ["“bakery”, old method: {take_them_off}", "“market”, new method: {take_them_off}"],
     ),
-    (with_commas_in_titles(""), ["Row 2: {add_quotes}", "Row 12: {add_quotes}"]),
+    (with_commas_in_titles(""), ["Row 2: {too_long}", "Row 12: {too_long}"]),
     (
       plain_file()
         .replace(heading, "{heading},Employer,Location")
         .replace("bakery,old,1,Baker", "bakery,old,1,Baker, nights,Acme,"),
-      ["Row 2: {add_quotes}"],
+      ["Row 2: {too_long}"],
     ),
     (four().replace("Place", "Rank"), ["Row 1: There's no Place column."]),
     (file_for(["bakery"]), ["The file: A study needs 2 to 100 searches. This has 1."]),

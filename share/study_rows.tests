@@ -1,3 +1,5 @@
+import random
+
 const heading = "Search,Method,Place,Title"
 
 fn problems_in(text: Str) -> List<Text> {
@@ -49,6 +51,35 @@ test "blank rows are ignored, and every bad one is listed by its number in a spr
     "Row 9: Ad 2 has no title.",
     "Row 11: This isn't valid CSV, since an unquoted cell contains a quote.",
   ]
+}
+
+pub const too_long =
+  "This row has more cells than the heading. Put quotes round any cell that has a comma."
+
+// Cells as a file has them. The first three have nothing to see in them.
+const drawn_cells: List<Text> = ["", " ", "\u{200d}", "nights", "\"Baker, days\""]
+
+test "a row that shows anything is refused for its length just when it outruns the heading" (
+  seed: u32,
+) {
+  var rng = random.new(seed), names: List<Text> = ["Search", "Method", "Place", "Title"]
+  for _ in 0..rng.below(4) { names.push(["", "Score"][rng.below(2)]) }
+
+  var lines: List<Text> = [names.join(",")], expected = List<Text>()
+  for row_number in 2..=12 {
+    // A good row, a bad one, or one that has just its drawn cells.
+    start: Text = ["bakery,old,1,Baker", "bakery,newer,0,", ",,,"][rng.below(3)]
+    more = List.filled_by(rng.below(6), _ => rng.below(drawn_cells.size))
+    lines.push(start + more.map(at => Text(",{drawn_cells[at]}")).join(""))
+    shows_anything = start != ",,," or more.any(at => at >= 3)
+    if shows_anything and 4 + more.size > names.size {
+      expected.push("Row {row_number}: {too_long}")
+    } else if start.contains("newer") {
+      expected.push("Row {row_number}: The method has to be old or new.")
+    }
+  }
+
+  expect problems_in(lines.join("\n")) == expected
 }
 
 test "a place is a whole number from 1 to 10" {
