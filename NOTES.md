@@ -49,6 +49,7 @@ A *contest* is one sample search, with the top ten ads from an old and a new mat
 
 ### Studies
 - A study has 2 to 100 searches. It's saved whole or not at all, and its searches never change.
+- A study is never saved if its file has a row that's longer than its heading, unless nothing in that row is visible.
 - Nobody adds, pauses or deletes a single search. Only its author or an admin pauses, resumes or deletes the whole study, and one that has a verdict is never deleted.
 - A study's lead is the sum of its searches' leads. It has a winner when, and only when, no verdicts on its remaining ads could tie or reverse that total. Both ends of its range can happen.
 - While a study is open, a search offers its own widest unjudged ad whenever that gap is at least half the widest unjudged gap in the whole study, even if the search has its own winner. Otherwise it waits. A settled study offers nothing.

@@ -45,7 +45,9 @@ Under **Studies**, choose **New study**. The file is UTF-8 CSV with commas, of u
     night nurse,old,1,Staff Nurse,City Hospital
     night nurse,new,1,Care Assistant,Elm Lodge
 
-- The first row that isn't blank names the columns, in any order and capitals: Search, Method, Place, Title, and optionally Employer, Location, Summary and Note. None of those may come twice. Other columns are ignored, and so are cells that have no heading, and rows that have nothing in those eight.
+- The first row that isn't blank names the columns, in any order and capitals: Search, Method, Place, Title, and optionally Employer, Location, Summary and Note. None of those may come twice. Other columns are ignored, and when the form accepts a file, it names those that have a heading. Cells under a blank heading are ignored too.
+- A row with more cells than the heading row is refused, even if the extra ones are empty, and that comes before its other reasons. It's only skipped if nothing in it is visible. Any other row is skipped if it has nothing in those eight columns.
+- **A stray comma in a short row goes unnoticed,** as it does if it only pushes text under a blank heading. So put quotes round any cell that has a comma.
 - Each other row is one ad, and they can come in any order. Method is old or new, and Place is 1 to 10.
 - Searches match apart from capitals and spacing. Each takes its first spelling, and its first note that isn't blank.
 - Cells are cleaned as typed parts are, and tabs and line breaks are spaces. Bars are just text.

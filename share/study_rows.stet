@@ -28,8 +28,8 @@ pub fn about_file(reason: Str) -> Problem { Problem { subject: "The file", reaso
 
 pub fn refusal(reason: Str) -> BadStudy { BadStudy { problems: [about_file(reason)] } }
 
-// Where each column is among a row's cells.
-type Layout { positions: Map<Column, Size> }
+// The heading row's cells, and where each column is among them.
+type Layout { headings: List<Text>, positions: Map<Column, Size> }
 
 // Returns every row that isn't blank, or fails with all the bad ones.
 pub fn read(text: Str) -> List<Row> {
@@ -39,7 +39,7 @@ pub fn read(text: Str) -> List<Row> {
 
   var rows = List<Row>(), problems = List<Problem>()
   while next_row(edit reader, problems) {
-    if Column.all.all(column => is_blank(layout.cell(reader.row, column))) { continue }
+    if layout.skips(reader.row) { continue }
     row = layout.read_row(reader.row) catch bad {
       problems.push(Problem { subject: "Row {reader.row_number}", reason: bad.message })
       continue
@@ -50,6 +50,15 @@ pub fn read(text: Str) -> List<Row> {
 
   if not problems.is_empty() { fail BadStudy { problems } }
   rows
+}
+
+// The headings of the columns that `read` ignores, in the file's order.
+pub fn ignored_columns(text: Str) -> List<Text> {
+  repaired = csv.repair(text, ',')
+  var reader = csv.reader(repaired, ',')
+  read_heading(edit reader).headings.filter(heading => {
+    not is_blank(heading) and Column.from_name(unicode.name_key(heading)) is none
+  })
 }
 
 // A broken quote ends the list of problems, since the rows after it can't be told apart.
@@ -64,14 +73,15 @@ fn next_row(edit reader: csv.Reader, problems_so_far: [Problem]) -> Bool {
 
 fn read_heading(edit reader: csv.Reader) -> Layout {
   while next_row(edit reader, []) {
-    names = reader.row.map(cell => unicode.name_key(ads.clean_cell(cell)))
-    if not names.all(is_blank) { return layout_of(names, reader.row_number) }
+    headings = reader.row.map(ads.clean_cell)
+    if not headings.all(is_blank) { return layout_of(headings, reader.row_number) }
   }
 
   fail refusal("There's nothing in it.")
 }
 
-fn layout_of(names: [Text], row_number: Int) -> Layout {
+fn layout_of(headings: [Text], row_number: Int) -> Layout {
+  names = headings.map(unicode.name_key)
   var positions = Map<Column, Size>(), reasons = List<Text>()
   for column in Column.all {
     if names.find(column.name) is some(at) {
@@ -84,7 +94,7 @@ fn layout_of(names: [Text], row_number: Int) -> Layout {
     }
   }
 
-  if reasons.is_empty() { return Layout { positions } }
+  if reasons.is_empty() { return Layout { headings, positions } }
   fail BadStudy { problems: reasons.map(reason => Problem { subject: "Row {row_number}", reason }) }
 }
 
@@ -94,7 +104,20 @@ fn Layout.cell(self, cells: [Text], column: Column) -> Text {
   ads.clean_cell(cells.get(at) else "")
 }
 
+// A row that's too long may have pushed its text out of the columns, so all of it has to be blank.
+fn Layout.skips(self, cells: [Text]) -> Bool {
+  if cells.size > @headings.size { return cells.all(is_blank) }
+  Column.all.all(column => is_blank(@cell(cells, column)))
+}
+
 fn Layout.read_row(self, cells: [Text]) -> Row {
+  // Even an empty extra cell counts, since a stray comma moves each later cell to the next column.
+  if cells.size > @headings.size {
+    fail ads.BadLine {
+      message: "This row has more cells than the heading. Put quotes round any cell that has a comma.",
+    }
+  }
+
   search = Search.of(@cell(cells, :search)) else fail bad_search
   if is_blank(search) { fail bad_search }
 

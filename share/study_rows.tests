@@ -11,11 +11,17 @@ test "columns come in any order and capitals, and others are ignored" {
   ending = each("\n", "\r\n", "\r")
   text = [
     "\u{feff}\"NOTE\", place ,Score,summary,TITLE,Score,Location,employer,method,Search,",
-    "Early starts,10,0.93,Bread,Baker,1,Leeds,Crust Co,NeW,bakery,,spare",
+    "Early starts,10,0.93,Bread,Baker,1,Leeds,Crust Co,NeW,bakery,spare",
   ].join(ending)
   ad = Ad { title: "Baker", employer: "Crust Co", location: "Leeds", summary: "Bread" }
   expect read(text)
     == [Row { search: "bakery", note: "Early starts", method: :new_method, place: 10, ad }]
+  expect ignored_columns(text) == ["Score", "Score"]
+}
+
+test "an ignored column is named as it looks, unless its heading is blank" {
+  expect ignored_columns("\n Pay  rate ,{heading},\u{200d},\"Firm,\nif known\",NOTE")
+    == ["Pay rate", "Firm, if known"]
 }
 
 test "a cell is cleaned as a typed part is, but its bars and its number are just text" {

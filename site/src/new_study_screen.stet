@@ -12,7 +12,9 @@ import ./layout { Field, Shell }
 
 // A file that has been chosen and read. What's sent is the bytes that were checked, even if the
 // file has been edited since.
-type Checked = accepted(bytes: List<u8>, search_count: Int, ad_count: Int) | refused(List<Problem>)
+type Checked =
+  | accepted(bytes: List<u8>, search_count: Int, ad_count: Int, ignored_columns: List<Text>)
+  | refused(List<Problem>)
 
 view NewStudyScreen() at "/studies/new" in Shell {
   var file_name = ""
@@ -29,7 +31,7 @@ view NewStudyScreen() at "/studies/new" in Shell {
   }
 
   fn start(names: Names) {
-    some(:accepted(bytes, _, _)) = @checked else return
+    some(:accepted(bytes, _, _, _)) = @checked else return
     id = await Server.studies.enter(names, Files.from_bytes(@file_name, "text/csv", bytes))
     router.push("/studies/{id}")
   }
@@ -69,7 +71,7 @@ view NewStudyScreen() at "/studies/new" in Shell {
     </uploads.DropZone>
     if @checked is some(outcome) { <Findings file_name={@file_name} checked={outcome}/> }
     <footer>
-      <button class="primary" disabled={@checked is not some(:accepted(_, _, _))}>
+      <button class="primary" disabled={@checked is not some(:accepted(_, _, _, _))}>
         "Start the study"
       </button>
     </footer>
@@ -79,7 +81,8 @@ view NewStudyScreen() at "/studies/new" in Shell {
 fn check(contents: List<u8>?) -> Checked {
   bytes = contents else return :refused([study_rows.about_file("It can't be read.")])
   listed = study_file.read(bytes) catch bad { return :refused(bad.problems) }
-  :accepted(bytes, listed.size, listed.sum(it => it.lineup.ads.size))
+  ignored = study_rows.ignored_columns(bytes.utf8_lossy()) catch _ { panic("it has been read") }
+  :accepted(bytes, listed.size, listed.sum(it => it.lineup.ads.size), ignored)
 }
 
 view ColumnGuide() {
@@ -118,9 +121,14 @@ table meaning(column: Column) -> Str {
 
 view Findings(file_name: Str, checked: Checked) {
   match checked {
-    :accepted(_, search_count, ad_count) => <p class="alert success" role="status">
-      "{file_name} has {search_count} searches and {ad_count.with_commas()} ads. They can't be changed once the study starts."
-    </p>
+    :accepted(_, search_count, ad_count, ignored) => <div class="stack" role="status">
+      <p class="alert success">
+        "{file_name} has {search_count} searches and {ad_count.with_commas()} ads. They can't be changed once the study starts."
+      </p>
+      if not ignored.is_empty() {
+        <p class="alert warning">"Ignored columns: {ignored.join(", ")}."</p>
+      }
+    </div>
     :refused(problems) => <div class="stack">
       <p class="alert danger" role="alert">
         "{file_name} has {problems.size.with_noun("problem", "problems")}. Correct the file, and choose it again."
