@@ -15,6 +15,8 @@ A *contest* is one sample search, with the top ten ads from an old and a new mat
 - **An admin** is an analyst who also gives out roles, and can pause, resume or delete anyone's contest or study.
 - Nobody but an admin can give anyone access to the app. Only an admin invites someone, sends an invitation again, withdraws one, or disables or enables an account. An analyst who tries is refused as forbidden, nothing changes, and no mail is sent.
 - The form for a forgotten password also works for someone who is still invited. Anyone can have it mail that address a new link, which replaces the old one and expires when that would have. It gives nobody else access.
+- Nobody joins by an invitation once its sender has been disabled or has stopped being an admin. It's withdrawn at that moment, and restoring the admin doesn't restore it. README.md excepts those from earlier releases.
+- An invitation belongs to the admin who sent it last. The form for a forgotten password doesn't change that.
 - A change of role also applies to a call that's already on its way, if that would give a verdict, show rankings or change an account.
 
 ### Scoring

@@ -16,6 +16,10 @@ Sign in at http://127.0.0.1:8081, choose **New contest**, and then **Fill in an 
 
 `stet test --scripts` runs the tests, and `stet prove` the proofs. They need Node 22.15 or later. The tests of layout need Chromium, and one script needs Python 3.
 
+## When an admin leaves
+
+When an admin is disabled or given another role, every unaccepted invitation that they were the last to send is withdrawn. Those people can be invited afresh. **People who have already joined stay, and so do invitations from before this release,** which have no recorded sender until they're sent again. So look through **People** when you remove an admin.
+
 ## Numbered rankings
 
 A ranking is numbered when every line that isn't blank begins with a number. Each line then loses that one number, and a number that isn't its line's place is refused. Each of the two rankings is read by itself.
@@ -135,6 +139,7 @@ About every change to the saved data (src/state_rules.stet, where each rule is c
 About accounts (src/people.stet, src/access.stet and src/main.stet):
 - An analyst or an admin who is made a reviewer is recorded as a former analyst in the same change. Everything that's been entered until then counts as seen by them, even if the clock has been set back.
 - Only an admin can invite someone, withdraw an invitation, give a role, or disable or enable an account.
+- Each invitation is recorded as its sender's. The change that disables or demotes someone withdraws exactly the unaccepted invitations that are recorded as theirs. That a withdrawn link stops working is only tested.
 - Joining without an invitation is always refused, though nothing stops a later route from signing people up.
 
 About who can read the rankings, including in code that's added later (src/main.stet and package.stet):
@@ -164,7 +169,8 @@ About who can read the rankings, including in code that's added later (src/main.
 - The order of lists, and the rest of each reply, such as people's names.
 - Reviewers who act at once, lost replies, crashes and restarts.
 - Histories of role changes, deletes, pauses, verdicts and the mails that they bring, in contests and studies, against a plain model (src/model.tests).
-- Whole contests and studies on the built server, with the largest files and a real mail relay, against another (test/full_size.py).
+- Histories of invitations, new links, demotions and restarts, against another (src/invitations.tests).
+- Whole contests and studies on the built server, with the largest files and a real mail relay, against a third (test/full_size.py).
 
 The app can't stop an analyst from naming a method in an ad's text, or an admin from inviting a second address of their own as a reviewer. Nor does it recognise what a former analyst saw if the search and every ad have been reworded, or if it was never entered here.
 
@@ -182,6 +188,6 @@ The page uses Stet's look, data tables, dialogs, menus, toasts, tooltips, shortc
 For a hosting service, run `stet release --verify --target x86_64-linux-gnu` and then `stet deploy docker`, which adds a Dockerfile and out/backup. Ship everything in out/, and give it these settings. `stet doc DEPLOY BACKUPS` has the rest.
 - HOST=0.0.0.0 serves other machines, and PORT is 8080 by default. HOSTS lists the names that people call it by, separated by commas, such as notes.example.com or a router's nas.lan or nas.fritz.box. The server refuses any other, apart from an address or a local name such as localhost.
 - STET_BEHIND_PROXY=https says that a proxy in front of it handles TLS. With no proxy, as on a local network, set it to `none`. Passwords and cookies then travel unencrypted.
-- DATA is the folder that it saves in, which has to be on a disk that lasts. After the first start, set DATA_THERE=1, so that it won't start empty if that disk is missing. Back it up with `out/backup --from FOLDER --to NEW_FOLDER`, and never with cp. A release from before studies can't open this one's data, so going back takes a backup.
+- DATA is the folder that it saves in, which has to be on a disk that lasts. After the first start, set DATA_THERE=1, so that it won't start empty if that disk is missing. Back it up with `out/backup --from FOLDER --to NEW_FOLDER`, and never with cp. An earlier release can't open this one's data, so going back takes a backup.
 - ADMIN_EMAIL and ADMIN_PASSWORD add an admin. Use an address that's yours, since its mail can reset the password. If no admin can sign in, a new address adds another.
 - SMTP is the mail relay's HOST:PORT, and SMTP_LOGIN is user:password@HOST if it needs a login. MAIL_FROM is the sender's address, and SITE_URL is where a mail's links lead. Invitations, forgotten passwords and results all use these.

@@ -15,7 +15,7 @@ fn invite(sender: TestClient, name: Str, role: Role = :reviewer) -> Text {
 }
 
 // Uses the form for a forgotten password, and returns the code that it mails, if any.
-fn ask_for_link(name: Str) -> Text? {
+pub fn ask_for_link(name: Str) -> Text? {
   wait(11m)  // It sends nothing within ten minutes of the last link.
   since = checkpoint()
   anonymous().send(Server.reset.send_link("{name}@example.com"))
@@ -23,7 +23,7 @@ fn ask_for_link(name: Str) -> Text? {
   if since.outgoing_calls("MAIL").is_empty() { none } else { mailed_code(name, since) }
 }
 
-fn joins_by(code: Str) -> Bool {
+pub fn joins_by(code: Str) -> Bool {
   status = anonymous().post_call(Server.reset.set_password(code, "a-password")).status()
   expect status < 500
   status == 200

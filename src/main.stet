@@ -11,6 +11,7 @@ import server/config
 import server/earlier_pages
 import server/http
 import server/members
+import server/password_reset
 import server/private_rows
 import server/rules
 import server/saved_state
@@ -63,6 +64,10 @@ claim never uses members.add_account
 
 // So no route can make an analyst a reviewer without recording it.
 claim never uses members.set_role except [people.give_role]
+
+// So every invitation has a sender, and no route can disable them without withdrawing it.
+claim never uses password_reset.invite except [people.send_invitation]
+claim never uses members.disable except [people.set_disabled]
 
 fn main() {
   system.private_file_modes()  // so that this machine's other users can't read what it saves

@@ -63,17 +63,51 @@ data Invitation { name: UserName, email: Text, role: Role }
 
 Invitation is backend.Change {
   fn save(self, staff: Staff, edit db: State, edit tx: Tx) {
-    member = password_reset.invite(edit tx, @email, access.over_accounts(staff), database)
-    give_role(staff, edit db, edit tx, member.id, @role)
-    db.names.put(member.id, @name)
+    id = send_invitation(staff, edit db, edit tx, @email)
+    give_role(staff, edit db, edit tx, id, @role)
+    db.names.put(id, @name)
   }
+}
+
+// Returns the invited member's id. main.stet makes this the only way to invite someone.
+fn send_invitation(staff: Staff, edit db: State, edit tx: Tx, email: Str) -> Text {
+  claim if succeeds { db.inviters.row(result) == (old tx).user_id }
+
+  member = password_reset.invite(edit tx, email, access.over_accounts(staff), database)
+  db.inviters.put(member.id, tx.user_id)
+  member.id
 }
 
 // Removes someone who hasn't accepted, which ends their link and frees their address.
 export mutation withdraw(staff: Staff, edit db: State, edit tx: Tx, id: Text) {
+  remove_invitee(staff, edit db, edit tx, id)
+}
+
+fn remove_invitee(staff: Staff, edit db: State, edit tx: Tx, id: Str) {
   members.withdraw_invitation(edit tx, id, access.over_accounts(staff), database)
   db.names.remove(id)
   db.given_roles.remove(id)
+  db.inviters.remove(id)
+}
+
+// An admin who has lost their access could otherwise get it back, by a link to another address.
+fn withdraw_sent_by(staff: Staff, edit db: State, edit tx: Tx, sender_id: Str) {
+  claim fails or every id: Text {
+    is_open = (old db).inviters.row(id) == sender_id and (old tx).members.get(id)?.invited == true
+    is_open == (members.withdraw_invitation(id: id) returned _)
+  }
+
+  open_ids = db.inviters.all().keys().filter(id => {
+    db.inviters.get(id) == sender_id and tx.members.get(id)?.invited == true
+  })
+
+  for done, open_id in open_ids {
+    invariant every id: Text {
+      open_ids[..done].has(id) == (members.withdraw_invitation(id: id) returned _)
+    }
+
+    remove_invitee(staff, edit db, edit tx, open_id)
+  }
 }
 
 export mutation set_role(staff: Staff, edit db: State, edit tx: Tx, id: Text, role: Role) {
@@ -88,6 +122,7 @@ fn give_role(staff: Staff, edit db: State, edit tx: Tx, id: Str, role: Role) {
   }
 
   claim if succeeds { db.given_roles.row(id) == role }
+  claim if succeeds and role is not :admin { withdraw_sent_by(sender_id: id) returned _ }
 
   // Whoever loses sight of the rankings is recorded in the same change. Nothing that's been entered
   // is new to them, whatever the clock says.
@@ -107,20 +142,24 @@ fn give_role(staff: Staff, edit db: State, edit tx: Tx, id: Str, role: Role) {
     db.analyst_until.put(id, db.latest_date(earliest))
   }
 
-  db.given_roles.put(id, role)
   members.set_role(edit tx, id, role.rank(), access.over_accounts(staff), database)
+  if role is not :admin { withdraw_sent_by(staff, edit db, edit tx, id) }
+  db.given_roles.put(id, role)
 }
 
 // For someone who has left. They're signed out and can't sign in, and their rows stay.
 export mutation set_disabled(
   staff: Staff,
-  edit _db: State,
+  edit db: State,
   edit tx: Tx,
   id: Text,
   is_disabled: Bool,
 ) {
+  claim if succeeds and is_disabled { withdraw_sent_by(sender_id: id) returned _ }
+
   if is_disabled {
     members.disable(edit tx, id, access.over_accounts(staff), database)
+    withdraw_sent_by(staff, edit db, edit tx, id)
   } else {
     members.enable(edit tx, id, access.over_accounts(staff), database)
   }

@@ -77,6 +77,8 @@ pub type State {
   pub given_roles: store.Table<Text, Role> = store.Table(),
   // By user id, when each former analyst last lost sight of the rankings.
   pub analyst_until: store.Table<Text, Moment> = store.Table(),
+  // By user id, the admin who last sent their invitation. Earlier releases didn't record it.
+  pub inviters: store.Table<Text, Text> = store.Table(),
   // by id
   pub contests: store.Table<Text, Contest, store.InMemory, ContestIndexes> = store.Table(),
   // By the search's `name_key`, the `known_since` that outlasts a deleted contest.

@@ -87,6 +87,18 @@ test "only an admin records a role" {
   expect not is_allowed(each("bo", "ann"), db => db.given_roles.put("bo", :reviewer))
 }
 
+test "only an admin sends an invitation, in their own name" {
+  expect is_allowed("admin", db => db.inviters.put("cy", "admin"))
+  expect not is_allowed("admin", db => db.inviters.put("cy", "ann"))
+  expect not is_allowed("ann", db => db.inviters.put("cy", "ann"))
+
+  var before = State {}
+  before.inviters.put("cy", "admin")
+  for user_id in ["admin", "ann", "cy"] {
+    expect is_allowed_from(before, user_id, db => db.inviters.remove("cy")) == (user_id == "admin")
+  }
+}
+
 test "only an analyst enters a contest, in their own name" {
   expect is_allowed("al", db => add_contest(edit db, "2", "al"))
   expect not is_allowed("al", db => add_contest(edit db, "2", "ann"))

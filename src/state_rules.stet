@@ -12,6 +12,7 @@ pub State is saved_state.Stored {
       names,
       given_roles,
       analyst_until,
+      inviters,
       contests,
       deleted_searches,
       ad_dates,
@@ -42,6 +43,13 @@ pub State is saved_state.Stored {
     kept_remembered =
       tx.keeps_rule("it's never forgotten that someone was an analyst", is_remembered)
     proved require kept_remembered
+
+    is_sender = inviters.all_changes(before.inviters, (_, _, now) => {
+      is_admin and (now is none or now == tx.user_id)
+    })
+
+    kept_senders = tx.keeps_rule("only an admin sends an invitation, in their own name", is_sender)
+    proved require kept_senders
 
     // ## Contests
 

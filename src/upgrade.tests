@@ -1,0 +1,40 @@
+// Scenes that begin with rows as an earlier release saved them.
+import server/members
+import server/password_reset
+import server/rules
+import server/saved_state
+import server/scenarios { checkpoint }
+import ./account { mailed_code, signed_in }
+import ./invitations { ask_for_link, joins_by }
+import ./main { play_on }
+import ./people { invited }
+import ./state { database }
+
+fn upgraded_server() -> u8 {
+  save_earlier_rows() catch _ { panic("the store takes them") }
+  main.main()
+}
+
+fn save_earlier_rows() {
+  with saved_state.Store = database.open(state.store_options) {
+    database.change(rules.no_caller(), (db, tx) => {
+      // Whoever sent an invitation, that wasn't recorded.
+      _ = password_reset.invite(edit tx, "fay@example.com", members.allowed_by_app(), database)
+    })
+  }
+}
+
+test "an invitation from an earlier release outlasts any admin, until it's sent again"
+    with scenarios {
+  play_on(upgraded_server, () => {
+    (admin, (ed, ed_id), is_sent_again) =
+      (signed_in("admin"), invited("ed", :admin), each(false, true))
+    if is_sent_again {
+      ed.send(Server.people.invite("Fay", "fay@example.com", :reviewer))
+    }
+
+    code = ask_for_link("fay") else panic("she's still invited")
+    admin.send(Server.people.set_disabled(ed_id, true))
+    expect joins_by(code) == not is_sent_again
+  })
+}
