@@ -1,9 +1,11 @@
 import test_tabs { BrowserTab, css }
 import server/scenarios { becomes_true, wait }
+import ../share/searches { Search }
 import ./account { joined, signed_in }
-import ./contests { enter_sample }
+import ./contests { Proposal, enter_sample }
 import ./judging { judge_next }
 import ./main { play }
+import ./numbered_rankings { old_ten }
 import ./reports
 import ./example
 
@@ -109,5 +111,50 @@ test "a reviewer's history has only their own verdicts, newest first" with scena
     expect becomes_true(5s, () => tab.is_visible("You've judged 2 ads."))
     expect tab.texts(css("tbody b")) == ["Ad I", "Ad K"]
     expect tab.texts(css("tbody .badge")) == ["Unsuitable", "Suitable"]
+  })
+}
+
+// Filler of just this length, in words that can wrap.
+fn words(length: Int) -> Text { "{"Early starts ".repeat(length).first_bytes(length - 1)}." }
+
+// Offers Baker and then Florist.
+fn with_summaries(search: Search, length: Int) -> Proposal {
+  old_ads = old_ten.lines().map(title => "{title} | | | {words(length)}").join("\n")
+  Proposal { search, old_ads, new_ads: old_ads.replace("Baker", "Florist") }
+}
+
+// All of the ad's title is on the screen, and neither the shell's bars nor a toast is over it.
+fn expect_title_in_view(tab: BrowserTab, title: Str, screen_height: Int) {
+  expect shown_ad(tab) == title
+  box = tab.bounding_box(css(".ad h2"))
+  expect box.y >= 0.0 and box.y + box.height <= F64(screen_height)
+  for cover in tab.bounding_boxes(css(".shell > header, .shell nav, .toast")) {
+    expect not box.overlaps(cover)
+  }
+}
+
+test "on a phone, the next ad's title is in view after a long summary" with scenarios, test_tabs {
+  set_time_limit(2m)
+  play(() => {
+    (admin, length) = (signed_in("admin"), each(450, 1_000))
+    id = admin.send(Server.contests.enter(with_summaries("bakery", length)))
+    _ = admin.send(Server.contests.enter(with_summaries("market", length)))
+    tab = joined("bo").open_tab("/review")
+    tab.resize(390, 700)
+    tab.click("Judge bakery")
+    judge(tab, "Suitable")
+    expect_title_in_view(tab, "Florist", 700)
+
+    judge(tab, "Suitable")
+    tab.click("Next search")
+    expect_title_in_view(tab, "Baker", 700)
+    expect tab.address() != "/review/{id}"
+
+    tab.click("Suitable")
+    _ = judge_next(joined("cy"), tab.address().trim_prefix("/review/"), :suitable)
+    expect becomes_true(5s, () => tab.is_visible("Continue"))
+    wait(1s)
+    tab.click("Continue")
+    expect_title_in_view(tab, "Florist", 700)
   })
 }
