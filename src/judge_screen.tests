@@ -158,3 +158,50 @@ test "on a phone, the next ad's title is in view after a long summary" with scen
     expect_title_in_view(tab, "Florist", 700)
   })
 }
+
+test "however an ad comes up, its whole title is in view on any screen" with scenarios, test_tabs {
+  set_time_limit(5m)
+  (width, height) = each((320, 568), (390, 700), (700, 390), (768, 320), (1280, 600))
+  is_all_longest = each(false, true)  // The summaries are the longest either way.
+  ending: Text = if is_all_longest { "W".repeat(113) } else { "" }
+  (baker, florist) = (Text("Baker{ending}"), Text("Florist{ending}"))
+  play(() => {
+    (admin, cy, usual) = (signed_in("admin"), joined("cy"), with_summaries("bakery", 1_000))
+    proposal = Proposal {
+      search: if is_all_longest { words(120) } else { usual.search },
+      note: if is_all_longest { words(500) } else { "" },
+      old_ads: usual.old_ads.replace("Baker", baker),
+      new_ads: usual.new_ads.replace("Florist", florist),
+    }
+
+    first = admin.send(Server.contests.enter(proposal))
+    tab = joined("bo").open_tab("/review")
+    tab.resize(width, height)
+    tab.visit("/review/{first}")
+    expect_title_in_view(tab, baker, height)
+    judge(tab, "Suitable")
+    expect_title_in_view(tab, florist, height)
+
+    second = admin.send(Server.contests.enter(proposal))
+    for key in ["u", "enter"] { tab.press(key) }
+    tab.press_in("Next search", "enter")  // Both verdicts' toasts are still there.
+    expect_title_in_view(tab, baker, height)
+
+    tab.click("Suitable")
+    _ = judge_next(cy, second, :suitable)
+    wait(5s)  // for the toasts to leave the button
+    tab.click("Continue")
+    expect_title_in_view(tab, florist, height)
+
+    // The browser would put each of these back where the last ad was left.
+    third = admin.send(Server.contests.enter(proposal))
+    tab.visit("/review/{third}")
+    tab.click("Back to all searches")
+    _ = judge_next(cy, third, :suitable)
+    tab.back()
+    expect_title_in_view(tab, florist, height)
+    tab.click("Suitable")
+    tab.reload()
+    expect_title_in_view(tab, florist, height)
+  })
+}
