@@ -70,6 +70,7 @@ A *contest* is one sample search, with the top ten ads from an old and a new mat
 - Of two ads with the same gap, the one that's first alphabetically is offered first, so the order says nothing about the methods.
 - "Start judging" and "Next search" pick a waiting search at random, so that reviewers spread out.
 - A reviewer chooses a verdict and then saves it, since there's no undo. If someone else judges their ad meanwhile, it stays on their screen until they move on. So it does if its study is settled, and they're told only that it was judged, paused or closed.
+- Whenever an ad comes up, its whole title is in view without scrolling, at any width. The page goes back to its top, or if the search and note leave no room there, just far enough down. On a small screen the title is smaller, and only the newest toast shows.
 - An ad is one line: a title, and optionally an employer, a location and a summary, separated by bars or tabs. The first three have up to 120 characters each, and the summary 1,000.
 - A ranking is a spreadsheet's if every line has a tab, and some line has one between two words. Its bars are then just text. In any other ranking, a line is split at its tabs if it has three, or as many as it has bars.
 - Soft hyphens, zero-width spaces and direction marks are dropped from a ranking, so it's read as it looks.

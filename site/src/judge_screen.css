@@ -4,7 +4,8 @@ h1, h2, h3, p, .row { margin: 0 }
 h1 { display: flex; align-items: center; gap: .7rem; padding: .65rem 1.4rem; border-radius: 2rem; background: var(--muted); font-size: 1.25rem }
 
 .ad { display: grid; align-content: start; gap: .7rem; min-height: 12rem; padding: 1.75rem; box-shadow: 0 6px 24px #0000000f }
-.ad h2 { font-size: 1.55rem }
+/* The longest title fits on a phone either way up, clear of the header and the toasts. */
+.ad h2 { font-size: clamp(1.15rem, 6vmin, 1.55rem); scroll-margin-block: 4rem 15rem }
 .ad span { display: flex; align-items: center; gap: .35rem; margin-inline-end: .5rem }
 .ad p { font-size: 1.05rem; line-height: 1.6 }
 #subject { outline: none }

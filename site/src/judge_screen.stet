@@ -79,8 +79,15 @@ view JudgeScreen(id: Text) at "/review/{id}" in Shell {
 }
 
 view AdCard(ad: Ad) {
+  // Shows the title, and as much of the search above it as there's room for.
+  task show_title {
+    await next_draw()  // so that this comes after a reload has put the page back where it was
+    Window.scroll("html", 0, 0)
+    Window.scroll_into_view("ad-title")
+  }
+
   <article class="card ad" id="subject" tabindex="-1" aria-label="The ad to judge">
-    <h2>{ad.title}</h2>
+    <h2 id="ad-title">{ad.title}</h2>
     <div class="row muted">
       if not ad.employer.is_empty() { <span><Icon name={icons.building}/>{ad.employer}</span> }
       if not ad.location.is_empty() { <span><Icon name={icons.map_pin}/>{ad.location}</span> }
