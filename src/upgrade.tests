@@ -3,8 +3,9 @@ import server/members
 import server/password_reset
 import server/rules
 import server/saved_state
-import server/scenarios { checkpoint }
-import ./account { mailed_code, signed_in }
+import server/scenarios { wait }
+import ./account { signed_in }
+import ./former_analysts { enter_contest, is_kept_from }
 import ./invitations { ask_for_link, joins_by }
 import ./main { play_on }
 import ./people { invited }
@@ -20,6 +21,9 @@ fn save_earlier_rows() {
     database.change(rules.no_caller(), (db, tx) => {
       // Whoever sent an invitation, that wasn't recorded.
       _ = password_reset.invite(edit tx, "fay@example.com", members.allowed_by_app(), database)
+
+      // A deleted search was saved under its spacing.
+      db.deleted_searches.put("night  nurse", tx.now)
     })
   }
 }
@@ -36,5 +40,16 @@ test "an invitation from an earlier release outlasts any admin, until it's sent 
     code = ask_for_link("fay") else panic("she's still invited")
     admin.send(Server.people.set_disabled(ed_id, true))
     expect joins_by(code) == not is_sent_again
+  })
+}
+
+test "a search that an earlier release deleted isn't new for being spaced differently"
+    with scenarios {
+  play_on(upgraded_server, () => {
+    (admin, (ann, ann_id)) = (signed_in("admin"), invited("ann", :analyst))
+    admin.send(Server.people.set_role(ann_id, :reviewer))
+    wait(1s)
+    expect is_kept_from(ann, enter_contest(admin, "Night Nurse", "Acme"))
+    expect not is_kept_from(ann, enter_contest(admin, "Day Nurse", "Brill"))
   })
 }

@@ -1,0 +1,52 @@
+// What counts as a search that a former analyst has seen. The ads are new each time.
+import server/scenarios { TestClient, wait }
+import ../share/searches { Search }
+import ../share/study_file { file_for, heading }
+import ./account { joined, signed_in }
+import ./contests { Proposal }
+import ./judging
+import ./main { play }
+import ./numbered_rankings { old_ten }
+import ./people { invited }
+import ./studies { enter_study }
+import ./study_judging { baker }
+
+// Enters the ten titles against the same with Florist for Baker.
+pub fn enter_contest(author: TestClient, search: Search, employer: Str) -> Text {
+  old_ads = old_ten.lines().map(title => "{title} | {employer}").join("\n")
+  new_ads = old_ads.replace("Baker", "Florist")
+  author.send(Server.contests.enter(Proposal { search, old_ads, new_ads }))
+}
+
+fn enter_searches(author: TestClient, names: [Text], employer: Str) -> Text {
+  rows = file_for(names).lines()[1..].map(row => Text("{row},{employer}"))
+  enter_study(author, "{heading},Employer\n{rows.join("\n")}")
+}
+
+pub fn is_kept_from(reviewer: TestClient, id: Str) -> Bool {
+  is_queued = reviewer.send(Server.judging.queue()).any(it => it.id == id)
+  status = reviewer.post_call(Server.judging.judge(id, baker, :unsuitable)).status()
+  expect status == if is_queued { 200 } else { 403 }
+  not is_queued
+}
+
+test "a search isn't new to a former analyst for being spaced differently" with scenarios {
+  play(() => {
+    (admin, (ann, ann_id), bo) = (signed_in("admin"), invited("ann", :analyst), joined("bo"))
+    odd: List<Search> = ["night  nurse", "day\u{a0}porter", "\u{200e}school cook"]
+    first_ids = (odd + ["van driver"]).map(search => enter_contest(ann, search, ""))
+    admin.send(Server.people.set_role(ann_id, :reviewer))
+    wait(1s)
+    _ = enter_searches(admin, odd.map(it => Text(it)) + ["bus driver"], "Acme")
+    _ = enter_contest(admin, "van  driver", "Brill")
+    _ = enter_contest(admin, "van driver\u{200b}", "Crane")
+
+    expect ann.send(Server.judging.queue()).map(it => it.search) == ["bus driver"]
+    later = bo.send(Server.judging.queue()).filter(it => not first_ids.has(it.id))
+    expect later.size == 6
+    for waiting in later {
+      expect waiting.search == "bus driver" or is_kept_from(ann, waiting.id)
+      expect not is_kept_from(bo, waiting.id)
+    }
+  })
+}
