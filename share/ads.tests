@@ -212,7 +212,7 @@ test "stray tabs don't make a spreadsheet of lines that have bars" {
 }
 
 // The invisible characters that pasted text is likely to have.
-const unseen: List<Text> = [
+pub const unseen: List<Text> = [
   "\u{ad}", "\u{61c}", "\u{200b}", "\u{200e}", "\u{200f}", "\u{202a}", "\u{202c}", "\u{202e}",
   "\u{2060}", "\u{2063}", "\u{2066}", "\u{2069}", "\u{feff}",
 ]

@@ -1,5 +1,8 @@
 // What counts as a search that a former analyst has seen. The ads are new each time.
-import server/scenarios { TestClient, wait }
+import random
+import unicode
+import server/scenarios { TestClient, kill, start, wait }
+import ../share/ads { unseen }
 import ../share/searches { Search }
 import ../share/study_file { file_for, heading }
 import ./account { joined, signed_in }
@@ -48,5 +51,61 @@ test "a search isn't new to a former analyst for being spaced differently" with 
       expect waiting.search == "bus driver" or is_kept_from(ann, waiting.id)
       expect not is_kept_from(bo, waiting.id)
     }
+  })
+}
+
+const gaps: List<Text> = [" ", "  ", "\t", "\u{a0}", " \u{2009}", "\u{3000}"]
+
+// The same words, with any capitals, spacing and invisible characters.
+fn respelled(edit rng: random.Rng, words: Str) -> Text {
+  var text = ""
+  for char in " {words} ".chars {
+    if rng.below(8) == 0 { text.add(unseen[rng.below(unseen.size)]) }
+    letter: Text = if rng.below(4) == 0 { unicode.upper("{char}") } else { "{char}" }
+    text.add(if char == ' ' { gaps[rng.below(gaps.size)] } else { letter })
+  }
+
+  text
+}
+
+// Enters it as a contest or in a study. Returns its contest's id, and its study's if it has one.
+fn enter_somehow(
+  edit rng: random.Rng,
+  admin: TestClient,
+  words: Str,
+  employer: Str,
+) -> (Text, Text?) {
+  search = Search.of(respelled(edit rng, words)) else panic("it's short enough")
+  if rng.below(2) == 0 { return (enter_contest(admin, search, employer), none) }
+
+  study_id = enter_searches(admin, [search, employer], employer)
+  listed = admin.send(Server.studies.get(study_id)).searches
+  (copy listed.filter(it => it.search != employer)[0].id, study_id)
+}
+
+test "a former analyst is kept from just the searches that have the words of an earlier one" (
+  seed: u32,
+) with scenarios {
+  set_time_limit(5m)
+  play(() => {
+    var rng = random.new(seed)
+    (admin, (ann, ann_id)) = (signed_in("admin"), invited("ann", :analyst))
+    (id, study_id) = enter_somehow(edit rng, admin, "café night cook", "Acme")
+    if rng.below(2) == 0 {
+      match study_id {
+        some(whole) => admin.send(Server.studies.delete(whole))
+        none => admin.send(Server.contests.delete(id))
+      }
+    }
+
+    admin.send(Server.people.set_role(ann_id, :reviewer))
+    wait(1s)
+    if rng.below(2) == 0 {
+      kill()
+      start([])
+    }
+
+    expect is_kept_from(ann, enter_somehow(edit rng, admin, "café night cook", "Brill").0)
+    expect not is_kept_from(ann, enter_somehow(edit rng, admin, "café night cooks", "Crane").0)
   })
 }
