@@ -39,7 +39,8 @@ A *contest* is one sample search, with the top ten ads from an old and a new mat
 - A reviewer never sees a number that marked an ad's place in a numbered ranking. The forms of number are just those that README.md gives, and anything else stays in the title. A study's file has no numbered rankings, since its places have a column. So a new study is refused if, in any search, all ten of one method's titles begin with their own places. Any other leading number there is just text.
 - No new contest lets a reviewer tell the methods' ads apart by a part that one ranking has on most lines and the other on none. README.md gives the rule and its limit.
 - Nobody judges a contest whose rankings they could have seen. So analysts and admins don't judge, and one who becomes a reviewer only judges contests whose search and ads were all first entered after that. One known ad is enough to keep them from a contest.
-- A search is dated from its first contest, whatever its capitals, and even if that contest has been deleted. So is an ad, under whatever search. The ads in the form's example are never new.
+- A search is dated from its first contest, even if that has been deleted. So is an ad, under whatever search. The ads in the form's example are never new.
+- For that, two searches are the same when they match apart from capitals, spacing, and the invisible characters that are dropped from a ranking. As with ads, any gap between two words matches any other, but "book keeper" isn't "bookkeeper". A contest's date never changes once it's saved.
 
 ### Contests
 - Only an analyst or an admin enters a contest, and only in their own name.

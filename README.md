@@ -132,7 +132,7 @@ About blindness (src/blindness_proofs.stet):
 About every change to the saved data (src/state_rules.stet, where each rule is checked at run time too):
 - A saved verdict is never changed or removed, and nor is its contest deleted.
 - A verdict is a reviewer's own, is for the ad that was on offer, and is numbered in turn. A paused contest or study takes none. Someone who is made an analyst while theirs is on its way is refused.
-- Someone who is recorded as a former analyst never judges a contest whose search, or any of whose ads, had been entered by the time that they lost the role. That holds even if the earlier contest has been deleted, and the record is never removed or backdated.
+- Someone who is recorded as a former analyst never judges a contest whose search, or any of whose ads, had been entered by the time that they lost the role. That holds even if the earlier contest has been deleted, and the record is never removed or backdated. That searches match whatever their capitals, spacing and invisible characters is only tested.
 - Only an analyst or an admin enters a contest, its ads and rankings are never edited, and only its author or an admin pauses or deletes it. The same goes for a study.
 - A study is saved with all of its searches in one change, and deleted with all of them. No search joins or leaves it, or is paused by itself.
 
@@ -152,7 +152,7 @@ About who can read the rankings, including in code that's added later (src/main.
 - They take Stet's word for its store, for who is signed in, and for how capitals are compared.
 - They stop at what the server sends. The screens and the downloads are only tested.
 - They say nothing of a call that panics, which saves nothing and gets a 500.
-- They're about what this release saves, and not what an earlier one did. The earliest releases didn't record when each ad was first entered. So a former analyst is kept from a contest of that time only if they could have seen its search, and the ads of one that was deleted then count as new.
+- They're about what this release saves, and not what an earlier one did. The earliest releases didn't record when each ad was first entered. So a former analyst is kept from a contest of that time only if they could have seen its search, and the ads of one that was deleted then count as new. Contests and studies from before this release also keep their dates, for which a search with other spacing counted as new.
 
 ## What's only checked at run time
 
@@ -163,7 +163,7 @@ About who can read the rankings, including in code that's added later (src/main.
 ## What's only tested
 
 - Reading a typed line, including its spacing, its invisible characters, its number, and whether it's a spreadsheet's row.
-- That the example's ads are never new to a former analyst, and dating the ads that an earlier release saved.
+- That the example's ads are never new to a former analyst, and that a start dates the ads and deleted searches that an earlier release saved.
 - Blindness on every route. Three tests play a contest twice, and compare every reply that a reviewer gets. One swaps the methods, one changes every gap and turns a tie into a win, and one changes the range before an analyst enters, deletes and pauses contests. A fourth does so for a study, with its methods swapped, another name and its searches in another order.
 - That reviewers and visitors are refused the analysts' queries, that a refused invitation sends no mail, that an admin who has just been demoted or disabled can't finish changing an account, and that a history is the reviewer's own.
 - The order of lists, and the rest of each reply, such as people's names.

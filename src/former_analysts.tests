@@ -3,7 +3,7 @@ import random
 import unicode
 import server/scenarios { TestClient, kill, start, wait }
 import ../share/ads { unseen }
-import ../share/searches { Search }
+import ../share/searches { Search, search_key }
 import ../share/study_file { file_for, heading }
 import ./account { joined, signed_in }
 import ./contests { Proposal }
@@ -108,4 +108,13 @@ test "a former analyst is kept from just the searches that have the words of an 
     expect is_kept_from(ann, enter_somehow(edit rng, admin, "café night cook", "Brill").0)
     expect not is_kept_from(ann, enter_somehow(edit rng, admin, "café night cooks", "Crane").0)
   })
+}
+
+// An earlier release kept just the `name_key` of a search that it deleted.
+test "a search has the same key as its name_key does" (text: Text, seed: u32) {
+  var rng = random.new(seed)
+  for search in [text, "ΟΔΟΣ ΜΑΣ", "İş Straße", "cafe\u{301} ᾼ"] {
+    spelling = respelled(edit rng, search)
+    expect search_key(unicode.name_key(spelling)) == search_key(spelling)
+  }
 }

@@ -3,7 +3,6 @@
 part saved_contests
 part state_rules
 
-import unicode
 import server/members
 import server/private_rows { Private }
 import server/saved_state
@@ -11,7 +10,7 @@ import server/store
 import ../share/ads { Ad, Identity }
 import ../share/lineup { Placing, Placings }
 import ../share/scoring { Entry, fewest_searches, most_searches, Verdict }
-import ../share/searches { Search, SeekerNote }
+import ../share/searches { Search, search_key, SeekerNote }
 import ./example
 import ./roles { Role }
 
@@ -38,9 +37,7 @@ pub data Contest {
 pub data ContestIndexes { search: store.Index<Text> }
 
 pub ContestIndexes is store.Indexes<Text, Contest> {
-  fn add_keys(edit self, _id: Text, contest: Contest) {
-    @search.add(unicode.name_key(contest.search))
-  }
+  fn add_keys(edit self, _id: Text, contest: Contest) { @search.add(search_key(contest.search)) }
 }
 
 // What reviewers must never see. `placings` has an item for each of the contest's ads.
@@ -81,7 +78,7 @@ pub type State {
   pub inviters: store.Table<Text, Text> = store.Table(),
   // by id
   pub contests: store.Table<Text, Contest, store.InMemory, ContestIndexes> = store.Table(),
-  // By the search's `name_key`, the `known_since` that outlasts a deleted contest.
+  // By `search_key`, the `known_since` that outlasts a deleted contest.
   pub deleted_searches: store.Table<Text, Moment> = store.Table(),
   // By `identity`, when each ad was first entered, even if that contest has been deleted.
   pub ad_dates: store.Table<Identity, Moment> = store.Table(),
@@ -176,11 +173,11 @@ pub fn State.is_on_offer(self, contest_id: Str, number: Int) -> Bool {
 
 // When the analysts could first see this search, if it's entered now.
 fn State.search_known_since(self, search: Str, now: Moment) -> Moment {
-  spec wanted = unicode.name_key(search)
+  spec wanted = search_key(search)
   claim result <= now
   claim if @deleted_searches.row(wanted) is some(since) { result <= since }
   claim every id: Text {
-    if @contests.row(id) is some(other) and unicode.name_key(other.search) == wanted {
+    if @contests.row(id) is some(other) and search_key(other.search) == wanted {
       result <= other.known_since
     }
   }
@@ -188,13 +185,17 @@ fn State.search_known_since(self, search: Str, now: Moment) -> Moment {
   // It's no earlier than it has to be, so a search that's new is dated now.
   claim result == now or @deleted_searches.row(wanted) == result or any id: Text {
     @contests.row(id) is some(other)
-      and unicode.name_key(other.search) == wanted
+      and search_key(other.search) == wanted
       and other.known_since == result
   }
 
-  key = unicode.name_key(search)
+  key = search_key(search)
   var earliest = min(now, @deleted_searches.get(key) else now)
   for row in @contests.all_with_key(it => it.search, key) {
+    invariant every id, other in @contests.rows_with(it => it.search, key) {
+      earliest <= other.known_since or _rest.rows_left().get(id) == other
+    }
+
     earliest = min(earliest, row.read(contest => contest.known_since))
   }
 
@@ -243,12 +244,35 @@ pub fn State.date_ads(edit self, ads: [Ad], entered_at: Moment) {
 
 pub fn State.delete_contest(edit self, id: Str, contest: Contest) {
   // Its rankings have been seen, so the search mustn't count as new if it's entered again.
-  (key, since) = (unicode.name_key(contest.search), contest.known_since)
-  @deleted_searches.put(key, min(since, @deleted_searches.get(key) else since))
+  @date_deleted_search(contest.search, contest.known_since)
 
   @contests.remove(id)
   @rankings.remove(id)
   @paused_at.remove(id)
+}
+
+fn State.date_deleted_search(edit self, search: Str, known_since: Moment) {
+  key = search_key(search)
+  if @deleted_searches.get(key) is some(since) and since <= known_since { return }
+  @deleted_searches.put(key, known_since)
+}
+
+// For the searches that an earlier release deleted, whose keys kept their spacing.
+pub fn State.date_saved_searches(edit self) {
+  claim every search: Text {
+    if (old @deleted_searches).row(search) is some(was) {
+      @deleted_searches.row(search_key(search)) is some(since) and since <= was
+    }
+  }
+
+  saved = @deleted_searches.all().to_list()
+  for done, (search, known_since) in saved {
+    invariant every at in 0..done {
+      @deleted_searches.row(search_key(saved[at].0)) is some(since) and since <= saved[at].1
+    }
+
+    @date_deleted_search(search, known_since)
+  }
 }
 
 // For the contests that an earlier release saved, which dated only their searches.

@@ -155,7 +155,7 @@ pub State is saved_state.Stored {
     proved require kept_dated
 
     leaves_date = contests.all_old_rows(before.contests, contest => {
-      deleted_searches.get(unicode.name_key(contest.search)) is some(since)
+      deleted_searches.get(search_key(contest.search)) is some(since)
         and since <= contest.known_since
     })
 
