@@ -1,11 +1,13 @@
 // Rankings that give different parts of their ads, from the form to what a reviewer is offered.
 import test_tabs { BrowserTab, css }
 import server/scenarios
+import ../share/study_file { heading, plain_file }
 import ./account { joined, signed_in }
 import ./contests
 import ./judging
 import ./main { play }
 import ./numbered_rankings { contest, enter, enter_copy, new_ten, old_ten }
+import ./studies { enter_study }
 
 const other_ten: Text = old_ten.replace("Baker\nBarista", "Florist\nGlazier")
 
@@ -139,5 +141,33 @@ test "six summaries against none are refused, and five are accepted" with scenar
   play(() => {
     expect_refusal(with_summaries(old_ten, 6), short(other_ten), "new_ads", lacks("summaries"))
     expect contest(enter(with_summaries(old_ten, 5), short(other_ten))).0.size == 12
+  })
+}
+
+test "an employer with nothing visible in it doesn't make another ad" with scenarios, test_tabs {
+  play(() => {
+    mark = each("\u{200d}", "\u{200c}", "\u{fe0f}")
+    id = enter(old_ten, old_ten.replace("Baker", "Baker | {mark}"))
+    expect contest(id).0.size == 10
+    expect signed_in("admin").open_tab("/contests/{id}").is_visible("It's a tie")
+  })
+}
+
+test "nor does it in a study's file" with scenarios {
+  play(() => {
+    admin = signed_in("admin")
+    file = plain_file()
+      .replace(heading, "{heading},Employer")
+      .replace("bakery,new,1,Baker", "bakery,new,1,Baker,\u{200d}")
+    summary = admin.send(Server.studies.get(enter_study(admin, file))).summary
+    expect summary.ad_count == 20 and summary.range.outcome() is :tie
+  })
+}
+
+test "a summary with nothing visible in it isn't a different summary" with scenarios {
+  play(() => {
+    old_ads = old_ten.replace("Baker", "Baker | Acme | Leeds | Days.")
+    id = enter(old_ads, old_ads.replace("Days.", "\u{200d}"))
+    expect contest(id).0[0].summary == "Days."
   })
 }
