@@ -232,4 +232,43 @@ test "a ranking is read as it looks, wherever it has invisible characters" (seed
 test "an invisible character that shapes a word or an emoji is kept" {
   title = each("برنامه\u{200c}نویس", "Cook 🧑\u{200d}🍳", "Pilot ✈\u{fe0f}")
   expect read_list(title) == [Ad { title }]
+  expect read_list("Cook | {title} | {title} | {title}")
+    == [Ad { title: "Cook", employer: title, location: title, summary: title }]
+}
+
+// What a part can be made of and still have nothing to see in it.
+const blanks: List<Text> = ["\u{200d}", "\u{200c}", "\u{fe0f}", "\u{34f}", "\u{3164}", "\u{e0020}"]
+
+// Puts such a part, of any length, in place of each _.
+pub fn with_unseen_parts(edit rng: random.Rng, text: Str) -> Text {
+  var filled = ""
+  for char in text.chars {
+    if char != '_' {
+      filled.push_char(char)
+      continue
+    }
+
+    for _ in 0..[1, 2, 3, 1_001][rng.below(4)] {
+      filled.add(blanks[rng.below(blanks.size)] + ["", " ", "\u{a0}", "\u{200b}"][rng.below(4)])
+    }
+  }
+
+  filled
+}
+
+test "a part with nothing visible in it is read as if it were left out" (seed: u32) {
+  var rng = random.new(seed)
+  lines = List.filled_by(1 + rng.below(3), _ => {
+    var line: Text = ["Baker", "Cook"][rng.below(2)]
+    for _ in 0..rng.below(5) {
+      line.add([" | ", "\t"][rng.below(2)] + ["_", "Acme"][rng.below(2)])
+    }
+
+    line
+  })
+
+  (left_out, pasted) =
+    (lines.join("\n").replace("_", ""), with_unseen_parts(edit rng, lines.join("\n")))
+  expect problem_with(pasted) == problem_with(left_out)
+  if problem_with(left_out) == "none" { expect read_list(pasted) == read_list(left_out) }
 }

@@ -101,10 +101,7 @@ test "two top tens are refused just when a part is one-sided, and their ads diff
   })
 
   letters = ["ABCDEFGHIJ", "ABCDEFGHIK", "KLMNOPQRST"][rng.below(3)]
-
-  // A shared ad's summaries have to match even if they're invisible, so only other ads get a
-  // joiner.
-  blank = if letters == "KLMNOPQRST" and rng.below(2) == 0 { "\u{200d}" } else { "" }
+  blank = if rng.below(2) == 0 { "\u{200d}" } else { "" }
   old_text = with_parts("ABCDEFGHIJ", old_counts, blank)
   new_text = with_parts(letters, new_counts, blank)
 

@@ -1,4 +1,5 @@
 import random
+import ./ads { with_unseen_parts }
 
 const heading = "Search,Method,Place,Title"
 
@@ -32,6 +33,13 @@ test "a cell is cleaned as a typed part is, but its bars and its number are just
     ("\"1 - 2 days,\n\"\"flexible\"\" | Florist\"", "1 - 2 days, \"flexible\" | Florist"),
   )
   expect read("{heading},Summary\nbakery,old,1,{cell}").map(row => row.ad) == [Ad { title }]
+}
+
+test "a part with nothing visible in it is read as if it were left out" (seed: u32) {
+  var rng = random.new(seed)
+  parts = List.filled_by(3, _ => Text(["_", "Acme"][rng.below(2)])).join(",")
+  text: Text = "{heading},Employer,Location,Summary\nbakery,old,1,Baker,{parts}"
+  expect read(with_unseen_parts(edit rng, text)) == read(text.replace("_", ""))
 }
 
 test "blank rows are ignored, and every bad one is listed by its number in a spreadsheet" {
