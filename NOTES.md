@@ -78,7 +78,7 @@ A *contest* is one sample search, with the top ten ads from an old and a new mat
 - "Start from a copy" numbers every line of a ranking if any of its titles could be taken for a number.
 - The form reads the lines that have been typed so far. So it objects to a lone "18 tonne driver" until a line with no number follows.
 - An ad that's in both rankings needs its summary in only one. Two different summaries are refused.
-- A part with nothing visible in it doesn't count as given.
+- An employer, location or summary with nothing visible in it is exactly as if it were left out, whether it's typed or in a study's file. Joiners within visible text stay.
 - Once both rankings have ten ads, the form shows any refusal that comes of comparing them, which is a missing part or two different summaries.
 - A search has up to 120 characters, its note for reviewers 500, and a method's name 40.
 - On the form, the note's field grows to show the whole note. Elsewhere a line break in the note shows as a space.

@@ -51,6 +51,11 @@ pub fn shows_anything(text: Str) -> Bool {
   not unicode.trim_where(text, it => it.is_space() or unicode.is_default_ignorable(it)).is_empty()
 }
 
+// A part with nothing to see in it is left out, or it would make two ads of one.
+pub fn if_visible(part: Str) -> Text {
+  if shows_anything(part) { part } else { "" }
+}
+
 pub spec fn are_different(ads: [Ad]) -> Bool {
   every later in 0..ads.size {
     every earlier in 0..later { ads[earlier].identity() != ads[later].identity() }
@@ -62,7 +67,7 @@ pub fn read_list(text: Str) -> List<Ad> {
   claim if succeeds { are_different(result) }
 
   // No line is dropped or moved.
-  spec typed = as_seen(text).lines().filter(line => not unicode.trim(line).is_empty())
+  spec typed = lines_as_seen(text).filter(line => not unicode.trim(line).is_empty())
   spec are_all_numbered = typed.all(line => possible_number(line) is not none)
   claim if succeeds {
     result.size == typed.size and every at in 0..typed.size {
@@ -74,8 +79,7 @@ pub fn read_list(text: Str) -> List<Ad> {
     }
   }
 
-  seen = as_seen(text)
-  lines = seen.lines().filter(line => not unicode.trim(line).is_empty())
+  lines = lines_as_seen(text).filter(line => not unicode.trim(line).is_empty())
 
   // One line can't say whether "1 Baker" is numbered, since "18 tonne driver" is a title.
   is_numbered = lines.all(line => possible_number(line) is not none)
@@ -107,6 +111,15 @@ pub fn read_list(text: Str) -> List<Ad> {
 // Drops the soft hyphens, zero-width spaces and direction marks that come with pasted text. They
 // would hide a line's number, or make two ads of one. The joiners that shape letters stay.
 fn as_seen(text: Str) -> Text { unicode.split_where(text, is_invisible).join("") }
+
+// A row's later cells are emptied now if they show nothing, so that they can't affect how it's
+// split.
+fn lines_as_seen(text: Str) -> List<Text> {
+  as_seen(text).lines().map(line => {
+    (first, some(rest)) = line.cut('\t') else return line
+    "{first}\t{rest.split('\t').list().map(if_visible).join("\t")}"
+  })
+}
 
 fn is_invisible(char: Char) -> Bool {
   char is '\u{ad}' | '\u{61c}' | '\u{200b}' | '\u{200e}' | '\u{200f}' | '\u{202a}'..='\u{202e}'
@@ -167,14 +180,14 @@ fn cells_of(line: Str, is_in_spreadsheet: Bool) -> List<Text> {
   (by_tabs, by_bars) = (line.split('\t').list(), line.split('|').list())
   is_row = is_in_spreadsheet or by_tabs.size >= min(by_bars.size, part_count)
   cells = if is_row { by_tabs } else { by_bars }
-  cells.map(with_plain_spacing)
+  cells.map(tidy)
 }
 
-fn with_plain_spacing(part: Str) -> Text { unicode.words(part).join(" ") }
+fn tidy(part: Str) -> Text { if_visible(unicode.words(part).join(" ")) }
 
 // A cell of a study's file, cleaned as a typed line's parts are. Its bars and numbers are just
 // text.
-pub fn clean_cell(cell: Str) -> Text { with_plain_spacing(as_seen(cell)) }
+pub fn clean_cell(cell: Str) -> Text { tidy(as_seen(cell)) }
 
 // Takes off the number at the start of a line, which would show reviewers a placing.
 fn without_number(line: Str, place: Int, is_in_numbered_ranking: Bool) -> Str {

@@ -258,12 +258,18 @@ pub fn with_unseen_parts(edit rng: random.Rng, text: Str) -> Text {
 
 test "a part with nothing visible in it is read as if it were left out" (seed: u32) {
   var rng = random.new(seed)
-  lines = List.filled_by(1 + rng.below(3), _ => {
-    var line: Text = ["Baker", "Cook"][rng.below(2)]
-    for _ in 0..rng.below(5) {
-      line.add([" | ", "\t"][rng.below(2)] + ["_", "Acme"][rng.below(2)])
-    }
+  separator = [" | ", "\t"][rng.below(2)]
 
+  // Only a spreadsheet has bars in its titles, or empty rows.
+  titles: List<Text> = if separator == "\t" {
+    ["Baker", "Cook", "Cook | Baker | Chef", ""]
+  } else {
+    ["Baker", "Cook"]
+  }
+
+  lines = List.filled_by(1 + rng.below(3), _ => {
+    var line: Text = titles[rng.below(titles.size)]
+    for _ in 0..rng.below(5) { line.add(separator + ["_", "_", "Acme"][rng.below(3)]) }
     line
   })
 

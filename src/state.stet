@@ -7,7 +7,7 @@ import server/members
 import server/private_rows { Private }
 import server/saved_state
 import server/store
-import ../share/ads { Ad, Identity }
+import ../share/ads { Ad, Identity, if_visible }
 import ../share/lineup { Placing, Placings }
 import ../share/scoring { Entry, fewest_searches, most_searches, Verdict }
 import ../share/searches { Search, search_key, SeekerNote }
@@ -235,11 +235,12 @@ pub fn State.date_ads(edit self, ads: [Ad], entered_at: Moment) {
     is_kept((old @ad_dates).row(identity), @ad_dates.row(identity))
   }
 
-  for ad in ads {
-    identity = ad.identity()
-    if @ad_dates.get(identity) is some(since) and since <= entered_at { continue }
-    @ad_dates.put(identity, entered_at)
-  }
+  for ad in ads { @date_ad(ad.identity(), entered_at) }
+}
+
+fn State.date_ad(edit self, identity: Identity, entered_at: Moment) {
+  if @ad_dates.get(identity) is some(since) and since <= entered_at { return }
+  @ad_dates.put(identity, entered_at)
 }
 
 pub fn State.delete_contest(edit self, id: Str, contest: Contest) {
@@ -275,10 +276,15 @@ pub fn State.date_saved_searches(edit self) {
   }
 }
 
-// For the contests that an earlier release saved, which dated only their searches.
+// For the ads that earlier releases saved. The first of those dated only their searches, and later
+// ones kept an employer or a location that showed nothing.
 pub fn State.date_saved_ads(edit self) {
   for id in @contests.all().keys() {
     if @contests.get(id) is some(contest) { @date_ads(contest.ads, contest.entered_at) }
+  }
+
+  for ((title, employer, location), since) in @ad_dates.all().to_list() {
+    @date_ad((title, if_visible(employer), if_visible(location)), since)
   }
 }
 

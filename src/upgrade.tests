@@ -24,6 +24,9 @@ fn save_earlier_rows() {
 
       // A deleted search was saved under its spacing.
       db.deleted_searches.put("night  nurse", tx.now)
+
+      // An ad was dated with any part that it was given, even if that showed nothing.
+      db.ad_dates.put(("welder", "crane", "\u{200d}"), tx.now)
     })
   }
 }
@@ -51,5 +54,15 @@ test "a search that an earlier release deleted isn't new for being spaced differ
     wait(1s)
     expect is_kept_from(ann, enter_contest(admin, "Night Nurse", "Acme"))
     expect not is_kept_from(ann, enter_contest(admin, "Day Nurse", "Brill"))
+  })
+}
+
+test "an ad that an earlier release saved with an invisible part isn't new without it"
+    with scenarios {
+  play_on(upgraded_server, () => {
+    (admin, (ann, ann_id)) = (signed_in("admin"), invited("ann", :analyst))
+    admin.send(Server.people.set_role(ann_id, :reviewer))
+    wait(1s)
+    expect is_kept_from(ann, enter_contest(admin, "welder", each("Crane | \u{200d}", "Crane")))
   })
 }
