@@ -3,8 +3,7 @@
 A *contest* is one sample search, with the top ten ads from an old and a new matching method. A *study* is many searches with one result. Each of its searches is a contest, and follows a contest's rules unless one below says otherwise.
 
 ## Open questions
-- Should an author who has been made a reviewer, or whose account is disabled, still be mailed their result? They aren't, since reviewers never see a winner and a disabled account has no access. Nobody is told in their place, and the mail isn't kept in case they come back.
-- Should results that were settled while no mail was set up be sent once it is? They aren't, so that setting it up doesn't bring a flood of old results.
+- In keeping a former analyst out, should "book keeper" be the same search as "bookkeeper"? It isn't. "Apart from spacing" means what it does for ads and for a study's searches, where any gap between two words matches any other.
 
 ## Rules that must always hold
 
@@ -40,7 +39,7 @@ A *contest* is one sample search, with the top ten ads from an old and a new mat
 - No new contest lets a reviewer tell the methods' ads apart by a part that one ranking has on most lines and the other on none. README.md gives the rule and its limit.
 - Nobody judges a contest whose rankings they could have seen. So analysts and admins don't judge, and one who becomes a reviewer only judges contests whose search and ads were all first entered after that. One known ad is enough to keep them from a contest.
 - A search is dated from its first contest, even if that has been deleted. So is an ad, under whatever search. The ads in the form's example are never new.
-- For that, two searches are the same when they match apart from capitals, spacing, and the invisible characters that are dropped from a ranking. As with ads, any gap between two words matches any other, but "book keeper" isn't "bookkeeper". A contest's date never changes once it's saved.
+- For that, two searches are the same when they match apart from capitals, spacing, and the invisible characters that are dropped from a ranking. A contest's date never changes once it's saved.
 
 ### Contests
 - Only an analyst or an admin enters a contest, and only in their own name.
@@ -63,9 +62,10 @@ A *contest* is one sample search, with the top ten ads from an old and a new mat
 ### Mailing a result
 - The verdict that settles a contest or a study brings one mail, to whoever entered it and nobody else. Nothing else brings one, and a study's searches bring none of their own.
 - A result is mailed only once it's final, and agrees with its page.
-- It only goes to someone who is an analyst or an admin, and isn't disabled, when it's sent.
+- It only goes to someone who is an analyst or an admin, and isn't disabled, when it's sent. Otherwise nobody is told instead, and it isn't kept in case they come back.
 - Trouble with mail never delays, refuses or loses a verdict.
-- If the relay is down, the mail goes when it's back, however long that takes, and even after a restart. With no mail set up, none is sent.
+- If the relay is down, the mail goes when it's back, however long that takes, and even after a restart.
+- Results that are settled or still waiting while no mail is set up are never sent.
 
 ## Other rules that a user would notice
 - Of two ads with the same gap, the one that's first alphabetically is offered first, so the order says nothing about the methods.

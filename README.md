@@ -71,8 +71,8 @@ When a verdict settles a contest or a study, whoever entered it gets one mail. I
     https://app.example/contests/…
 
 - There's none for a study's searches, for a tie that needed no verdict, or for anything that was settled before there were these mails.
-- There's none for an author who is a reviewer, or is disabled, when it would be sent.
-- If the relay is down or refuses it, it's tried again at least every ten minutes until it goes, even after a restart. It also waits while SMTP is set and a mail setting is wrong. While SMTP isn't set, results are dropped, and aren't sent later.
+- There's none for an author who is a reviewer, or is disabled, when it would be sent, and nobody is told instead.
+- If the relay is down or refuses it, it's tried again at least every ten minutes until it goes, even after a restart. It also waits while SMTP is set and a mail setting is wrong. While SMTP isn't set, results are dropped, including any that were waiting, and aren't sent later.
 - If the server stops just as the relay takes a mail, that may be sent twice. Both have the same Message-ID, so many mailboxes show one.
 
 ## What's proved
@@ -163,6 +163,8 @@ About who can read the rankings, including in code that's added later (src/main.
 ## What's only tested
 
 - Reading a typed line, including its spacing, its invisible characters, its number, and whether it's a spreadsheet's row.
+- That a part with nothing visible in it is left out, and that a study's row is refused if it's longer than its heading.
+- That each ad's title is in view when it comes up, on five sizes of screen in Chromium.
 - That the example's ads are never new to a former analyst, and that a start dates the ads and deleted searches that an earlier release saved.
 - Blindness on every route. Three tests play a contest twice, and compare every reply that a reviewer gets. One swaps the methods, one changes every gap and turns a tie into a win, and one changes the range before an analyst enters, deletes and pauses contests. A fourth does so for a study, with its methods swapped, another name and its searches in another order.
 - That reviewers and visitors are refused the analysts' queries, that a refused invitation sends no mail, that an admin who has just been demoted or disabled can't finish changing an account, and that a history is the reviewer's own.
