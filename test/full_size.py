@@ -241,6 +241,11 @@ def check_studies(admin, reviewer):
         refusal = admin.upload("studies/enter", heading + rows, status=400, names=dict(name="n"))
         assert "That's the first of" in json.dumps(refusal)
 
+    # The longest row that there's room for, whose only text is in its last cell.
+    file = heading + b"x".rjust(FILE_BYTES - len(heading), b",")
+    refusal = admin.upload("studies/enter", file, status=400, names=dict(name="n"))
+    assert "Row 2: This row has more cells than the heading." in json.dumps(refusal)
+
 
 # A scene's relay takes a whole mail at once, so only this one can be caught in the middle.
 def check_demotion_during_mail(admin, reviewer):
