@@ -17,7 +17,7 @@
 .sign-in { width: 100%; max-width: 24rem; margin-inline: auto }
 @media (max-width: 30rem) { .brand { font-size: .82rem } }
 /* A stack of toasts would cover the title of the ad that's being judged. */
-@media (max-height: 37rem) { body:has(.judging) .toast:has(~ .toast) { display: none } }
+@media (max-height: 37rem) { .toast[data-kind=info]:has(~ .toast) { display: none } }
 .two-lines small { display: block; color: var(--muted-foreground) }
 .short-form { max-width: 28rem }
 .signed-out { visibility: hidden }
