@@ -139,7 +139,7 @@ About every change to the saved data (src/state_rules.stet, where each rule is c
 About accounts (src/people.stet, src/access.stet and src/main.stet):
 - An analyst or an admin who is made a reviewer is recorded as a former analyst in the same change. Everything that's been entered until then counts as seen by them, even if the clock has been set back.
 - Only an admin can invite someone, withdraw an invitation, give a role, or disable or enable an account.
-- Each invitation is recorded as its sender's. The change that disables or demotes someone withdraws exactly the unaccepted invitations that are recorded as theirs. That a withdrawn link stops working is only tested.
+- Each invitation is recorded as its sender's. The change that disables or demotes someone withdraws every unaccepted invitation that's recorded as theirs. That a withdrawn link stops working, and that other invitations stay, is only tested.
 - Joining without an invitation is always refused, though nothing stops a later route from signing people up.
 
 About who can read the rankings, including in code that's added later (src/main.stet and package.stet):
