@@ -1,97 +1,77 @@
 # Notes
 
-A *contest* is one sample search, with the top ten ads from an old and a new matching method. A *study* is many searches with one result. Each of its searches is a contest, and follows a contest's rules unless one below says otherwise.
+README.md says what contests, studies and the three roles are. Each of a study's searches is a contest, and follows a contest's rules unless one below says otherwise.
 
 ## Open questions
-- In keeping a former analyst out, should "book keeper" be the same search as "bookkeeper"? It isn't. "Apart from spacing" means what it does for ads and for a study's searches, where any gap between two words matches any other.
+There are none.
 
 ## Rules that must always hold
 
 ### Who may see and do what
-- **A visitor** can only sign in. People join by invitation, since a stranger's verdict couldn't be taken back.
-- **A reviewer** sees the searches that need a verdict, the one ad on offer for each, and their own verdicts. They mark that ad suitable or unsuitable.
-- **An analyst** enters contests, sees every contest in full, and sees who has an account. They can pause, resume or delete their own contests. The same goes for studies.
-- **An admin** is an analyst who also gives out roles, and can pause, resume or delete anyone's contest or study.
-- Nobody but an admin can give anyone access to the app. Only an admin invites someone, sends an invitation again, withdraws one, or disables or enables an account. An analyst who tries is refused as forbidden, nothing changes, and no mail is sent.
-- The form for a forgotten password also works for someone who is still invited. Anyone can have it mail that address a new link, which replaces the old one and expires when that would have. It gives nobody else access.
-- Nobody joins by an invitation once its sender has been disabled or has stopped being an admin. It's withdrawn at that moment, and restoring the admin doesn't restore it. README.md excepts those from earlier releases.
-- An invitation belongs to the admin who sent it last. The form for a forgotten password doesn't change that.
+- A visitor can only sign in, or use a mailed link to choose a password. People join by invitation, since a stranger's verdict couldn't be taken back.
+- A reviewer sees the searches that need a verdict, the one ad on offer for each, and their own verdicts.
+- Only an analyst or an admin enters a contest or a study, and only in their own name. They see every one in full, and see who has an account.
+- Only its author or an admin pauses, resumes or deletes a contest or a study, and one that has a verdict is never deleted.
+- Only an admin invites someone, sends an invitation again, withdraws one, gives a role, or disables or enables an account. Anyone else is refused, nothing changes, and no mail is sent.
+- An invitation belongs to the admin who sent it last, and is withdrawn for good when they're disabled or stop being an admin. README.md excepts those with no recorded sender. Anyone can have the forgotten-password form mail an invited address a new link, which replaces the old one but keeps its sender and its expiry.
 - A change of role also applies to a call that's already on its way, if that would give a verdict, show rankings or change an account.
 
-### Scoring
-- A suitable ad earns a method ten points in first place, down to one in tenth. Any other ad earns nothing.
-- An ad that a method didn't return earns that method nothing, so it counts as eleventh. The gap between an ad's placings is then exactly the points that hang on it.
-- However the remaining ads are judged, the final lead is inside the range that the analyst is shown, and both ends of that range can happen.
-- A winner is declared when, and only when, no verdicts on the remaining ads could produce a tie or reverse the result.
-- If every ad that matters is judged and the scores are level, the contest ends as a tie, with no winner.
-
-### Judging
-- Reviewers are offered the unjudged ad whose two placings differ most, and can't judge any other.
-- Nobody is asked about an ad that both methods put in the same place, or about a contest that's settled or paused. For a study's search, it's the study that's settled or paused.
-- The first saved verdict on an ad applies to both lists. Nobody can change or remove it.
-- Each contest is judged afresh. A verdict never carries over to another, even one with the same search.
-- A verdict carries the name of the reviewer who gave it.
+### Scoring and judging
+- A suitable ad earns a method ten points in first place, down to one in tenth, and any other ad earns nothing. An ad that a method didn't return counts as eleventh, so the gap between its placings is exactly the points that hang on it.
+- A study's lead is the sum of its searches' leads.
+- However the remaining ads are judged, the final lead of a contest or a study is inside the range that the analyst is shown, and both ends of that range can happen.
+- A winner is declared when, and only when, no verdicts on the remaining ads could tie or reverse the result. If every ad that matters is judged and the scores are level, it's a tie.
+- Reviewers are offered the unjudged ad with the widest gap, and can't judge any other. Nobody is asked about an ad that both methods put in the same place, or about a contest or a study that's settled or paused.
+- In an open study, a search offers its ad whenever that gap is at least half the widest unjudged gap in the whole study, even if the search has its own winner. Otherwise it waits.
+- The first saved verdict on an ad applies to both lists, and carries its reviewer's name. Nobody can change or remove it. It never carries over to another contest, even one with the same search or in the same study.
 
 ### Blindness
-- Reviewers never see which method returned an ad. Nor do they see placings, scores or winners, which would give that away.
-- The app never copies a contest's range, scores or placings to anywhere that a reviewer can see.
-- A reviewer never sees a number that marked an ad's place in a numbered ranking. The forms of number are just those that README.md gives, and anything else stays in the title. A study's file has no numbered rankings, since its places have a column. So a new study is refused if, in any search, all ten of one method's titles begin with their own places. Any other leading number there is just text.
-- No new contest lets a reviewer tell the methods' ads apart by a part that one ranking has on most lines and the other on none. README.md gives the rule and its limit.
-- Nobody judges a contest whose rankings they could have seen. So analysts and admins don't judge, and one who becomes a reviewer only judges contests whose search and ads were all first entered after that. One known ad is enough to keep them from a contest.
-- A search is dated from its first contest, even if that has been deleted. So is an ad, under whatever search. The ads in the form's example are never new.
-- For that, two searches are the same when they match apart from capitals, spacing, and the invisible characters that are dropped from a ranking. A contest's date never changes once it's saved.
+- Reviewers learn nothing from the rankings or the studies except which ads are on offer. They never see a method, a placing, a score, a range or a winner, and the app never copies one to anywhere that they can see.
+- A reviewer never sees a number that marked an ad's place in a numbered ranking, which makes exactly the contest that it would make without its numbers. A study is refused if all ten of a ranking's titles begin with their places. README.md gives the forms of number.
+- A contest is refused if a reviewer could tell the methods' ads apart by a part that one ranking has on most lines and the other on none. README.md gives the rule and its limit.
+- Nobody judges a contest whose rankings they could have seen. So analysts and admins don't judge, and one who becomes a reviewer judges only contests whose search and ads were all first entered after that. A search or an ad counts from its first contest, even a deleted one, and the ads in the form's example are never new.
 
-### Contests
-- Only an analyst or an admin enters a contest, and only in their own name.
-- Each ranking has exactly ten different ads. A short list is refused, since a line lost in pasting would tilt the contest.
-- Two lines are the same ad when their title, employer and location match, apart from capitals and spacing.
-- A numbered ranking makes exactly the contest that it would make without its numbers. README.md says when a ranking is numbered.
-- A contest's search, ads and rankings never change once it's entered.
-- A contest that has a verdict is never deleted.
-
-### Studies
-- A study has 2 to 100 searches. It's saved whole or not at all, and its searches never change.
+### Contests and studies
+- Each ranking has exactly ten different ads, since a line lost in pasting would tilt the contest. Two lines are the same ad when their title, employer and location match, apart from capitals and spacing.
+- A contest's search, ads, rankings and date never change once it's entered.
+- A study has 2 to 100 searches, and is saved whole or not at all. Nobody adds, pauses or deletes a single search.
 - A study is never saved if its file has a row that's longer than its heading, unless nothing in that row is visible.
-- Nobody adds, pauses or deletes a single search. Only its author or an admin pauses, resumes or deletes the whole study, and one that has a verdict is never deleted.
-- A study's lead is the sum of its searches' leads. It has a winner when, and only when, no verdicts on its remaining ads could tie or reverse that total. Both ends of its range can happen.
-- While a study is open, a search offers its own widest unjudged ad whenever that gap is at least half the widest unjudged gap in the whole study, even if the search has its own winner. Otherwise it waits. A settled study offers nothing.
-- An ad in two searches is judged separately for each.
-- Reviewers see a study's searches like any others, and nothing of the study. They learn nothing from its rankings except which ads are on offer.
-- A former analyst is kept from each search as from any contest.
 
 ### Mailing a result
-- The verdict that settles a contest or a study brings one mail, to whoever entered it and nobody else. Nothing else brings one, and a study's searches bring none of their own.
-- A result is mailed only once it's final, and agrees with its page.
-- It only goes to someone who is an analyst or an admin, and isn't disabled, when it's sent. Otherwise nobody is told instead, and it isn't kept in case they come back.
-- Trouble with mail never delays, refuses or loses a verdict.
-- If the relay is down, the mail goes when it's back, however long that takes, and even after a restart.
+- The verdict that settles a contest or a study brings one mail, which agrees with its page. Nothing else brings one, and a study's searches bring none of their own.
+- It goes only to whoever entered it, and only if they're an analyst or an admin, and aren't disabled, when it's sent. Otherwise nobody is told, and it isn't kept in case they come back.
+- Trouble with mail never delays, refuses or loses a verdict. If the relay is down, the mail goes when it's back, however long that takes, and even after a restart.
 - Results that are settled or still waiting while no mail is set up are never sent.
 
 ## Other rules that a user would notice
-- Of two ads with the same gap, the one that's first alphabetically is offered first, so the order says nothing about the methods.
-- "Start judging" and "Next search" pick a waiting search at random, so that reviewers spread out.
-- A reviewer chooses a verdict and then saves it, since there's no undo. If someone else judges their ad meanwhile, it stays on their screen until they move on. So it does if its study is settled, and they're told only that it was judged, paused or closed.
-- Whenever an ad comes up, its whole title is in view without scrolling, at any width. The page goes back to its top, or if the search and note leave no room there, just far enough down. On a small screen the title is smaller, and only the newest toast shows.
+
+### Entering
 - An ad is one line: a title, and optionally an employer, a location and a summary, separated by bars or tabs. The first three have up to 120 characters each, and the summary 1,000.
-- A ranking is a spreadsheet's if every line has a tab, and some line has one between two words. Its bars are then just text. In any other ranking, a line is split at its tabs if it has three, or as many as it has bars.
-- Soft hyphens, zero-width spaces and direction marks are dropped from a ranking, so it's read as it looks.
-- "Start from a copy" numbers every line of a ranking if any of its titles could be taken for a number.
-- The form reads the lines that have been typed so far. So it objects to a lone "18 tonne driver" until a line with no number follows.
-- An ad that's in both rankings needs its summary in only one. Two different summaries are refused.
-- An employer, location or summary with nothing visible in it is exactly as if it were left out, whether it's typed or in a study's file. Joiners within visible text stay.
-- Once both rankings have ten ads, the form shows any refusal that comes of comparing them, which is a missing part or two different summaries.
 - A search has up to 120 characters, its note for reviewers 500, and a method's name 40.
+- A ranking is a spreadsheet's if every line has a tab, and some line has one between two words. Its bars are then just text. In any other ranking, a line is split at its tabs if it has three, or as many as it has bars.
+- Soft hyphens, zero-width spaces and direction marks are dropped from a ranking, so it's read as it looks. Joiners within visible text stay.
+- A part with nothing visible in it is exactly as if it were left out, whether it's typed or in a study's file.
+- An ad that's in both rankings needs its summary in only one. Two different summaries are refused.
+- The form reads the lines that have been typed so far, so it objects to a lone "18 tonne driver" until a line with no number follows. Once both rankings have ten ads, it shows any refusal that comes of comparing them.
 - On the form, the note's field grows to show the whole note. Elsewhere a line break in the note shows as a space.
-- On a phone, the two rankings show each ad's whole title, employer and location.
-- The scores count only the ads that were judged, so a winner's margin is a range.
-- The tally above the list of contests counts only those that match the search and the filters.
-- If the server's clock has been set back, an analyst who is made a reviewer can't judge anything that's entered before it has caught up with the latest contest.
-- An analyst sees People without the invitation form or the menus, and with a line that says to ask an admin.
+- "Start from a copy" numbers every line of a ranking if any of its titles could be taken for a number. A copy of a study's search is a contest outside any study.
+
+### Judging
+- Of two ads with the same gap, the one that's first alphabetically is offered first. A study's searches join the queue, and its download, in alphabetical order too. So neither order says anything about the methods.
+- "Start judging" and "Next search" pick a waiting search at random, so that reviewers spread out.
+- A reviewer chooses a verdict and then saves it, since there's no undo. If someone else judges their ad meanwhile, or its study is settled, it stays on their screen until they move on. They're told only that it was judged, paused or closed.
+- Whenever an ad comes up, its whole title is in view without scrolling, at any width. The page goes back to its top, or if the search and note leave no room there, just far enough down. On a small screen the title is smaller, and only the newest toast shows.
 - A reviewer's history lists their latest 200 verdicts.
-- A study's searches join the queue, and its download, in alphabetical order, since the file's order might come from the rankings.
-- Studies are listed apart. Their searches aren't in Contests or its tally.
+- In keeping a former analyst out, two searches are the same when they match apart from capitals, spacing, and the invisible characters that are dropped from a ranking. Any gap between two words matches any other, but "book keeper" isn't "bookkeeper".
+- If the server's clock has been set back, an analyst who is made a reviewer can't judge anything that's entered before it has caught up with the latest contest.
+
+### Results and people
+- The scores count only the ads that were judged, so a winner's margin is a range.
+- On a phone, the two rankings show each ad's whole title, employer and location.
+- The tally above the list of contests counts only those that match the search and the filters.
+- A study's searches aren't in Contests or its tally, and the navigation highlights Studies on their reports.
 - A study's page lists its searches by the middle of their ranges, best for the old method first, and then alphabetically.
 - A search is "no longer needed" once its study is settled, or it has no ad left that matters, even while the study is paused.
-- "Start from a copy" of a study's search makes a contest outside any study.
-- On the report of a study's search, the navigation highlights Studies.
+- In a download, a cell that a spreadsheet would run as a formula begins with an apostrophe.
 - A tab, a line break or another ASCII control character in a search or a study's name is a space in the mail's subject.
+- An analyst sees People without the invitation form or the menus, and with a line that says to ask an admin.
