@@ -1,4 +1,5 @@
 import random
+import ./sample_text { invisible_chars, with_unseen_parts }
 
 const nurse = Ad {
   title: "Night nurse",
@@ -211,18 +212,12 @@ test "stray tabs don't make a spreadsheet of lines that have bars" {
   expect read_list("{first}\n{second}") == [nurse, cook]
 }
 
-// The invisible characters that pasted text is likely to have.
-pub const unseen: List<Text> = [
-  "\u{ad}", "\u{61c}", "\u{200b}", "\u{200e}", "\u{200f}", "\u{202a}", "\u{202c}", "\u{202e}",
-  "\u{2060}", "\u{2063}", "\u{2066}", "\u{2069}", "\u{feff}",
-]
-
 test "a ranking is read as it looks, wherever it has invisible characters" (seed: u32) {
   var rng = random.new(seed), pasted = ""
   ads = drawn_ads(edit rng)
   lines = List.filled_by(ads.size, at => drawn_line(edit rng, at + 1, ads[at]))
   for char in lines.join("\n\n").chars {
-    if rng.below(8) == 0 { pasted.add(unseen[rng.below(unseen.size)]) }
+    if rng.below(8) == 0 { pasted.add(invisible_chars[rng.below(invisible_chars.size)]) }
     pasted.push_char(char)
   }
 
@@ -234,26 +229,6 @@ test "an invisible character that shapes a word or an emoji is kept" {
   expect read_list(title) == [Ad { title }]
   expect read_list("Cook | {title} | {title} | {title}")
     == [Ad { title: "Cook", employer: title, location: title, summary: title }]
-}
-
-// What a part can be made of and still have nothing to see in it.
-const blanks: List<Text> = ["\u{200d}", "\u{200c}", "\u{fe0f}", "\u{34f}", "\u{3164}", "\u{e0020}"]
-
-// Puts such a part, of any length, in place of each _.
-pub fn with_unseen_parts(edit rng: random.Rng, text: Str) -> Text {
-  var filled = ""
-  for char in text.chars {
-    if char != '_' {
-      filled.push_char(char)
-      continue
-    }
-
-    for _ in 0..[1, 2, 3, 1_001][rng.below(4)] {
-      filled.add(blanks[rng.below(blanks.size)] + ["", " ", "\u{a0}", "\u{200b}"][rng.below(4)])
-    }
-  }
-
-  filled
 }
 
 test "a part with nothing visible in it is read as if it were left out" (seed: u32) {

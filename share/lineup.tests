@@ -1,10 +1,8 @@
 import random
-
-// A ranking with an ad for each letter.
-pub fn ranking(letters: Str) -> Text { letters.bytes.map(letter => "Ad {Char(letter)}").join("\n") }
+import ./sample_rankings { lettered }
 
 test "an ad that's in both rankings is listed once, with both of its places" {
-  lineup = read(ranking("JIHGFEDCBA"), ranking("KABCDEFGHI").lower_ascii())
+  lineup = read(lettered("JIHGFEDCBA"), lettered("KABCDEFGHI").lower_ascii())
   expect lineup.ads.size == 11 and lineup.ads[0].title == "Ad A"
   expect lineup.placings[0] == Placing { old_place: 10, new_place: 2 }
   expect lineup.placings[9] == Placing { old_place: 1, new_place: none }
@@ -20,26 +18,26 @@ test "an ad is matched by its title, employer and location, apart from capitals 
     ("Head baker | Crust Co", 11),
   )
 
-  nine = ranking("ABCDEFGHI")
+  nine = lettered("ABCDEFGHI")
   expect read("{nine}\nHead baker | Crust Co | North Leeds", "{nine}\n{line}").ads.size == ad_count
 }
 
 test "each ranking needs exactly ten ads" {
-  (ten, wrong) = (ranking("ABCDEFGHIJ"), each("", "ABCDEFGHI", "ABCDEFGHIJK"))
+  (ten, wrong) = (lettered("ABCDEFGHIJ"), each("", "ABCDEFGHI", "ABCDEFGHIJK"))
   message: Text = "Enter ten ads, one on each line. This has {wrong.size}."
-  expect read(ranking(wrong), ten) fails e and e == BadRanking { method: :old_method, message }
-  expect read(ten, ranking(wrong)) fails e and e == BadRanking { method: :new_method, message }
+  expect read(lettered(wrong), ten) fails e and e == BadRanking { method: :old_method, message }
+  expect read(ten, lettered(wrong)) fails e and e == BadRanking { method: :new_method, message }
 }
 
 test "a summary is needed in only one ranking, and two have to agree" {
-  ten = ranking("ABCDEFGHIJ")
+  ten = lettered("ABCDEFGHIJ")
   expect read("{ten}|||Nights", ten).ads[9].summary == "Nights"
   expect read(ten, "{ten}|||Nights").ads[9].summary == "Nights"
   expect read("{ten}|||Days", "{ten}|||Nights") fails e and e.message.contains("different summary")
 }
 
 test "a spreadsheet's ad with bars in its title is matched without its summary column" {
-  rows = "Nurse | Nights | Band 5 | Bank\n{ranking("ABCDEFGHI")}".lines()
+  rows = "Nurse | Nights | Band 5 | Bank\n{lettered("ABCDEFGHI")}".lines()
   full = rows.map(title => "{title}\tNHS\tLeeds\tApply now").join("\n")
   short = rows.map(title => "{title}\tNHS\tLeeds").join("\n")
   expect read(full, short).ads == read(full, full).ads
@@ -48,14 +46,14 @@ test "a spreadsheet's ad with bars in its title is matched without its summary c
 test "the ads are the same whichever ranking is the old one" (seed: u32) {
   var rng = random.new(seed), letters = Text("ABCDEFGHIJKLMNOP").into_bytes()
   rng.shuffle(edit letters)
-  first = ranking(letters[..10].utf8_lossy())
+  first = lettered(letters[..10].utf8_lossy())
   rng.shuffle(edit letters)
-  second = ranking(letters[..10].utf8_lossy()).lower_ascii()
+  second = lettered(letters[..10].utf8_lossy()).lower_ascii()
   expect read(first, second).ads == read(second, first).ads
 }
 
 test "placings can't leave a place empty, or fill one twice" {
-  var placings: List<Placing> = read(ranking("ABCDEFGHIJ"), ranking("ABCDEFGHIJ")).placings
+  var placings: List<Placing> = read(lettered("ABCDEFGHIJ"), lettered("ABCDEFGHIJ")).placings
   placings[0] =
     each(Placing { old_place: 2, new_place: 1 }, Placing { old_place: 1, new_place: none })
   expect Placings.of(placings) is none
@@ -65,11 +63,11 @@ test "placings can't leave a place empty, or fill one twice" {
 test "any two top tens are read back in the order that they were typed" (seed: u32) {
   var rng = random.new(seed), letters = Text("ABCDEFGHIJKLMNOPQRST").into_bytes()
   rng.shuffle(edit letters)
-  old_text = ranking(letters[..10].utf8_lossy())
+  old_text = lettered(letters[..10].utf8_lossy())
   dropped = rng.below(11)
   var new_letters: List<u8> = copy letters[dropped..dropped + 10]
   rng.shuffle(edit new_letters)
-  new_text = ranking(new_letters.utf8_lossy())
+  new_text = lettered(new_letters.utf8_lossy())
 
   lineup = read(old_text, new_text)
   expect lineup.ads.size == 10 + dropped
@@ -84,7 +82,7 @@ test "any two top tens are read back in the order that they were typed" (seed: u
 const line_counts: List<Int> = [0, 0, 0, 1, 5, 6, 10]
 
 // Gives each part to the first `counts` lines, and to the rest a cell with nothing to see in it.
-fn with_parts(letters: Str, counts: [Int], blank: Str) -> Text {
+fn with_drawn_parts(letters: Str, counts: [Int], blank: Str) -> Text {
   lines = List.filled_by(10, at => {
     cells = counts.map(count => if at < count { "Some text" } else { blank })
     Text("Ad {Char(letters[at])} | {cells.join(" | ")}")
@@ -102,8 +100,8 @@ test "two top tens are refused just when a part is one-sided, and their ads diff
 
   letters = ["ABCDEFGHIJ", "ABCDEFGHIK", "KLMNOPQRST"][rng.below(3)]
   blank = if rng.below(2) == 0 { "\u{200d}" } else { "" }
-  old_text = with_parts("ABCDEFGHIJ", old_counts, blank)
-  new_text = with_parts(letters, new_counts, blank)
+  old_text = with_drawn_parts("ABCDEFGHIJ", old_counts, blank)
+  new_text = with_drawn_parts(letters, new_counts, blank)
 
   are_same_ads = letters == "ABCDEFGHIJ" and old_counts[..2] == new_counts[..2]
   for part, name in ["employers", "locations", "summaries"] {

@@ -1,10 +1,9 @@
 import random
-import ./ads { with_unseen_parts }
-
-const heading = "Search,Method,Place,Title"
+import ./sample_files { heading, problem_lines, too_long }
+import ./sample_text { with_unseen_parts }
 
 fn problems_in(text: Str) -> List<Text> {
-  _ = read(text) catch bad { return bad.problems.map(it => "{it.subject}: {it.reason}") }
+  _ = read(text) catch bad { return problem_lines(bad) }
   []
 }
 
@@ -66,9 +65,6 @@ test "blank rows are ignored, and every bad one is listed by its number in a spr
     "Row 11: This isn't valid CSV, since an unquoted cell contains a quote.",
   ]
 }
-
-pub const too_long =
-  "This row has more cells than the heading. Put quotes round any cell that has a comma."
 
 // Cells as a file has them. The first three have nothing to see in them.
 const drawn_cells: List<Text> = ["", " ", "\u{200d}", "nights", "\"Baker, days\""]

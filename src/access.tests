@@ -1,7 +1,7 @@
 import server/access_test { Customer }
 import server/scenarios { anonymous }
 import server/two_worlds
-import ../share/study_file { file_for }
+import ../share/sample_files { file_for }
 import ./account { joined, signed_in }
 import ./contests { enter_sample }
 import ./judging { judge_next }

@@ -1,5 +1,5 @@
 import server/scenarios { TestClient, anonymous }
-import ../share/lineup { ranking }
+import ../share/sample_rankings { lettered, with_parts }
 import ./account { joined, signed_in }
 import ./main { play }
 import ./people { invited }
@@ -15,8 +15,8 @@ pub fn sample(search: Search = "night nurse") -> Proposal {
     search,
     old_name: "Keywords",
     new_name: "Vectors",
-    old_ads: ranking("ABCDEFGHIJ"),
-    new_ads: ranking("KBIDEFGCAH"),
+    old_ads: lettered("ABCDEFGHIJ"),
+    new_ads: lettered("KBIDEFGCAH"),
   }
 }
 
@@ -28,13 +28,9 @@ pub fn enter_sample(author: TestClient, search: Search = "night nurse") -> Text 
 pub fn sample_from(employer: Str, search: Search) -> Proposal {
   Proposal {
     ..sample(search),
-    old_ads: with_employer(sample().old_ads, employer),
-    new_ads: with_employer(sample().new_ads, employer),
+    old_ads: with_parts(sample().old_ads, employer),
+    new_ads: with_parts(sample().new_ads, employer),
   }
-}
-
-fn with_employer(titles: Str, employer: Str) -> Text {
-  titles.lines().map(title => "{title} | {employer}").join("\n")
 }
 
 // Enters a contest that has no ad in common with those of other searches.
@@ -64,9 +60,9 @@ test "a reviewer or a visitor can't list or enter contests" with scenarios {
 test "a ranking that's short or repeats an ad is refused at its field" with scenarios {
   play(() => {
     ann = analyst("ann")
-    short = Proposal { ..sample(), old_ads: ranking("ABC") }
+    short = Proposal { ..sample(), old_ads: lettered("ABC") }
     expect ann.send(Server.contests.enter(short)) fails e and e.field == "old_ads"
-    repeating = Proposal { ..sample(), new_ads: ranking("ABCDEFGHIA") }
+    repeating = Proposal { ..sample(), new_ads: lettered("ABCDEFGHIA") }
     expect ann.send(Server.contests.enter(repeating)) fails e
       and e.field == "new_ads"
       and e.message == "Ads 1 and 10 are the same ad."

@@ -2,28 +2,26 @@
 import random
 import unicode
 import server/scenarios { TestClient, kill, start, wait }
-import ../share/ads { unseen }
+import ../share/sample_files { file_for, with_employer_column }
+import ../share/sample_rankings { other_ten, the_ten, with_parts }
+import ../share/sample_text { invisible_chars }
 import ../share/searches { Search, search_key }
-import ../share/study_file { file_for, heading }
 import ./account { joined, signed_in }
 import ./contests { Proposal }
 import ./judging
 import ./main { play }
-import ./numbered_rankings { old_ten }
 import ./people { invited }
 import ./studies { enter_study }
 import ./study_judging { baker }
 
 // Enters the ten titles against the same with Florist for Baker.
 pub fn enter_contest(author: TestClient, search: Search, employer: Str) -> Text {
-  old_ads = old_ten.lines().map(title => "{title} | {employer}").join("\n")
-  new_ads = old_ads.replace("Baker", "Florist")
+  (old_ads, new_ads) = (with_parts(the_ten, employer), with_parts(other_ten, employer))
   author.send(Server.contests.enter(Proposal { search, old_ads, new_ads }))
 }
 
 fn enter_searches(author: TestClient, names: [Text], employer: Str) -> Text {
-  rows = file_for(names).lines()[1..].map(row => Text("{row},{employer}"))
-  enter_study(author, "{heading},Employer\n{rows.join("\n")}")
+  enter_study(author, with_employer_column(file_for(names), employer))
 }
 
 pub fn is_kept_from(reviewer: TestClient, id: Str) -> Bool {
@@ -60,7 +58,7 @@ const gaps: List<Text> = [" ", "  ", "\t", "\u{a0}", " \u{2009}", "\u{3000}"]
 fn respelled(edit rng: random.Rng, words: Str) -> Text {
   var text = ""
   for char in " {words} ".chars {
-    if rng.below(8) == 0 { text.add(unseen[rng.below(unseen.size)]) }
+    if rng.below(8) == 0 { text.add(invisible_chars[rng.below(invisible_chars.size)]) }
     letter: Text = if rng.below(4) == 0 { unicode.upper("{char}") } else { "{char}" }
     text.add(if char == ' ' { gaps[rng.below(gaps.size)] } else { letter })
   }

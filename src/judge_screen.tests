@@ -1,13 +1,13 @@
 import test_tabs { BrowserTab, css }
 import server/scenarios { becomes_true, wait }
+import ../share/sample_rankings { other_ten, the_ten, with_parts }
 import ../share/searches { Search }
 import ./account { joined, signed_in }
 import ./contests { Proposal, enter_sample }
+import ./example
 import ./judging { judge_next }
 import ./main { play }
-import ./numbered_rankings { old_ten }
 import ./reports
-import ./example
 
 fn judge(tab: BrowserTab, verdict: Str) {
   tab.click(verdict)
@@ -117,10 +117,10 @@ test "a reviewer's history has only their own verdicts, newest first" with scena
 // Filler of just this length, in words that can wrap.
 fn words(length: Int) -> Text { "{"Early starts ".repeat(length).first_bytes(length - 1)}." }
 
-// Offers Baker and then Florist.
-fn with_summaries(search: Search, length: Int) -> Proposal {
-  old_ads = old_ten.lines().map(title => "{title} | | | {words(length)}").join("\n")
-  Proposal { search, old_ads, new_ads: old_ads.replace("Baker", "Florist") }
+// Its summaries have this length. It offers Baker and then Florist.
+fn wordy_proposal(search: Search, length: Int) -> Proposal {
+  parts: Text = "| | {words(length)}"
+  Proposal { search, old_ads: with_parts(the_ten, parts), new_ads: with_parts(other_ten, parts) }
 }
 
 // All of the ad's title is on the screen, and neither the shell's bars nor a toast is over it.
@@ -137,8 +137,8 @@ test "on a phone, the next ad's title is in view after a long summary" with scen
   set_time_limit(2m)
   play(() => {
     (admin, length) = (signed_in("admin"), each(450, 1_000))
-    id = admin.send(Server.contests.enter(with_summaries("bakery", length)))
-    _ = admin.send(Server.contests.enter(with_summaries("market", length)))
+    id = admin.send(Server.contests.enter(wordy_proposal("bakery", length)))
+    _ = admin.send(Server.contests.enter(wordy_proposal("market", length)))
     tab = joined("bo").open_tab("/review")
     tab.resize(390, 700)
     tab.click("Judge bakery")
@@ -166,7 +166,7 @@ test "however an ad comes up, its whole title is in view on any screen" with sce
   ending: Text = if is_all_longest { "W".repeat(113) } else { "" }
   (baker, florist) = (Text("Baker{ending}"), Text("Florist{ending}"))
   play(() => {
-    (admin, cy, usual) = (signed_in("admin"), joined("cy"), with_summaries("bakery", 1_000))
+    (admin, cy, usual) = (signed_in("admin"), joined("cy"), wordy_proposal("bakery", 1_000))
     proposal = Proposal {
       search: if is_all_longest { words(120) } else { usual.search },
       note: if is_all_longest { words(500) } else { "" },

@@ -1,12 +1,11 @@
 import tasks
 import server/scenarios { Reply, TestClient, anonymous, kill, move_clock, start, wait }
 import server/two_worlds
-import ../share/lineup { ranking }
+import ../share/sample_rankings { lettered, the_ten, two_swapped, with_baker_swapped }
 import ./account { joined, signed_in }
 import ./contests { Proposal, analyst, enter_sample, enter_unrelated, sample, sample_from }
 import ./example
 import ./main { play }
-import ./numbered_rankings { new_ten, old_ten }
 import ./people { invited }
 import ./reports
 import ./state { add_contest }
@@ -312,8 +311,8 @@ test "nothing that a reviewer is sent says which method returned an ad" with sce
 fn rival() -> Proposal {
   Proposal {
     search: sample().search,
-    old_ads: ranking("CEKDJBAIFG"),
-    new_ads: ranking("AEIDCBJHFG"),
+    old_ads: lettered("CEKDJBAIFG"),
+    new_ads: lettered("AEIDCBJHFG"),
   }
 }
 
@@ -327,7 +326,7 @@ test "the same questions and answers can end in a tie or in a win" with scenario
     for proposal in [sample(), rival()] {
       id = ann.send(Server.contests.enter(proposal))
       expect tying_verdicts.map(verdict => judge_next(bo, id, verdict)).join("\n")
-        == ranking("KAICHJ")
+        == lettered("KAICHJ")
     }
 
     expect ann.send(Server.contests.list()).map(it => it.range.outcome()) == [:new_wins, :tie]
@@ -358,8 +357,8 @@ test "the changes that an analyst makes afterwards tell a reviewer nothing" with
   role = each(Role.analyst, :admin)
   two_worlds.run(play, worlds => {
     ((ann, ann_id), bo) = (invited("ann", role), joined("bo"))
-    usual = Proposal { search: "jobs", old_ads: old_ten, new_ads: new_ten }
-    chef_first = old_ten.replace("Baker\nBarista\nChef", "Chef\nBarista\nBaker")
+    usual = Proposal { search: "jobs", old_ads: the_ten, new_ads: two_swapped }
+    chef_first = with_baker_swapped(3)
     _ = worlds.secretly_either(
       owner: ann,
       outsiders: [bo, anonymous()],

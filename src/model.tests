@@ -1,6 +1,7 @@
 // Runs drawn histories on the server and on a plain model. Each proof is about one call, so this is
 // for mistakes that take several, such as a demotion, a delete and a new contest.
 import server/scenarios { TestClient, checkpoint, kill, start, wait }
+import ../share/sample_files { heading, rows_of }
 import ../share/scoring { Range, Verdict }
 import ../share/searches { Search }
 import ./account { signed_in }
@@ -28,16 +29,8 @@ fn Job.proposal(self) -> Proposal {
 
 // A study's file, with a search for each of these jobs.
 fn study_file_for(jobs: [Job]) -> Text {
-  var file: Text = "Search,Method,Place,Title,Employer\n"
-  for job in jobs {
-    for (method, ranking) in [("old", job.proposal().old_ads), ("new", job.proposal().new_ads)] {
-      for at, line in ranking.lines() {
-        file.add("{job.search},{method},{at + 1},{line.replace("|", ",")}\n")
-      }
-    }
-  }
-
-  file
+  rows = jobs.flat_map(job => rows_of(job.search, job.proposal().old_ads, job.proposal().new_ads))
+  "{heading},Employer\n{rows.join("\n")}\n"
 }
 
 data ModelContest {

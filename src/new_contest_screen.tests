@@ -1,6 +1,6 @@
 import test_tabs { BrowserTab, css }
 import server/scenarios { wait }
-import ../share/lineup { ranking }
+import ../share/sample_rankings { lettered }
 import ./account { signed_in }
 import ./contests { sample }
 import ./main { play }
@@ -35,9 +35,9 @@ test "the form shows how the two rankings were matched" with scenarios, test_tab
 test "a mistake is explained as it's typed, and again if it's sent" with scenarios, test_tabs {
   play(() => {
     tab = filled_in_form()
-    tab.type("New method's top ten", ranking("ABA"))
+    tab.type("New method's top ten", lettered("ABA"))
     expect tab.is_visible("Ads 1 and 3 are the same ad.")
-    tab.type("New method's top ten", ranking("ABCDEFGHIJKL"))
+    tab.type("New method's top ten", lettered("ABCDEFGHIJKL"))
     expect tab.is_visible("12 ads, which is 2 too many")
     tab.click("Start the contest")
     expect tab.texts(css(".new .field-error")) == ["Enter ten ads, one on each line. This has 12."]

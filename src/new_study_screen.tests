@@ -1,6 +1,6 @@
 import test_tabs { BrowserTab, css }
 import server/scenarios { wait }
-import ../share/study_file {
+import ../share/sample_files {
   bad_files, four, four_from_a_spreadsheet, heading, plain_file, with_commas_in_titles,
 }
 import ./account { signed_in }

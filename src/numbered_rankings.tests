@@ -2,16 +2,13 @@
 import test_tabs { css }
 import server/scenarios
 import ../share/ads { Ad }
+import ../share/sample_rankings { the_ten, two_swapped }
 import ../share/scoring { Entry }
 import ./account { joined, signed_in }
 import ./contests { Proposal }
 import ./judging { judge_next }
 import ./main { play }
 import ./reports
-
-const last_eight = "Chef\nCleaner\nDriver\nJoiner\nNurse\nPorter\nTutor\nWelder"
-pub const old_ten: Text = "Baker\nBarista\n{last_eight}"
-pub const new_ten: Text = "Barista\nBaker\n{last_eight}"
 
 // Puts `form` before each line, with the line's number in place of its N.
 fn numbered(ranking: Str, form: Str, first: Int = 1) -> Text {
@@ -47,12 +44,12 @@ test "numbered lists make ten ads, and the reviewer sees no number" with scenari
     (admin, bo) = (signed_in("admin"), joined("bo"))
     tab = admin.open_tab("/contests/new")
     tab.type("Sample search", "jobs")
-    tab.type("Old method's top ten", numbered(old_ten, "N "))
-    tab.type("New method's top ten", numbered(new_ten, "N "))
+    tab.type("Old method's top ten", numbered(the_ten, "N "))
+    tab.type("New method's top ten", numbered(two_swapped, "N "))
     expect tab.has_text(css(".preview"), "The rankings share 10 ads.")
     tab.click("Start the contest")
     id = admin.send(Server.contests.list())[0].id
-    expect titles(id).join("\n") == old_ten
+    expect titles(id).join("\n") == the_ten
     expect tab.texts(css(".outcomes dd")) == ["Old by 1", "New by 1"]
 
     expect judge_next(bo, id, :suitable) == "Baker"
@@ -67,21 +64,21 @@ test "numbered lists make ten ads, and the reviewer sees no number" with scenari
 
 test "each form of number gives the same contest, in both rankings or in one" with scenarios {
   play(() => {
-    plain = contest(enter(old_ten, new_ten))
+    plain = contest(enter(the_ten, two_swapped))
     for form in ["N ", "#N ", "#N. ", "(N) ", "[N] ", "N- ", "N – ", "N,"] {
-      expect contest(enter(numbered(old_ten, form), numbered(new_ten, form))) == plain
-      expect contest(enter(numbered(old_ten, form), new_ten)) == plain
+      expect contest(enter(numbered(the_ten, form), numbered(two_swapped, form))) == plain
+      expect contest(enter(numbered(the_ten, form), two_swapped)) == plain
     }
   })
 }
 
 test "a number that isn't its line's place is refused at its ranking" with scenarios {
   play(() => {
-    swapped = numbered(old_ten, "N ").replace("3 Chef\n4", "4 Chef\n3")
-    expect enter(swapped, new_ten) fails e
+    swapped = numbered(the_ten, "N ").replace("3 Chef\n4", "4 Chef\n3")
+    expect enter(swapped, two_swapped) fails e
       and e.field == "old_ads"
       and e.message == "Ad 3 is numbered 4. Check the order."
-    expect enter(numbered(old_ten, "N ", first: 0), new_ten) fails e
+    expect enter(numbered(the_ten, "N ", first: 0), two_swapped) fails e
       and e.field == "old_ads"
       and e.message == "Ad 1 is numbered 0. Check the order."
   })
@@ -91,7 +88,7 @@ test "a title keeps its own number in a plain list, a numbered one and a copy"
     with scenarios, test_tabs {
   play(() => {
     title = "1 day a week cleaner"
-    (old_ads, new_ads) = (old_ten.replace("Baker", title), new_ten.replace("Baker", title))
+    (old_ads, new_ads) = (the_ten.replace("Baker", title), two_swapped.replace("Baker", title))
     plain = enter(old_ads, new_ads)
     expect titles(plain).join("\n") == old_ads
 

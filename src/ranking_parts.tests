@@ -1,30 +1,18 @@
 // Rankings that give different parts of their ads, from the form to what a reviewer is offered.
 import test_tabs { BrowserTab, css }
 import server/scenarios
-import ../share/study_file { heading, plain_file }
+import ../share/sample_files { heading, plain_file }
+import ../share/sample_rankings { the_ten, two_replaced, two_swapped, with_parts }
 import ./account { joined, signed_in }
 import ./contests
 import ./judging
 import ./main { play }
-import ./numbered_rankings { contest, enter, enter_copy, new_ten, old_ten }
+import ./numbered_rankings { contest, enter, enter_copy }
 import ./studies { enter_study }
 
-const other_ten: Text = old_ten.replace("Baker\nBarista", "Florist\nGlazier")
-
-fn each_with(ranking: Str, parts: Str) -> Text {
-  ranking.lines().map(title => "{title} | {parts}").join("\n")
-}
-
-// Every line has an employer and a location, and the first `count` have a summary too.
-fn with_summaries(ranking: Str, count: Int) -> Text {
-  lines = each_with(ranking, "Acme | Leeds").lines()
-  List
-    .filled_by(lines.size, at => lines[at] + (if at < count { " | Days." } else { "" }))
-    .join("\n")
-}
-
-fn full(ranking: Str) -> Text { with_summaries(ranking, 10) }
-fn short(ranking: Str) -> Text { with_summaries(ranking, 0) }
+// Every line has an employer and a location, and in a full ranking a summary too.
+fn short(ranking: Str) -> Text { with_parts(ranking, "Acme | Leeds") }
+fn full(ranking: Str, count: Int = 10) -> Text { with_parts(short(ranking), "Days.", count: count) }
 
 fn lacks(parts: Str) -> Text {
   "The other ranking has {parts}, and this one has none. Give them in both or in neither."
@@ -49,24 +37,24 @@ fn range_shown(id: Str) -> List<Text> {
 
 test "a ranking with no summaries is refused if the other has them" with scenarios {
   play(() => {
-    expect_refusal(full(old_ten), short(other_ten), "new_ads", lacks("summaries"))
-    expect_refusal(short(other_ten), full(old_ten), "old_ads", lacks("summaries"))
+    expect_refusal(full(the_ten), short(two_replaced), "new_ads", lacks("summaries"))
+    expect_refusal(short(two_replaced), full(the_ten), "old_ads", lacks("summaries"))
   })
 }
 
 test "the form says which ranking lacks a part, before it's sent" with scenarios, test_tabs {
   set_time_limit(2m)
   play(() => {
-    tab = form_with(full(old_ten), short(other_ten))
+    tab = form_with(full(the_ten), short(two_replaced))
     expect tab.texts(css(".progress")) == ["10 of 10 ads", lacks("summaries")]
     expect tab.texts(css(".progress.danger")) == [lacks("summaries")]
     expect tab.count(css(".preview")) == 0
 
-    tab.type("Old method's top ten", short(other_ten))
-    tab.type("New method's top ten", full(old_ten))
+    tab.type("Old method's top ten", short(two_replaced))
+    tab.type("New method's top ten", full(the_ten))
     expect tab.texts(css(".progress")) == [lacks("summaries"), "10 of 10 ads"]
 
-    tab.type("Old method's top ten", short(other_ten.replace("\nWelder", "")))
+    tab.type("Old method's top ten", short(two_replaced.replace("\nWelder", "")))
     expect tab.texts(css(".progress")) == ["9 of 10 ads", "10 of 10 ads"]
   })
 }
@@ -74,7 +62,7 @@ test "the form says which ranking lacks a part, before it's sent" with scenarios
 test "the whole refusal shows, on any screen" with scenarios, test_tabs {
   set_time_limit(2m)
   play(() => {
-    tab = form_with(full(old_ten), short(other_ten))
+    tab = form_with(full(the_ten), short(two_replaced))
     for width in [320, 700, 1280] {
       tab.resize(width, 600)
       expect not tab.overflows_horizontally(css(".method-card.new"))
@@ -85,11 +73,11 @@ test "the whole refusal shows, on any screen" with scenarios, test_tabs {
 test "a refusal for a missing part can be mended in the other ranking" with scenarios, test_tabs {
   set_time_limit(2m)
   play(() => {
-    tab = form_with(full(old_ten), short(other_ten))
+    tab = form_with(full(the_ten), short(two_replaced))
     tab.click("Start the contest")
     expect tab.texts(css(".new .field-error")) == [lacks("summaries")]
 
-    tab.type("Old method's top ten", short(old_ten))
+    tab.type("Old method's top ten", short(the_ten))
     expect tab.texts(css(".progress")) == ["10 of 10 ads", "10 of 10 ads"]
     tab.click("Start the contest")
     expect tab.is_visible("No winner yet")
@@ -98,12 +86,12 @@ test "a refusal for a missing part can be mended in the other ranking" with scen
 
 test "any other refusal comes before one for a missing part" with scenarios, test_tabs {
   play(() => {
-    nine = short(other_ten.replace("\nWelder", ""))
-    expect_refusal(full(old_ten), nine, "new_ads", "Enter ten ads, one on each line. This has 9.")
+    nine = short(two_replaced.replace("\nWelder", ""))
+    expect_refusal(full(the_ten), nine, "new_ads", "Enter ten ads, one on each line. This has 9.")
 
     // The new ranking has no employers either.
-    old_ads = each_with(old_ten, "Acme").replace("Welder | Acme", "Welder | | | Days.")
-    new_ads: Text = "{other_ten} | | | Nights."
+    old_ads = with_parts(the_ten, "Acme").replace("Welder | Acme", "Welder | | | Days.")
+    new_ads: Text = "{two_replaced} | | | Nights."
     message = "“Welder” has a different summary in each ranking. Keep just one."
     expect_refusal(old_ads, new_ads, "new_ads", message)
     expect form_with(old_ads, new_ads).texts(css(".progress")) == ["10 of 10 ads", message]
@@ -112,7 +100,7 @@ test "any other refusal comes before one for a missing part" with scenarios, tes
 
 test "a ranking may give summaries for just its own ads, and be copied" with scenarios, test_tabs {
   play(() => {
-    id = enter(full(old_ten), with_summaries(other_ten, 2))
+    id = enter(full(the_ten), full(two_replaced, count: 2))
     expect contest(id).0.map(ad => ad.summary) == List.filled(12, Text("Days."))
     expect range_shown(id) == ["Old by 19", "New by 19"]
     expect contest(enter_copy(id)) == contest(id)
@@ -121,16 +109,16 @@ test "a ranking may give summaries for just its own ads, and be copied" with sce
 
 test "the refusal names the first part that either ranking lacks" with scenarios {
   play(() => {
-    with_employers = each_with(new_ten, "Acme")
-    expect_refusal(short(old_ten), with_employers, "new_ads", lacks("locations"))
-    expect_refusal(full(old_ten), new_ten, "new_ads", lacks("employers"))
-    expect_refusal(each_with(old_ten, "| Leeds"), with_employers, "old_ads", lacks("employers"))
+    with_employers = with_parts(two_swapped, "Acme")
+    expect_refusal(short(the_ten), with_employers, "new_ads", lacks("locations"))
+    expect_refusal(full(the_ten), two_swapped, "new_ads", lacks("employers"))
+    expect_refusal(with_parts(the_ten, "| Leeds"), with_employers, "old_ads", lacks("employers"))
   })
 }
 
 test "two rankings of the same ten ads need their summaries only once" with scenarios, test_tabs {
   play(() => {
-    id = enter(full(old_ten), short(new_ten))
+    id = enter(full(the_ten), short(two_swapped))
     expect contest(id).0.size == 10 and range_shown(id) == ["Old by 1", "New by 1"]
     offer = joined("bo").send(Server.judging.question(id)).offer
     expect offer?.ad.title == "Baker" and offer?.ad.summary == "Days."
@@ -139,15 +127,15 @@ test "two rankings of the same ten ads need their summaries only once" with scen
 
 test "six summaries against none are refused, and five are accepted" with scenarios {
   play(() => {
-    expect_refusal(with_summaries(old_ten, 6), short(other_ten), "new_ads", lacks("summaries"))
-    expect contest(enter(with_summaries(old_ten, 5), short(other_ten))).0.size == 12
+    expect_refusal(full(the_ten, count: 6), short(two_replaced), "new_ads", lacks("summaries"))
+    expect contest(enter(full(the_ten, count: 5), short(two_replaced))).0.size == 12
   })
 }
 
 test "an employer with nothing visible in it doesn't make another ad" with scenarios, test_tabs {
   play(() => {
     mark = each("\u{200d}", "\u{200c}", "\u{fe0f}")
-    id = enter(old_ten, old_ten.replace("Baker", "Baker | {mark}"))
+    id = enter(the_ten, the_ten.replace("Baker", "Baker | {mark}"))
     expect contest(id).0.size == 10
     expect signed_in("admin").open_tab("/contests/{id}").is_visible("It's a tie")
   })
@@ -166,7 +154,7 @@ test "nor does it in a study's file" with scenarios {
 
 test "a summary with nothing visible in it isn't a different summary" with scenarios {
   play(() => {
-    old_ads = old_ten.replace("Baker", "Baker | Acme | Leeds | Days.")
+    old_ads = the_ten.replace("Baker", "Baker | Acme | Leeds | Days.")
     id = enter(old_ads, old_ads.replace("Days.", "\u{200d}"))
     expect contest(id).0[0].summary == "Days."
   })

@@ -1,24 +1,25 @@
-// The figures here are worked out by hand, from the searches in share/study_file.tests.
+// The figures here are worked out by hand, from the searches in share/sample_rankings.tests.
 import tasks
 import test_tabs { css }
 import server/scenarios {
   Checkpoint, TestClient, checkpoint, kill, mail_relay_address, set_peer, start, wait,
 }
+import ../share/sample_files { file_for }
+import ../share/sample_rankings { new_ranking, the_ten }
+import ../share/scoring
 import ../share/searches { Search }
-import ../share/study_file { file_for, new_titles, old_titles }
 import ./account { joined, signed_in }
 import ./contests { Proposal, analyst }
+import ./judging
 import ./main { play }
 import ./people { invited }
 import ./reports
 import ./studies { enter_study, queued }
 import ./study_judging { florist, judge_in }
-import ./judging
-import ../share/scoring
 
 // Enters a contest with the rankings of the search that it's `like`.
 fn enter_like(author: TestClient, like: Str, search: Search) -> Text {
-  (old_ads, new_ads) = (old_titles.join("\n"), new_titles(like).join("\n"))
+  (old_ads, new_ads) = (the_ten, new_ranking(like))
   author.send(Server.contests.enter(Proposal { search, old_ads, new_ads }))
 }
 

@@ -1,7 +1,7 @@
 // These tests break each rule in `State.rules` on purpose. The mutations never do, so nothing else
 // would notice if a rule were weakened or removed.
 
-import ../share/lineup { ranking }
+import ../share/sample_rankings { lettered }
 
 table role_of(user_id: Str) -> Role {
   "admin"       => :admin
@@ -9,7 +9,7 @@ table role_of(user_id: Str) -> Role {
   else          => :reviewer
 }
 
-fn sample_lineup() -> lineup.Lineup { lineup.read(ranking("ABCDEFGHIJ"), ranking("KBCDEFGHIA")) }
+fn sample_lineup() -> lineup.Lineup { lineup.read(lettered("ABCDEFGHIJ"), lettered("KBCDEFGHIA")) }
 
 fn rankings_named(old_name: MethodName) -> Private<Rankings> {
   Private(analysts, Rankings { old_name, new_name: "", placings: sample_lineup().placings })

@@ -1,14 +1,16 @@
-// share/study_file.tests describes the searches that these use.
+// share/sample_rankings.tests describes the searches that these use.
 import tasks
 import server/scenarios { TestClient, anonymous, kill, start, wait }
-import ../share/study_file { bad_files, file_for, four, with_numbered_titles }
+import ../share/sample_files {
+  bad_files, file_for, four, with_employer_column, with_numbered_titles,
+}
 import ./account { joined, signed_in }
 import ./contests { analyst, enter_sample }
 import ./judging { held_back }
 import ./main { play }
 import ./people { invited }
-import ./study_judging { baker, judge_in, offers }
 import ./reports
+import ./study_judging { baker, judge_in, offers }
 
 pub fn upload(file: Str) -> calls.Upload<1_000_000> {
   calls.Upload { client_file_name: "study.csv", client_content_type: "text/csv", bytes: file.bytes }
@@ -163,8 +165,7 @@ test "a deleted study's searches go too, but aren't new to a former analyst" wit
     wait(1s)
 
     // It has the same ads, the same searches, or both.
-    other_ads = four().lines().map(row => Text("{row},Ritz")).join("\n")
-    file = each(four(), other_ads.replace("Title,Ritz", "Title,Employer"), file_for(["a", "b"]))
+    file = each(four(), with_employer_column(four(), "Ritz"), file_for(["a", "b"]))
     second = enter_study(admin, file)
     expect offers(ann).is_empty() and offers(bo).size == 2
     expect ann.send(Server.studies.list()) fails e and e.kind is :forbidden

@@ -1,6 +1,6 @@
 import test_tabs { css }
 import server/scenarios
-import ../share/study_file { file_for, four, like_bakery }
+import ../share/sample_files { file_for, four, like_bakery }
 import ./account { joined, signed_in }
 import ./main { play }
 import ./studies { enter_study }

@@ -1,11 +1,11 @@
-// How a study's searches are offered to reviewers. share/study_file.tests describes them.
+// How a study's searches are offered to reviewers. share/sample_rankings.tests describes them.
 import tasks
 import server/scenarios { TestClient, anonymous, kill, start, wait }
 import server/two_worlds
-import ../share/scoring { Range, Verdict }
-import ../share/study_file {
+import ../share/sample_files {
   file_for, four, four_from_a_spreadsheet, like_bakery, with_methods_swapped,
 }
+import ../share/scoring { Range, Verdict }
 import ./account { joined, signed_in }
 import ./contests { analyst, enter_sample }
 import ./judging { judge_next, make_refused_calls }

@@ -1,13 +1,13 @@
-// The figures here are worked out by hand, from the searches in share/study_file.tests.
+// The figures here are worked out by hand, from the searches in share/sample_rankings.tests.
 import test_tabs { BrowserTab, css }
 import server/scenarios { becomes_true }
-import ../share/study_file { file_for, four, four_from_a_spreadsheet }
+import ../share/sample_files { file_for, four, four_from_a_spreadsheet }
 import ./account { joined, signed_in }
 import ./contests { analyst, enter_sample }
 import ./main { play }
+import ./reports
 import ./studies { enter_study, search_id }
 import ./study_judging { judge_in, offers }
-import ./reports
 
 fn result(tab: BrowserTab) -> List<Text> { tab.texts(css(".standing .result > *")) }
 fn scores(tab: BrowserTab) -> List<Text> { tab.texts(css(".score strong")) }
