@@ -2,12 +2,11 @@ import server/access_test { Customer }
 import server/scenarios { anonymous }
 import server/two_worlds
 import ../share/sample_files { file_for }
-import ./account { joined, signed_in }
-import ./contests { enter_sample }
-import ./judging { judge_next }
+import ./helpers/accounts { invited, joined, signed_in }
+import ./helpers/entering { enter_sample, enter_study, try_to_enter_study }
+import ./helpers/reviewing { judge_next }
 import ./main { play }
-import ./people { invited }
-import ./studies { enter_study, try_to_enter_study }
+import ./people
 
 // This fails if a user can see or change what's another's, or use what's only for staff. It finds
 // each export by itself.

@@ -1,42 +1,8 @@
-import server/scenarios { TestClient, anonymous }
-import ../share/sample_rankings { lettered, with_parts }
-import ./account { joined, signed_in }
+import server/scenarios { anonymous }
+import ../share/sample_rankings { lettered }
+import ./helpers/accounts { analyst, joined, signed_in }
+import ./helpers/entering { enter_sample, sample }
 import ./main { play }
-import ./people { invited }
-
-pub fn analyst(name: Str) -> TestClient { invited(name, :analyst).0 }
-
-// The contest that most scenes use. These are its ads in the order that they're offered, with the
-// points that each adds to the new method's lead if it's suitable:
-//   K +10, A -8, I +6, C -5, H -2, J -1
-// B, D, E, F and G are in the same place in both. So the lead starts between -16 and +16.
-pub fn sample(search: Search = "night nurse") -> Proposal {
-  Proposal {
-    search,
-    old_name: "Keywords",
-    new_name: "Vectors",
-    old_ads: lettered("ABCDEFGHIJ"),
-    new_ads: lettered("KBIDEFGCAH"),
-  }
-}
-
-pub fn enter_sample(author: TestClient, search: Search = "night nurse") -> Text {
-  author.send(Server.contests.enter(sample(search)))
-}
-
-// The sample with an employer after each title, so that its ads are in no other employer's contest.
-pub fn sample_from(employer: Str, search: Search) -> Proposal {
-  Proposal {
-    ..sample(search),
-    old_ads: with_parts(sample().old_ads, employer),
-    new_ads: with_parts(sample().new_ads, employer),
-  }
-}
-
-// Enters a contest that has no ad in common with those of other searches.
-pub fn enter_unrelated(author: TestClient, search: Search) -> Text {
-  author.send(Server.contests.enter(sample_from(search, search)))
-}
 
 test "analysts see each other's contests, newest first" with scenarios {
   play(() => {

@@ -1,8 +1,8 @@
 import test_tabs { css }
 import server/scenarios
-import ./account { joined, signed_in }
-import ./contests { enter_sample }
-import ./judging { judge_next }
+import ./helpers/accounts { joined, signed_in }
+import ./helpers/entering { enter_sample }
+import ./helpers/reviewing { judge_next }
 import ./main { play }
 
 test "an analyst with no contests is shown how to begin" with scenarios, test_tabs {

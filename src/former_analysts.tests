@@ -3,44 +3,31 @@ import random
 import unicode
 import server/scenarios { TestClient, kill, start, wait }
 import ../share/sample_files { file_for, with_employer_column }
-import ../share/sample_rankings { other_ten, the_ten, with_parts }
 import ../share/sample_text { invisible_chars }
 import ../share/searches { Search, search_key }
-import ./account { joined, signed_in }
-import ./contests { Proposal }
+import ./contests
+import ./helpers/accounts { invited, joined, signed_in }
+import ./helpers/entering { enter_at, enter_study }
+import ./helpers/reviewing { is_kept_from }
 import ./judging
 import ./main { play }
-import ./people { invited }
-import ./studies { enter_study }
-import ./study_judging { baker }
-
-// Enters the ten titles against the same with Florist for Baker.
-pub fn enter_contest(author: TestClient, search: Search, employer: Str) -> Text {
-  (old_ads, new_ads) = (with_parts(the_ten, employer), with_parts(other_ten, employer))
-  author.send(Server.contests.enter(Proposal { search, old_ads, new_ads }))
-}
+import ./people
+import ./studies
 
 fn enter_searches(author: TestClient, names: [Text], employer: Str) -> Text {
   enter_study(author, with_employer_column(file_for(names), employer))
-}
-
-pub fn is_kept_from(reviewer: TestClient, id: Str) -> Bool {
-  is_queued = reviewer.send(Server.judging.queue()).any(it => it.id == id)
-  status = reviewer.post_call(Server.judging.judge(id, baker, :unsuitable)).status()
-  expect status == if is_queued { 200 } else { 403 }
-  not is_queued
 }
 
 test "a search isn't new to a former analyst for being spaced differently" with scenarios {
   play(() => {
     (admin, (ann, ann_id), bo) = (signed_in("admin"), invited("ann", :analyst), joined("bo"))
     odd: List<Search> = ["night  nurse", "day\u{a0}porter", "\u{200e}school cook"]
-    first_ids = (odd + ["van driver"]).map(search => enter_contest(ann, search, ""))
+    first_ids = (odd + ["van driver"]).map(search => enter_at(ann, search, ""))
     admin.send(Server.people.set_role(ann_id, :reviewer))
     wait(1s)
     _ = enter_searches(admin, odd.map(it => Text(it)) + ["bus driver"], "Acme")
-    _ = enter_contest(admin, "van  driver", "Brill")
-    _ = enter_contest(admin, "van driver\u{200b}", "Crane")
+    _ = enter_at(admin, "van  driver", "Brill")
+    _ = enter_at(admin, "van driver\u{200b}", "Crane")
 
     expect ann.send(Server.judging.queue()).map(it => it.search) == ["bus driver"]
     later = bo.send(Server.judging.queue()).filter(it => not first_ids.has(it.id))
@@ -74,7 +61,7 @@ fn enter_somehow(
   employer: Str,
 ) -> (Text, Text?) {
   search = Search.of(respelled(edit rng, words)) else panic("it's short enough")
-  if rng.below(2) == 0 { return (enter_contest(admin, search, employer), none) }
+  if rng.below(2) == 0 { return (enter_at(admin, search, employer), none) }
 
   study_id = enter_searches(admin, [search, employer], employer)
   listed = admin.send(Server.studies.get(study_id)).searches

@@ -1,37 +1,12 @@
 // What becomes of an invitation when the admin who sent it is disabled or demoted.
 import tasks
-import server/scenarios { TestClient, anonymous, checkpoint, kill, start, wait }
-import ./account { mailed_code, signed_in }
+import server/scenarios { TestClient, anonymous, kill, start }
+import ./account
+import ./helpers/accounts { ask_for_link, invite, invited, joins_by, names_in_people, signed_in }
 import ./main { play }
-import ./people { invited }
+import ./people
 import ./reset
 import ./roles { Role }
-
-// Returns the code in their link.
-fn invite(sender: TestClient, name: Str, role: Role = :reviewer) -> Text {
-  since = checkpoint()
-  sender.send(Server.people.invite(name, "{name}@example.com", role))
-  mailed_code(name, since)
-}
-
-// Uses the form for a forgotten password, and returns the code that it mails, if any.
-pub fn ask_for_link(name: Str) -> Text? {
-  wait(11m)  // It sends nothing within ten minutes of the last link.
-  since = checkpoint()
-  anonymous().send(Server.reset.send_link("{name}@example.com"))
-  wait(1m)
-  if since.outgoing_calls("MAIL").is_empty() { none } else { mailed_code(name, since) }
-}
-
-pub fn joins_by(code: Str) -> Bool {
-  status = anonymous().post_call(Server.reset.set_password(code, "a-password")).status()
-  expect status < 500
-  status == 200
-}
-
-fn names_in_people(staff: TestClient) -> List<Text> {
-  staff.send(Server.people.list()).map(it => it.name).sorted()
-}
 
 test "disabling an admin withdraws just the open invitations that they sent last" with scenarios {
   play(() => {

@@ -2,10 +2,11 @@ import test_tabs { BrowserTab, css }
 import server/scenarios { becomes_true, wait }
 import ../share/sample_rankings { other_ten, the_ten, with_parts }
 import ../share/searches { Search }
-import ./account { joined, signed_in }
-import ./contests { Proposal, enter_sample }
+import ./contests { Proposal }
 import ./example
-import ./judging { judge_next }
+import ./helpers/accounts { joined, signed_in }
+import ./helpers/entering { enter_sample }
+import ./helpers/reviewing { judge_next }
 import ./main { play }
 import ./reports
 

@@ -1,26 +1,19 @@
 import tasks
-import server/scenarios { Reply, TestClient, anonymous, kill, move_clock, start, wait }
+import server/scenarios { TestClient, anonymous, kill, move_clock, start, wait }
 import server/two_worlds
 import ../share/sample_rankings { lettered, the_ten, two_swapped, with_baker_swapped }
-import ./account { joined, signed_in }
-import ./contests { Proposal, analyst, enter_sample, enter_unrelated, sample, sample_from }
+import ./account
+import ./contests { Proposal }
 import ./example
+import ./helpers/accounts { analyst, held_back, invited, joined, signed_in }
+import ./helpers/entering {
+  ad_a, ad_k, enter_sample, enter_unrelated, sample, sample_from, try_to_enter_study,
+}
+import ./helpers/reviewing { judge_next }
 import ./main { play }
-import ./people { invited }
+import ./people
 import ./reports
 import ./state { add_contest }
-import ./studies { try_to_enter_study }
-
-// The numbers of the sample's first two ads on offer.
-const ad_k = 10
-const ad_a = 0
-
-// Judges the ad on offer, and returns its title.
-pub fn judge_next(reviewer: TestClient, id: Str, verdict: Verdict) -> Text {
-  offer = reviewer.send(Server.judging.question(id)).offer else panic("no ad is on offer")
-  _ = reviewer.send(Server.judging.judge(id, offer.number, verdict))
-  offer.ad.title
-}
 
 test "ads are offered by their gaps, and never one that's in the same place in both"
     with scenarios {
@@ -164,18 +157,6 @@ test "each time as an analyst or an admin rules out the searches until then" wit
       expect bo.send(Server.judging.queue()).map(it => it.search) == ["after {role.name}"]
     }
   })
-}
-
-// Returns the reply to a call that has begun before `meanwhile` runs, and is completed after it.
-pub fn held_back(client: TestClient, call: fn(TestClient) -> Reply, meanwhile: fn()) -> Reply {
-  replies = tasks.map_index(2, task => {
-    if task == 0 { return some(call(client.with_slow_body(2s))) }
-    _ = tasks.sleep(500ms)
-    meanwhile()
-    none
-  })
-
-  replies[0] else panic("the first task makes the call")
 }
 
 test "a verdict that's held back until its reviewer is an analyst is refused" with scenarios {

@@ -4,13 +4,14 @@ import server/scenarios { TestClient, checkpoint, kill, start, wait }
 import ../share/sample_files { heading, rows_of }
 import ../share/scoring { Range, Verdict }
 import ../share/searches { Search }
-import ./account { signed_in }
-import ./contests { Proposal, sample_from }
+import ./contests { Proposal }
+import ./helpers/accounts { invited, signed_in }
+import ./helpers/entering { enter_study, sample_from, search_id }
 import ./judging
 import ./main { play }
-import ./people { invited }
+import ./people
 import ./reports
-import ./studies { enter_study, search_id }
+import ./studies
 
 // The sample's ads in the order that they're offered, each with its number and its points.
 const offers: List<(Int, Int)> = [(10, 10), (0, -8), (8, 6), (2, -5), (7, -2), (9, -1)]

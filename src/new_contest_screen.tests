@@ -1,16 +1,14 @@
 import test_tabs { BrowserTab, css }
 import server/scenarios { wait }
 import ../share/sample_rankings { lettered }
-import ./account { signed_in }
-import ./contests { sample }
+import ./contests
+import ./helpers/accounts { signed_in }
+import ./helpers/entering { sample }
+import ./helpers/screens { contest_form }
 import ./main { play }
 
 fn filled_in_form() -> BrowserTab {
-  tab = signed_in("admin").open_tab("/contests/new")
-  tab.type("Sample search", "night nurse")
-  tab.type("Old method's top ten", sample().old_ads)
-  tab.type("New method's top ten", sample().new_ads)
-  tab
+  contest_form(sample().old_ads, sample().new_ads, search: "night nurse")
 }
 
 fn contest_count() -> Int { signed_in("admin").send(Server.contests.list()).size }

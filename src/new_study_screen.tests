@@ -3,7 +3,8 @@ import server/scenarios { wait }
 import ../share/sample_files {
   bad_files, four, four_from_a_spreadsheet, heading, plain_file, with_commas_in_titles,
 }
-import ./account { signed_in }
+import ./helpers/accounts { signed_in }
+import ./helpers/screens { ends }
 import ./main { play }
 import ./studies
 
@@ -39,7 +40,7 @@ test "an analyst enters a study from a spreadsheet's file" with scenarios, test_
 
     tab.click("Start the study")
     expect tab.texts(css("h1")) == ["Spring"] and tab.texts(css(".score span")) == ["Keywords"]
-    expect tab.texts(css(".outcomes dd")) == ["Old by 19", "New by 19"]
+    expect ends(tab) == ["Old by 19", "New by 19"]
 
     tab.back()
     expect tab.value("Study's name") == "" and tab.is_disabled("Start the study")
@@ -69,7 +70,7 @@ test "titles keep the commas that are in quotes" with scenarios, test_tabs {
     choose(tab, with_commas_in_titles("\""))
     expect tab.has_text(css(".alert"), "study.csv has 2 searches and 21 ads.")
     tab.click("Start the study")
-    expect tab.texts(css(".outcomes dd")) == ["Old by 10", "New by 10"]
+    expect ends(tab) == ["Old by 10", "New by 10"]
   })
 }
 

@@ -1,14 +1,15 @@
 // Rankings that give different parts of their ads, from the form to what a reviewer is offered.
-import test_tabs { BrowserTab, css }
+import test_tabs { css }
 import server/scenarios
 import ../share/sample_files { heading, plain_file }
 import ../share/sample_rankings { the_ten, two_replaced, two_swapped, with_parts }
-import ./account { joined, signed_in }
 import ./contests
+import ./helpers/accounts { joined, signed_in }
+import ./helpers/entering { enter_rankings, enter_study, saved }
+import ./helpers/screens { contest_form, ends, enter_copy }
 import ./judging
 import ./main { play }
-import ./numbered_rankings { contest, enter, enter_copy }
-import ./studies { enter_study }
+import ./studies
 
 // Every line has an employer and a location, and in a full ranking a summary too.
 fn short(ranking: Str) -> Text { with_parts(ranking, "Acme | Leeds") }
@@ -19,21 +20,11 @@ fn lacks(parts: Str) -> Text {
 }
 
 fn expect_refusal(old_ads: Str, new_ads: Str, field: Str, message: Str) {
-  expect enter(old_ads, new_ads) fails e and e.field == field and e.message == message
+  expect enter_rankings(old_ads, new_ads) fails e and e.field == field and e.message == message
   expect signed_in("admin").send(Server.contests.list()).is_empty()
 }
 
-fn form_with(old_ads: Str, new_ads: Str) -> BrowserTab {
-  tab = signed_in("admin").open_tab("/contests/new")
-  tab.type("Sample search", "jobs")
-  tab.type("Old method's top ten", old_ads)
-  tab.type("New method's top ten", new_ads)
-  tab
-}
-
-fn range_shown(id: Str) -> List<Text> {
-  signed_in("admin").open_tab("/contests/{id}").texts(css(".outcomes dd"))
-}
+fn range_shown(id: Str) -> List<Text> { ends(signed_in("admin").open_tab("/contests/{id}")) }
 
 test "a ranking with no summaries is refused if the other has them" with scenarios {
   play(() => {
@@ -45,7 +36,7 @@ test "a ranking with no summaries is refused if the other has them" with scenari
 test "the form says which ranking lacks a part, before it's sent" with scenarios, test_tabs {
   set_time_limit(2m)
   play(() => {
-    tab = form_with(full(the_ten), short(two_replaced))
+    tab = contest_form(full(the_ten), short(two_replaced))
     expect tab.texts(css(".progress")) == ["10 of 10 ads", lacks("summaries")]
     expect tab.texts(css(".progress.danger")) == [lacks("summaries")]
     expect tab.count(css(".preview")) == 0
@@ -62,7 +53,7 @@ test "the form says which ranking lacks a part, before it's sent" with scenarios
 test "the whole refusal shows, on any screen" with scenarios, test_tabs {
   set_time_limit(2m)
   play(() => {
-    tab = form_with(full(the_ten), short(two_replaced))
+    tab = contest_form(full(the_ten), short(two_replaced))
     for width in [320, 700, 1280] {
       tab.resize(width, 600)
       expect not tab.overflows_horizontally(css(".method-card.new"))
@@ -73,7 +64,7 @@ test "the whole refusal shows, on any screen" with scenarios, test_tabs {
 test "a refusal for a missing part can be mended in the other ranking" with scenarios, test_tabs {
   set_time_limit(2m)
   play(() => {
-    tab = form_with(full(the_ten), short(two_replaced))
+    tab = contest_form(full(the_ten), short(two_replaced))
     tab.click("Start the contest")
     expect tab.texts(css(".new .field-error")) == [lacks("summaries")]
 
@@ -94,16 +85,16 @@ test "any other refusal comes before one for a missing part" with scenarios, tes
     new_ads: Text = "{two_replaced} | | | Nights."
     message = "“Welder” has a different summary in each ranking. Keep just one."
     expect_refusal(old_ads, new_ads, "new_ads", message)
-    expect form_with(old_ads, new_ads).texts(css(".progress")) == ["10 of 10 ads", message]
+    expect contest_form(old_ads, new_ads).texts(css(".progress")) == ["10 of 10 ads", message]
   })
 }
 
 test "a ranking may give summaries for just its own ads, and be copied" with scenarios, test_tabs {
   play(() => {
-    id = enter(full(the_ten), full(two_replaced, count: 2))
-    expect contest(id).0.map(ad => ad.summary) == List.filled(12, Text("Days."))
+    id = enter_rankings(full(the_ten), full(two_replaced, count: 2))
+    expect saved(id).ads.map(ad => ad.summary) == List.filled(12, Text("Days."))
     expect range_shown(id) == ["Old by 19", "New by 19"]
-    expect contest(enter_copy(id)) == contest(id)
+    expect saved(enter_copy(id)) == saved(id)
   })
 }
 
@@ -118,8 +109,8 @@ test "the refusal names the first part that either ranking lacks" with scenarios
 
 test "two rankings of the same ten ads need their summaries only once" with scenarios, test_tabs {
   play(() => {
-    id = enter(full(the_ten), short(two_swapped))
-    expect contest(id).0.size == 10 and range_shown(id) == ["Old by 1", "New by 1"]
+    id = enter_rankings(full(the_ten), short(two_swapped))
+    expect saved(id).ads.size == 10 and range_shown(id) == ["Old by 1", "New by 1"]
     offer = joined("bo").send(Server.judging.question(id)).offer
     expect offer?.ad.title == "Baker" and offer?.ad.summary == "Days."
   })
@@ -128,20 +119,21 @@ test "two rankings of the same ten ads need their summaries only once" with scen
 test "six summaries against none are refused, and five are accepted" with scenarios {
   play(() => {
     expect_refusal(full(the_ten, count: 6), short(two_replaced), "new_ads", lacks("summaries"))
-    expect contest(enter(full(the_ten, count: 5), short(two_replaced))).0.size == 12
+    expect saved(enter_rankings(full(the_ten, count: 5), short(two_replaced))).ads.size == 12
   })
 }
 
 test "an employer with nothing visible in it doesn't make another ad" with scenarios, test_tabs {
   play(() => {
     mark = each("\u{200d}", "\u{200c}", "\u{fe0f}")
-    id = enter(the_ten, the_ten.replace("Baker", "Baker | {mark}"))
-    expect contest(id).0.size == 10
+    id = enter_rankings(the_ten, the_ten.replace("Baker", "Baker | {mark}"))
+    expect saved(id).ads.size == 10
     expect signed_in("admin").open_tab("/contests/{id}").is_visible("It's a tie")
   })
 }
 
-test "nor does it in a study's file" with scenarios {
+test "an employer with nothing visible in it doesn't make another ad in a study's file"
+    with scenarios {
   play(() => {
     admin = signed_in("admin")
     file = plain_file()
@@ -155,7 +147,7 @@ test "nor does it in a study's file" with scenarios {
 test "a summary with nothing visible in it isn't a different summary" with scenarios {
   play(() => {
     old_ads = the_ten.replace("Baker", "Baker | Acme | Leeds | Days.")
-    id = enter(old_ads, old_ads.replace("Days.", "\u{200d}"))
-    expect contest(id).0[0].summary == "Days."
+    id = enter_rankings(old_ads, old_ads.replace("Days.", "\u{200d}"))
+    expect saved(id).ads[0].summary == "Days."
   })
 }

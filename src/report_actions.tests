@@ -1,8 +1,10 @@
 import test_tabs { css }
 import server/scenarios { becomes_true, wait }
-import ./account { joined, signed_in }
-import ./contests { analyst, enter_sample, sample }
-import ./judging { judge_next }
+import ./contests
+import ./helpers/accounts { analyst, joined, signed_in }
+import ./helpers/entering { enter_sample, sample }
+import ./helpers/reviewing { judge_next }
+import ./judging
 import ./main { play }
 
 test "a paused contest takes no verdicts until it's resumed" with scenarios, test_tabs {

@@ -1,10 +1,13 @@
-// The figures here are worked out by hand, from the sample in contests.tests.
+// The figures here are worked out by hand, from the sample in helpers/entering.tests.
 import test_tabs { BrowserTab, css }
 import server/scenarios { becomes_true }
-import ./account { joined, signed_in }
-import ./contests { Proposal, enter_sample, sample }
+import ./contests { Proposal }
 import ./example
-import ./judging { judge_next }
+import ./helpers/accounts { joined, signed_in }
+import ./helpers/entering { enter_sample, sample }
+import ./helpers/reviewing { judge_next }
+import ./helpers/screens { ends, result, scores }
+import ./judging
 import ./main { play }
 
 fn report_after(verdicts: [Verdict]) -> BrowserTab {
@@ -13,10 +16,6 @@ fn report_after(verdicts: [Verdict]) -> BrowserTab {
   for verdict in verdicts { _ = judge_next(bo, id, verdict) }
   admin.open_tab("/contests/{id}")
 }
-
-fn result(tab: BrowserTab) -> List<Text> { tab.texts(css(".result > *")) }
-fn scores(tab: BrowserTab) -> List<Text> { tab.texts(css(".score strong")) }
-fn ends(tab: BrowserTab) -> List<Text> { tab.texts(css(".outcomes dd")) }
 
 // The first lead that one color of the large bar covers, and how many it does.
 fn stretch(tab: BrowserTab, side: Str) -> Text {

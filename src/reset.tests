@@ -1,8 +1,9 @@
 import test_tabs { open_tab }
 import server/scenarios { anonymous, checkpoint, wait }
-import ./account { joined, mailed_code, sign_in_by_form, signed_in }
+import ./account
+import ./helpers/accounts { invite, joined, mailed_code, signed_in }
+import ./helpers/screens { sign_in_by_form }
 import ./main { play }
-import ./people
 
 test "a mailed link replaces a forgotten password, and works once" with scenarios, test_tabs {
   play(() => {
@@ -26,9 +27,7 @@ test "a mailed link replaces a forgotten password, and works once" with scenario
 test "someone who is still invited can be mailed a new link, which replaces the old one"
     with scenarios {
   play(() => {
-    invited_since = checkpoint()
-    signed_in("admin").send(Server.people.invite("Bo", "bo@example.com", :reviewer))
-    first_code = mailed_code("bo", invited_since)
+    first_code = invite(signed_in("admin"), "bo")
     wait(1h)
 
     asked_since = checkpoint()
@@ -36,6 +35,6 @@ test "someone who is still invited can be mailed a new link, which replaces the 
     second_code = mailed_code("bo", asked_since)
     expect anonymous().send(Server.reset.set_password(first_code, "a-password")) fails _
     anonymous().send(Server.reset.set_password(second_code, "a-password"))
-    expect signed_in("bo").send(Server.account.my_name()) == "Bo"
+    expect signed_in("bo").send(Server.account.my_name()) == "bo"
   })
 }

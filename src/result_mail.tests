@@ -5,23 +5,18 @@ import server/scenarios {
   Checkpoint, TestClient, checkpoint, kill, mail_relay_address, set_peer, start, wait,
 }
 import ../share/sample_files { file_for }
-import ../share/sample_rankings { new_ranking, the_ten }
 import ../share/scoring
 import ../share/searches { Search }
-import ./account { joined, signed_in }
-import ./contests { Proposal, analyst }
+import ./contests
+import ./helpers/accounts { analyst, invited, joined, signed_in }
+import ./helpers/entering { enter_like, enter_study, florist }
+import ./helpers/reviewing { judge_in, queued }
+import ./helpers/screens { result }
 import ./judging
 import ./main { play }
-import ./people { invited }
+import ./people
 import ./reports
-import ./studies { enter_study, queued }
-import ./study_judging { florist, judge_in }
-
-// Enters a contest with the rankings of the search that it's `like`.
-fn enter_like(author: TestClient, like: Str, search: Search) -> Text {
-  (old_ads, new_ads) = (the_ten, new_ranking(like))
-  author.send(Server.contests.enter(Proposal { search, old_ads, new_ads }))
-}
+import ./studies
 
 // The new method wins by 10.
 fn settle(reviewer: TestClient, search: Str) {
@@ -30,7 +25,7 @@ fn settle(reviewer: TestClient, search: Str) {
 }
 
 // Each mail's recipient and subject, once there has been time to send it.
-pub fn mails(since: Checkpoint) -> List<Text> {
+fn mails(since: Checkpoint) -> List<Text> {
   wait(5s)
   since.outgoing_calls("MAIL")
     .map(it => Text("{it.text.cut_text(" from ").0} {it.header("subject")}"))
@@ -64,7 +59,7 @@ test "the verdict that settles a contest mails its author, once" with scenarios,
 
     tab = ann.open_tab(text[4].trim_prefix("https://app.example"))
     expect tab.texts(css("h1")) == ["“bakery”"]
-    expect tab.texts(css(".standing .result > *")) == [text[0], text[2]]
+    expect result(tab) == [text[0], text[2]]
 
     kill()
     start([])
@@ -147,7 +142,7 @@ test "a study brings one mail, and its searches none" with scenarios, test_tabs 
     ]
 
     tab = ann.open_tab(text[4].trim_prefix("https://app.example"))
-    expect tab.texts(css(".standing .result > *")) == [text[0], text[2]]
+    expect result(tab) == [text[0], text[2]]
     tab.click("bakery")
     expect tab.texts(css("header nav [aria-current=page]")) == ["Studies"]
   })

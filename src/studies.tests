@@ -1,41 +1,17 @@
 // share/sample_rankings.tests describes the searches that these use.
 import tasks
-import server/scenarios { TestClient, anonymous, kill, start, wait }
+import server/scenarios { anonymous, kill, start, wait }
 import ../share/sample_files {
   bad_files, file_for, four, with_employer_column, with_numbered_titles,
 }
-import ./account { joined, signed_in }
-import ./contests { analyst, enter_sample }
-import ./judging { held_back }
+import ./contests
+import ./helpers/accounts { analyst, held_back, invited, joined, signed_in }
+import ./helpers/entering { baker, enter_sample, enter_study, search_id, upload }
+import ./helpers/reviewing { judge_in, offers, queued }
+import ./judging
 import ./main { play }
-import ./people { invited }
+import ./people
 import ./reports
-import ./study_judging { baker, judge_in, offers }
-
-pub fn upload(file: Str) -> calls.Upload<1_000_000> {
-  calls.Upload { client_file_name: "study.csv", client_content_type: "text/csv", bytes: file.bytes }
-}
-
-pub fn enter_study(author: TestClient, file: Str, name: StudyName = "Spring") -> Text {
-  names = Names { name, old_name: "Keywords", new_name: "Vectors" }
-  author.send(Server.studies.enter(names, upload(file)))
-}
-
-// two_worlds can't make up a file, so its scenes have their outsiders send one.
-pub fn try_to_enter_study(reviewer: TestClient) {
-  for outsider in [reviewer, anonymous()] { expect enter_study(outsider, four()) fails _ }
-}
-
-// The id of a search that's in this reviewer's queue.
-pub fn queued(reviewer: TestClient, search: Str) -> Text {
-  queue = reviewer.send(Server.judging.queue())
-  copy (queue.first_where(it => it.search == search) else panic("it isn't in the queue")).id
-}
-
-pub fn search_id(staff: TestClient, study_id: Str, search: Str) -> Text {
-  listed = staff.send(Server.studies.get(study_id)).searches
-  copy (listed.first_where(it => it.search == search) else panic("it isn't in the study")).id
-}
 
 test "analysts see each other's studies, newest first, and apart from the contests" with scenarios {
   play(() => {

@@ -1,10 +1,11 @@
 import test_tabs { css }
 import server/scenarios
 import ../share/sample_files { file_for, four, like_bakery }
-import ./account { joined, signed_in }
+import ./helpers/accounts { joined, signed_in }
+import ./helpers/entering { enter_study }
+import ./helpers/reviewing { judge_in }
 import ./main { play }
-import ./studies { enter_study }
-import ./study_judging { judge_in }
+import ./studies
 
 test "the list has each study's result and range, and Contests has none of their searches"
     with scenarios, test_tabs {

@@ -6,32 +6,16 @@ import ../share/sample_files {
   file_for, four, four_from_a_spreadsheet, like_bakery, with_methods_swapped,
 }
 import ../share/scoring { Range, Verdict }
-import ./account { joined, signed_in }
-import ./contests { analyst, enter_sample }
-import ./judging { judge_next, make_refused_calls }
+import ./helpers/accounts { analyst, invited, joined, signed_in }
+import ./helpers/entering { baker, enter_sample, enter_study, florist, search_id, upload }
+import ./helpers/reviewing { judge_in, offers, queued }
+import ./judging { make_refused_calls }
 import ./main { play }
-import ./people { invited }
-import ./studies { Names, Overview, enter_study, queued, search_id, upload }
-
-// Baker is first alphabetically, and Florist is sixth in a search like bakery.
-pub const baker = 0
-pub const florist = 5
-
-// Each search in the queue, with the ad that it offers.
-pub fn offers(reviewer: TestClient) -> List<Text> {
-  reviewer.send(Server.judging.queue()).map(it => {
-    offer = reviewer.send(Server.judging.question(it.id)).offer else panic("it's in the queue")
-    Text("{it.search}: {offer.ad.title}")
-  })
-}
-
-// Judges the ad that a search offers, which has to have this title.
-pub fn judge_in(reviewer: TestClient, search: Str, title: Str, verdict: Verdict) {
-  expect judge_next(reviewer, queued(reviewer, search), verdict) == title
-}
+import ./people
+import ./studies { Names, Overview }
 
 // The ends of the newest study's range.
-fn ends(staff: TestClient) -> (Int, Int) {
+fn newest_range(staff: TestClient) -> (Int, Int) {
   range = staff.send(Server.studies.list())[0].range
   (range.low, range.high)
 }
@@ -45,7 +29,7 @@ test "only the searches with the widest gaps are offered, until the study is set
   play(() => {
     (admin, bo) = (signed_in("admin"), joined("bo"))
     id = enter_study(admin, each(four(), four_from_a_spreadsheet()))
-    expect ends(admin) == (-19, 19) and offers(bo) == ["bakery: Baker", "care: Baker"]
+    expect newest_range(admin) == (-19, 19) and offers(bo) == ["bakery: Baker", "care: Baker"]
     expect progress(admin, id)
       == ["bakery with_reviewers", "care with_reviewers", "depot not_needed", "farm waiting"]
     expect bo.send(Server.judging.judge(search_id(admin, id, "farm"), baker, :suitable)) fails e
@@ -55,7 +39,7 @@ test "only the searches with the widest gaps are offered, until the study is set
     judge_in(bo, "bakery", "Baker", :unsuitable)
     judge_in(bo, "bakery", "Florist", :suitable)
     for _ in 0..2 {
-      expect ends(admin) == (1, 19) and offers(bo).is_empty()
+      expect newest_range(admin) == (1, 19) and offers(bo).is_empty()
       Overview { summary, old_score, new_score, .. } = admin.send(Server.studies.get(id))
       expect (old_score, new_score, summary.judged_count, summary.ad_count) == (0, 10, 2, 41)
       expect progress(admin, id)
@@ -74,11 +58,11 @@ test "a search that waits is offered once the wider gaps are judged" with scenar
     id = enter_study(admin, four())
     judge_in(bo, "bakery", "Baker", :unsuitable)
     judge_in(bo, "bakery", "Florist", :unsuitable)
-    expect ends(admin) == (-9, 9) and offers(bo) == ["care: Baker", "farm: Baker"]
+    expect newest_range(admin) == (-9, 9) and offers(bo) == ["care: Baker", "farm: Baker"]
 
     judge_in(bo, "care", "Baker", :unsuitable)
     judge_in(bo, "care", "Joiner", :suitable)
-    expect ends(admin) == (1, 9) and offers(bo).is_empty()
+    expect newest_range(admin) == (1, 9) and offers(bo).is_empty()
     expect admin.send(Server.studies.get(id)).searches.map(it => (it.search, it.judged_count))
       == [("bakery", 2), ("depot", 0), ("farm", 0), ("care", 2)]
   })
@@ -93,12 +77,12 @@ test "a search that has its own winner is still offered, since its margin counts
     expect admin.send(Server.studies.get(id)).searches[0].range == Range { low: -19, high: -1 }
     judge_in(bo, "events", "Barista", :unsuitable)
     judge_in(bo, "events", "Glazier", :suitable)
-    expect ends(admin) == (-11, 9)
+    expect newest_range(admin) == (-11, 9)
 
     judge_in(bo, "bakery", "Baker", :unsuitable)
     judge_in(bo, "bakery", "Florist", :suitable)
     Overview { old_score, new_score, searches, .. } = admin.send(Server.studies.get(id))
-    expect ends(admin) == (9, 9) and (old_score, new_score) == (10, 19)
+    expect newest_range(admin) == (9, 9) and (old_score, new_score) == (10, 19)
     expect searches.map(it => it.range.outcome()) == [:old_wins, :new_wins]
   })
 }
@@ -111,11 +95,11 @@ test "an ad in two searches is judged for each, and a possible tie keeps the stu
     judge_in(bo, "bakery", "Baker", :suitable)
     judge_in(bo, "bakery", "Florist", :unsuitable)
     judge_in(bo, "market", "Baker", :unsuitable)
-    expect ends(admin) == (-10, 0) and offers(bo) == ["market: Florist"]
+    expect newest_range(admin) == (-10, 0) and offers(bo) == ["market: Florist"]
 
     (verdict, lead) = each((Verdict.suitable, 0), (Verdict.unsuitable, -10))
     judge_in(bo, "market", "Florist", verdict)
-    expect ends(admin) == (lead, lead) and offers(bo).is_empty()
+    expect newest_range(admin) == (lead, lead) and offers(bo).is_empty()
   })
 }
 
@@ -157,12 +141,12 @@ test "of two verdicts at once that would each settle a study, exactly one is sav
     (admin, reviewers) = (signed_in("admin"), [joined("bo"), joined("cy")])
     _ = enter_study(admin, like_bakery(100))
     queue = reviewers[0].send(Server.judging.queue())
-    expect ends(admin) == (-1_000, 1_000) and queue.size == 100
+    expect newest_range(admin) == (-1_000, 1_000) and queue.size == 100
     for it in queue {
       _ = reviewers[0].send(Server.judging.judge(it.id, baker, :unsuitable))
     }
 
-    expect ends(admin) == (0, 1_000)
+    expect newest_range(admin) == (0, 1_000)
 
     replies = simulate(only: [], () => tasks.map_index(2, i => {
       reviewers[i].post_call(Server.judging.judge(queue[i].id, florist, :suitable))
@@ -170,7 +154,7 @@ test "of two verdicts at once that would each settle a study, exactly one is sav
 
     expect replies.count(reply => reply.status() == 200) == 1
     expect replies.count(reply => reply.contains("doesn't need a verdict now")) == 1
-    expect ends(admin) == (10, 1_000)
+    expect newest_range(admin) == (10, 1_000)
   })
 }
 
@@ -188,7 +172,7 @@ test "two reviewers who race in a small study can't judge past its winner" with 
       reviewers[i].post_call(Server.judging.judge(queue[i].id, florist, :suitable))
     }))
 
-    expect replies.count(reply => reply.status() == 200) == 1 and ends(admin) == (10, 20)
+    expect replies.count(reply => reply.status() == 200) == 1 and newest_range(admin) == (10, 20)
   })
 }
 

@@ -1,18 +1,15 @@
 // The figures here are worked out by hand, from the searches in share/sample_rankings.tests.
-import test_tabs { BrowserTab, css }
+import test_tabs { css }
 import server/scenarios { becomes_true }
 import ../share/sample_files { file_for, four, four_from_a_spreadsheet }
-import ./account { joined, signed_in }
-import ./contests { analyst, enter_sample }
+import ./contests
+import ./helpers/accounts { analyst, joined, signed_in }
+import ./helpers/entering { enter_sample, enter_study, search_id }
+import ./helpers/reviewing { judge_in, offers }
+import ./helpers/screens { column, ends, result, scores }
 import ./main { play }
 import ./reports
-import ./studies { enter_study, search_id }
-import ./study_judging { judge_in, offers }
-
-fn result(tab: BrowserTab) -> List<Text> { tab.texts(css(".standing .result > *")) }
-fn scores(tab: BrowserTab) -> List<Text> { tab.texts(css(".score strong")) }
-fn ends(tab: BrowserTab) -> List<Text> { tab.texts(css(".outcomes dd")) }
-fn column(tab: BrowserTab, class: Str) -> List<Text> { tab.texts(css("tbody .{class}")) }
+import ./studies
 
 test "a study's page follows the verdicts until there's a winner" with scenarios, test_tabs {
   play(() => {

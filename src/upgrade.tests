@@ -4,11 +4,11 @@ import server/password_reset
 import server/rules
 import server/saved_state
 import server/scenarios { wait }
-import ./account { signed_in }
-import ./former_analysts { enter_contest, is_kept_from }
-import ./invitations { ask_for_link, joins_by }
+import ./helpers/accounts { ask_for_link, invited, joins_by, signed_in }
+import ./helpers/entering { enter_at }
+import ./helpers/reviewing { is_kept_from }
 import ./main { play_on }
-import ./people { invited }
+import ./people
 import ./state { database }
 
 fn upgraded_server() -> u8 {
@@ -52,8 +52,8 @@ test "a search that an earlier release deleted isn't new for being spaced differ
     (admin, (ann, ann_id)) = (signed_in("admin"), invited("ann", :analyst))
     admin.send(Server.people.set_role(ann_id, :reviewer))
     wait(1s)
-    expect is_kept_from(ann, enter_contest(admin, "Night Nurse", "Acme"))
-    expect not is_kept_from(ann, enter_contest(admin, "Day Nurse", "Brill"))
+    expect is_kept_from(ann, enter_at(admin, "Night Nurse", "Acme"))
+    expect not is_kept_from(ann, enter_at(admin, "Day Nurse", "Brill"))
   })
 }
 
@@ -63,6 +63,6 @@ test "an ad that an earlier release saved with an invisible part isn't new witho
     (admin, (ann, ann_id)) = (signed_in("admin"), invited("ann", :analyst))
     admin.send(Server.people.set_role(ann_id, :reviewer))
     wait(1s)
-    expect is_kept_from(ann, enter_contest(admin, "welder", each("Crane | \u{200d}", "Crane")))
+    expect is_kept_from(ann, enter_at(admin, "welder", each("Crane | \u{200d}", "Crane")))
   })
 }
