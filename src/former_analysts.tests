@@ -1,18 +1,132 @@
-// What counts as a search that a former analyst has seen. The ads are new each time.
+// Which contests an analyst is kept from once they've been made a reviewer.
 import random
 import unicode
-import server/scenarios { TestClient, kill, start, wait }
+import server/scenarios { TestClient, kill, move_clock, start, wait }
 import ../share/sample_files { file_for, with_employer_column }
 import ../share/sample_text { invisible_chars }
 import ../share/searches { Search, search_key }
 import ./contests
+import ./example
 import ./helpers/accounts { invited, joined, signed_in }
-import ./helpers/entering { enter_at, enter_study }
-import ./helpers/reviewing { is_kept_from }
+import ./helpers/entering {
+  ad_k, baker, enter_at, enter_sample, enter_study, enter_unrelated, sample, sample_from,
+}
+import ./helpers/reviewing { is_kept_from, judge_next, offers, queued }
 import ./judging
 import ./main { play }
 import ./people
+import ./roles { Role }
 import ./studies
+
+test "an analyst who becomes a reviewer judges only searches that are new since" with scenarios {
+  play(() => {
+    (admin, (al, al_id), (bo, bo_id)) = (signed_in("admin"), invited("al", :analyst), invited("bo"))
+    seen = enter_sample(admin, "nurse")
+    for id in [al_id, bo_id] { admin.send(Server.people.set_role(id, :reviewer)) }
+    wait(1s)
+    (unseen, copied) = (enter_unrelated(admin, "cook"), enter_unrelated(admin, "Nurse"))
+
+    expect al.send(Server.judging.queue()).map(it => it.search) == ["cook"]
+    expect bo.send(Server.judging.queue()).map(it => it.search) == ["nurse", "cook", "Nurse"]
+    for id in [seen, copied] {
+      expect al.send(Server.judging.judge(id, ad_k, :suitable)) fails e
+        and e.message.ends_with("you could see its rankings as an analyst.")
+    }
+
+    expect judge_next(al, unseen, :suitable) == "Ad K"
+  })
+}
+
+test "a search that's deleted and entered again isn't new to a former analyst" with scenarios {
+  play(() => {
+    (admin, (al, al_id)) = (signed_in("admin"), invited("al", :analyst))
+    seen = enter_sample(al)
+    admin.send(Server.people.set_role(al_id, :reviewer))
+    admin.send(Server.contests.delete(seen))
+    wait(1s)
+
+    // It has the same ads, the same search, or both.
+    proposal = each(sample("cook"), sample_from("Ritz", sample().search), sample())
+    again = admin.send(Server.contests.enter(proposal))
+
+    expect al.send(Server.judging.queue()).is_empty()
+    expect al.send(Server.judging.judge(again, ad_k, :suitable)) fails e and e.kind is :forbidden
+    expect judge_next(joined("bo"), again, :suitable) == "Ad K"
+  })
+}
+
+test "rankings that a former analyst saw aren't new under a reworded search" with scenarios {
+  play(() => {
+    (admin, (al, al_id)) = (signed_in("admin"), invited("al", :analyst))
+    _ = enter_sample(al, "night nurse")
+    admin.send(Server.people.set_role(al_id, :reviewer))
+    wait(1s)
+    again = enter_sample(admin, each("night  nurse", "nurse for nights"))
+
+    expect al.send(Server.judging.queue()).is_empty()
+    expect al.send(Server.judging.judge(again, ad_k, :suitable)) fails e and e.kind is :forbidden
+    expect judge_next(joined("bo"), again, :suitable) == "Ad K"
+  })
+}
+
+test "the form's example is never new to a former analyst" with scenarios {
+  play(() => {
+    (admin, (al, al_id)) = (signed_in("admin"), invited("al", :analyst))
+    proposal = al.send(Server.example.proposal())
+    admin.send(Server.people.set_role(al_id, :reviewer))
+    wait(1s)
+    id = admin.send(Server.contests.enter(proposal))
+
+    expect al.send(Server.judging.queue()).is_empty()
+    expect judge_next(joined("bo"), id, :suitable) == "Part-time Barista"
+  })
+}
+
+test "a former analyst can't judge what they saw before the clock was set back" with scenarios {
+  play(() => {
+    (admin, (al, al_id)) = (signed_in("admin"), invited("al", :analyst))
+    move_clock(10m)
+    id = enter_sample(al)
+    move_clock(-10m)
+    admin.send(Server.people.set_role(al_id, :reviewer))
+
+    expect al.send(Server.judging.queue()).is_empty()
+    expect al.send(Server.judging.judge(id, ad_k, :suitable)) fails e and e.kind is :forbidden
+  })
+}
+
+test "each time as an analyst or an admin rules out the searches until then" with scenarios {
+  play(() => {
+    (admin, (bo, bo_id)) = (signed_in("admin"), invited("bo"))
+    for role in [Role.analyst, :admin] {
+      _ = enter_unrelated(admin, "before {role.name}")
+      admin.send(Server.people.set_role(bo_id, role))
+      _ = enter_unrelated(admin, "while {role.name}")
+      admin.send(Server.people.set_role(bo_id, :reviewer))
+      wait(1s)
+      _ = enter_unrelated(admin, "after {role.name}")
+      expect bo.send(Server.judging.queue()).map(it => it.search) == ["after {role.name}"]
+    }
+  })
+}
+
+test "a former analyst is kept from just the searches that they could have seen" with scenarios {
+  play(() => {
+    (admin, (al, al_id)) = (signed_in("admin"), invited("al", :analyst))
+    _ = enter_sample(al, "Bakery")
+    admin.send(Server.people.set_role(al_id, :reviewer))
+    wait(1s)
+
+    // They've seen bakery's search, and one of events' ads.
+    _ = enter_study(admin, file_for(["bakery", "events", "market"]).replace("Glazier", "Ad K"))
+    expect offers(al) == ["market: Baker"]
+    expect al.send(Server.judging.judge(queued(joined("bo"), "events"), baker, :suitable)) fails e
+      and e.kind is :forbidden
+  })
+}
+
+// ## How a search is spelled
+// The ads are new each time.
 
 fn enter_searches(author: TestClient, names: [Text], employer: Str) -> Text {
   enter_study(author, with_employer_column(file_for(names), employer))

@@ -1,35 +1,12 @@
 // These tests break each rule in `State.rules` on purpose. The mutations never do, so nothing else
 // would notice if a rule were weakened or removed.
 
-import ../share/sample_rankings { lettered }
+import ./helpers/rows { add_contest, contest_by, hour, rankings_named, sample_lineup }
 
 table role_of(user_id: Str) -> Role {
   "admin"       => :admin
   "ann" or "al" => :analyst
   else          => :reviewer
-}
-
-fn sample_lineup() -> lineup.Lineup { lineup.read(lettered("ABCDEFGHIJ"), lettered("KBCDEFGHIA")) }
-
-fn rankings_named(old_name: MethodName) -> Private<Rankings> {
-  Private(analysts, Rankings { old_name, new_name: "", placings: sample_lineup().placings })
-}
-
-pub fn add_contest(edit db: State, id: Str, author_id: Str) {
-  db.contests.put(id, contest_by(author_id))
-  db.rankings.put(id, rankings_named(""))
-  for ad in sample_lineup().ads { db.ad_dates.put(ad.identity(), Moment.epoch()) }
-}
-
-fn contest_by(author_id: Str) -> Contest {
-  Contest {
-    search: "nurse",
-    note: "",
-    ads: sample_lineup().ads,
-    author_id,
-    entered_at: Moment.epoch(),
-    known_since: Moment.epoch(),
-  }
 }
 
 fn judge(edit db: State, number: Int, reviewer_id: Str, verdict: Verdict = :unsuitable) {
@@ -221,8 +198,6 @@ test "only its author or an admin pauses or deletes a contest" {
 test "a contest that has a verdict is never deleted" {
   expect not is_allowed(each("ann", "admin"), db => remove_contest(edit db, "1"))
 }
-
-fn hour(number: Int) -> Moment { Moment.epoch() + 1h * number }
 
 // "nurse" has a contest from hour 0, "cook" had one from hour 1, and it's now hour 2.
 test "a contest is dated from when its search was first entered" {

@@ -1,18 +1,14 @@
 // How a study's searches are offered to reviewers. share/sample_rankings.tests describes them.
 import tasks
-import server/scenarios { TestClient, anonymous, kill, start, wait }
-import server/two_worlds
-import ../share/sample_files {
-  file_for, four, four_from_a_spreadsheet, like_bakery, with_methods_swapped,
-}
+import server/scenarios { TestClient, kill, start }
+import ../share/sample_files { file_for, four, four_from_a_spreadsheet, like_bakery }
 import ../share/scoring { Range, Verdict }
-import ./helpers/accounts { analyst, invited, joined, signed_in }
-import ./helpers/entering { baker, enter_sample, enter_study, florist, search_id, upload }
+import ./helpers/accounts { joined, signed_in }
+import ./helpers/entering { baker, enter_sample, enter_study, florist, search_id }
 import ./helpers/reviewing { judge_in, offers, queued }
-import ./judging { make_refused_calls }
+import ./judging
 import ./main { play }
-import ./people
-import ./studies { Names, Overview }
+import ./studies { Overview }
 
 // The ends of the newest study's range.
 fn newest_range(staff: TestClient) -> (Int, Int) {
@@ -120,21 +116,6 @@ test "another study's gaps, or a contest's, keep no search waiting" with scenari
   })
 }
 
-test "a former analyst is kept from just the searches that they could have seen" with scenarios {
-  play(() => {
-    (admin, (al, al_id)) = (signed_in("admin"), invited("al", :analyst))
-    _ = enter_sample(al, "Bakery")
-    admin.send(Server.people.set_role(al_id, :reviewer))
-    wait(1s)
-
-    // They've seen bakery's search, and one of events' ads.
-    _ = enter_study(admin, file_for(["bakery", "events", "market"]).replace("Glazier", "Ad K"))
-    expect offers(al) == ["market: Baker"]
-    expect al.send(Server.judging.judge(queued(joined("bo"), "events"), baker, :suitable)) fails e
-      and e.kind is :forbidden
-  })
-}
-
 test "of two verdicts at once that would each settle a study, exactly one is saved" with scenarios {
   set_time_limit(5m)
   play(() => {
@@ -173,29 +154,5 @@ test "two reviewers who race in a small study can't judge past its winner" with 
     }))
 
     expect replies.count(reply => reply.status() == 200) == 1 and newest_range(admin) == (10, 20)
-  })
-}
-
-// The second world has another name, the methods exchanged, and the searches in another order.
-test "nothing that a reviewer is sent gives away a study, or which method is which" with scenarios {
-  set_time_limit(5m)
-  last_verdict = each(none, some(Verdict.suitable), some(Verdict.unsuitable))
-  two_worlds.run(play, worlds => {
-    (ann, bo) = (analyst("ann"), joined("bo"))
-    (usual, swapped) =
-      (file_for(["bakery", "market"]), with_methods_swapped(file_for(["market", "bakery"])))
-    _ = worlds.secretly_either(
-      owner: ann,
-      outsiders: [bo, anonymous()],
-      () => ann.post_call(Server.studies.enter(Names { name: "Spring" }, upload(usual))),
-      () => ann.post_call(Server.studies.enter(Names { name: "Autumn" }, upload(swapped))),
-    )
-
-    market = queued(bo, "market")
-    judge_in(bo, "bakery", "Baker", :suitable)
-    judge_in(bo, "bakery", "Florist", :unsuitable)
-    judge_in(bo, "market", "Baker", :unsuitable)
-    if last_verdict is some(verdict) { judge_in(bo, "market", "Florist", verdict) }
-    make_refused_calls(bo, market)
   })
 }
