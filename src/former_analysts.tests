@@ -153,6 +153,17 @@ test "a search isn't new to a former analyst for being spaced differently" with 
   })
 }
 
+test "two words are the same search with any gap between them, but not with none" with scenarios {
+  play(() => {
+    (admin, (ann, ann_id)) = (signed_in("admin"), invited("ann", :analyst))
+    _ = enter_at(ann, "book keeper", "Acme")
+    admin.send(Server.people.set_role(ann_id, :reviewer))
+    wait(1s)
+    _ = (enter_at(admin, "Book  Keeper", "Brill"), enter_at(admin, "bookkeeper", "Crane"))
+    expect ann.send(Server.judging.queue()).map(it => it.search) == ["bookkeeper"]
+  })
+}
+
 const gaps: List<Text> = [" ", "  ", "\t", "\u{a0}", " \u{2009}", "\u{3000}"]
 
 // The same words, with any capitals, spacing and invisible characters.

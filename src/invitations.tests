@@ -1,12 +1,50 @@
-// What becomes of an invitation when the admin who sent it is disabled or demoted.
+// How an invitation ends: it's withdrawn, it expires, or its sender is disabled or demoted.
 import tasks
-import server/scenarios { TestClient, anonymous, kill, start }
+import test_tabs { css }
+import server/scenarios { TestClient, anonymous, checkpoint, kill, start, wait }
 import ./account
-import ./helpers/accounts { ask_for_link, invite, invited, joins_by, names_in_people, signed_in }
+import ./helpers/accounts {
+  ask_for_link, id_of, invite, invited, joins_by, mailed_code, names_in_people, signed_in,
+}
 import ./main { play }
 import ./people
 import ./reset
 import ./roles { Role }
+
+test "an admin withdraws an invitation, but not once it's been accepted" with scenarios, test_tabs {
+  play(() => {
+    admin = signed_in("admin")
+    (code, tab) = (invite(admin, "fay"), admin.open_tab("/people"))
+    tab.click("Change fay@example.com")
+    tab.click("Withdraw invitation")
+    expect tab.texts(css("tbody b")) == ["Admin"]
+    expect not joins_by(code) and ask_for_link("fay") is none
+
+    expect joins_by(invite(admin, "gus"))
+    expect admin.send(Server.people.withdraw(id_of(admin, "gus"))) fails e
+      and e.message == "That account may be in use, so it can't be withdrawn."
+  })
+}
+
+test "a new link expires a week after the invitation, as the old one would have" with scenarios {
+  play(() => {
+    admin = signed_in("admin")
+    _ = (invite(admin, "gus"), invite(admin, "hal"))
+    wait(168h - 30m)
+    since = checkpoint()
+    for name in ["gus", "hal"] {
+      anonymous().send(Server.reset.send_link("{name}@example.com"))
+    }
+
+    (gus_code, hal_code) = (mailed_code("gus", since), mailed_code("hal", since))
+    expect joins_by(gus_code)
+    expect signed_in("gus").send(Server.account.my_name()) == "gus"
+
+    wait(40m)
+    expect anonymous().send(Server.reset.set_password(hal_code, "a-password")) fails e
+      and e.message == "This link has been used or has expired."
+  })
+}
 
 test "disabling an admin withdraws just the open invitations that they sent last" with scenarios {
   play(() => {

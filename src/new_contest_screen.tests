@@ -1,11 +1,12 @@
 import test_tabs { BrowserTab, css }
-import server/scenarios { wait }
+import server/scenarios { becomes_true, wait }
 import ../share/sample_rankings { lettered }
 import ./contests
-import ./helpers/accounts { signed_in }
+import ./helpers/accounts { invited, signed_in }
 import ./helpers/entering { sample }
-import ./helpers/screens { contest_form }
+import ./helpers/screens { contest_form, sign_in_by_form }
 import ./main { play }
+import ./people
 
 fn filled_in_form() -> BrowserTab {
   contest_form(sample().old_ads, sample().new_ads, search: "night nurse")
@@ -58,6 +59,24 @@ test "what's typed outlasts a reload" with scenarios, test_tabs {
     tab = filled_in_form()
     tab.reload()
     expect tab.value("New method's top ten") == sample().new_ads
+  })
+}
+
+test "what's typed outlasts the end of a session, until it's cleared" with scenarios, test_tabs {
+  play(() => {
+    (admin, (ann, ann_id)) = (signed_in("admin"), invited("ann", :analyst))
+    tab = ann.open_tab("/contests/new")
+    tab.type("Sample search", "night nurse")
+    admin.send(Server.people.set_disabled(ann_id, true))
+    expect becomes_true(1m, () => tab.is_visible("Your session has ended."))
+    expect not tab.is_visible("Sample search")
+
+    admin.send(Server.people.set_disabled(ann_id, false))
+    sign_in_by_form(tab, "ann", "a-password")
+    expect tab.value("Sample search") == "night nurse" and not tab.is_visible("Fill in an example")
+    tab.click("Clear")
+    tab.click("Clear it")
+    expect tab.value("Sample search") == "" and tab.is_visible("Fill in an example")
   })
 }
 

@@ -151,3 +151,17 @@ test "a summary with nothing visible in it isn't a different summary" with scena
     expect saved(id).ads[0].summary == "Days."
   })
 }
+
+test "parts after the summary are accepted if nothing in them is visible"
+    with scenarios, test_tabs {
+  play(() => {
+    fifth = each("", "\u{200d}")
+    id = enter_rankings(
+      the_ten.replace("Baker", "Baker | Acme | Leeds | Days. | {fifth} | "),
+      the_ten.replace("Baker", "Baker | Acme | Leeds"),
+    )
+
+    expect saved(id).ads.size == 10
+    expect signed_in("admin").open_tab("/contests/{id}").is_visible("It's a tie")
+  })
+}

@@ -1,8 +1,9 @@
 import test_tabs { css }
 import server/scenarios { becomes_true, wait }
+import ../share/sample_rankings { other_ten, the_ten }
 import ./contests
 import ./helpers/accounts { analyst, joined, signed_in }
-import ./helpers/entering { enter_sample, sample }
+import ./helpers/entering { enter_rankings, enter_sample, sample }
 import ./helpers/reviewing { judge_next }
 import ./judging
 import ./main { play }
@@ -115,5 +116,14 @@ test "the spreadsheet has each ad's places, verdict and points" with scenarios, 
     expect rows[1] == "nurse,Ad A,,,1,9,suitable,bo,10,2"
     expect rows[10] == "nurse,Ad J,,,10,,,,0,0"
     expect rows[11] == "nurse,Ad K,,,,1,unsuitable,bo,0,0"
+  })
+}
+
+test "a spreadsheet won't run a title that looks like a formula" with scenarios, test_tabs {
+  play(() => {
+    id = enter_rankings(the_ten.replace("Baker", "=1+1"), other_ten)
+    tab = signed_in("admin").open_tab("/contests/{id}")
+    tab.click("Download CSV")
+    expect tab.downloads()[0].text().replace("\"", "").lines()[1] == "jobs,'=1+1,,,1,,,,0,0"
   })
 }

@@ -1,9 +1,10 @@
 import test_tabs { css }
 import server/scenarios
-import ../share/sample_files { file_for, four, like_bakery }
+import ../share/sample_files { file_for, four, like_bakery, plain_file }
 import ./helpers/accounts { joined, signed_in }
 import ./helpers/entering { enter_study }
 import ./helpers/reviewing { judge_in }
+import ./helpers/screens { column }
 import ./main { play }
 import ./studies
 
@@ -33,6 +34,25 @@ test "the list has each study's result and range, and Contests has none of their
 
     tab.click("Contests")
     expect tab.is_visible("No contests yet")
+  })
+}
+
+test "the list shows a tie and a win for the old method, and is searched by result"
+    with scenarios, test_tabs {
+  play(() => {
+    (admin, bo) = (signed_in("admin"), joined("bo"))
+    _ = enter_study(admin, file_for(["bakery", "market"]), "Spring")
+    judge_in(bo, "bakery", "Baker", :suitable)
+    judge_in(bo, "bakery", "Florist", :unsuitable)
+    judge_in(bo, "market", "Baker", :suitable)
+    _ = enter_study(admin, plain_file(), "Summer")
+
+    tab = admin.open_tab("/studies")
+    expect column(tab, "row-link") == ["Summer", "Spring"]
+    expect column(tab, "result") == ["Tie", "Old wins"]
+    expect column(tab, "range") == ["Tie", "Old by 10 to 20"]
+    tab.type(css("input[type=search]"), "old wins")
+    expect column(tab, "row-link") == ["Spring"]
   })
 }
 

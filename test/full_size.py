@@ -3,46 +3,12 @@
 # random, and compares each step with a plain model that lists every lead that can still happen.
 # It does the same with studies, whose files are as large as they may be. Each result has to
 # reach a mail relay, once.
-import csv, email, email.policy, http.client, io, json, os, random, re
-import socketserver, subprocess, threading, time, uuid
+import csv, email, email.policy, io, json, random, re, socketserver, threading
+from built_server import PASSWORD, Client, eventually, run_with_server, signed_in
 
 CONTESTS, JUDGED = 300, 40
 LARGEST_STUDIES, SMALL_STUDIES, FILE_BYTES = 10, 20, 1_000_000
-PASSWORD = "a-long-test-password"
 LONGEST_NAME = "𠮷" * 120
-
-
-class Client:
-    def __init__(self):
-        self.cookie = ""
-
-    def call(self, export, **arguments):
-        return self.post(export, "application/json", json.dumps(arguments, ensure_ascii=False).encode())
-
-    def upload(self, export, file, status=200, **arguments):
-        boundary = uuid.uuid4().hex
-        body = (
-            f'--{boundary}\r\nContent-Disposition: form-data; name="arguments"\r\n\r\n'
-            f'{json.dumps(dict(arguments, file=1))}\r\n'
-            f'--{boundary}\r\nContent-Disposition: form-data; name="file"; filename="study.csv"\r\n\r\n'
-        ).encode() + file + f"\r\n--{boundary}--\r\n".encode()
-        return self.post(export, f"multipart/form-data; boundary={boundary}", body, status)
-
-    def post(self, export, content_type, body, status=200):
-        connection = http.client.HTTPConnection("127.0.0.1", int(os.environ["PORT"]), timeout=30)
-        headers = {
-            "Content-Type": content_type,
-            "Origin": os.environ["URL"].rstrip("/"),
-            "Idempotency-Key": str(uuid.uuid4()),
-            "Cookie": self.cookie,
-        }
-        connection.request("POST", f"/_calls/{export}", body, headers)
-        reply = connection.getresponse()
-        text = reply.read()
-        assert reply.status == status, (export, reply.status, text)
-        if cookies := reply.headers.get_all("Set-Cookie"):
-            self.cookie = "; ".join(cookie.split(";")[0] for cookie in cookies)
-        return json.loads(text or "null")
 
 
 # Takes mail as a relay does. While `is_ready` is clear, it keeps each sender waiting.
@@ -63,23 +29,6 @@ class Relay(socketserver.StreamRequestHandler):
                     text += line.removeprefix(b".")
                 Relay.mails.append(email.message_from_bytes(text, policy=email.policy.default))
             self.wfile.write(b"221 bye\r\n" if command.startswith(b"QUIT") else b"250 ok\r\n")
-
-
-def eventually(attempt):
-    for _ in range(300):
-        try:
-            if result := attempt():
-                return result
-        except ConnectionRefusedError:
-            pass
-        time.sleep(0.1)
-    raise TimeoutError(open("log").read())
-
-
-def signed_in(email):
-    client = Client()
-    client.call("account/sign_in", email=email, password=PASSWORD)
-    return client
 
 
 def next_mail():
@@ -263,9 +212,8 @@ def check_demotion_during_mail(admin, reviewer):
     assert Relay.is_cut_off.wait(30) and not Relay.mails
 
 
-def main():
+def main(admin):
     random.seed(1)
-    admin = eventually(lambda: signed_in("admin@example.com"))
     reviewer = invite(admin, "bo", "reviewer")
     check_studies(admin, reviewer)
     contests = [enter(admin) for _ in range(CONTESTS)]
@@ -282,13 +230,5 @@ relay.daemon_threads = True
 Relay.is_ready.set()
 threading.Thread(target=relay.serve_forever, daemon=True).start()
 
-settings = dict(os.environ, ADMIN_EMAIL="admin@example.com", ADMIN_PASSWORD=PASSWORD,
-                SMTP=f"127.0.0.1:{relay.server_address[1]}", MAIL_FROM="app@example.com",
+run_with_server(main, SMTP=f"127.0.0.1:{relay.server_address[1]}", MAIL_FROM="app@example.com",
                 SITE_URL="https://app.example")
-with open("log", "w") as log:
-    server = subprocess.Popen([os.environ["PROGRAM"]], env=settings, stdout=log, stderr=log)
-    try:
-        main()
-    finally:
-        server.terminate()
-        server.wait()
