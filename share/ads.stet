@@ -1,5 +1,6 @@
 // Job ads, and how a ranking of them is read from what an analyst types or pastes.
 import unicode
+import ./cleaning { emptied_if_blank, looks_blank, single_spaced, without_stray_marks }
 
 pub data Ad { title: Text, employer: Text = "", location: Text = "", summary: Text = "" }
 
@@ -41,19 +42,10 @@ pub fn Ad.byline(self) -> Text {
 
 pub fn Ad.gives(self, part: Part) -> Bool {
   match part {
-    :employer => shows_anything(@employer)
-    :location => shows_anything(@location)
-    :summary => shows_anything(@summary)
+    :employer => not looks_blank(@employer)
+    :location => not looks_blank(@location)
+    :summary => not looks_blank(@summary)
   }
-}
-
-pub fn shows_anything(text: Str) -> Bool {
-  not unicode.trim_where(text, it => it.is_space() or unicode.is_default_ignorable(it)).is_empty()
-}
-
-// A part with nothing to see in it is left out, or it would make two ads of one.
-pub fn if_visible(part: Str) -> Text {
-  if shows_anything(part) { part } else { "" }
 }
 
 pub spec fn are_different(ads: [Ad]) -> Bool {
@@ -67,7 +59,7 @@ pub fn read_list(text: Str) -> List<Ad> {
   claim if succeeds { are_different(result) }
 
   // No line is dropped or moved.
-  spec typed = lines_as_seen(text).filter(line => not unicode.trim(line).is_empty())
+  spec typed = lines_of(text).filter(line => not unicode.trim(line).is_empty())
   spec are_all_numbered = typed.all(line => possible_number(line) is not none)
   claim if succeeds {
     result.size == typed.size and every at in 0..typed.size {
@@ -79,7 +71,7 @@ pub fn read_list(text: Str) -> List<Ad> {
     }
   }
 
-  lines = lines_as_seen(text).filter(line => not unicode.trim(line).is_empty())
+  lines = lines_of(text).filter(line => not unicode.trim(line).is_empty())
 
   // One line can't say whether "1 Baker" is numbered, since "18 tonne driver" is a title.
   is_numbered = lines.all(line => possible_number(line) is not none)
@@ -108,22 +100,15 @@ pub fn read_list(text: Str) -> List<Ad> {
   ads
 }
 
-// Drops the soft hyphens, zero-width spaces and direction marks that come with pasted text. They
-// would hide a line's number, or make two ads of one. The joiners that shape letters stay.
-fn as_seen(text: Str) -> Text { unicode.split_where(text, is_invisible).join("") }
-
-// A row's later cells are emptied now if they show nothing, so that they can't affect how it's
-// split.
-fn lines_as_seen(text: Str) -> List<Text> {
-  as_seen(text).lines().map(line => {
-    (first, some(rest)) = line.cut('\t') else return line
-    "{first}\t{rest.split('\t').list().map(if_visible).join("\t")}"
-  })
+fn lines_of(text: Str) -> List<Text> {
+  without_stray_marks(text).lines().map(with_blank_cells_emptied)
 }
 
-fn is_invisible(char: Char) -> Bool {
-  char is '\u{ad}' | '\u{61c}' | '\u{200b}' | '\u{200e}' | '\u{200f}' | '\u{202a}'..='\u{202e}'
-    | '\u{2060}'..='\u{2069}' | '\u{feff}'
+// This can't wait until the line is split, since what follows a tab decides how it's split, how its
+// number is read, and whether it's blank.
+fn with_blank_cells_emptied(line: Str) -> Text {
+  (first, some(rest)) = line.cut('\t') else return line
+  "{first}\t{rest.split('\t').list().map(emptied_if_blank).join("\t")}"
 }
 
 // Returns text that `read_list` reads as these ads.
@@ -179,15 +164,11 @@ fn is_spreadsheet(lines: [Str]) -> Bool {
 fn cells_of(line: Str, is_in_spreadsheet: Bool) -> List<Text> {
   (by_tabs, by_bars) = (line.split('\t').list(), line.split('|').list())
   is_row = is_in_spreadsheet or by_tabs.size >= min(by_bars.size, part_count)
-  cells = if is_row { by_tabs } else { by_bars }
-  cells.map(tidy)
+
+  // A row's blank cells are empty already, apart from a blank title, which is refused.
+  if is_row { return by_tabs.map(single_spaced) }
+  by_bars.map(part => emptied_if_blank(single_spaced(part)))
 }
-
-fn tidy(part: Str) -> Text { if_visible(unicode.words(part).join(" ")) }
-
-// A cell of a study's file, cleaned as a typed line's parts are. Its bars and numbers are just
-// text.
-pub fn clean_cell(cell: Str) -> Text { tidy(as_seen(cell)) }
 
 // Takes off the number at the start of a line, which would show reviewers a placing.
 fn without_number(line: Str, place: Int, is_in_numbered_ranking: Bool) -> Str {
@@ -271,7 +252,7 @@ fn cut_spacing(text: Str) -> (Str, Str) {
 }
 
 pub fn check_lengths(ad: Ad, place: Int) {
-  if not shows_anything(ad.title) { fail BadLine { message: "Ad {place} has no title." } }
+  if looks_blank(ad.title) { fail BadLine { message: "Ad {place} has no title." } }
 
   if [ad.title, ad.employer, ad.location].any(part => part.char_count() > max_heading_length) {
     fail BadLine {

@@ -1,6 +1,7 @@
 // Makes a study's searches from its file. The form runs this before sending, and the server again.
 import unicode
 import ./ads { Ad, Identity }
+import ./cleaning { looks_blank }
 import ./lineup { BadRanking, Lineup }
 import ./scoring { fewest_searches, list_size, Method, most_searches }
 import ./searches { Search, SeekerNote }
@@ -73,7 +74,7 @@ fn search_from(rows: [Row]) -> ListedSearch {
     fail about_ranking(search, bad.method, bad.message)
   }
 
-  first_note = rows.first_where(row => ads.shows_anything(row.note))?.note else ""
+  first_note = rows.first_where(row => not looks_blank(row.note))?.note else ""
   note = SeekerNote.of(first_note)
     else fail Problem { subject: "“{search}”", reason: "Keep the note to 500 characters." }
   for method in [Method.old_method, :new_method] {

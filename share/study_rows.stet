@@ -2,6 +2,7 @@
 import csv
 import unicode
 import ./ads { Ad }
+import ./cleaning { clean, looks_blank }
 import ./scoring { Method, Place }
 import ./searches { Search }
 
@@ -57,7 +58,7 @@ pub fn ignored_columns(text: Str) -> List<Text> {
   repaired = csv.repair(text, ',')
   var reader = csv.reader(repaired, ',')
   read_heading(edit reader).headings.filter(heading => {
-    not is_blank(heading) and Column.from_name(unicode.name_key(heading)) is none
+    not looks_blank(heading) and Column.from_name(unicode.name_key(heading)) is none
   })
 }
 
@@ -73,8 +74,8 @@ fn next_row(edit reader: csv.Reader, problems_so_far: [Problem]) -> Bool {
 
 fn read_heading(edit reader: csv.Reader) -> Layout {
   while next_row(edit reader, []) {
-    headings = reader.row.map(ads.clean_cell)
-    if not headings.all(is_blank) { return layout_of(headings, reader.row_number) }
+    headings = reader.row.map(clean)
+    if not headings.all(looks_blank) { return layout_of(headings, reader.row_number) }
   }
 
   fail refusal("There's nothing in it.")
@@ -98,16 +99,17 @@ fn layout_of(headings: [Text], row_number: Int) -> Layout {
   fail BadStudy { problems: reasons.map(reason => Problem { subject: "Row {row_number}", reason }) }
 }
 
-// A column that's left out, or that a short row doesn't reach, is blank.
+// A column that's left out, or that a short row doesn't reach, is blank. Unlike in a typed line,
+// bars and numbers are just text.
 fn Layout.cell(self, cells: [Text], column: Column) -> Text {
   at = @positions.get(column) else return ""
-  ads.clean_cell(cells.get(at) else "")
+  clean(cells.get(at) else "")
 }
 
 // A row that's too long may have pushed its text out of the columns, so all of it has to be blank.
 fn Layout.skips(self, cells: [Text]) -> Bool {
-  if cells.size > @headings.size { return cells.all(is_blank) }
-  Column.all.all(column => is_blank(@cell(cells, column)))
+  if cells.size > @headings.size { return cells.all(looks_blank) }
+  Column.all.all(column => looks_blank(@cell(cells, column)))
 }
 
 fn Layout.read_row(self, cells: [Text]) -> Row {
@@ -119,7 +121,7 @@ fn Layout.read_row(self, cells: [Text]) -> Row {
   }
 
   search = Search.of(@cell(cells, :search)) else fail bad_search
-  if is_blank(search) { fail bad_search }
+  if looks_blank(search) { fail bad_search }
 
   method: Method = match unicode.name_key(@cell(cells, :method)) {
     "old" => :old_method
@@ -143,5 +145,3 @@ fn Layout.read_row(self, cells: [Text]) -> Row {
 const bad_search = ads.BadLine { message: "Give a search of up to 120 characters." }
 
 fn place_in(cell: Str) -> Place? { Place.of(try cell.parse_digits(10)) }
-
-fn is_blank(cell: Str) -> Bool { not ads.shows_anything(cell) }

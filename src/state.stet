@@ -7,7 +7,8 @@ import server/members
 import server/private_rows { Private }
 import server/saved_state
 import server/store
-import ../share/ads { Ad, Identity, if_visible }
+import ../share/ads { Ad, Identity }
+import ../share/cleaning { emptied_if_blank }
 import ../share/lineup { Placing, Placings }
 import ../share/scoring { Entry, fewest_searches, most_searches, Verdict }
 import ../share/searches { Search, search_key, SeekerNote }
@@ -284,7 +285,7 @@ pub fn State.date_saved_ads(edit self) {
   }
 
   for ((title, employer, location), since) in @ad_dates.all().to_list() {
-    @date_ad((title, if_visible(employer), if_visible(location)), since)
+    @date_ad((title, emptied_if_blank(employer), emptied_if_blank(location)), since)
   }
 }
 
