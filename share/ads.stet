@@ -1,6 +1,7 @@
 // Job ads, and how a ranking of them is read from what an analyst types or pastes.
 import unicode
 import ./cleaning { emptied_if_blank, looks_blank, single_spaced, without_stray_marks }
+import ./place_numbers { NumberedLine, possible_number, sure_number }
 
 pub data Ad { title: Text, employer: Text = "", location: Text = "", summary: Text = "" }
 
@@ -184,71 +185,6 @@ fn without_number(line: Str, place: Int, is_in_numbered_ranking: Bool) -> Str {
   }
 
   rest
-}
-
-// Whether a title begins with this place, in any of a typed ranking's forms of number.
-pub fn begins_with_place(title: Str, place: Int) -> Bool {
-  possible_number(title) is some(found) and found.number.to_int() == place
-}
-
-// A line's number as it was typed, and what follows the number's marks.
-type NumberedLine { number: Str, rest: Str }
-
-const digits = ascii_set("0123456789")
-const sure_marks: List<Text> = [".\t", ")\t", ". |", ".", ")", ":", " - ", "\t", "|", " |"]
-
-// N stands for the number, and a space for any gap. The first form that fits is used.
-const possible_forms: List<Text> = [
-  "N - ", "N – ", "N- ", "N,", "N ", "#N. ", "#N ", "(N) ", "[N] ",
-]
-
-// A number such as "3.", which marks a place whatever the other lines are like.
-fn sure_number(line: Str) -> NumberedLine? {
-  (number, rest) = try cut_digits(line)
-
-  // In "7.5 tonne driver" and "1:1 tutor", the number is part of the title.
-  if rest.bytes is ['.' | ':', '0'..='9', ..] { return none }
-
-  mark = try sure_marks.first_where(it => rest.starts_with(it))
-  NumberedLine { number, rest: try rest.strip_prefix(mark) }
-}
-
-// A number that marks a place if every other line has one too.
-fn possible_number(line: Str) -> NumberedLine? {
-  // The end isn't trimmed, since the tabs there show that the line is a spreadsheet's row.
-  (_, text) = cut_spacing(line)
-  if sure_number(text) is some(found) { return found }
-  possible_forms.filter_map(form => number_in_form(text, form)).first()
-}
-
-fn number_in_form(line: Str, form: Str) -> NumberedLine? {
-  var number: Str = "", rest = line
-  for symbol in form.chars {
-    match symbol {
-      'N' => (number, rest) = try cut_digits(rest)
-      ' ' => rest = try after_gap(rest)
-      else => rest = try rest.strip_prefix("{symbol}")
-    }
-  }
-
-  NumberedLine { number, rest }
-}
-
-fn cut_digits(text: Str) -> (Str, Str)? {
-  digit_count = text.bytes.skip(0, digits)
-  if digit_count is not 1..=2 { return none }
-  (text[..digit_count], text[digit_count..])
-}
-
-// A gap is any spacing. If the number has a cell to itself, that cell's tab or bar ends the gap.
-fn after_gap(text: Str) -> Str? {
-  (gap, rest) = cut_spacing(text)
-  if gap.is_empty() { return none }
-  if gap.has('\t') { text.cut('\t').1 } else { rest.trim_prefix("|") }
-}
-
-fn cut_spacing(text: Str) -> (Str, Str) {
-  unicode.split_prefix_where(text, char => char.is_space())
 }
 
 pub fn check_lengths(ad: Ad, place: Int) {

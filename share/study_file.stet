@@ -3,6 +3,7 @@ import unicode
 import ./ads { Ad, Identity }
 import ./cleaning { looks_blank }
 import ./lineup { BadRanking, Lineup }
+import ./place_numbers { begins_with_place }
 import ./scoring { fewest_searches, list_size, Method, most_searches }
 import ./searches { Search, SeekerNote }
 import ./study_rows { BadStudy, Problem, Row }
@@ -65,7 +66,7 @@ fn search_from(rows: [Row]) -> ListedSearch {
   // Each method has a title that doesn't begin with its place.
   claim fails or every method: Method {
     any row in rows {
-      row.method == method and not ads.begins_with_place(row.ad.title, row.place)
+      row.method == method and not begins_with_place(row.ad.title, row.place)
     }
   }
 
@@ -78,7 +79,7 @@ fn search_from(rows: [Row]) -> ListedSearch {
   note = SeekerNote.of(first_note)
     else fail Problem { subject: "“{search}”", reason: "Keep the note to 500 characters." }
   for method in [Method.old_method, :new_method] {
-    if rows.all(row => row.method != method or ads.begins_with_place(row.ad.title, row.place)) {
+    if rows.all(row => row.method != method or begins_with_place(row.ad.title, row.place)) {
       fail about_ranking(search, method, numbered_reason)
     }
   }
