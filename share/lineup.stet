@@ -1,5 +1,6 @@
 // Joins two rankings into one set of ads, so that an ad in both gets just one verdict.
 import ./ads { Ad, Part }
+import ./ranking_reader { read_list }
 import ./scoring { Entry, list_size, Method, Place }
 
 // A ranking that gives a part on this many lines needs the other to give it too.
@@ -98,10 +99,10 @@ pub spec fn are_all_shared(placings: [Placing]) -> Bool {
 
 pub fn read(old_text: Str, new_text: Str) -> Lineup {
   claim if succeeds {
-    lines_up(result.ads, result.placings, ads.read_list(old_text), ads.read_list(new_text))
+    lines_up(result.ads, result.placings, read_list(old_text), read_list(new_text))
   }
 
-  claim if succeeds and has_one_sided_part(ads.read_list(old_text), ads.read_list(new_text)) {
+  claim if succeeds and has_one_sided_part(read_list(old_text), read_list(new_text)) {
     are_all_shared(result.placings)
   }
 
@@ -172,12 +173,10 @@ fn union(old_ads: [Ad], new_ads: [Ad]) -> List<Ad> {
 
 fn read_top_ten(text: Str, method: Method) -> List<Ad> {
   claim if succeeds {
-    result == ads.read_list(text) and result.size == 10 and ads.are_different(result)
+    result == read_list(text) and result.size == 10 and ads.are_different(result)
   }
 
-  listed = ads.read_list(text) catch problem {
-    fail BadRanking { method, message: problem.message }
-  }
+  listed = read_list(text) catch problem { fail BadRanking { method, message: problem.message } }
 
   if listed.size != list_size {
     fail BadRanking { method, message: "Enter ten ads, one on each line. This has {listed.size}." }

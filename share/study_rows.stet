@@ -138,7 +138,7 @@ fn Layout.read_row(self, cells: [Text]) -> Row {
     summary: @cell(cells, :summary),
   }
 
-  ads.check_lengths(ad, place)
+  ads.check_valid(ad, place)
   Row { search, note: @cell(cells, :note), method, place, ad }
 }
 

@@ -2,8 +2,8 @@
 import calls
 import server/backend { Staff, Tx }
 import server/private_rows { Private }
-import ../share/ads { read_list }
 import ../share/lineup { Lineup }
+import ../share/ranking_reader { read_list }
 import ../share/scoring { Range }
 import ../share/searches { Search, SeekerNote }
 import ./access

@@ -2,6 +2,7 @@
 // page's code and may be asked to judge these ads.
 import server/backend { Staff }
 import ../share/ads { Identity }
+import ../share/ranking_reader { read_list }
 import ./contests { Proposal }
 
 export query proposal(_analyst: Staff) -> Proposal {
@@ -20,7 +21,7 @@ pub fn has_ad(identity: Identity) -> Bool { identities.has(identity) }
 const identities: List<Identity> = identities_in(old_ads) + identities_in(new_ads)
 
 fn identities_in(ranking: Str) -> List<Identity> {
-  (ads.read_list(ranking) catch _ { panic("the example can be read") }).map(ad => ad.identity())
+  (read_list(ranking) catch _ { panic("the example can be read") }).map(ad => ad.identity())
 }
 
 const old_ads = """

@@ -4,8 +4,9 @@ import editing { Draft }
 import icons { Icon }
 import router
 import widgets/dialog
-import ../../share/ads
 import ../../share/lineup { BadRanking, Lineup }
+import ../../share/ranking_reader { read_list }
+import ../../share/ranking_writer { write_list }
 import ../../share/scoring { list_size, Method }
 import ../../src/contests { MethodName, Proposal, RankingText }
 import ../../src/example
@@ -30,7 +31,7 @@ fn proposal_from(report: Report) -> Proposal {
 }
 
 fn ranking_text(report: Report, method: Method) -> Text {
-  ads.write_list(scoring.in_ranked_order(report.entries, method).map(number => report.ads[number]))
+  write_list(scoring.in_ranked_order(report.entries, method).map(number => report.ads[number]))
 }
 
 view ContestForm(copied: Proposal?) {
@@ -191,7 +192,7 @@ fn refusal_of(old_ads: Str, new_ads: Str) -> BadRanking? {
 
 // A tone and a few words for how far along a typed ranking is.
 fn progress_of(text: Str, method: Method, refusal: BadRanking?) -> (Literal, Text) {
-  count = (ads.read_list(text) catch problem { return ("danger", problem.message) }).size
+  count = (read_list(text) catch problem { return ("danger", problem.message) }).size
   if count > list_size {
     return ("danger", "{count} ads, which is {count - list_size} too many")
   }

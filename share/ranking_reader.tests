@@ -1,4 +1,5 @@
 import random
+import ./ranking_writer { write_list }
 import ./sample_text { invisible_chars, with_unseen_parts }
 
 const nurse = Ad {
