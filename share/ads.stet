@@ -69,3 +69,21 @@ pub fn check_valid(ad: Ad, place: Int) {
     }
   }
 }
+
+// A ranking that's being put together from its first place down, which refuses a repeated ad.
+pub type Ranking { pub readonly ads: List<Ad>, places: Map<Identity, Int> }
+  claim are_different(@ads) and every ad in @ads { @places.has(ad.identity()) }
+
+pub fn Ranking.new() -> Ranking { Ranking { ads: [], places: Map() } }
+
+pub fn Ranking.add(edit self, take ad: Ad) {
+  claim if succeeds { @ads == old @ads + [ad] }
+
+  (identity, place) = (ad.identity(), @ads.size + 1)
+  if @places.get(identity) is some(earlier) {
+    fail BadLine { message: "Ads {earlier} and {place} are the same ad." }
+  }
+
+  @places[identity] = place
+  @ads.push(ad)
+}

@@ -1,6 +1,6 @@
 // Reads a ranking from what an analyst types or pastes.
 import unicode
-import ./ads { Ad, are_different, BadLine, Identity }
+import ./ads { Ad, are_different, BadLine, Ranking }
 import ./cleaning { emptied_if_blank, single_spaced, without_stray_marks }
 import ./place_numbers { NumberedLine, possible_number, sure_number }
 
@@ -29,27 +29,18 @@ pub fn read_list(text: Str) -> List<Ad> {
   is_numbered = lines.all(line => possible_number(line) is not none)
   are_rows = is_spreadsheet(lines)
 
-  var listed = List<Ad>(), places = Map<Identity, Int>()
+  var ranking = Ranking()
   for done, line in lines {
-    invariant listed.size == done
+    invariant ranking.ads.size == done
     invariant every at in 0..done {
-      listed[at] == read_line(without_number(lines[at], at + 1, is_numbered), at + 1, are_rows)
+      ranking.ads[at] == read_line(without_number(lines[at], at + 1, is_numbered), at + 1, are_rows)
     }
 
-    invariant are_different(listed)
-    invariant every seen in listed { places.has(seen.identity()) }
-
-    place = listed.size + 1
-    ad = read_line(without_number(line, place, is_numbered), place, are_rows)
-    if places.get(ad.identity()) is some(earlier) {
-      fail BadLine { message: "Ads {earlier} and {place} are the same ad." }
-    }
-
-    places[ad.identity()] = place
-    listed.push(ad)
+    place = done + 1
+    ranking.add(read_line(without_number(line, place, is_numbered), place, are_rows))
   }
 
-  listed
+  ranking.ads
 }
 
 fn lines_of(text: Str) -> List<Text> {

@@ -1,6 +1,6 @@
 // Makes a study's searches from its file. The form runs this before sending, and the server again.
 import unicode
-import ./ads { Ad, Identity }
+import ./ads { Ad, Ranking }
 import ./cleaning { looks_blank }
 import ./lineup { BadRanking, Lineup }
 import ./place_numbers { begins_with_place }
@@ -108,18 +108,18 @@ fn ranking(rows: [Row], method: Method) -> List<Ad> {
     any row in rows { row.method == method and row.place == at + 1 }
   }
 
-  var ranked = List<Ad>(), places = Map<Identity, Int>()
+  var ranked = Ranking()
   for place in 1..=list_size {
-    ad = ad_in_place(rows, method, place)
-    if places.get(ad.identity()) is some(earlier) {
-      fail BadRanking { method, message: "Ads {earlier} and {place} are the same ad." }
+    invariant ranked.ads.size == place - 1 and ads.are_different(ranked.ads)
+    invariant every row in rows {
+      if row.method == method and row.place < place { ranked.ads[row.place - 1] == row.ad }
     }
 
-    places[ad.identity()] = place
-    ranked.push(ad)
+    ad = ad_in_place(rows, method, place)
+    ranked.add(ad) catch repeat { fail BadRanking { method, message: repeat.message } }
   }
 
-  ranked
+  ranked.ads
 }
 
 fn ad_in_place(rows: [Row], method: Method, place: Int) -> Ad {
