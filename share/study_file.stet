@@ -12,17 +12,20 @@ pub const max_bytes = 1_000_000
 
 pub data ListedSearch { search: Search, note: SeekerNote, lineup: Lineup }
 
-// Returns the searches in alphabetical order. Reviewers see that order, and the file's own might
-// have come from the rankings, as when it's sorted by a score.
-pub fn read(file: [u8]) -> List<ListedSearch> {
-  claim if succeeds { 2 <= result.size <= 100 }
+// The searches are in alphabetical order. Reviewers see that order, and the file's own might have
+// come from the rankings, as when it's sorted by a score.
+pub data Contents { searches: List<ListedSearch>, ignored_columns: List<Text> }
+
+pub fn read(file: [u8]) -> Contents {
+  claim if succeeds { 2 <= result.searches.size <= 100 }
 
   if file.size > max_bytes {
     fail study_rows.refusal("Keep it to {max_bytes.with_commas()} bytes.")
   }
 
   text = file.utf8() else fail study_rows.refusal("It isn't UTF-8 text. Save it as “CSV UTF-8”.")
-  groups = by_search(study_rows.read(text))
+  sheet = study_rows.read(text)
+  groups = by_search(sheet.rows)
 
   var listed = List<ListedSearch>(), problems = List<Problem>()
   if not (fewest_searches <= groups.size <= most_searches) {
@@ -42,7 +45,7 @@ pub fn read(file: [u8]) -> List<ListedSearch> {
   }
 
   if not problems.is_empty() { fail BadStudy { problems } }
-  listed
+  Contents { searches: listed, ignored_columns: sheet.ignored_columns }
 }
 
 // Each search's rows, in the order that the file has them.

@@ -11,7 +11,7 @@ fn problems_in(file: [u8]) -> List<Text> {
 }
 
 test "each search is the contest that its two rankings would make if they were typed" {
-  listed = read(four())
+  listed = read(four()).searches
   expect listed.map(it => it.search) == ["bakery", "care", "depot", "farm"]
   for it in listed {
     expect it.lineup == lineup.read(the_ten, new_ranking(it.search))
@@ -25,7 +25,7 @@ test "the order of the rows makes no difference" (seed: u32) {
 }
 
 test "a spreadsheet's file makes the same searches" {
-  expect read(four_from_a_spreadsheet()) == read(four())
+  expect read(four_from_a_spreadsheet()).searches == read(four()).searches
 }
 
 test "a search takes its first spelling, and its first note that isn't blank" {
@@ -34,7 +34,8 @@ test "a search takes its first spelling, and its first note that isn't blank" {
     .replace("night nurse,old,1,Baker", "Night  NURSE ,old,1,Baker, ")
     .replace("night nurse,old,3,Chef", "night nurse,old,3,Chef,\"Has a\ncar\"")
     .replace("night nurse,new,3,Chef", "night nurse,new,3,Chef,Cycles")
-  expect read(file).map(it => (it.search, it.note)) == [("care", ""), ("Night NURSE", "Has a car")]
+  expect read(file).searches.map(it => (it.search, it.note))
+    == [("care", ""), ("Night NURSE", "Has a car")]
 }
 
 test "a refusal lists the bad rows, or else the bad searches" {

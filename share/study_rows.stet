@@ -29,11 +29,15 @@ pub fn about_file(reason: Str) -> Problem { Problem { subject: "The file", reaso
 
 pub fn refusal(reason: Str) -> BadStudy { BadStudy { problems: [about_file(reason)] } }
 
-// The heading row's cells, and where each column is among them.
-type Layout { headings: List<Text>, positions: Map<Column, Size> }
+// Every row that isn't blank, and the headings of the columns that weren't read, in the file's
+// order.
+pub data Sheet { rows: List<Row>, ignored_columns: List<Text> }
 
-// Returns every row that isn't blank, or fails with all the bad ones.
-pub fn read(text: Str) -> List<Row> {
+// What the heading row says: how many cells it has, and where each column is among them.
+type Layout { width: Size, positions: Map<Column, Size>, ignored_columns: List<Text> }
+
+// If any row is bad, this fails with all of those.
+pub fn read(text: Str) -> Sheet {
   repaired = csv.repair(text, ',')  // An old Mac ends its lines in CR.
   var reader = csv.reader(repaired, ',')
   layout = read_heading(edit reader)
@@ -50,16 +54,7 @@ pub fn read(text: Str) -> List<Row> {
   }
 
   if not problems.is_empty() { fail BadStudy { problems } }
-  rows
-}
-
-// The headings of the columns that `read` ignores, in the file's order.
-pub fn ignored_columns(text: Str) -> List<Text> {
-  repaired = csv.repair(text, ',')
-  var reader = csv.reader(repaired, ',')
-  read_heading(edit reader).headings.filter(heading => {
-    not looks_blank(heading) and Column.from_name(unicode.name_key(heading)) is none
-  })
+  Sheet { rows, ignored_columns: layout.ignored_columns }
 }
 
 // A broken quote ends the list of problems, since the rows after it can't be told apart.
@@ -95,8 +90,19 @@ fn layout_of(headings: [Text], row_number: Int) -> Layout {
     }
   }
 
-  if reasons.is_empty() { return Layout { headings, positions } }
-  fail BadStudy { problems: reasons.map(reason => Problem { subject: "Row {row_number}", reason }) }
+  if not reasons.is_empty() {
+    subject: Text = "Row {row_number}"
+    fail BadStudy { problems: reasons.map(reason => Problem { subject, reason }) }
+  }
+
+  var ignored_columns = List<Text>()
+  for at, heading in headings {
+    if not heading.is_empty() and Column.from_name(names[at]) is none {
+      ignored_columns.push(heading)
+    }
+  }
+
+  Layout { width: headings.size, positions, ignored_columns }
 }
 
 // A column that's left out, or that a short row doesn't reach, is blank. Unlike in a typed line,
@@ -108,13 +114,13 @@ fn Layout.cell(self, cells: [Text], column: Column) -> Text {
 
 // A row that's too long may have pushed its text out of the columns, so all of it has to be blank.
 fn Layout.skips(self, cells: [Text]) -> Bool {
-  if cells.size > @headings.size { return cells.all(looks_blank) }
+  if cells.size > @width { return cells.all(looks_blank) }
   Column.all.all(column => looks_blank(@cell(cells, column)))
 }
 
 fn Layout.read_row(self, cells: [Text]) -> Row {
   // Even an empty extra cell counts, since a stray comma moves each later cell to the next column.
-  if cells.size > @headings.size {
+  if cells.size > @width {
     fail ads.BadLine {
       message: "This row has more cells than the heading. Put quotes round any cell that has a comma.",
     }

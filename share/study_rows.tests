@@ -14,13 +14,13 @@ test "columns come in any order and capitals, and others are ignored" {
     "Early starts,10,0.93,Bread,Baker,1,Leeds,Crust Co,NeW,bakery,spare",
   ].join(ending)
   ad = Ad { title: "Baker", employer: "Crust Co", location: "Leeds", summary: "Bread" }
-  expect read(text)
+  expect read(text).rows
     == [Row { search: "bakery", note: "Early starts", method: :new_method, place: 10, ad }]
-  expect ignored_columns(text) == ["Score", "Score"]
+  expect read(text).ignored_columns == ["Score", "Score"]
 }
 
 test "an ignored column is named as it looks, unless its heading is blank" {
-  expect ignored_columns("\n Pay  rate ,{heading},\u{200d},\"Firm,\nif known\",NOTE")
+  expect read("\n Pay  rate ,{heading},\u{200d},\"Firm,\nif known\",NOTE").ignored_columns
     == ["Pay rate", "Firm, if known"]
 }
 
@@ -31,7 +31,7 @@ test "a cell is cleaned as a typed part is, but its bars and its number are just
     ("2. Baker | Crust Co", "2. Baker | Crust Co"),
     ("\"1 - 2 days,\n\"\"flexible\"\" | Florist\"", "1 - 2 days, \"flexible\" | Florist"),
   )
-  expect read("{heading},Summary\nbakery,old,1,{cell}").map(row => row.ad) == [Ad { title }]
+  expect read("{heading},Summary\nbakery,old,1,{cell}").rows.map(row => row.ad) == [Ad { title }]
 }
 
 test "a part with nothing visible in it is read as if it were left out" (seed: u32) {

@@ -34,11 +34,13 @@ export mutation enter(
   // It has every search that was read from the file, and no others.
   claim if succeeds and study_file.read(file.bytes) returns in_file {
     db.studies.row(result) is some(study)
-      and study.search_ids.size == in_file.size
-      and every at in 0..in_file.size { is_saved_as(in_file[at], db, study.search_ids[at]) }
+      and study.search_ids.size == in_file.searches.size
+      and every at in 0..in_file.searches.size {
+        is_saved_as(in_file.searches[at], db, study.search_ids[at])
+      }
   }
 
-  listed = study_file.read(file.bytes) catch bad {
+  listed = study_file.read(file.bytes).searches catch bad {
     fail calls.invalid(refusal_words(bad.problems), field: "file")
   }
 

@@ -34,11 +34,18 @@ fn ranking_text(report: Report, method: Method) -> Text {
   write_list(scoring.in_ranked_order(report.entries, method).map(number => report.ads[number]))
 }
 
+// The two rankings as they've been typed so far. What's wrong is shown at each field, and again by
+// the server if the form is sent.
+type Checked = accepted(Lineup) | refused(BadRanking)
+
+fn check(old_ads: Str, new_ads: Str) -> Checked {
+  :accepted(lineup.read(old_ads, new_ads) catch problem { return :refused(problem) })
+}
+
 view ContestForm(copied: Proposal?) {
   var draft =
     Draft<Proposal>.blank().preset((edit new) => if copied is some(proposal) { new.set(proposal) })
-  live typed_lineup = lineup_of(@draft.old_ads.text(), @draft.new_ads.text())
-  live refusal = refusal_of(@draft.old_ads.text(), @draft.new_ads.text())
+  live checked = check(@draft.old_ads.text(), @draft.new_ads.text())
   live is_blank = @draft.search.text().is_blank()
     and @draft.note.text().is_blank()
     and @draft.old_name.text().is_blank()
@@ -100,16 +107,16 @@ view ContestForm(copied: Proposal?) {
         method={:old_method}
         name={edit @draft.old_name}
         text={edit @draft.old_ads}
-        refusal={@refusal}
+        checked={@checked}
       />
       <RankingFields
         method={:new_method}
         name={edit @draft.new_name}
         text={edit @draft.new_ads}
-        refusal={@refusal}
+        checked={@checked}
       />
     </div>
-    if @typed_lineup is some(typed) { <Preview typed={typed}/> }
+    if @checked is :accepted(typed) { <Preview typed={typed}/> }
     <drafts.Autosave name="new contest"/>
     <footer>
       <button
@@ -132,7 +139,7 @@ view RankingFields(
   method: Method,
   edit name: Draft<MethodName>,
   edit text: Draft<RankingText>,
-  refusal: BadRanking?,
+  checked: Checked,
 ) {
   word = method_word(method)
 
@@ -154,7 +161,7 @@ view RankingFields(
         ></textarea>
       </label>
     </div>
-    (tone, progress) = progress_of(@text.text(), method, refusal)
+    (tone, progress) = progress_of(@text.text(), method, checked)
     <p class="status progress {tone}">{progress}</p>
   </div>
 }
@@ -180,25 +187,15 @@ view Preview(typed: Lineup) {
   </div>
 }
 
-// What's wrong is shown at each field, and again by the server if the form is sent.
-fn lineup_of(old_ads: Str, new_ads: Str) -> Lineup? {
-  lineup.read(old_ads, new_ads) catch _ { return none }
-}
-
-fn refusal_of(old_ads: Str, new_ads: Str) -> BadRanking? {
-  _ = lineup.read(old_ads, new_ads) catch problem { return problem }
-  none
-}
-
 // A tone and a few words for how far along a typed ranking is.
-fn progress_of(text: Str, method: Method, refusal: BadRanking?) -> (Literal, Text) {
+fn progress_of(text: Str, method: Method, checked: Checked) -> (Literal, Text) {
   count = (read_list(text) catch problem { return ("danger", problem.message) }).size
   if count > list_size {
     return ("danger", "{count} ads, which is {count - list_size} too many")
   }
 
   // A ranking of ten ads can only be refused for how it compares with the other's ten.
-  if count == list_size and refusal is some(problem) and problem.method == method {
+  if count == list_size and checked is :refused(problem) and problem.method == method {
     return ("danger", problem.message)
   }
 

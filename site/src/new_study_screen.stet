@@ -5,7 +5,7 @@ import router
 import uploads
 import extra/data_table
 import ../../share/scoring { fewest_searches, most_searches }
-import ../../share/study_file { max_bytes }
+import ../../share/study_file { Contents, max_bytes }
 import ../../share/study_rows { Column, Problem }
 import ../../src/studies { Names }
 import ./layout { Field, Shell }
@@ -78,11 +78,13 @@ view NewStudyScreen() at "/studies/new" in Shell {
   </form>
 }
 
-fn check(contents: List<u8>?) -> Checked {
-  bytes = contents else return :refused([study_rows.about_file("It can't be read.")])
-  listed = study_file.read(bytes) catch bad { return :refused(bad.problems) }
-  ignored = study_rows.ignored_columns(bytes.utf8_lossy()) catch _ { panic("it has been read") }
-  :accepted(bytes, listed.size, listed.sum(it => it.lineup.ads.size), ignored)
+fn check(chosen: List<u8>?) -> Checked {
+  bytes = chosen else return :refused([study_rows.about_file("It can't be read.")])
+  Contents { searches, ignored_columns } = study_file.read(bytes) catch bad {
+    return :refused(bad.problems)
+  }
+
+  :accepted(bytes, searches.size, searches.sum(it => it.lineup.ads.size), ignored_columns)
 }
 
 view ColumnGuide() {
