@@ -1,28 +1,8 @@
-import test_tabs { BrowserTab, open_tab }
-import server/scenarios { Reply, anonymous, checkpoint }
-import ./helpers/accounts { invited, joined, mailed_code }
+import test_tabs { open_tab }
+import server/scenarios { anonymous, checkpoint, wait }
+import ./helpers/accounts { joined }
 import ./helpers/screens { sign_in_by_form }
 import ./main { play }
-
-fn post_join(name: Str, code: Text?) -> Reply {
-  anonymous().post_call(Server.account.join(name, "{name}@example.com", "a-password", code))
-}
-
-pub fn join_by_form(tab: BrowserTab, name: Str) {
-  if not anyone_may_join {
-    _ = invited(name)
-    return sign_in_by_form(tab, name, "a-password")
-  }
-
-  tab.click("Create an account")
-  tab.type("Email", "{name}@example.com")
-  tab.type("Name", name)
-  tab.type("Password", "a-password")
-  since = checkpoint()
-  tab.click("Join")
-  tab.type("Code", mailed_code(name, since))
-  tab.click("Join")
-}
 
 test "signing in takes the right password, which its owner can change" with scenarios, test_tabs {
   play(() => {
@@ -39,13 +19,16 @@ test "signing in takes the right password, which its owner can change" with scen
   })
 }
 
-test "nobody joins without the code that was mailed to their address" with scenarios {
+test "a call to join is refused, with or without a code, and makes no account" with scenarios {
   play(() => {
     since = checkpoint()
-    _ = post_join("ann", none)
-    code = if anyone_may_join { mailed_code("ann", since) } else { "" }
-    refusal = if anyone_may_join { "That code is wrong" } else { "You need an invitation" }
-    expect post_join("bo", code).contains(refusal)
+    for code in [none, some(Text("")), some(Text("123456"))] {
+      reply = anonymous().post_call(Server.account.join("Bo", "bo@example.com", "a-password", code))
+      expect reply.status() == 403 and reply.contains("You need an invitation to join.")
+    }
+
+    wait(1m)
+    expect since.outgoing_calls("MAIL").is_empty()
     expect anonymous().send(Server.account.sign_in("bo@example.com", "a-password")) fails _
   })
 }

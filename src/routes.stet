@@ -31,7 +31,6 @@ pub fn add(edit router: backend.Router) {
   reset.add_routes(edit router)
   studies.add_routes(edit router)
   backend.add_sign_out(edit router, database)
-  router.background(() => account_mail.send_codes(database))
   router.background(() => account_mail.send_links(database))
   router.background(() => result_mail.send_all())
 }
