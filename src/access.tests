@@ -39,7 +39,7 @@ test "only staff can tell what a member's email address is" with scenarios {
   })
 }
 
-// List what a lower role may use after `except`, so that a route that's added later is refused too.
+// These name what a lower role may use, so that a route that's added later has to be refused too.
 const only_for_admins = "/_calls/people/* except /_calls/people/list"
 
 const not_for_reviewers = """

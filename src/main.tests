@@ -5,7 +5,7 @@ import ./helpers/accounts { joined, signed_in }  // so that stet eval has them
 // Starts the server and runs a scene.
 pub fn play(scene: fn()) { play_on(main, scene) }
 
-// Put any settings that the server needs here, as in "LIMIT=5".
+// The same for another `main`, such as one that first saves an earlier release's rows.
 pub fn play_on(program: concurrent fn() -> u8, scene: fn()) {
   settings: [Str] = [
     "ADMIN_EMAIL=admin@example.com",

@@ -4,7 +4,7 @@ import calls
 
 pub type Role = reviewer | analyst | admin
 
-// The gap is for roles that you add later, since a saved rank can't change its meaning.
+// Accounts are saved with these ranks, so a rank can't change its meaning.
 pub table Role.rank(self) -> Int {
   :reviewer => 0
   :analyst  => 1

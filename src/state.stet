@@ -68,7 +68,7 @@ pub JudgmentIndexes is store.Indexes<AdKey, Judgment> {
 }
 
 pub type State {
-  // By user id. Show these to others, and not email addresses.
+  // By user id. These are what reports show, and not email addresses.
   pub names: store.Table<Text, UserName> = store.Table(),
   // By user id, the role that each person was last given. A request has the role that its caller
   // had when it began, which may be out of date by the time that it has all arrived.
@@ -321,8 +321,7 @@ pub const store_options: saved_state.Options = saved_state.Options {
   members: members.Options {
     token_transport: :cookie,
     names: :confirmed_emails,
-    // So that an admin who leaves can be removed by another. Any admin can then demote or disable
-    // the rest, so say that in your README.
+    // Any admin can demote or disable the rest, so that one who leaves can be removed.
     top_role: Role.admin.rank(),
   },
 }

@@ -18,7 +18,7 @@ import ./study_screen
 import ./verdicts_screen
 import ./welcome { Welcome }
 
-// The page's settings, which an ordinary app leaves as they are.
+// Stet reads the page's settings from here. They're all at their defaults.
 const config = site.Config {}
 
 // Sends each person on to their own work.
