@@ -79,10 +79,7 @@ fn main() {
     // After a deploy, a returning visitor then downloads only what has changed in the scripts.
     earlier_pages.remember(edit page, database.upload_folder().path)
     people.add_first_admin()
-    database.change(rules.no_caller(), (db, _) => {
-      db.date_saved_searches()
-      db.date_saved_ads()
-    })
+    database.change(rules.no_caller(), (db, _) => db.upgrade_rows())
 
     // Up to four cores serve requests. They share what's provided above, and each has its own
     // copy of anything that's created inside this call (stet doc SERVICE.cores).

@@ -11,19 +11,6 @@ pub spec fn State.saved_placings(self, id: Str) -> [Placing] {
   if @saved_rankings(id) is some(rankings) { rankings.placings } else { [] }
 }
 
-// Whether every contest, search and ad that has been entered is dated `moment` or earlier.
-pub spec fn State.is_all_dated_by(self, moment: Moment) -> Bool {
-  every id: Text {
-    if @contests.row(id) is some(contest) { contest.known_since <= moment }
-  }
-    and every search: Text {
-      if @deleted_searches.row(search) is some(since) { since <= moment }
-    }
-    and every ad: Identity {
-      if @ad_dates.row(ad) is some(since) { since <= moment }
-    }
-}
-
 // Each search's `saved_entries`, for a study.
 pub spec fn State.saved_searches(self, study_id: Str) -> [List<Entry>] {
   study = @studies.row(study_id) else return []

@@ -1,7 +1,10 @@
 // What the server saves. Rows are held in memory, and each change is synced to a log on disk before
 // the reply is sent. state_rules.stet says how they may change.
+part dates
+part offers
 part saved_contests
 part state_rules
+part upgrade
 
 import server/members
 import server/private_rows { Private }
@@ -31,7 +34,7 @@ pub data Contest {
   ads: List<Ad>,
   author_id: Text,
   entered_at: Moment,
-  // When the analysts could first see this search or any of these ads. It's earlier for a copy.
+  // When the analysts could first see this search or any of these ads. See dates.stet.
   known_since: Moment,
 }
 
@@ -108,140 +111,10 @@ pub fn State.entries(self, contest_id: Str, placings: [Placing]) -> List<Entry> 
   })
 }
 
-// The number of the ad that reviewers are asked about. It's all that they learn from the rankings.
-pub fn State.ad_on_offer(self, contest_id: Str) -> Size? {
-  claim (result is not none) == @is_asking(contest_id)
-  claim if result is some(number) {
-    scoring.is_first_of_widest(@saved_entries(contest_id), number)
-  }
-
-  if @study_ids.get(contest_id) is some(study_id) {
-    return scoring.next_in_study(@read_entries(contest_id), @study_gap(study_id))
-  }
-
-  if @paused_at.has(contest_id) { return none }
-  scoring.next_to_judge(@read_entries(contest_id))
-}
-
-// The ids of the contests that have an ad on offer. This reads each study once, where
-// `ad_on_offer` would read it again for each of its searches.
-pub fn State.contests_asking(self) -> Set<Text> {
-  claim every id: Text {
-    result.has(id) == (@contests.has(id) and @ad_on_offer(id) is not none)
-  }
-
-  gaps = Map.of(@studies.all().keys(), id => (id, @study_gap(id)))
-  Set.of(@contests.all().keys().filter(id => {
-    study_id = @study_ids.get(id) else return @ad_on_offer(id) is not none
-    scoring.next_in_study(@read_entries(id), gaps[study_id]) is not none
-  }))
-}
-
-// Whether no ad is on offer in a contest, or in the whole study that it's a search of.
-pub fn State.has_stopped_asking(self, contest_id: Str) -> Bool {
-  claim result == (@is_paused(contest_id) or @is_settled(contest_id))
-
-  study_id = @study_ids.get(contest_id) else return @ad_on_offer(contest_id) is none
-  @study_gap(study_id) is none
-}
-
-// The gap that a study's searches are measured against, or none if it asks about nothing.
-fn State.study_gap(self, study_id: Str) -> Int? {
-  if @paused_studies.has(study_id) { return none }
-
-  study = try @studies.get(study_id)
-  scoring.widest_open_gap(study.search_ids.map(id => @read_entries(id)))
-}
-
-// main.stet keeps this for working out what's on offer.
-fn State.read_entries(self, contest_id: Str) -> List<Entry> {
-  claim result == @saved_entries(contest_id)
-
-  stored = @rankings.get(contest_id) else return []
-  rankings = stored.read(private_rows.read_as(analysts)) else return []
-  @entries(contest_id, rankings.placings)
-}
-
 // A study's search is paused with its study.
 pub fn State.is_paused(self, contest_id: Str) -> Bool {
   study_id = @study_ids.get(contest_id) else return @paused_at.has(contest_id)
   @paused_studies.has(study_id)
-}
-
-pub fn State.is_on_offer(self, contest_id: Str, number: Int) -> Bool {
-  @ad_on_offer(contest_id) is some(offered) and offered == number
-}
-
-// When the analysts could first see this search, if it's entered now.
-fn State.search_known_since(self, search: Str, now: Moment) -> Moment {
-  spec wanted = search_key(search)
-  claim result <= now
-  claim if @deleted_searches.row(wanted) is some(since) { result <= since }
-  claim every id: Text {
-    if @contests.row(id) is some(other) and search_key(other.search) == wanted {
-      result <= other.known_since
-    }
-  }
-
-  // It's no earlier than it has to be, so a search that's new is dated now.
-  claim result == now or @deleted_searches.row(wanted) == result or any id: Text {
-    @contests.row(id) is some(other)
-      and search_key(other.search) == wanted
-      and other.known_since == result
-  }
-
-  key = search_key(search)
-  var earliest = min(now, @deleted_searches.get(key) else now)
-  for row in @contests.all_with_key(it => it.search, key) {
-    invariant every id, other in @contests.rows_with(it => it.search, key) {
-      earliest <= other.known_since or _rest.rows_left().get(id) == other
-    }
-
-    earliest = min(earliest, row.read(contest => contest.known_since))
-  }
-
-  earliest
-}
-
-// When the analysts could first see this ad, if it's entered now. They've always had the example.
-fn State.ad_known_since(self, ad: Ad, now: Moment) -> Moment {
-  spec saved = @ad_dates.row(ad.identity())
-  claim if example.has_ad(ad.identity()) {
-    result <= Moment.epoch()
-  } else {
-    result <= now and result <= (saved else now) and (result == now or saved == result)
-  }
-
-  identity = ad.identity()
-  min(now, if example.has_ad(identity) { Moment.epoch() } else { @ad_dates.get(identity) else now })
-}
-
-// The date for a contest that's entered now.
-pub fn State.known_since(self, search: Str, ads: [Ad], now: Moment) -> Moment {
-  spec search_date = @search_known_since(search, now)
-  claim result <= search_date and every ad in ads { result <= @ad_known_since(ad, now) }
-  claim result == search_date or any ad in ads { result == @ad_known_since(ad, now) }
-
-  var earliest = @search_known_since(search, now)
-  for ad in ads { earliest = min(earliest, @ad_known_since(ad, now)) }
-  earliest
-}
-
-pub fn State.date_ads(edit self, ads: [Ad], entered_at: Moment) {
-  claim every ad in ads {
-    @ad_dates.row(ad.identity()) is some(since) and since <= entered_at
-  }
-
-  claim every identity: Identity {
-    is_kept((old @ad_dates).row(identity), @ad_dates.row(identity))
-  }
-
-  for ad in ads { @date_ad(ad.identity(), entered_at) }
-}
-
-fn State.date_ad(edit self, identity: Identity, entered_at: Moment) {
-  if @ad_dates.get(identity) is some(since) and since <= entered_at { return }
-  @ad_dates.put(identity, entered_at)
 }
 
 pub fn State.delete_contest(edit self, id: Str, contest: Contest) {
@@ -253,65 +126,12 @@ pub fn State.delete_contest(edit self, id: Str, contest: Contest) {
   @paused_at.remove(id)
 }
 
-fn State.date_deleted_search(edit self, search: Str, known_since: Moment) {
-  key = search_key(search)
-  if @deleted_searches.get(key) is some(since) and since <= known_since { return }
-  @deleted_searches.put(key, known_since)
-}
-
-// For the searches that an earlier release deleted, whose keys kept their spacing.
-pub fn State.date_saved_searches(edit self) {
-  claim every search: Text {
-    if (old @deleted_searches).row(search) is some(was) {
-      @deleted_searches.row(search_key(search)) is some(since) and since <= was
-    }
-  }
-
-  saved = @deleted_searches.all().to_list()
-  for done, (search, known_since) in saved {
-    invariant every at in 0..done {
-      @deleted_searches.row(search_key(saved[at].0)) is some(since) and since <= saved[at].1
-    }
-
-    @date_deleted_search(search, known_since)
-  }
-}
-
-// For the ads that earlier releases saved. The first of those dated only their searches, and later
-// ones kept an employer or a location that showed nothing.
-pub fn State.date_saved_ads(edit self) {
-  for id in @contests.all().keys() {
-    if @contests.get(id) is some(contest) { @date_ads(contest.ads, contest.entered_at) }
-  }
-
-  for ((title, employer, location), since) in @ad_dates.all().to_list() {
-    @date_ad((title, emptied_if_blank(employer), emptied_if_blank(location)), since)
-  }
-}
-
-// Returns `now`, unless the clock has been set back and something is dated later.
-pub fn State.latest_date(self, now: Moment) -> Moment {
-  claim result >= now and @is_all_dated_by(result)
-  claim if @is_all_dated_by(now) { result == now }
-
-  dates = @contests.all().values().map(contest => contest.known_since)
-    + @deleted_searches.all().values()
-    + @ad_dates.all().values()
-  max(now, dates.max() else now)
-}
-
 pub fn State.was_made_staff(self, user_id: Str) -> Bool {
   @given_roles.get(user_id) is some(:analyst | :admin)
 }
 
 pub fn State.was_made_reviewer(self, user_id: Str) -> Bool {
   @given_roles.get(user_id) is some(:reviewer)
-}
-
-// Whether someone who is now a reviewer was an analyst while this search or any of its ads was
-// there.
-pub fn State.could_have_seen(self, user_id: Str, contest: Contest) -> Bool {
-  @analyst_until.get(user_id) is some(until) and contest.known_since <= until
 }
 
 pub const database = saved_state.Database<State>.new()

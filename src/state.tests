@@ -259,16 +259,6 @@ test "an ad keeps the date of its first entry" {
   expect not is_allowed("admin", db => db.ad_dates.put(identity, hour(1)))
 }
 
-test "the ads that an earlier release saved are dated from their first contest" {
-  var db = State {}
-  for (id, entered) in [("1", 2), ("2", 1), ("3", 3)] {
-    db.contests.put(id, Contest { ..contest_by("ann"), entered_at: hour(entered) })
-  }
-
-  db.date_saved_ads()
-  expect db.known_since("cook", [Ad { title: "Ad K" }], hour(4)) == hour(1)
-}
-
 test "a search's date outlasts its contests" {
   var before = State {}
   add_contest(edit before, "1", "ann")

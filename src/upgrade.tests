@@ -1,15 +1,13 @@
-// Scenes that begin with rows as an earlier release saved them.
-import server/members
+// Tests that begin with rows as an earlier release saved them.
 import server/password_reset
 import server/rules
-import server/saved_state
 import server/scenarios { wait }
 import ./helpers/accounts { ask_for_link, invited, joins_by, signed_in }
 import ./helpers/entering { enter_at }
 import ./helpers/reviewing { is_kept_from }
+import ./helpers/rows { contest_by, hour }
 import ./main { play_on }
 import ./people
-import ./state { database }
 
 fn upgraded_server() -> u8 {
   save_earlier_rows() catch _ { panic("the store takes them") }
@@ -17,7 +15,7 @@ fn upgraded_server() -> u8 {
 }
 
 fn save_earlier_rows() {
-  with saved_state.Store = database.open(state.store_options) {
+  with saved_state.Store = database.open(store_options) {
     database.change(rules.no_caller(), (db, tx) => {
       // Whoever sent an invitation, that wasn't recorded.
       _ = password_reset.invite(edit tx, "fay@example.com", members.allowed_by_app(), database)
@@ -65,4 +63,14 @@ test "an ad that an earlier release saved with an invisible part isn't new witho
     wait(1s)
     expect is_kept_from(ann, enter_at(admin, "welder", each("Crane | \u{200d}", "Crane")))
   })
+}
+
+test "the ads that an earlier release saved are dated from their first contest" {
+  var db = State {}
+  for (id, entered) in [("1", 2), ("2", 1), ("3", 3)] {
+    db.contests.put(id, Contest { ..contest_by("ann"), entered_at: hour(entered) })
+  }
+
+  db.upgrade_rows()
+  expect db.known_since("cook", [Ad { title: "Ad K" }], hour(4)) == hour(1)
 }
