@@ -48,6 +48,8 @@ pub fn Entry.gap(self) -> Int { @swing().abs() }
 
 pub fn Entry.needs_verdict(self) -> Bool { @verdict is none and @gap() > 0 }
 
+pub fn judged_count(entries: [Entry]) -> Int { entries.count(entry => entry.verdict is not none) }
+
 // The least and the most that this ad can still add to the lead.
 pub fn Entry.range(self) -> Range {
   match @verdict {

@@ -168,13 +168,14 @@ pub fn final_result(db: State, everyone: members.Members, contest_id: Str) -> Fi
   }
 
   all_entries = ids.map(id => db.entries(id, open_rankings(db, id).placings))
+  prove all_entries == ids.map(id => db.saved_entries(id))
   range = scoring.study_range(all_entries)
   if range.outcome() is :open { panic("a result is only mailed once it's settled") }
 
   FinalResult {
     email,
     range,
-    judged_count: all_entries.sum(entries => entries.count(it => it.verdict is not none)),
+    judged_count: all_entries.sum(entries => scoring.judged_count(entries)),
     ad_count: all_entries.sum(entries => entries.size),
   }
 }

@@ -1,7 +1,6 @@
 // What analysts do with contests.
 import calls
 import server/backend { Staff, Tx }
-import server/private_rows { Private }
 import ../share/lineup { Lineup }
 import ../share/ranking_reader { read_list }
 import ../share/scoring { Range }
@@ -9,7 +8,7 @@ import ../share/searches { Search, SeekerNote }
 import ./access
 import ./account
 import ./roles { Role }
-import ./state { Contest, Rankings, State }
+import ./state { Rankings, State }
 
 pub type MethodName = state.MethodName
 
@@ -55,19 +54,10 @@ export mutation enter(_analyst: Staff, edit db: State, edit tx: Tx, proposal: Pr
     fail calls.invalid(problem.message, field: field)
   }
 
-  known_since = db.known_since(search, ads, tx.now)
-  db.date_ads(ads, tx.now)
+  entered = db.new_contest(tx, search, note, ads)
+  db.date_ads(entered.ads, tx.now)
   id = tx.new_id()
-  db.contests.insert(id, Contest {
-    search,
-    note,
-    ads,
-    author_id: tx.user_id,
-    entered_at: tx.now,
-    known_since,
-  })
-
-  db.rankings.insert(id, Private(state.analysts, Rankings { old_name, new_name, placings }))
+  db.insert_contest(id, entered, Rankings { old_name, new_name, placings })
   id
 }
 
@@ -132,7 +122,7 @@ export query list(analyst: Staff, db: State) -> List<Summary> {
       new_name: rankings.new_name,
       range: scoring.range(entries),
       is_paused: db.paused_at.has(id),
-      judged_count: entries.count(entry => entry.verdict is not none),
+      judged_count: scoring.judged_count(entries),
       ad_count: entries.size,
       author: account.name_of(db, contest.author_id),
       entered_at: contest.entered_at,

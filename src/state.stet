@@ -117,6 +117,29 @@ pub fn State.is_paused(self, contest_id: Str) -> Bool {
   @paused_studies.has(study_id)
 }
 
+// The row for a contest, or a study's search, that this change's caller enters.
+pub fn State.new_contest(
+  self,
+  tx: saved_state.Tx,
+  search: Search,
+  note: SeekerNote,
+  ads: [Ad],
+) -> Contest {
+  Contest {
+    search,
+    note,
+    ads,
+    author_id: tx.user_id,
+    entered_at: tx.now,
+    known_since: @known_since(search, ads, tx.now),
+  }
+}
+
+pub fn State.insert_contest(edit self, id: Str, take contest: Contest, take rankings: Rankings) {
+  @contests.insert(id, contest)
+  @rankings.insert(id, Private(analysts, rankings))
+}
+
 pub fn State.delete_contest(edit self, id: Str, contest: Contest) {
   // Its rankings have been seen, so the search mustn't count as new if it's entered again.
   @date_deleted_search(contest.search, contest.known_since)

@@ -3,14 +3,13 @@
 import calls
 import unicode
 import server/backend { Staff, Tx }
-import server/private_rows { Private }
 import ../share/scoring { Entry, Progress, Range }
 import ../share/study_file { ListedSearch }
 import ../share/study_rows { Problem }
 import ./access
 import ./account
 import ./roles { Role }
-import ./state { Contest, MethodName, Rankings, SearchIds, State, Study, StudyName }
+import ./state { MethodName, Rankings, SearchIds, State, Study, StudyName }
 
 pub data Names { name: StudyName, old_name: MethodName = "", new_name: MethodName = "" }
 
@@ -45,7 +44,7 @@ export mutation enter(
   }
 
   Names { name, old_name, new_name } = names
-  contests = listed.map(it => contest_for(it, db, tx))
+  contests = listed.map(it => db.new_contest(tx, it.search, it.note, it.lineup.ads))
   db.date_ads(contests.flat_map(it => it.ads), tx.now)
   prove every contest in contests {
     every ad in contest.ads {
@@ -73,8 +72,7 @@ export mutation enter(
 
     search_id = tx.new_id()
     rankings = Rankings { old_name, new_name, placings: listed[at].lineup.placings }
-    db.contests.insert(search_id, contest)
-    db.rankings.insert(search_id, Private(state.analysts, rankings))
+    db.insert_contest(search_id, contest, rankings)
     db.study_ids.insert(search_id, id)
     search_ids.push(search_id)
   }
@@ -87,17 +85,6 @@ export mutation enter(
   })
 
   id
-}
-
-fn contest_for(listed: ListedSearch, db: State, tx: Tx) -> Contest {
-  Contest {
-    search: listed.search,
-    note: listed.note,
-    ads: listed.lineup.ads,
-    author_id: tx.user_id,
-    entered_at: tx.now,
-    known_since: db.known_since(listed.search, listed.lineup.ads, tx.now),
-  }
 }
 
 // The form lists every problem before it sends a file, so this spells out just the first.
@@ -180,14 +167,12 @@ fn summary_of(
     range: scoring.study_range(searches),
     is_paused: db.paused_studies.has(id),
     search_count: searches.size,
-    judged_count: searches.sum(search => judged_in(search)),
+    judged_count: searches.sum(search => scoring.judged_count(search)),
     ad_count: searches.sum(search => search.size),
     author: account.name_of(db, study.author_id),
     entered_at: study.entered_at,
   }
 }
-
-fn judged_in(search: [Entry]) -> Int { search.count(entry => entry.verdict is not none) }
 
 // One of a study's searches. `id` is its contest's.
 pub data SearchSummary {
@@ -263,7 +248,7 @@ fn search_summaries(
     search: access.search(db, analyst, id, study, study.search_ids[at]).search,
     range: scoring.range(searches[at]),
     progress: scoring.progress(searches[at], gap, is_paused),
-    judged_count: judged_in(searches[at]),
+    judged_count: scoring.judged_count(searches[at]),
     ad_count: searches[at].size,
   })
 }
