@@ -48,7 +48,7 @@ fn number_in_form(line: Str, form: Str) -> NumberedLine? {
     match symbol {
       'N' => (number, rest) = try cut_digits(rest)
       '_' => rest = try after_gap(rest)
-      else => rest = try rest.strip_prefix("{symbol}")
+      else => if rest.next_char() != symbol { return none }
     }
   }
 
