@@ -1,9 +1,8 @@
 // One study, as analysts see it. It follows the verdicts as they're saved.
 import browser
-import fields
 import icons { Icon }
 import router
-import extra/data_table { DataTable }
+import extra/data_table
 import widgets/relative_time { RelativeTime }
 import ../../share/result_text { judged_words, settled_words }
 import ../../share/scoring { Range }
@@ -12,7 +11,7 @@ import ../../src/studies { Overview, SearchSummary, Summary }
 import ./layout { Shell }
 import ./report_actions { DeleteButton, PauseButton }
 import ./report_sheet
-import ./result_cells { RangeCell, ResultBadge }
+import ./result_table { ResultTable, Row }
 import ./standing { Scoreboard, Side }
 import ./wording { outcome_words, progress_words }
 
@@ -83,60 +82,32 @@ view StudyActions(study: Overview) {
   </div>
 }
 
-// A search as the table sorts, searches and filters it.
-data Row {
-  id: Text,
-  search: Text,
-  result: Text,
-  low: Int,
-  high: Int,
-  judged_count: Int,
-  ad_count: Int,
-  progress: Text,
-}
-
-Row is fields.Fields
-
 view SearchTable(rows: List<Row>) {
   live columns = [
-    data_table.column("search", "Search", cell_class: "wrap"),
-    data_table.column("result", "Result", filter: true),
-    data_table.column("range", "Possible outcomes", has_data: false),
-    data_table.column("judged_count", "Judged", searchable: false),
-    data_table.column("progress", "Status", filter: true),
+    result_table.name_column("Search"),
+    result_table.result_column,
+    result_table.range_column,
+    result_table.judged_column,
+    result_table.status_column,
   ]
   live table = data_table.table(rows, row => row.id, @columns)
 
   // Every bar is drawn to one scale.
   live widest = Range {
-    low: rows.map(row => row.low).min() else 0,
-    high: rows.map(row => row.high).max() else 0,
+    low: rows.map(row => row.range.low).min() else 0,
+    high: rows.map(row => row.range.high).max() else 0,
   }
 
-  <DataTable table={@table} label="Searches">
-    view cell(row, field) {
-      match field {
-        "search" => <a class="row-link" href="/contests/{row.id}"><b>{row.search}</b></a>
-        "result" => <ResultBadge range={row.range()} words={row.result}/>
-        "range" => <RangeCell range={row.range()} within={@widest}/>
-        "judged_count" => <span class="judged">"{row.judged_count} of {row.ad_count}"</span>
-        "progress" => <span class="progress">{row.progress}</span>
-        else => "{@table.cell_text(row, field)}"
-      }
-    }
-  </DataTable>
+  <ResultTable table={@table} label="Searches" section="contests" scale={@widest}/>
 }
-
-fn Row.range(self) -> Range { Range { low: @low, high: @high } }
 
 fn row_for(listed: SearchSummary) -> Row {
   SearchSummary { id, search, range, progress, judged_count, ad_count } = listed
   Row {
     id,
-    search,
+    name: search,
     result: outcome_words(range.outcome()),
-    low: range.low,
-    high: range.high,
+    range,
     judged_count,
     ad_count,
     progress: progress_words(progress),
