@@ -46,15 +46,22 @@ There are none.
 ## Other rules that a user would notice
 
 ### Entering
-- An ad is one line: a title, and optionally an employer, a location and a summary, separated by bars or tabs. The first three have up to 120 characters each, and the summary 1,000.
-- A search has up to 120 characters, its note for reviewers 500, and a method's name 40.
 - A ranking is a spreadsheet's if every line has a tab, and some line has one between two words. Its bars are then just text. In any other ranking, a line is split at its tabs if it has three, or as many as it has bars.
 - Soft hyphens, zero-width spaces and direction marks are dropped from a ranking, so it's read as it looks. Joiners within visible text stay.
 - A part with nothing visible in it is exactly as if it were left out, whether it's typed or in a study's file.
+- In a number that's only taken off a numbered ranking, a space can be any spacing, a tab, or a space and a bar.
 - An ad that's in both rankings needs its summary in only one. Two different summaries are refused.
+- The refusal for a part that only one ranking has comes after any other. It's shown at the ranking that lacks the part, and names the first of employer, location and summary that's missing.
 - The form reads the lines that have been typed so far, so it objects to a lone "18 tonne driver" until a line with no number follows. Once both rankings have ten ads, it shows any refusal that comes of comparing them.
 - On the form, the note's field grows to show the whole note. Elsewhere a line break in the note shows as a space.
 - "Start from a copy" numbers every line of a ranking if any of its titles could be taken for a number. A copy of a study's search is a contest outside any study.
+
+### A study's file
+- The heading is the first row that isn't blank, in any capitals. A later row is skipped if it has nothing in the eight columns, or if it's longer than the heading and nothing in it is visible.
+- Cells are cleaned as typed parts are, and tabs and line breaks are spaces. Bars are just text.
+- A search takes its first spelling, and its first note that isn't blank.
+- Each bad row or search is listed with its first reason, and a row by its number in a spreadsheet. A row's first is that it's too long, even by empty cells. A search's last is that its titles are numbered, which names the old method if both are.
+- A broken quote ends the list of problems. The server's own refusal gives the first problem, and how many there are.
 
 ### Judging
 - Of two ads with the same gap, the one that's first alphabetically is offered first. A study's searches join the queue, and its download, in alphabetical order too. So neither order says anything about the methods.
@@ -66,12 +73,11 @@ There are none.
 - If the server's clock has been set back, an analyst who is made a reviewer can't judge anything that's entered before it has caught up with the latest contest.
 
 ### Results and people
-- The scores count only the ads that were judged, so a winner's margin is a range.
 - On a phone, the two rankings show each ad's whole title, employer and location.
 - The tally above the list of contests counts only those that match the search and the filters.
 - A study's searches aren't in Contests or its tally, and the navigation highlights Studies on their reports.
 - A study's page lists its searches by the middle of their ranges, best for the old method first, and then alphabetically.
 - A search is "no longer needed" once its study is settled, or it has no ad left that matters, even while the study is paused.
 - In a download, a cell that a spreadsheet would run as a formula begins with an apostrophe.
-- A tab, a line break or another ASCII control character in a search or a study's name is a space in the mail's subject.
+- A result's mail has the subject "Settled: " and the search or the study's name, with a space for any ASCII control character. It gives the result, the range, how many ads were judged, and a link. A repeat has the same Message-ID.
 - An analyst sees People without the invitation form or the menus, and with a line that says to ask an admin.
