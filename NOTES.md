@@ -70,6 +70,7 @@ There are none.
 - Whenever an ad comes up, its whole title is in view without scrolling, at any width. The page goes back to its top, or if the search and note leave no room there, just far enough down. On a small screen the title is smaller, and only the newest toast shows.
 - A reviewer's history lists their latest 200 verdicts.
 - In keeping a former analyst out, two searches are the same when they match apart from capitals, spacing, and the invisible characters that are dropped from a ranking. Any gap between two words matches any other, but "book keeper" isn't "bookkeeper".
+- A former analyst who is kept from a contest for one of its ads is kept from every later contest with that search too.
 - If the server's clock has been set back, an analyst who is made a reviewer can't judge anything that's entered before it has caught up with the latest contest.
 
 ### Results and people

@@ -12,9 +12,9 @@
 // is known since Monday, so she's kept from it. One that's new throughout is known since Wednesday.
 //
 // Deleting a contest mustn't make what was in it new again. So every ad is dated in `ad_dates` as
-// it's entered, and those rows stay. A search's date is read from its contests, and is copied to
-// `deleted_searches` when one is deleted. state_rules.stet lets these dates only become earlier,
-// and `analyst_until` only later, so each change can only keep more people out.
+// it's entered, and those rows stay. A search's date is the earliest `known_since` of its contests,
+// even if that came from an ad, and is copied to `deleted_searches` when one is deleted.
+// state_rules.stet lets these dates only become earlier, and `analyst_until` only later.
 part of state
 
 // Whether someone who is now a reviewer was an analyst while this search or any of its ads was
