@@ -121,18 +121,12 @@ pub fn State.is_paused(self, contest_id: Str) -> Bool {
 pub fn State.new_contest(
   self,
   tx: saved_state.Tx,
-  search: Search,
-  note: SeekerNote,
-  ads: [Ad],
+  take search: Search,
+  take note: SeekerNote,
+  take ads: List<Ad>,
 ) -> Contest {
-  Contest {
-    search,
-    note,
-    ads,
-    author_id: tx.user_id,
-    entered_at: tx.now,
-    known_since: @known_since(search, ads, tx.now),
-  }
+  known_since = @known_since(search, ads, tx.now)
+  Contest { search, note, ads, author_id: tx.user_id, entered_at: tx.now, known_since }
 }
 
 pub fn State.insert_contest(edit self, id: Str, take contest: Contest, take rankings: Rankings) {
